@@ -1,0 +1,145 @@
+// Points on the earth, and the straight legs between them. Lengths are in meters.
+import vectors { Vec3, vec3 }
+
+// These describe WGS 84, the ellipsoid that GeoJSON uses.
+const equator_radius = 6_378_137.0
+const eccentricity_squared = 0.00669437999014
+
+// `ground` is the place at sea level, measured from the earth's center. Unlike a map projection,
+// that gives true distances everywhere, even at the poles and across the 180th meridian.
+pub data Point { ground: Vec3<F64>, height: F64 }
+
+pub fn Point.from_degrees(longitude: F64, latitude: F64, height: F64) -> Point {
+  east = longitude.to_radians()
+  north = latitude.to_radians()
+  radius = equator_radius / (1.0 - eccentricity_squared * north.sin().powi(2)).sqrt()
+  ground = vec3(
+    radius * north.cos() * east.cos(),
+    radius * north.cos() * east.sin(),
+    radius * (1.0 - eccentricity_squared) * north.sin(),
+  )
+  Point { ground, height }
+}
+
+// Returns the longitude, the latitude and the height as they're written, to about a millimeter.
+pub fn Point.coordinates(self) -> [F64; 3] {
+  from_axis = @ground.x.hypot(@ground.y)
+  longitude = @ground.y.atan2(@ground.x).to_degrees()
+  latitude = @ground.z.atan2((1.0 - eccentricity_squared) * from_axis).to_degrees()
+
+  // Adding 0 turns -0 into 0.
+  [longitude.round_to(8) + 0.0, latitude.round_to(8) + 0.0, @height.round_to(3) + 0.0]
+}
+
+// Returns the distance on the map, which ignores heights.
+pub fn Point.distance(self, other: Point) -> F64 { (@ground - other.ground).length() }
+
+// Returns how much higher or lower the other point is, without a sign.
+pub fn Point.rise(self, other: Point) -> F64 { (@height - other.height).abs() }
+
+pub data Leg { start: Point, end: Point }
+
+pub fn Leg.length(self) -> F64 { @start.distance(@end) }
+
+// Returns the point that's this fraction of the way along, following the curve of the earth.
+pub fn Leg.at(self, fraction: F64) -> Point {
+  below = @start.ground.mix(@end.ground, fraction)
+  radius_squared = below.xy().length_squared() + below.z * below.z / (1.0 - eccentricity_squared)
+  Point {
+    ground: below.scale(equator_radius / radius_squared.sqrt()),
+    height: @start.height + (@end.height - @start.height) * fraction,
+  }
+}
+
+// Returns the leg's nearest point to `target`. A meter of height counts as `height_weight` meters
+// on the map, so by default heights are ignored.
+pub fn Leg.nearest(self, target: Point, height_weight: F64 = 0.0) -> Point {
+  run = @end.ground - @start.ground
+  climb = (@end.height - @start.height) * height_weight
+  length_squared = run.length_squared() + climb * climb
+  if length_squared == 0.0 { return @start }
+
+  // The second round corrects for the curve of the earth, which matters on a long leg.
+  var fraction = 0.0, point = @start
+  for _ in 0..2 {
+    ahead = (target.ground - point.ground).dot(run)
+      + (target.height - point.height) * height_weight * climb
+    fraction = (fraction + ahead / length_squared).clamp(0.0, 1.0)
+    point = @at(fraction)
+  }
+
+  point
+}
+
+// Returns the point of each leg where they cross or touch on the map. Parallel legs have none.
+pub fn Leg.crossing(self, other: Leg) -> (Point, Point)? {
+  up = try @start.ground.normalize()
+  run = @end.ground - @start.ground
+  other_run = other.end.ground - other.start.ground
+  turn = run.cross(other_run).dot(up)
+  if turn.abs() <= 1e-6 * run.length() * other_run.length() { return none }
+
+  between = other.start.ground - @start.ground
+  fraction = between.cross(other_run).dot(up) / turn
+  other_fraction = between.cross(run).dot(up) / turn
+
+  // The slack keeps rounding from hiding a crossing that's exactly at the end of a leg.
+  if not [fraction, other_fraction].all(part => -1e-6 <= part <= 1.0 + 1e-6) { return none }
+  (@at(fraction), other.at(other_fraction))
+}
+
+pub fn legs(line: [Point]) -> List<Leg> {
+  var found = List<Leg>()
+  for i in 1..line.size { found.push(Leg { start: line[i - 1], end: line[i] }) }
+  found
+}
+
+pub fn length(line: [Point]) -> F64 {
+  var total = 0.0
+  for leg in legs(line) { total += leg.length() }
+  total
+}
+
+// Returns the same line with points added, so that no leg is longer than `max_length` or climbs
+// more than `max_rise`.
+pub fn subdivide(line: [Point], max_length: F64, max_rise: F64 = F64.infinity()) -> List<Point> {
+  var points = copy line.first_items(1)
+  for leg in legs(line) {
+    needed = max(leg.length() / max_length, leg.start.rise(leg.end) / max_rise)
+    parts = needed.ceil().to_int() else panic("a leg's length is finite")
+    for part in 1..parts { points.push(leg.at(F64(part) / F64(parts))) }
+    points.push(leg.end)
+  }
+
+  points
+}
+
+// Drops the points that lie within a millimeter of a straight leg, such as those that `subdivide`
+// added. This is the Douglas-Peucker algorithm.
+pub fn simplify(line: [Point]) -> List<Point> {
+  if line.size <= 2 { return copy line }
+
+  var kept: List<Point> = [line[0]], start = 0, ends: List<Int> = [line.size - 1]
+  while ends.last() is some(end) {
+    leg = Leg { start: line[start], end: line[end] }
+    var worst: Int? = none, worst_error = 0.001
+    for i in start + 1..end {
+      foot = leg.nearest(line[i], height_weight: 1.0)
+      error = foot.distance(line[i]).hypot(foot.rise(line[i]))
+      if error > worst_error {
+        worst = i
+        worst_error = error
+      }
+    }
+
+    if worst is some(corner) {
+      ends.push(corner)
+    } else {
+      kept.push(line[end])
+      start = end
+      _ = ends.pop()
+    }
+  }
+
+  kept
+}
