@@ -1,0 +1,138 @@
+// The members' hikes and notes, and how they're read from GeoJSON.
+import json
+import ./geo { Point }
+
+// These catch a mistyped position, and the values that devices write for an unknown elevation.
+const max_leg_length = 100_000.0
+pub const min_height = -1000.0
+pub const max_height = 10_000.0
+
+// `properties` are passed on just as the member wrote them.
+pub data Note { point: Point, has_height: Bool, properties: json.RawJson }
+
+pub data Hike { name: Text, line: List<Point>, properties: json.RawJson, notes: List<Note> = [] }
+
+pub data BadInput { message: Text }
+
+data LooseNote { file: Text, hike: Text, note: Note }
+
+// Gathers the hikes of several files. A note may come before its hike, or in another file.
+pub type Collection { hikes: Map<Text, Hike> = Map(), notes: List<LooseNote> = [] }
+
+pub fn Collection.new() -> Collection { Collection {} }
+
+pub fn Collection.add_file(edit self, file: Str, contents: [u8]) {
+  @add_features(file, json.parse(contents).root()) catch e {
+    fail BadInput { message: "{file}: {e}" }
+  }
+}
+
+fn Collection.add_features(edit self, file: Str, root: json.Node) {
+  var features = List<json.Node>()
+  match root.at("type").text() {
+    "Feature" => features.push(root)
+    "FeatureCollection" => for feature in root.at("features").items() { features.push(feature) }
+    else => fail root.at("type").error("must be Feature or FeatureCollection")
+  }
+
+  var names = List<Text>()
+  for feature in features {
+    if is_note(feature) { continue }
+    hike = read_hike(feature)
+    if @hikes.has(hike.name) {
+      fail feature.at("properties").at("name").error("is the name of an earlier hike")
+    }
+
+    names.push(hike.name)
+    @hikes[hike.name] = hike
+  }
+
+  for feature in features {
+    if not is_note(feature) { continue }
+    owner = feature.at("properties").at("hike")
+    hike = if names is [only] and not owner.has_value() { only } else { owner.text() }
+    @notes.push(LooseNote { file, hike, note: read_note(feature) })
+  }
+}
+
+// Returns the hikes in the order that they were given, each with its notes.
+pub fn Collection.finish(take self) -> List<Hike> {
+  var hikes = take @hikes
+  for loose in @notes {
+    edit hike = hikes.get(loose.hike) else fail BadInput {
+      message: "{loose.file}: a note is for the unknown hike {json.quote(loose.hike)}",
+    }
+
+    hike.notes.push(loose.note)
+  }
+
+  if hikes.is_empty() { fail BadInput { message: "there are no hikes in the input" } }
+  hikes.values()
+}
+
+fn is_note(feature: json.Node) -> Bool { feature.at("geometry").at("type").text() == "Point" }
+
+fn read_hike(feature: json.Node) -> Hike {
+  kind = feature.at("geometry").at("type")
+  coordinates = feature.at("geometry").at("coordinates")
+  line = match kind.text() {
+    "LineString" => read_line(coordinates)
+    // Converters from GPX write a track this way, even if it has only one part.
+    "MultiLineString" => {
+      if coordinates.item(1).has_value() { fail coordinates.error("must be one unbroken line") }
+      read_line(coordinates.item(0))
+    }
+    else => fail kind.error("must be LineString for a hike, or Point for a note")
+  }
+
+  properties = feature.at("properties")
+  Hike { name: properties.at("name").text(min: 1), line, properties: properties.raw() }
+}
+
+fn read_line(positions: json.Node) -> List<Point> {
+  var line = List<Point>()
+  for position in positions.items() {
+    if not position.item(2).has_value() { fail position.error("has no elevation") }
+    point = read_point(position)
+    if line.last() is some(previous) {
+      if previous == point { continue }
+      if previous.distance(point) > max_leg_length {
+        fail position.error("is more than 100 km from the position before it")
+      }
+    }
+
+    line.push(point)
+  }
+
+  if line.size < 2 {
+    fail positions.error("must have at least two different positions")
+  }
+
+  line
+}
+
+fn read_note(feature: json.Node) -> Note {
+  position = feature.at("geometry").at("coordinates")
+  Note {
+    point: read_point(position),
+    has_height: position.item(2).has_value(),
+    properties: feature.at("properties").raw(),
+  }
+}
+
+// A position with no elevation is put at sea level.
+fn read_point(position: json.Node) -> Point {
+  longitude = position.item(0).float()
+  latitude = position.item(1).float()
+  height = position.item(2).opt_float() else 0.0
+  if not (-180.0 <= longitude <= 180.0) {
+    fail position.error("needs a longitude from -180 to 180")
+  }
+
+  if not (-90.0 <= latitude <= 90.0) { fail position.error("needs a latitude from -90 to 90") }
+  if not (min_height <= height <= max_height) {
+    fail position.error("needs an elevation from -1000 to 10000 m")
+  }
+
+  Point.from_degrees(longitude, latitude, height)
+}

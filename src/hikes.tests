@@ -1,0 +1,75 @@
+fn feature(kind: Str, coordinates: Str, properties: Str) -> Text {
+  geometry = "\{\"type\":\"{kind}\",\"coordinates\":{coordinates}}"
+  "\{\"type\":\"Feature\",\"geometry\":{geometry},\"properties\":{properties}}"
+}
+
+fn hike_at(positions: Str) -> Text { feature("LineString", positions, `{"name":"a"}`) }
+
+fn hike_named(name: Str) -> Text {
+  feature("LineString", "[[8,47,900],[8.001,47,910]]", "\{\"name\":\"{name}\"}")
+}
+
+fn file(features: [Text]) -> Text {
+  "\{\"type\":\"FeatureCollection\",\"features\":[{features.join(",")}]}"
+}
+
+fn read_all(files: [Text]) -> List<Hike> {
+  var collection = Collection.new()
+  for contents in files { collection.add_file("in", contents) }
+  collection.finish()
+}
+
+fn refusal(contents: Text) -> Text {
+  _ = read_all([contents]) catch e { return e.message }
+  "accepted"
+}
+
+test "a note finds its hike in another file" {
+  note = feature("Point", "[8,47]", `{"hike":"b","text":"Mud"}`)
+  hikes = read_all([note, file([hike_named("a"), hike_named("b")])])
+  expect hikes.map(hike => "{hike.name} {hike.notes.size}") == ["a 0", "b 1"]
+  expect hikes[1].notes[0].properties.text() == `{"hike":"b","text":"Mud"}`
+  expect not hikes[1].notes[0].has_height
+}
+
+test "a note needn't name the only hike in its file" {
+  note = feature("Point", "[8,47,900]", `{"text":"Mud"}`)
+  hikes = read_all([hike_named("a"), file([note, hike_named("b")])])
+  expect hikes.map(hike => hike.notes.size) == [0, 1]
+  expect refusal(file([note, hike_named("a"), hike_named("b")])).contains("properties.hike")
+}
+
+test "a track in one part is a line, and a repeated position counts once" {
+  track = feature("MultiLineString", "[[[8,47,1],[8,47,1],[8,47,2,99]]]", `{"name":"a"}`)
+  expect read_all([track])[0].line.map(point => point.height) == [1.0, 2.0]
+}
+
+test "a mistake is reported with its place" {
+  expect refusal(file([hike_at("[[8,47,1],[8,47.1]]")]))
+    == `in: "features[0].geometry.coordinates[1]": has no elevation`
+}
+
+test "bad input is refused" {
+  expect refusal(hike_at("[[8,47,1],[8,47,1]]")).contains("two different positions")
+  expect refusal(hike_at("[[181,47,1],[8,47,1]]")).contains("longitude")
+  expect refusal(hike_at("[[8,91,1],[8,47,1]]")).contains("latitude")
+  expect refusal(hike_at("[[8,47,-9999],[8,47,1]]")).contains("elevation from")
+  expect refusal(hike_at("[[8,47,1],[0,0,0]]")).contains("100 km")
+  expect refusal(feature("Polygon", "[]", "\{}")).contains("must be LineString")
+  expect refusal(feature("MultiLineString", "[[],[]]", "\{}")).contains("unbroken")
+  expect refusal(feature("Point", "[8,47]", `{"hike":"z"}`)).contains(`unknown hike "z"`)
+  expect refusal(file([hike_named("a"), hike_named("a")])).contains("earlier hike")
+  expect refusal(hike_named("")).contains("properties.name")
+  expect refusal(file([])) == "there are no hikes in the input"
+}
+
+test "a damaged file is read or refused, with no panic" (position: u16, new_byte: u8?) {
+  var input = file([hike_named("a"), feature("Point", "[8,47]", `{"hike":"a"}`)]).into_bytes()
+  index = Int(position) % input.size
+  if new_byte is some(byte) { input[index] = byte } else { input.truncate(index) }
+
+  var collection = Collection.new()
+  collection.add_file("in", input) catch BadInput(_) { return }
+  hikes = collection.finish() catch BadInput(_) { return }
+  expect hikes.all(hike => hike.line.size >= 2)
+}
