@@ -1,0 +1,69 @@
+// A spot is one point of the network, with all the points of drawn hikes that have moved to it.
+// Its claims hold however those points were chosen, so the code that chooses needs no proof.
+import ./geo { Point }
+import ./level { Level, Millimeters }
+
+// `tolerance` is how far a point may move on the map. Points whose heights differ by more than
+// `height_gap` are on different ground.
+pub data Limits { tolerance: F64, height_gap: F64 }
+
+// How far a point may move to a spot. This leaves a centimeter for rounding the output.
+pub fn Limits.reach(self) -> F64 { @tolerance - 0.01 }
+
+// A point of a drawn hike.
+pub data Sample { point: Point, level: Level }
+
+pub type Spot {
+  pub readonly point: Point,
+  pub readonly samples: List<Sample>,
+  reach: F64,
+  gap: Millimeters,
+  level: Level,
+}
+  // No point has moved out of reach.
+  claim every sample in @samples {
+    identical(sample.point, @point) or sample.point.distance(@point) <= @reach
+  }
+  // Points on different ground never meet.
+  claim every i in 0..@samples.size {
+    every j in 0..i { not @samples[j].level.is_apart(@samples[i].level, @gap) }
+  }
+  // `level` stands for all the samples, so that a newcomer needs only one test.
+  claim every sample in @samples { covers(@level, sample.level) }
+
+spec fn covers(whole: Level, part: Level) -> Bool { whole.join(part) == whole }
+
+pub fn Spot.new(sample: Sample, limits: Limits) -> Spot {
+  Spot {
+    point: sample.point,
+    samples: [sample],
+    reach: limits.reach(),
+    gap: level.millimeters(limits.height_gap),
+    level: sample.level,
+  }
+}
+
+pub fn Spot.accepts(self, sample: Sample) -> Bool {
+  sample.point.distance(@point) <= @reach and not @level.is_apart(sample.level, @gap)
+}
+
+// Returns false, and changes nothing, if the sample is too far away or on different ground.
+pub fn Spot.add(edit self, sample: Sample) -> Bool {
+  claim result == (old self).accepts(sample)
+  claim identical(@samples, if result { old @samples + [sample] } else { old @samples })
+
+  if not @accepts(sample) { return false }
+  @samples.push(sample)
+  @level = @level.join(sample.level)
+  true
+}
+
+// Returns one spot at `point` with the samples of both, or none if they can't all go there.
+pub fn Spot.merge(self, other: Spot, point: Point) -> Spot? {
+  claim if result is some(merged) { identical(merged.samples, @samples + other.samples) }
+
+  if @level.is_apart(other.level, @gap) or @gap != other.gap { return none }
+  samples = @samples + other.samples
+  if not samples.all(sample => sample.point.distance(point) <= @reach) { return none }
+  Spot { point, samples, reach: @reach, gap: @gap, level: @level.join(other.level) }
+}

@@ -1,0 +1,38 @@
+import ./sketch { at }
+
+const limits = Limits { tolerance: 10.0, height_gap: 4.0 }
+
+fn sample(east: F64, up: F64) -> Sample {
+  point = at(east, 0.0, up)
+  Sample { point, level: Level.at(point.height) }
+}
+
+test "a spot takes points up to the tolerance and the height gap" {
+  spot = Spot.new(sample(0.0, 0.0), limits)
+  expect spot.accepts(sample(9.98, 4.0)) and spot.accepts(sample(-9.98, -4.0))
+  expect not spot.accepts(sample(10.0, 0.0))
+  expect not spot.accepts(sample(0.0, 4.001)) and not spot.accepts(sample(0.0, -4.001))
+}
+
+test "a height in the middle doesn't join those above and below it" {
+  var spot = Spot.new(sample(0.0, 0.0), limits)
+  expect spot.add(sample(0.0, 3.0))
+  expect not spot.add(sample(0.0, -3.0))
+}
+
+test "the two sides of a crossing stay apart, even at one height" {
+  var upper = sample(0.0, 0.0), lower = sample(1.0, 0.0)
+  upper.level.keep_above(998_000)
+  lower.level.keep_below(998_000)
+  expect not Spot.new(upper, limits).accepts(lower)
+  expect Spot.new(upper, limits).accepts(upper)
+  expect Spot.new(lower, limits).merge(Spot.new(upper, limits), lower.point) is none
+}
+
+test "merging can't carry a point out of reach in two moves" {
+  var west = Spot.new(sample(0.0, 0.0), limits)
+  expect west.add(sample(-8.0, 0.0))
+  east = Spot.new(sample(8.0, 0.0), limits)
+  expect west.merge(east, east.point) is none
+  expect west.merge(east, west.point)?.samples.size == 3
+}
