@@ -1,0 +1,108 @@
+// Turns drawn lines into closely spaced samples, and marks where one line passes over another.
+import ./geo { Leg, Point }
+import ./grid { Grid }
+import ./level { Level, Millimeters }
+import ./spot { Limits, Sample }
+
+// `along` has each sample's distance from the start of the hike.
+pub data Track { samples: List<Sample>, along: List<F64> }
+
+// At this spacing, parallel lines find each other's samples up to 99% of the tolerance apart.
+pub fn sample_spacing(limits: Limits) -> F64 { limits.tolerance / 4.0 }
+
+pub fn sample_all(lines: [List<Point>], limits: Limits) -> List<Track> {
+  var tracks = lines.map(line => sample(line, limits))
+  mark_overpasses(edit tracks, limits)
+  tracks
+}
+
+fn sample(line: [Point], limits: Limits) -> Track {
+  points = geo.subdivide(line, sample_spacing(limits), limits.height_gap / 4.0)
+  var along: List<F64> = [0.0]
+  for i, leg in geo.legs(points) { along.push(along[i] + leg.length()) }
+  Track { samples: points.map(point => Sample { point, level: Level.at(point.height) }), along }
+}
+
+// Returns the distance walked between two samples, in either order.
+pub fn Track.walked(self, from: Int, to: Int) -> F64 { (@along[to] - @along[from]).abs() }
+
+fn Track.leg(self, start: Int) -> Leg {
+  Leg { start: @samples[start].point, end: @samples[start + 1].point }
+}
+
+// `start` is the number of the leg's first sample.
+data LegEntry { track: Int, start: Int, middle: Point }
+
+fn mark_overpasses(edit tracks: List<Track>, limits: Limits) {
+  spacing = sample_spacing(limits)
+  var earlier = Grid.new<LegEntry>(1.01 * spacing)
+  for track in 0..tracks.size {
+    for start in 0..tracks[track].samples.size - 1 {
+      leg = tracks[track].leg(start)
+      entry = LegEntry { track, start, middle: leg.at(0.5) }
+      earlier.each_near(entry.middle, other => {
+        // No leg climbs more than a quarter of the gap, so this quick test misses no overpass.
+        if other.middle.rise(entry.middle) < limits.height_gap / 2.0 { return }
+        (here, there) = leg.crossing(tracks[other.track].leg(other.start)) else return
+        if here.rise(there) <= limits.height_gap + 0.0005 { return }
+
+        divide = level.millimeters((here.height + there.height) / 2.0)
+        tracks[track].mark_crossing(start, here, divide, limits)
+        tracks[other.track].mark_crossing(other.start, there, divide, limits)
+      })
+
+      earlier.add(entry.middle, entry)
+    }
+  }
+}
+
+// Keeps the samples on both sides of a crossing above or below the height `divide`. The marks go on
+// for twice the tolerance, to cover every sample that could move to within the tolerance of it.
+fn Track.mark_crossing(
+  edit self,
+  start: Int,
+  crossing: Point,
+  divide: Millimeters,
+  limits: Limits,
+) {
+  is_upper = level.millimeters(crossing.height) > divide
+  for (first, direction) in [(start, -1), (start + 1, 1)] {
+    // At a switchback or a spiral, the line itself becomes the other side of the crossing. Marks
+    // that met there would keep a second hike from sharing the bend.
+    way_round = @way_round(first, direction, crossing, divide, limits)
+    reach = min(2.0 * limits.tolerance, (way_round else F64.infinity()) / 3.0)
+
+    var i = first
+    while 0 <= i < @samples.size and @walked(first, i) <= reach {
+      if is_upper {
+        @samples[i].level.keep_above(divide)
+      } else {
+        @samples[i].level.keep_below(divide)
+      }
+
+      i += direction
+    }
+  }
+}
+
+// If the track soon bends back past the crossing on the other side of `divide`, returns how far it
+// goes to get there.
+fn Track.way_round(
+  self,
+  first: Int,
+  direction: Int,
+  crossing: Point,
+  divide: Millimeters,
+  limits: Limits,
+) -> F64? {
+  is_upper = level.millimeters(crossing.height) > divide
+  var i = first
+  while 0 <= i < @samples.size and @walked(first, i) <= 6.0 * limits.tolerance {
+    distance = @samples[i].point.distance(crossing)
+    has_bent_back = distance <= limits.tolerance and @walked(first, i) > 2.0 * distance
+    if has_bent_back and (@samples[i].level.low > divide) != is_upper { return @walked(first, i) }
+    i += direction
+  }
+
+  none
+}

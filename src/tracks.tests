@@ -1,0 +1,30 @@
+import ./sketch { drawing, line }
+
+const limits = Limits { tolerance: 10.0, height_gap: 4.0 }
+
+fn tracks_of(drawings: [Str]) -> List<Track> {
+  sample_all(drawings.map(text => line(text)), limits)
+}
+
+// Returns the first and last samples that have such a mark.
+fn Track.marked(self, has_mark: fn(Level) -> Bool) -> Text {
+  points = @samples.filter(sample => has_mark(sample.level)).map(sample => sample.point)
+  drawing(points.first_items(1) + points.last_items(1))
+}
+
+test "a bridge marks both lines for twice the tolerance" {
+  tracks = tracks_of(["-49,0,6 49,0,6", "1,-48 1,50"])
+  expect tracks[0].marked(level => level.floor == 1_003_000) == "-20,0,6 22,0,6"
+  expect tracks[1].marked(level => level.ceiling == 1_003_000) == "1,-21 1,21"
+}
+
+test "lines that cross within the height gap, or don't cross, aren't marked" {
+  tracks = tracks_of(["-50,0 50,0", each("0,-50,4 0,50,4", "0,1,9 0,50,9")])
+  expect tracks.all(track => track.marked(level => level.floor is not none) == "")
+}
+
+test "a tight spiral is marked, but no sample is on both sides" {
+  samples = tracks_of(["-50,0 8,0 8,8,2 0,8,4 0,0,6 0,-50,6"])[0].samples
+  expect samples.any(sample => sample.level.floor is not none)
+  expect samples.all(sample => sample.level.floor is none or sample.level.ceiling is none)
+}
