@@ -1,0 +1,48 @@
+// The network while hikes are being added to it: closely spaced spots, and the links between them.
+import ./geo { Leg, Point }
+import ./grid { Grid }
+import ./spot { Limits, Sample, Spot }
+
+pub type Draft {
+  pub readonly limits: Limits,
+  pub readonly spots: List<Spot> = [],
+  pub readonly links: List<List<Int>> = [],
+  grid: Grid<Int>,
+}
+
+pub fn Draft.new(limits: Limits) -> Draft {
+  Draft { limits, grid: Grid.new<Int>(limits.tolerance) }
+}
+
+// Visits the number of each spot that the sample could move to.
+pub fn Draft.each_accepting(self, sample: Sample, visit: fn(Int)) {
+  @grid.each_near(sample.point, spot => if @spots[spot].accepts(sample) { visit(spot) })
+}
+
+// Returns the point nearest to `target` on the links that meet at a spot.
+pub fn Draft.nearest_around(self, spot: Int, target: Point) -> Point {
+  start = @spots[spot].point
+  feet = @links[spot].map(next => Leg { start, end: @spots[next].point }.nearest(target))
+  feet.min_by(foot => foot.distance(target)) else start
+}
+
+// Moves the sample to the wanted spot, and makes that the walk's next. The sample gets a new spot
+// if none is wanted, or if the wanted one no longer accepts it.
+pub fn Draft.extend(edit self, edit walk: List<Int>, sample: Sample, wanted: Int?) {
+  spot = if wanted is some(known) and @spots[known].add(sample) { known } else { @add_spot(sample) }
+  if walk.last() is some(previous) {
+    if previous == spot { return }
+    @links[previous].push_unique(spot)
+    @links[spot].push_unique(previous)
+  }
+
+  walk.push(spot)
+}
+
+fn Draft.add_spot(edit self, sample: Sample) -> Int {
+  number = @spots.size
+  @spots.push(Spot.new(sample, @limits))
+  @links.push([])
+  @grid.add(sample.point, number)
+  number
+}

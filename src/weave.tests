@@ -1,0 +1,50 @@
+import ./layout
+import ./sketch { drawing, line }
+
+const limits = Limits { tolerance: 10.0, height_gap: 4.0 }
+
+// Draws each hike's route, with a bar between segments. A segment that has been seen before is
+// shown as its number, with a minus sign if it's walked backward.
+fn routes(drawings: [Str]) -> List<Text> {
+  woven = weave(drawings.map(text => line(text)), limits)
+  cut = layout.cut(woven.walks, woven.spots.size)
+  var seen = 0
+  cut.routes.map(route => {
+    steps = route.map(step => {
+      if step.segment < seen {
+        return "{if step.is_reversed { "-" } else { "+" }}{step.segment}"
+      }
+
+      seen += 1
+      drawing(geo.simplify(cut.segments[step.segment].map(spot => woven.spots[spot].point)))
+    })
+
+    steps.join(" | ")
+  })
+}
+
+test "lines within the tolerance share the earlier one, in either direction" {
+  expect routes(["0,0 200,0", "0,9 90,-6 200,3", "200,-4 0,-4"]) == ["0,0 200,0", "+0", "-0"]
+}
+
+test "lines beyond the tolerance, or at different heights, stay apart" {
+  other = each("0,11 200,11", "0,0,5 200,0,5")
+  expect routes(["0,0 200,0", other]) == ["0,0 200,0", other]
+}
+
+test "nearness isn't passed on from one line to the next" {
+  expect routes(["0,0 200,0", "0,8 200,8", "0,16 200,16"]) == ["0,0 200,0", "+0", "0,16 200,16"]
+}
+
+test "a bridge gets no junction" {
+  expect routes(["-50,0 50,0", "0,-50,5 0,50,5"]) == ["-50,0 50,0", "0,-50,5 0,50,5"]
+}
+
+test "a second hike follows a zigzag without cutting across it" {
+  zigzag = "0,0 40,2,4 0,4,8 40,6,12"
+  expect routes([zigzag, "0,3 40,5,4 0,7,8 40,9,12"]) == [zigzag, "+0"]
+}
+
+test "a hike shorter than the tolerance still has a segment" {
+  expect routes(["0,0 100,0", "1,1 0,1"])[1] != ""
+}
