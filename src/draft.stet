@@ -19,12 +19,21 @@ pub fn Draft.each_accepting(self, sample: Sample, visit: fn(Int)) {
   @grid.each_near(sample.point, spot => if @spots[spot].accepts(sample) { visit(spot) })
 }
 
-// Returns the point nearest to `target` on the links that meet at a spot.
-pub fn Draft.nearest_around(self, spot: Int, target: Point) -> Point {
+// Follows the trail from a spot for as long as that leads closer to `target`, and returns the
+// closest point that it finds.
+pub fn Draft.nearest_along(self, from: Int, target: Point) -> Point {
+  var spot = from
+  while @links[spot].first_where(next => @distance(next, target) < @distance(spot, target))
+      is some(closer) {
+    spot = closer
+  }
+
   start = @spots[spot].point
   feet = @links[spot].map(next => Leg { start, end: @spots[next].point }.nearest(target))
   feet.min_by(foot => foot.distance(target)) else start
 }
+
+pub fn Draft.distance(self, spot: Int, target: Point) -> F64 { @spots[spot].point.distance(target) }
 
 // Moves the sample to the wanted spot, and makes that the walk's next. The sample gets a new spot
 // if none is wanted, or if the wanted one no longer accepts it.

@@ -4,8 +4,10 @@
 // trail. Following a known trail costs less than half as much, and a new junction costs as much as
 // one tolerance, so lines that merely brush past each other don't share a segment.
 import ./draft { Draft }
-import ./geo { Point }
 import ./tracks { Track }
+
+// The cost of each meter of known trail, which only makes the shorter of two equal ways win.
+const wander_rate = 0.001
 
 // A sample and the spot that it goes to, which is none on new trail. A sample has several stops if
 // the trail's spots are closer together than the hike's samples.
@@ -27,8 +29,16 @@ type Search {
   open: Heap<State> = Heap(),
 }
 
-// Returns the stops for the samples `first..end`, carrying on from the end of `walk`.
-pub fn plan(draft: Draft, track: Track, walk: [Int], first: Int, end: Int) -> List<Stop> {
+// Returns the stops for the samples `first..end`, carrying on from the end of `walk`. The samples
+// in `kept_off` always get new trail.
+pub fn plan(
+  draft: Draft,
+  track: Track,
+  walk: [Int],
+  first: Int,
+  end: Int,
+  kept_off: Set<Int>,
+) -> List<Stop> {
   require first < end
 
   var search = Search { draft, track }
@@ -40,7 +50,8 @@ pub fn plan(draft: Draft, track: Track, walk: [Int], first: Int, end: Int) -> Li
   var previous_start = 0
   for sample in first..end {
     start = search.settled.size
-    search.rate_spots(sample)
+    search.rates.clear()
+    if not kept_off.has(sample) { search.rate_spots(sample) }
     if start == 0 { search.begin(sample) } else { search.advance(sample, previous_start) }
     search.settle()
     previous_start = start
@@ -52,15 +63,11 @@ pub fn plan(draft: Draft, track: Track, walk: [Int], first: Int, end: Int) -> Li
 fn Search.rate_spots(edit self, index: Int) {
   sample = @track.samples[index]
   limits = @draft.limits
-  var rates = Map<Int, F64>()
   @draft.each_accepting(sample, spot => {
     point = @draft.spots[spot].point
-    rates[spot] = 0.01
-      + 0.3 * point.distance(sample.point) / limits.tolerance
+    @rates[spot] = 0.3 * point.distance(sample.point) / limits.tolerance
       + 0.1 * point.rise(sample.point) / limits.height_gap
   })
-
-  @rates = rates
 }
 
 // The cost of joining, leaving, stopping or turning back at a spot.
@@ -73,22 +80,23 @@ fn Search.exit_cost(self, state: State) -> F64 {
   state.cost + if state.stop.spot is some(spot) { @junction_cost(spot) } else { 0.0 }
 }
 
-fn Search.point(self, stop: Stop) -> Point {
-  if stop.spot is some(spot) { @draft.spots[spot].point } else { @track.samples[stop.sample].point }
+// How far a stop's sample has to move. A link between old and new trail costs that much extra.
+fn Search.offset(self, stop: Stop) -> F64 {
+  @draft.distance(stop.spot else return 0.0, @track.samples[stop.sample].point)
 }
 
 fn Search.begin(edit self, sample: Int) {
   @reach(State { stop: Stop { sample, spot: none }, came_from: none, cost: 0.0, parent: none })
   for spot, rate in copy @rates {
-    cost = @junction_cost(spot) + rate * @draft.limits.tolerance
-    @reach(State { stop: Stop { sample, spot }, came_from: none, cost, parent: none })
+    stop = Stop { sample, spot }
+    cost = @junction_cost(spot) + rate * @offset(stop)
+    @reach(State { stop, came_from: none, cost, parent: none })
   }
 }
 
 // Moves on to `sample` from each state of the sample before, which start at `previous_start`.
 fn Search.advance(edit self, sample: Int, previous_start: Int) {
   walked = @track.walked(sample - 1, sample)
-  here = @track.samples[sample].point
   var new_trail = State {
     stop: Stop { sample, spot: none },
     came_from: none,
@@ -98,29 +106,29 @@ fn Search.advance(edit self, sample: Int, previous_start: Int) {
 
   for parent in previous_start..@settled.size {
     state = @settled[parent]
-    cost = @exit_cost(state) + @point(state.stop).distance(here)
+    cost = @exit_cost(state) + @offset(state.stop) + walked
     if cost < new_trail.cost { new_trail = State { ..new_trail, cost, parent } }
 
     spot = state.stop.spot else {
-      @join_trails(parent, sample)
+      @join_trails(parent, sample, walked)
       continue
     }
 
     @follow_links(parent, sample, walked)
     if @rates.get(spot) is some(rate) {
       stop = Stop { sample, spot }
-      @reach(State { ..state, stop, cost: state.cost + rate * walked / 2.0, parent })
+      @reach(State { ..state, stop, cost: state.cost + rate * walked, parent })
     }
   }
 
   @reach(new_trail)
 }
 
-fn Search.join_trails(edit self, parent: Int, sample: Int) {
+fn Search.join_trails(edit self, parent: Int, sample: Int, walked: F64) {
   state = @settled[parent]
   for spot in @rates.keys() {
     stop = Stop { sample, spot }
-    cost = state.cost + @junction_cost(spot) + @point(state.stop).distance(@point(stop))
+    cost = state.cost + @junction_cost(spot) + @offset(stop) + walked
     @reach(State { stop, came_from: none, cost, parent })
   }
 }
@@ -132,9 +140,14 @@ fn Search.follow_links(edit self, parent: Int, sample: Int, walked: F64) {
   for next in @draft.links[spot] {
     rate = @rates.get(next) else continue
     stop = Stop { sample, spot: next }
-    length = @point(state.stop).distance(@point(stop))
+    length = @draft.distance(spot, @draft.spots[next].point)
     cost = if state.came_from == next { @exit_cost(state) } else { state.cost }
-    @reach(State { stop, came_from: spot, cost: cost + rate * (walked + length) / 2.0, parent })
+    @reach(State {
+      stop,
+      came_from: spot,
+      cost: cost + rate * walked + wander_rate * length,
+      parent,
+    })
   }
 }
 

@@ -1,7 +1,8 @@
 // Lays the hikes into one network, each along the trails of those before it where it can.
 import ./draft { Draft }
+import ./forks
 import ./geo { Point }
-import ./matching
+import ./matching { Stop }
 import ./spot { Limits, Spot }
 import ./tracks { Track }
 
@@ -16,7 +17,7 @@ pub fn weave(lines: [List<Point>], limits: Limits) -> Weave {
 
 fn lay(edit draft: Draft, track: Track) -> List<Int> {
   var walk = List<Int>()
-  for stop in matching.plan(draft, track, walk, 0, track.samples.size) {
+  for stop in plan(draft, track, walk, 0, track.samples.size) {
     draft.extend(edit walk, track.samples[stop.sample], stop.spot)
   }
 
@@ -27,4 +28,12 @@ fn lay(edit draft: Draft, track: Track) -> List<Int> {
   }
 
   walk
+}
+
+// The first search finds which trails the hike follows, and the second fits it to them between the
+// places where it really joins and leaves them.
+fn plan(draft: Draft, track: Track, walk: [Int], first: Int, end: Int) -> List<Stop> {
+  rough = matching.plan(draft, track, walk, first, end, Set())
+  passing = forks.passing_samples(draft, track, rough)
+  if passing.is_empty() { rough } else { matching.plan(draft, track, walk, first, end, passing) }
 }

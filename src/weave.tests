@@ -48,3 +48,19 @@ test "a second hike follows a zigzag without cutting across it" {
 test "a hike shorter than the tolerance still has a segment" {
   expect routes(["0,0 100,0", "1,1 0,1"])[1] != ""
 }
+
+test "a fork is where the lines part, whatever their angle" {
+  branch = each("100,100", "200,40", "30,-60")
+  expect routes(["0,0 100,0 200,0", "0,0 100,0 {branch}"])
+    == ["0,0 100,0 | 100,0 200,0", "+0 | 100,0 {branch}"]
+  expect routes(["0,0 100,0 200,0", "{branch} 100,0 0,0"])[1] == "{branch} 100,0 | -0"
+}
+
+test "a detour leaves the trail and comes back to it" {
+  expect routes(["0,0 100,0 200,0 300,0", "0,0 100,0 150,40 200,0 300,0"])
+    == ["0,0 100,0 | 100,0 200,0 | 200,0 300,0", "+0 | 100,0 150,40 200,0 | +2"]
+}
+
+test "a ramp that ends up above a trail leaves it at its foot" {
+  expect routes(["0,0 100,0 300,0", "0,0 100,0 160,0,6 300,0,6"])[1] == "+0 | 100,0 160,0,6 300,0,6"
+}
