@@ -3,8 +3,12 @@ import ./draft { Draft }
 import ./forks
 import ./geo { Point }
 import ./matching { Stop }
+import ./returns
 import ./spot { Limits, Spot }
 import ./tracks { Track }
+
+// A piece is planned with this many tolerances of what follows, so that its end suits the next.
+const look_ahead = 12.0
 
 // Each walk has the numbers of the spots that one hike passes.
 pub data Weave { spots: List<Spot>, walks: List<List<Int>> }
@@ -16,9 +20,18 @@ pub fn weave(lines: [List<Point>], limits: Limits) -> Weave {
 }
 
 fn lay(edit draft: Draft, track: Track) -> List<Int> {
-  var walk = List<Int>()
-  for stop in plan(draft, track, walk, 0, track.samples.size) {
-    draft.extend(edit walk, track.samples[stop.sample], stop.spot)
+  var walk = List<Int>(), first = 0
+  while first < track.samples.size {
+    last = returns.piece_end(track, first, draft.limits)
+    ahead = track.along[last] + look_ahead * draft.limits.tolerance
+    end = track.along.partition_point(along => along <= ahead)
+    for stop in plan(draft, track, walk, first, end) {
+      if stop.sample <= last {
+        draft.extend(edit walk, track.samples[stop.sample], stop.spot)
+      }
+    }
+
+    first = last + 1
   }
 
   // A tiny hike can fit in one spot, but a route needs a segment.

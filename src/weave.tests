@@ -64,3 +64,35 @@ test "a detour leaves the trail and comes back to it" {
 test "a ramp that ends up above a trail leaves it at its foot" {
   expect routes(["0,0 100,0 300,0", "0,0 100,0 160,0,6 300,0,6"])[1] == "+0 | 100,0 160,0,6 300,0,6"
 }
+
+test "the way back shares the way out" {
+  expect routes([each("0,0 200,0,20 0,0", "0,0 200,0,20 190,4,19 0,4")]) == ["0,0 200,0,20 | -0"]
+}
+
+test "a side trip is walked twice, and so is the stem of a loop" {
+  expect routes(["0,0 100,0 100,30 100,0 200,0"]) == ["0,0 100,0 | 100,0 100,30 | -1 | 100,0 200,0"]
+  expect routes(["0,0 100,0 200,0 150,90 100,0 0,0"])
+    == ["0,0 100,0 | 100,0 200,0 150,90 100,0 | -0"]
+}
+
+test "a second lap goes the same way round" {
+  expect routes(["0,0 90,0 90,90 0,0 90,0 90,90 0,0"]) == ["0,0 90,0 90,90 0,0 | +0"]
+}
+
+test "turning back on another hike's trail cuts it at the turn" {
+  expect routes(["0,0 100,0 200,0", "0,2 100,2 0,2"]) == ["0,0 100,0 | 100,0 200,0", "+0 | -0"]
+}
+
+test "switchbacks aren't mistaken for turning back" {
+  climb = each(
+    "0,0 60,2,6 0,4,12 60,6,18",
+    "0,0 100,0,5 100,4,5 0,4,10 0,8,10 100,8,15",
+    "0,0 12,2,2 0,4,4 12,6,6 0,8,8",
+  )
+  expect routes([climb]) == [climb]
+}
+
+test "switchbacks that are climbed and then descended are one segment" {
+  expect routes(["0,0 60,2,6 0,4,12 60,6,18 0,4,12 60,2,6 0,0"])
+    == ["0,0 60,2,6 0,4,12 60,6,18 | -0"]
+}
