@@ -5,7 +5,7 @@ import ./matching { Stop }
 import ./tracks { Track }
 
 // Lines are parting if their offset grows faster than this, which is an angle of about 9 degrees.
-const parting_rate = 0.15
+pub const parting_rate = 0.15
 
 // A meter of height counts as this much offset, so that the arms of a switchback are parting even
 // where they're parallel on the map.

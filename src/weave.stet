@@ -2,21 +2,23 @@
 import ./draft { Draft }
 import ./forks
 import ./geo { Point }
+import ./junctions
 import ./matching { Stop }
+import ./mesh { Mesh }
 import ./returns
-import ./spot { Limits, Spot }
+import ./spot { Limits }
 import ./tracks { Track }
 
 // A piece is planned with this many tolerances of what follows, so that its end suits the next.
 const look_ahead = 12.0
 
-// Each walk has the numbers of the spots that one hike passes.
-pub data Weave { spots: List<Spot>, walks: List<List<Int>> }
-
-pub fn weave(lines: [List<Point>], limits: Limits) -> Weave {
+pub fn weave(lines: [List<Point>], limits: Limits) -> Mesh {
   var draft = Draft.new(limits), walks = List<List<Int>>()
   for track in tracks.sample_all(lines, limits) { walks.push(lay(edit draft, track)) }
-  Weave { spots: draft.spots, walks }
+
+  var woven = Mesh.new(draft.spots, walks)
+  junctions.join_contacts(edit woven, limits)
+  woven
 }
 
 fn lay(edit draft: Draft, track: Track) -> List<Int> {

@@ -96,3 +96,42 @@ test "switchbacks that are climbed and then descended are one segment" {
   expect routes(["0,0 60,2,6 0,4,12 60,6,18 0,4,12 60,2,6 0,0"])
     == ["0,0 60,2,6 0,4,12 60,6,18 | -0"]
 }
+
+test "lines that cross at one height get one junction, right at the crossing" {
+  (start, end) = each(("0,-51", "0,51"), ("-41,-41", "41,41"), ("-90,-30", "90,30"))
+  expect routes(["-101,0 104,0", "{start} {end}"])
+    == ["-101,0 0,0 | 0,0 104,0", "{start} 0,0 | 0,0 {end}"]
+}
+
+test "a hike that crosses itself gets a junction only at one height" {
+  expect routes(["-50,0 50,0 50,50 0,50 0,-50"])
+    == ["-50,0 0,0 | 0,0 50,0 50,50 0,50 0,0 | 0,0 0,-50"]
+  over = "-50,0 50,0 50,50 0,50,6 0,-50,6"
+  expect routes([over]) == [over]
+}
+
+test "a hike that stops short of a trail is led on to it, whichever came first" {
+  expect routes(["-50,0 50,0", "1,60 1,7"]) == ["-50,0 1,0 | 1,0 50,0", "1,60 1,0"]
+  expect routes(["1,60 1,7", "-50,0 50,0"]) == ["1,60 1,0", "-50,0 1,0 | 1,0 50,0"]
+}
+
+test "a round trip that nearly closes becomes a loop" {
+  expect routes(["0,0 90,0 90,90 0,90 0,6"]) == ["0,0 90,0 90,90 0,90 0,0"]
+}
+
+test "hikes that touch at a summit get a junction" {
+  expect routes(["-50,-50 0,0 50,-50", "-50,50 0,0 50,50"])
+    == ["-50,-50 0,0 | 0,0 50,-50", "-50,50 0,0 | 0,0 50,50"]
+}
+
+test "a steep bridge gets no junction where it comes near the height of the path below" {
+  bridge = "-40,0,17 40,0,-7"
+  path = each("0,-50 0,50", "-40,-20 40,20", "0,-50 0,0 2,3,2")
+  expect routes([bridge, path]) == [bridge, path]
+  expect routes([path, bridge]) == [path, bridge]
+}
+
+test "a line at a height in between doesn't join a bridge to the path below" {
+  found = routes(["-50,-50,3 50,50,3", "-50,0 50,0", "0,-50,6 0,50,6"])
+  expect found[1].contains("|") != found[2].contains("|")
+}
