@@ -1,8 +1,9 @@
 // Adds the junctions that laying the hikes leaves out: where trails cross or touch without running
-// together, and where one stops just short of another.
+// together, and where one stops just short of another. Then merges junctions that are really one.
 import ./forks
 import ./geo { Leg, Point }
 import ./grid { Grid }
+import ./layout
 import ./mesh { Mesh }
 import ./returns
 import ./spot { Limits }
@@ -83,3 +84,24 @@ fn meeting_places(mesh: Mesh, earlier: Int, later: Int) -> List<Point> {
 fn legs_at(mesh: Mesh, spot: Int) -> List<Leg> {
   mesh.links[spot].map(next => Leg { start: mesh.point(spot), end: mesh.point(next) })
 }
+
+// Shrinks each segment that's no longer than the tolerance to a point, if its hikes can all move
+// there. That tidies overshot ends, scattered trailheads and crossings of three or more trails.
+pub fn collapse_short_segments(edit mesh: Mesh, limits: Limits) {
+  loop {
+    segments = layout.cut(mesh.walks, mesh.spots.size).segments
+    short = segments.filter(spots => length(mesh, spots) <= limits.tolerance)
+    var has_changed = false
+    for spots in short.sorted_by(spots => length(mesh, spots)) {
+      // The busier end stays where it is, or else the one that was drawn first.
+      ends = [spots[0], spots[spots.size - 1]].sorted_by(end => (-mesh.links[end].size, end))
+      places = (ends + [spots[spots.size / 2]]).map(spot => mesh.point(mesh.current(spot)))
+      if mesh.merge(spots, places) { has_changed = true }
+    }
+
+    if not has_changed { return }
+    mesh.renumber()
+  }
+}
+
+fn length(mesh: Mesh, spots: [Int]) -> F64 { geo.length(spots.map(spot => mesh.point(spot))) }

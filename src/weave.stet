@@ -18,6 +18,7 @@ pub fn weave(lines: [List<Point>], limits: Limits) -> Mesh {
 
   var woven = Mesh.new(draft.spots, walks)
   junctions.join_contacts(edit woven, limits)
+  junctions.collapse_short_segments(edit woven, limits)
   woven
 }
 

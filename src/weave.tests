@@ -135,3 +135,19 @@ test "a line at a height in between doesn't join a bridge to the path below" {
   found = routes(["-50,-50,3 50,50,3", "-50,0 50,0", "0,-50,6 0,50,6"])
   expect found[1].contains("|") != found[2].contains("|")
 }
+
+test "an end that overshoots a trail is trimmed" {
+  expect routes(["-50,0 50,0", "1,60 1,-7"]) == ["-50,0 1,0 | 1,0 50,0", "1,60 1,0"]
+  expect routes(["1,60 1,-7", "-50,0 50,0"]) == ["1,60 1,0", "-50,0 1,0 | 1,0 50,0"]
+}
+
+test "three trails that nearly cross at one place get one junction" {
+  found = routes(["-50,0 50,0", "0,-50 0,50", "-47,-50 53,50"])
+  expect found.map(route => route.count("|")) == [1, 1, 1]
+}
+
+test "hikes that start near each other share a trailhead" {
+  expect routes(["0,0 100,0", "6,2 100,0", "-5,1 100,0"]) == ["0,0 100,0", "+0", "+0"]
+}
+
+test "a short hike of its own isn't collapsed" { expect routes(["0,0 6,0"]) == ["0,0 6,0"] }
