@@ -115,25 +115,18 @@ pub fn subdivide(line: [Point], max_length: F64, max_rise: F64 = F64.infinity())
 }
 
 // Drops the points that lie within a millimeter of a straight leg, such as those that `subdivide`
-// added. This is the Douglas-Peucker algorithm.
+// added. This is the Douglas-Peucker algorithm, with the plain corners found first for speed.
 pub fn simplify(line: [Point]) -> List<Point> {
   if line.size <= 2 { return copy line }
 
   var kept: List<Point> = [line[0]], start = 0, ends: List<Int> = [line.size - 1]
-  while ends.last() is some(end) {
-    leg = Leg { start: line[start], end: line[end] }
-    var worst: Int? = none, worst_error = 0.001
-    for i in start + 1..end {
-      foot = leg.nearest(line[i], height_weight: 1.0)
-      error = foot.distance(line[i]).hypot(foot.rise(line[i]))
-      if error > worst_error {
-        worst = i
-        worst_error = error
-      }
-    }
+  for i in reverse 1..line.size - 1 {
+    if worst_corner(line[i - 1..i + 2]) is not none { ends.push(i) }
+  }
 
-    if worst is some(corner) {
-      ends.push(corner)
+  while ends.last() is some(end) {
+    if worst_corner(line[start..end + 1]) is some(corner) {
+      ends.push(start + corner)
     } else {
       kept.push(line[end])
       start = end
@@ -142,4 +135,20 @@ pub fn simplify(line: [Point]) -> List<Point> {
   }
 
   kept
+}
+
+// Returns the point that's farthest from the straight way between the line's ends, unless they're
+// all within a millimeter. Each is compared with the way that's left, so turning back is a corner.
+fn worst_corner(line: [Point]) -> Int? {
+  var worst: Int? = none, worst_error = 0.001, foot = line[0]
+  for i in 1..line.size - 1 {
+    foot = Leg { start: foot, end: line[line.size - 1] }.nearest(line[i], height_weight: 1.0)
+    error = foot.distance(line[i]).hypot(foot.rise(line[i]))
+    if error > worst_error {
+      worst = i
+      worst_error = error
+    }
+  }
+
+  worst
 }

@@ -44,3 +44,7 @@ test "simplifying undoes subdividing" {
     line(each("0,0 90,0 90,70,5 90,90", "0,0 50,0 20,0", "0,0 9,0 0,9 0,0", "0,0 60000,70000"))
   expect simplify(subdivide(drawn, 7.0)) == drawn
 }
+
+test "simplifying keeps a stretch that doubles back along a straight line" {
+  expect drawing(simplify(line("0,0 10,0 18,0 12,0 4,0 20,0"))) == "0,0 18,0 4,0 20,0"
+}
