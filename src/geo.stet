@@ -31,6 +31,12 @@ pub fn Point.coordinates(self) -> [F64; 3] {
   [longitude.round_to(8) + 0.0, latitude.round_to(8) + 0.0, @height.round_to(3) + 0.0]
 }
 
+// Returns the point that a reader of `coordinates` will get.
+pub fn Point.rounded(self) -> Point {
+  [longitude, latitude, height] = @coordinates()
+  Point.from_degrees(longitude, latitude, height)
+}
+
 // Returns the distance on the map, which ignores heights.
 pub fn Point.distance(self, other: Point) -> F64 { (@ground - other.ground).length() }
 

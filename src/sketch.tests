@@ -1,5 +1,7 @@
 // Helpers that let tests draw in meters east, north and up from a place in the Alps.
+import json
 import ./geo { Point }
+import ./hikes { Hike }
 
 pub fn at(east: F64, north: F64, up: F64 = 0.0) -> Point {
   Point.from_degrees(8.0 + east / 76_056.0, 47.0 + north / 111_170.8, 1000.0 + up)
@@ -24,4 +26,8 @@ pub fn drawing(points: [Point]) -> Text {
   })
 
   words.join(" ")
+}
+
+pub fn hike(line: [Point]) -> Hike {
+  Hike { name: "hike", line, properties: json.RawJson.read_json("\{}") else panic("it's JSON") }
 }

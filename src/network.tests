@@ -1,0 +1,107 @@
+import random
+import ./sketch { at, drawing, hike, line }
+
+const limits = Limits { tolerance: 10.0, height_gap: 4.0 }
+
+test "a fork has numbered junctions, and each segment knows its hikes" {
+  network = build([hike(line("0,0 100,0 200,0")), hike(line("100,90 100,3 0,3"))], limits)
+  expect drawing(network.junctions) == "0,0 100,0 200,0 100,90"
+  expect network.segments.map(segment => "{segment.start}-{segment.end} {segment.hikes}")
+    == ["0-1 [0, 1]", "1-2 [0]", "3-1 [1]"]
+  expect network.routes.map(route => route.shift.largest.to_fixed(1)) == ["0.0", "3.0"]
+}
+
+test "hikes are merged at a pole and across the 180th meridian" {
+  latitude = each(-16.8, 89.9999, 90.0)
+  across = [
+    Point.from_degrees(179.999, latitude - 0.001, 5.0),
+    Point.from_degrees(-179.999, latitude, 5.0),
+  ]
+  network = build([hike(across), hike(across.reversed())], limits)
+  expect network.segments.size == 1 and network.routes[1].steps[0].is_reversed
+}
+
+// Returns the junctions that a route passes, and checks that it has no gap.
+fn Network.junctions_on(self, route: Route) -> List<Int> {
+  var passed = List<Int>()
+  for step in route.steps {
+    segment = @segments[step.segment]
+    (from, to) = if step.is_reversed {
+      (segment.end, segment.start)
+    } else {
+      (segment.start, segment.end)
+    }
+
+    expect segment.line[0] == @junctions[segment.start]
+    expect segment.line.last() == @junctions[segment.end]
+    if passed.is_empty() { passed.push(from) }
+    expect passed.last() == from
+    passed.push(to)
+  }
+
+  passed
+}
+
+fn distance_to(points: [Point], target: Point) -> F64 {
+  geo.legs(points).map(leg => leg.nearest(target).distance(target)).min() else panic("no legs")
+}
+
+// Checks the spec's guarantees in the slow and obvious way.
+fn expect_guarantees(lines: [List<Point>], network: Network, tolerance: F64) {
+  for number, route in network.routes {
+    expect network.junctions_on(route).size >= 2
+    drawn = lines[number]
+    walked = trace_route(network.segments, route.steps)
+    expect drawn[0].distance(walked[0]) <= tolerance
+    expect drawn[drawn.size - 1].distance(walked[walked.size - 1]) <= tolerance
+    expect drawn.all(point => distance_to(walked, point) <= tolerance)
+    expect walked.all(point => distance_to(drawn, point) <= tolerance)
+  }
+
+  for segment in 0..network.segments.size {
+    expect network.routes.any(route => route.steps.any(step => step.segment == segment))
+  }
+}
+
+data Corner {
+  east: Int where 0 <= it <= 60,
+  north: Int where 0 <= it <= 60,
+  up: Int where 0 <= it <= 9,
+}
+
+fn Corner.point(self) -> Point { at(F64(@east), F64(@north), F64(@up)) }
+
+test "any tangle of scribbles keeps the guarantees" (
+  scribbles: List<[Corner; 5]>,
+  is_coarse: Bool,
+) {
+  tolerance = if is_coarse { 25.0 } else { 6.0 }
+  lines = scribbles.first_items(6).map(corners => copy corners.map(corner => corner.point())[..])
+  network = build(lines.map(points => hike(points)), Limits { tolerance, height_gap: 4.0 })
+  expect_guarantees(lines, network, tolerance)
+}
+
+test "straight hikes that cross at different heights share no junction there" (seed: u32) {
+  var rng = random.new(seed), lines = List<List<Point>>()
+  for _ in 0..5 {
+    var corners = List<Point>()
+    for _ in 0..2 {
+      corners.push(at(80.0 * rng.float(), 80.0 * rng.float(), 20.0 * rng.float()))
+    }
+
+    lines.push(corners)
+  }
+
+  network = build(lines.map(points => hike(points)), limits)
+  expect_guarantees(lines, network, 10.0)
+  for a in 0..5 {
+    for b in 0..a {
+      (here, there) = geo.legs(lines[a])[0].crossing(geo.legs(lines[b])[0]) else continue
+      if here.rise(there) <= 4.001 { continue }
+      for junction in network.junctions_on(network.routes[a]) {
+        is_shared = network.junctions_on(network.routes[b]).has(junction)
+        expect not is_shared or network.junctions[junction].distance(here) > 10.0
+      }
+    }
+  }
+}
