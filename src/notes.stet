@@ -1,0 +1,37 @@
+// Moves a member's note to the nearest segment of its own hike.
+import ./geo { Point }
+import ./hikes { Note }
+import ./layout { Step }
+import ./network { Segment }
+
+pub data Placement { segment: Int, point: Point }
+
+// If several segments are equally near, the note goes to the one that's walked first.
+pub fn place(note: Note, steps: [Step], segments: [Segment]) -> Placement {
+  claim any step in steps { step.segment == result.segment }
+  claim identical(result.point, nearest_point(note, segments[result.segment].line))
+  claim every step in steps {
+    separation(note, result.point)
+      <= separation(note, nearest_point(note, segments[step.segment].line))
+  }
+
+  nearest = steps.min_by(step => separation(note, nearest_point(note, segments[step.segment].line)))
+  segment = nearest?.segment else panic("a route has a segment")
+  Placement { segment, point: nearest_point(note, segments[segment].line) }
+}
+
+// A note's elevation counts if it has one, so that a note on a bridge stays off the path below.
+fn height_weight(note: Note) -> F64 {
+  if note.has_height { 1.0 } else { 0.0 }
+}
+
+// Returns the distance in whole millimeters, so that rounding doesn't decide a tie.
+fn separation(note: Note, point: Point) -> Int {
+  meters = note.point.distance(point).hypot(height_weight(note) * note.point.rise(point))
+  (meters * 1000.0).round().to_int() else panic("both points are on the earth")
+}
+
+fn nearest_point(note: Note, line: [Point]) -> Point {
+  feet = geo.legs(line).map(leg => leg.nearest(note.point, height_weight(note)))
+  feet.min_by(foot => separation(note, foot)) else panic("a segment has a leg")
+}

@@ -1,0 +1,29 @@
+import ./sketch { drawing, hike, line }
+import ./spot { Limits }
+
+// Returns the segment and the point that a note on the first hike goes to.
+fn placed(drawings: [Str], position: Str) -> Text {
+  drawn = drawings.map(text => hike(line(text)))
+  built = network.build(drawn, Limits { tolerance: 10.0, height_gap: 4.0 })
+  has_height = position.count(",") == 2
+  note = Note { point: line(position)[0], has_height, properties: drawn[0].properties }
+  placement = place(note, built.routes[0].steps, built.segments)
+  "{placement.segment}: {drawing([placement.point])}"
+}
+
+test "a note goes to its own hike, even if another is nearer" {
+  fork = ["0,0 100,0 200,0", "0,0 100,0 100,100"]
+  expect placed(fork, "105,60") == "1: 105,0"
+  expect placed(fork, "40,-3") == "0: 40,0"
+  expect placed(fork, "900,0") == "1: 200,0"
+}
+
+test "a note at a junction goes to the segment that's walked first" {
+  expect placed(["0,0 100,0 200,0", "100,0 100,100"], "100,0") == "0: 100,0"
+}
+
+test "a note's elevation chooses between a bridge and the path below" {
+  over = ["-50,0 50,0 50,50 0,50,6 0,-50,6"]
+  expect placed(over, "2,1,6") == "0: 0,1,6"
+  expect placed(over, "2,1") == "0: 2,0"
+}
