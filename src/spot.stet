@@ -59,11 +59,12 @@ pub fn Spot.add(edit self, sample: Sample) -> Bool {
 }
 
 // Returns one spot at `point` with the samples of both, or none if they can't all go there.
-pub fn Spot.merge(self, other: Spot, point: Point) -> Spot? {
-  claim if result is some(merged) { identical(merged.samples, @samples + other.samples) }
+pub fn Spot.merge(take self, other: Spot, point: Point) -> Spot? {
+  claim if result is some(merged) { identical(merged.samples, old @samples + other.samples) }
 
   if @level.is_apart(other.level, @gap) or @gap != other.gap { return none }
-  samples = @samples + other.samples
+  var samples = take @samples
+  samples.extend(other.samples)
   if not samples.all(sample => sample.point.distance(point) <= @reach) { return none }
   Spot { point, samples, reach: @reach, gap: @gap, level: @level.join(other.level) }
 }
