@@ -1,23 +1,85 @@
 // These tests run the real main on a simulated machine.
-import server/scenarios { CommandResult, run_command }
+import system { FakeDisk }
+import server/scenarios { CommandResult, check_concurrent, read_file, run_command, write_file }
 
-const one_hike = `{"type":"Feature","properties":{"name":"Lake"},"geometry":{"type":"LineString","coordinates":[[8,47,900],[8.001,47,910]]}}`
+const lake = `{"type":"Feature","properties":{"name":"Lake","by":"Ann"},"geometry":{"type":"LineString","coordinates":[[8,47,900],[8.001,47,910],[8.002,47,910]]}}`
+const peak = `{"type":"Feature","properties":{"name":"Peak"},"geometry":{"type":"LineString","coordinates":[[8.001,47.001,950],[8.001,47.00003,910],[8,47.00003,900]]}}`
+const note = `{"type":"Feature","properties":{"hike":"Peak","text":"View"},"geometry":{"type":"Point","coordinates":[8.0015,47.001]}}`
+
+const expected_network: Str = embed "../test/golden/network.geojson"
+const expected_routes: Str = embed "../test/golden/routes.json"
 
 fn with_tool(scene: fn()) {
-  scenarios.run(main, autostart: false, files: [("in", one_hike), ("bad", "[]")], scene)
+  files: List<(Str, [u8])> = [("lake", lake), ("peak", peak), ("note", note), ("bad", "[]")]
+  scenarios.run(main, autostart: false, files: files, scene)
 }
 
-test "each hike is listed with its length" with scenarios {
+test "the network and the routes are written" with scenarios {
   with_tool(() => {
-    expect run_command("in") == CommandResult { stdout: "\"Lake\": 76 m\n" }
+    expect run_command("lake peak note -o map").exit_code == 0
+    expect read_file("map/network.geojson") == expected_network
+    expect read_file("map/routes.json") == expected_routes
   })
 }
 
-test "input that can't be used exits with 1, and a wrong command line with 2" with scenarios {
+test "the tolerance and the height gap can be set" with scenarios {
   with_tool(() => {
-    expect run_command("x")
+    write_file(
+      "high",
+      lake
+        .replace("Lake", "High")
+        .replace(",90", ",91")
+        .replace(",910],[8.002,47,910]", ",920],[8.002,47,920]"),
+    )
+    for (arguments, is_shared) in [
+      ("lake peak", true),
+      ("lake peak --tolerance 2.5", false),
+      ("lake high", false),
+      ("lake high --height-gap 12", true),
+    ] {
+      expect run_command("{arguments} -o map").exit_code == 0
+      expect read_file("map/network.geojson")?.contains(`"hikes":["Lake",`) == is_shared
+    }
+  })
+}
+
+test "bad input exits with 1, a wrong command line with 2, and a failed save with 3"
+    with scenarios {
+  with_tool(() => {
+    expect run_command("x -o map")
       == CommandResult { exit_code: 1, stderr: "trailnet: \"x\": no such file or folder\n" }
-    expect run_command("bad").exit_code == 1
-    expect run_command("").exit_code == 2
+    expect run_command("lake bad -o map").exit_code == 1
+    expect read_file("map/network.geojson") is none
+    for arguments in ["-o map", "lake", "lake -o map -t 0", "lake -o map -t nan"] {
+      expect run_command(arguments).exit_code == 2
+    }
+
+    expect run_command("lake -o peak").exit_code == 3
   })
+}
+
+test "an input is never overwritten" with scenarios {
+  with_tool(() => {
+    write_file("map/network.geojson", lake)
+    expect run_command("map/network.geojson -o map").exit_code == 1
+    expect read_file("map/network.geojson") == lake
+  })
+}
+
+test "two runs at once act as if one ran after the other" with scenarios {
+  with_tool(() => check_concurrent("lake -o map", "peak lake -o map"))
+}
+
+fn outputs_saying(contents: Text) -> List<OutputFile> {
+  ["network", "routes"].map(name => OutputFile { name, contents })
+}
+
+test "a power cut never leaves files from two runs"
+    with Fs, Disk, FileInfo, FileControl = FakeDisk.new() {
+  save(outputs_saying("old"), "map", [])
+  Disk.power_loss_after = each(0..30)
+  save(outputs_saying("new"), "map", []) catch _ {}
+  Disk.restart(each(0..10))
+  network = io.read("map/network")
+  expect not io.exists("map/routes") or io.read("map/routes") == network
 }
