@@ -7,7 +7,7 @@ const max_leg_length = 100_000.0
 pub const min_height = -1000.0
 pub const max_height = 10_000.0
 
-// `properties` are passed on just as the member wrote them.
+// `properties` are passed on as the member wrote them, but on one line.
 pub data Note { point: Point, has_height: Bool, properties: json.RawJson }
 
 pub data Hike { name: Text, line: List<Point>, properties: json.RawJson, notes: List<Note> = [] }
@@ -86,7 +86,7 @@ fn read_hike(feature: json.Node) -> Hike {
   }
 
   properties = feature.at("properties")
-  Hike { name: properties.at("name").text(min: 1), line, properties: properties.raw() }
+  Hike { name: properties.at("name").text(min: 1), line, properties: compact(properties) }
 }
 
 fn read_line(positions: json.Node) -> List<Point> {
@@ -116,7 +116,7 @@ fn read_note(feature: json.Node) -> Note {
   Note {
     point: read_point(position),
     has_height: position.item(2).has_value(),
-    properties: feature.at("properties").raw(),
+    properties: compact(feature.at("properties")),
   }
 }
 
@@ -135,4 +135,8 @@ fn read_point(position: json.Node) -> Point {
   }
 
   Point.from_degrees(longitude, latitude, height)
+}
+
+fn compact(value: json.Node) -> json.RawJson {
+  json.RawJson.read_json(value.json()) else panic("what json writes is JSON")
 }

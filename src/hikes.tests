@@ -73,3 +73,9 @@ test "a damaged file is read or refused, with no panic" (position: u16, new_byte
   hikes = collection.finish() catch BadInput(_) { return }
   expect hikes.all(hike => hike.line.size >= 2)
 }
+
+test "properties are kept whole, on one line" {
+  properties = "\{\n  \"name\": \"a b\",\n  \"id\": 12345678901234567890\n}"
+  hikes = read_all([feature("LineString", "[[8,47,1],[8,47,2]]", properties)])
+  expect hikes[0].properties.text() == `{"name":"a b","id":12345678901234567890}`
+}

@@ -6,12 +6,13 @@ import ./documents
 import ./hikes { BadInput, Hike }
 import ./network
 import ./notes
+import ./report
 import ./spot { Limits }
 
 // Remodels separately drawn hikes as one network of junctions and shared trail segments.
 data Options {
   files: Files,              // GeoJSON files of hikes and notes
-  out: cli.File,             // the folder for the network and the routes
+  out: cli.File,             // the folder for the network, the routes and the report
   tolerance: Meters = 10.0,  // how far a point may move on the map
   height_gap: Meters = 4.0,  // lines farther apart in height than this are never joined
 }
@@ -52,6 +53,7 @@ fn remodel(drawn: [Hike], limits: Limits) -> List<OutputFile> {
       contents: documents.network_geojson(drawn, built, placements),
     },
     OutputFile { name: "routes.json", contents: documents.routes_json(drawn, built) },
+    OutputFile { name: "report.txt", contents: report.text(drawn, built, placements, limits) },
   ]
 }
 

@@ -8,6 +8,7 @@ const note = `{"type":"Feature","properties":{"hike":"Peak","text":"View"},"geom
 
 const expected_network: Str = embed "../test/golden/network.geojson"
 const expected_routes: Str = embed "../test/golden/routes.json"
+const expected_report: Str = embed "../test/golden/report.txt"
 
 fn with_tool(scene: fn()) {
   files: List<(Str, [u8])> = [("lake", lake), ("peak", peak), ("note", note), ("bad", "[]")]
@@ -19,6 +20,13 @@ test "the network and the routes are written" with scenarios {
     expect run_command("lake peak note -o map").exit_code == 0
     expect read_file("map/network.geojson") == expected_network
     expect read_file("map/routes.json") == expected_routes
+  })
+}
+
+test "the report has each hike's shift, and the notes that moved far" with scenarios {
+  with_tool(() => {
+    expect run_command("lake peak note -o map") == CommandResult {}
+    expect read_file("map/report.txt") == expected_report
   })
 }
 
