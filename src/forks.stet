@@ -11,6 +11,9 @@ pub const parting_rate = 0.15
 // where they're parallel on the map.
 const height_weight = 3.0
 
+// How far a sample is from the trail that it follows.
+data Offset { sample: Int, meters: F64 }
+
 // Returns the samples at which the hike is only approaching or leaving the trail that it follows.
 pub fn passing_samples(draft: Draft, track: Track, stops: [Stop]) -> Set<Int> {
   var passing = Set<Int>(), start = 0
@@ -20,27 +23,55 @@ pub fn passing_samples(draft: Draft, track: Track, stops: [Stop]) -> Set<Int> {
     is_leaving = start < stops.size
     if run[0].spot is none or not (is_joining or is_leaving) { continue }
 
-    first = run[0].sample
-    last = run[run.size - 1].sample
-    joins_at = if is_joining { parting_sample(draft, track, run, first) } else { first }
-    leaves_at = if is_leaving { parting_sample(draft, track, run, last) } else { last }
-    for sample in first..=last {
-      // Lines that approach and then part at once have nothing to share.
-      if joins_at == leaves_at or not (joins_at <= sample <= leaves_at) { passing.add(sample) }
+    offsets = run.map(stop => offset(draft, track, stop))
+    shared = shared_samples(track, offsets, is_joining, is_leaving)
+    for stop in run {
+      is_shared = shared is some((first, last)) and first <= stop.sample <= last
+      if not is_shared { passing.add(stop.sample) }
     }
   }
 
   passing
 }
 
-// Returns the sample from which the hike parts from the trail on its way to the sample `edge`. This
-// goes by the whole way there, so a wobble doesn't mislead it.
-fn parting_sample(draft: Draft, track: Track, run: [Stop], edge: Int) -> Int {
-  parting = run.min_by(stop => {
-    point = track.samples[stop.sample].point
-    foot = draft.nearest_along(stop.spot else panic("the run is on a known trail"), point)
-    offset = foot.distance(point).hypot(height_weight * foot.rise(point))
-    offset + parting_rate * track.walked(stop.sample, edge)
+fn offset(draft: Draft, track: Track, stop: Stop) -> Offset {
+  point = track.samples[stop.sample].point
+  foot = draft.nearest_along(stop.spot else panic("the run is on a known trail"), point)
+  Offset {
+    sample: stop.sample,
+    meters: foot.distance(point).hypot(height_weight * foot.rise(point)),
+  }
+}
+
+// Returns the first and last samples at which the lines run together, or none if they approach and
+// then part at once.
+fn shared_samples(
+  track: Track,
+  offsets: [Offset],
+  is_joining: Bool,
+  is_leaving: Bool,
+) -> (Int, Int)? {
+  start = offsets[0].sample
+  end = offsets[offsets.size - 1].sample
+  first = if is_joining { parting_sample(track, offsets, start, 0.0) } else { start }
+  last = if is_leaving { parting_sample(track, offsets, end, 0.0) } else { end }
+  if first >= last { return none }
+
+  // Lines haven't parted while they're as close as they usually are along the way.
+  usual =
+    offsets.filter(offset => first <= offset.sample <= last).sorted_by(offset => offset.meters)
+  wobble = usual[usual.size * 9 / 10].meters
+  (
+    if is_joining { parting_sample(track, offsets, start, wobble) } else { start },
+    if is_leaving { parting_sample(track, offsets, end, wobble) } else { end },
+  )
+}
+
+// Returns the sample from which the hike parts from the trail on its way to the sample `edge`.
+// Offsets up to `wobble` count as equal.
+fn parting_sample(track: Track, offsets: [Offset], edge: Int, wobble: F64) -> Int {
+  parting = offsets.min_by(offset => {
+    max(offset.meters, wobble) + parting_rate * track.walked(offset.sample, edge)
   })
 
   parting?.sample else panic("a run has a stop")

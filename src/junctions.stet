@@ -53,7 +53,7 @@ fn is_closest(mesh: Mesh, contact: Contact) -> Bool {
 // Spots that the trails already connect within this distance need no junction. They're on the two
 // sides of one bend, one switchback or one narrow fork.
 fn fair_way_round(mesh: Mesh, a: Int, b: Int, limits: Limits) -> F64 {
-  bend = 3.0 * limits.tolerance
+  bend = returns.longest_bend(limits)
   switchback = min(mesh.point(a).rise(mesh.point(b)), limits.height_gap) / returns.switchback_grade
   if is_dead_end(mesh, a) or is_dead_end(mesh, b) { return bend + switchback }
   bend + switchback + 2.0 * mesh.point(a).distance(mesh.point(b)) / forks.parting_rate
@@ -85,23 +85,30 @@ fn legs_at(mesh: Mesh, spot: Int) -> List<Leg> {
   mesh.links[spot].map(next => Leg { start: mesh.point(spot), end: mesh.point(next) })
 }
 
-// Shrinks each segment that's no longer than the tolerance to a point, if its hikes can all move
-// there. That tidies overshot ends, scattered trailheads and crossings of three or more trails.
+// Shrinks each short segment to a point, if its hikes can all move there. That tidies overshot
+// ends, scattered trailheads and crossings of three or more trails.
 pub fn collapse_short_segments(edit mesh: Mesh, limits: Limits) {
   loop {
     segments = layout.cut(mesh.walks, mesh.spots.size).segments
-    short = segments.filter(spots => length(mesh, spots) <= limits.tolerance)
+    short = segments.filter(spots => is_short(mesh, spots, limits))
     var has_changed = false
     for spots in short.sorted_by(spots => length(mesh, spots)) {
-      // The busier end stays where it is, or else the one that was drawn first.
+      // The busier end stays where it is if it can, or else the one that was drawn first.
       ends = [spots[0], spots[spots.size - 1]].sorted_by(end => (-mesh.links[end].size, end))
-      places = (ends + [spots[spots.size / 2]]).map(spot => mesh.point(mesh.current(spot)))
+      var places = (ends + spots).map(spot => mesh.point(mesh.current(spot)))
+      places.insert(2, Leg { start: places[0], end: places[1] }.at(0.5))
       if mesh.merge(spots, places) { has_changed = true }
     }
 
     if not has_changed { return }
     mesh.renumber()
   }
+}
+
+// A short segment has its ends within the tolerance of each other, and at most a bend between them.
+fn is_short(mesh: Mesh, spots: [Int], limits: Limits) -> Bool {
+  mesh.point(spots[0]).distance(mesh.point(spots[spots.size - 1])) <= limits.tolerance
+    and length(mesh, spots) <= returns.longest_bend(limits)
 }
 
 fn length(mesh: Mesh, spots: [Int]) -> F64 { geo.length(spots.map(spot => mesh.point(spot))) }

@@ -8,6 +8,10 @@ import ./tracks { Track }
 // switchback. One that retraces its steps comes back at the height it left.
 pub const switchback_grade = 1.0 / 30.0
 
+// A walk that's back near itself within this distance has just gone round a bend. That's also too
+// short a climb to tell from errors in the heights.
+pub fn longest_bend(limits: Limits) -> F64 { 3.0 * limits.tolerance }
+
 // Returns the last sample of the longest piece from `first` on that doesn't retrace itself. That's
 // the point where the hike turns back, or the far side of a loop.
 pub fn piece_end(track: Track, first: Int, limits: Limits) -> Int {
@@ -35,8 +39,7 @@ fn is_retracing(track: Track, earlier: Int, later: Int, limits: Limits) -> Bool 
   before = track.samples[earlier].point
   now = track.samples[later].point
 
-  // Any less is just a bend, or too short a climb to tell from errors in the heights.
-  walked >= 3.0 * limits.tolerance
+  walked > longest_bend(limits)
     and before.distance(now) <= limits.tolerance
     and before.rise(now) <= min(limits.height_gap, walked * switchback_grade)
 }

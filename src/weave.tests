@@ -151,3 +151,15 @@ test "hikes that start near each other share a trailhead" {
 }
 
 test "a short hike of its own isn't collapsed" { expect routes(["0,0 6,0"]) == ["0,0 6,0"] }
+
+test "lines that wobble around each other share the trail up to their fork" {
+  found = routes(["0,0 200,0 200,-90", "0,4 50,-4 100,4 150,-4 180,0 200,4 200,90"])
+
+  // The last 3 m are a little farther apart than the lines usually are.
+  expect found[0] == "0,0 197,0 | 197,0 200,0 200,-90"
+}
+
+test "a kink between two trailheads is collapsed" {
+  expect routes(["-90,0 0,0 7,3 1,5", "1,5 1,90", "0,0 0,-90"]).map(route => route.count("|"))
+    == [0, 0, 0]
+}
