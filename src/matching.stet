@@ -2,7 +2,7 @@
 //
 // This is a shortest-path search over pairs of a sample and a spot. Costs are in meters of new
 // trail. Following a known trail costs less than half as much, and a new junction costs as much as
-// one tolerance, so lines that merely brush past each other don't share a segment.
+// half the tolerance, so lines that merely brush past each other don't share a segment.
 import ./draft { Draft }
 import ./tracks { Track }
 
@@ -72,7 +72,7 @@ fn Search.rate_spots(edit self, index: Int) {
 
 // The cost of joining, leaving, stopping or turning back at a spot.
 fn Search.junction_cost(self, spot: Int) -> F64 {
-  if @draft.links[spot].size == 2 { @draft.limits.tolerance } else { 0.0 }
+  if @draft.links[spot].size == 2 { @draft.limits.tolerance / 2.0 } else { 0.0 }
 }
 
 // The cost of a state so far, and of leaving its trail there.

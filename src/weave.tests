@@ -163,3 +163,7 @@ test "a kink between two trailheads is collapsed" {
   expect routes(["-90,0 0,0 7,3 1,5", "1,5 1,90", "0,0 0,-90"]).map(route => route.count("|"))
     == [0, 0, 0]
 }
+
+test "a shared stretch that's just longer than the tolerance is stored once" {
+  expect routes(["-80,0 0,0 13,0 80,0", "0,60 0,0 13,0 13,-60"])[1] == "0,60 0,0 | +1 | 13,0 13,-60"
+}
