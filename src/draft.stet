@@ -14,9 +14,13 @@ pub fn Draft.new(limits: Limits) -> Draft {
   Draft { limits, grid: Grid.new<Int>(limits.tolerance) }
 }
 
-// Visits the number of each spot that the sample could move to.
-pub fn Draft.each_accepting(self, sample: Sample, visit: fn(Int)) {
-  @grid.each_near(sample.point, spot => if @spots[spot].accepts(sample) { visit(spot) })
+// Visits the number of each spot that the sample and its companions could move to.
+pub fn Draft.each_accepting(self, sample: Sample, companions: [Sample], visit: fn(Int)) {
+  @grid.each_near(sample.point, spot => if @accepts(spot, sample, companions) { visit(spot) })
+}
+
+fn Draft.accepts(self, spot: Int, sample: Sample, companions: [Sample]) -> Bool {
+  @spots[spot].accepts(sample) and companions.all(other => @spots[spot].accepts(other))
 }
 
 // Follows the trail from a spot for as long as that leads closer to `target`, and returns the
@@ -37,8 +41,25 @@ pub fn Draft.distance(self, spot: Int, target: Point) -> F64 { @spots[spot].poin
 
 // Moves the sample to the wanted spot, and makes that the walk's next. The sample gets a new spot
 // if none is wanted, or if the wanted one no longer accepts it.
-pub fn Draft.extend(edit self, edit walk: List<Int>, sample: Sample, wanted: Int?) {
-  spot = if wanted is some(known) and @spots[known].add(sample) { known } else { @add_spot(sample) }
+pub fn Draft.extend(
+  edit self,
+  edit walk: List<Int>,
+  sample: Sample,
+  companions: [Sample],
+  wanted: Int?,
+) {
+  spot = if wanted is some(known)
+      and @accepts(known, sample, companions)
+      and @spots[known].add(sample) {
+    known
+  } else {
+    @add_spot(sample)
+  }
+
+  for other in companions {
+    if not @spots[spot].add(other) { panic("the samples of a rest fit in one spot") }
+  }
+
   if walk.last() is some(previous) {
     if previous == spot { return }
     @links[previous].push_unique(spot)

@@ -63,7 +63,7 @@ pub fn plan(
 fn Search.rate_spots(edit self, index: Int) {
   sample = @track.samples[index]
   limits = @draft.limits
-  @draft.each_accepting(sample, spot => {
+  @draft.each_accepting(sample, @track.companions(index), spot => {
     point = @draft.spots[spot].point
     @rates[spot] = 0.3 * point.distance(sample.point) / limits.tolerance
       + 0.1 * point.rise(sample.point) / limits.height_gap

@@ -34,7 +34,8 @@ pub fn piece_end(track: Track, first: Int, limits: Limits) -> Int {
   track.samples.size - 1
 }
 
-fn is_retracing(track: Track, earlier: Int, later: Int, limits: Limits) -> Bool {
+// Whether the hike is back where it was at the earlier sample, and not above or below it.
+pub fn is_retracing(track: Track, earlier: Int, later: Int, limits: Limits) -> Bool {
   walked = track.walked(earlier, later)
   before = track.samples[earlier].point
   now = track.samples[later].point

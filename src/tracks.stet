@@ -4,8 +4,20 @@ import ./grid { Grid }
 import ./level { Level, Millimeters }
 import ./spot { Limits, Sample }
 
-// `along` has each sample's distance from the start of the hike.
-pub data Track { samples: List<Sample>, along: List<F64> }
+// `along` has each sample's distance from the start of the hike. A sample where the hiker rested
+// stands for others too, which are in `rests` and have to move to the same spot.
+pub data Track { samples: List<Sample>, along: List<F64>, rests: Map<Int, List<Sample>> = Map() }
+
+pub fn Track.new(take samples: List<Sample>) -> Track {
+  var along: List<F64> = [0.0]
+  for i in 1..samples.size {
+    along.push(along[i - 1] + samples[i - 1].point.distance(samples[i].point))
+  }
+
+  Track { samples, along }
+}
+
+pub fn Track.companions(self, sample: Int) -> [Sample] { @rests.get(sample) else [] }
 
 // At this spacing, parallel lines find each other's samples up to 99% of the tolerance apart.
 pub fn sample_spacing(limits: Limits) -> F64 { limits.tolerance / 4.0 }
@@ -18,9 +30,7 @@ pub fn sample_all(lines: [List<Point>], limits: Limits) -> List<Track> {
 
 fn sample(line: [Point], limits: Limits) -> Track {
   points = geo.subdivide(line, sample_spacing(limits), limits.height_gap / 4.0)
-  var along: List<F64> = [0.0]
-  for i, leg in geo.legs(points) { along.push(along[i] + leg.length()) }
-  Track { samples: points.map(point => Sample { point, level: Level.at(point.height) }), along }
+  Track.new(points.map(point => Sample { point, level: Level.at(point.height) }))
 }
 
 // Returns the distance walked between two samples, in either order.

@@ -5,6 +5,7 @@ import ./geo { Point }
 import ./junctions
 import ./matching { Stop }
 import ./mesh { Mesh }
+import ./rests
 import ./returns
 import ./spot { Limits }
 import ./tracks { Track }
@@ -14,7 +15,9 @@ const look_ahead = 12.0
 
 pub fn weave(lines: [List<Point>], limits: Limits) -> Mesh {
   var draft = Draft.new(limits), walks = List<List<Int>>()
-  for track in tracks.sample_all(lines, limits) { walks.push(lay(edit draft, track)) }
+  for track in tracks.sample_all(lines, limits) {
+    walks.push(lay(edit draft, rests.gather(track, limits)))
+  }
 
   var woven = Mesh.new(draft.spots, walks)
   junctions.join_contacts(edit woven, limits)
@@ -29,9 +32,8 @@ fn lay(edit draft: Draft, track: Track) -> List<Int> {
     ahead = track.along[last] + look_ahead * draft.limits.tolerance
     end = track.along.partition_point(along => along <= ahead)
     for stop in plan(draft, track, walk, first, end) {
-      if stop.sample <= last {
-        draft.extend(edit walk, track.samples[stop.sample], stop.spot)
-      }
+      if stop.sample > last { break }
+      draft.extend(edit walk, track.samples[stop.sample], track.companions(stop.sample), stop.spot)
     }
 
     first = last + 1
@@ -40,7 +42,7 @@ fn lay(edit draft: Draft, track: Track) -> List<Int> {
   // A tiny hike can fit in one spot, but a route needs a segment.
   if walk.size == 1 {
     walk.clear()
-    for sample in track.samples { draft.extend(edit walk, sample, none) }
+    for i, sample in track.samples { draft.extend(edit walk, sample, track.companions(i), none) }
   }
 
   walk

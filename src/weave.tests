@@ -167,3 +167,9 @@ test "a kink between two trailheads is collapsed" {
 test "a shared stretch that's just longer than the tolerance is stored once" {
   expect routes(["-80,0 0,0 13,0 80,0", "0,60 0,0 13,0 13,-60"])[1] == "0,60 0,0 | +1 | 13,0 13,-60"
 }
+
+test "jitter during a rest adds neither trail nor junctions" {
+  rest = "52,2 48,-2 50,0 47,2 53,-1 50,3 ".repeat(40)
+  found = routes(["0,0 50,0 {rest} 50,0 100,0", "100,3 50,0 {rest} 0,3"])
+  expect geo.length(line(found[0])) < 102.0 and found[1] == "-0"
+}
