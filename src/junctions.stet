@@ -15,9 +15,10 @@ pub fn join_contacts(edit mesh: Mesh, limits: Limits) {
   for contact in find_contacts(mesh, limits).sorted_by(contact => contact.distance) {
     earlier = mesh.current(contact.earlier)
     later = mesh.current(contact.later)
+    if mesh.spots[earlier].is_on_other_ground(mesh.spots[later]) { continue }
     if mesh.is_connected(earlier, later, fair_way_round(mesh, earlier, later, limits)) { continue }
 
-    // The spots refuse to merge at a bridge.
+    // If every place would take some hike beyond the tolerance, the trails stay apart.
     _ = mesh.merge([earlier, later], meeting_places(mesh, earlier, later))
   }
 

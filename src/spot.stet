@@ -58,11 +58,13 @@ pub fn Spot.add(edit self, sample: Sample) -> Bool {
   true
 }
 
+pub fn Spot.is_on_other_ground(self, other: Spot) -> Bool { @level.is_apart(other.level, @gap) }
+
 // Returns one spot at `point` with the samples of both, or none if they can't all go there.
 pub fn Spot.merge(take self, other: Spot, point: Point) -> Spot? {
   claim if result is some(merged) { identical(merged.samples, old @samples + other.samples) }
 
-  if @level.is_apart(other.level, @gap) or @gap != other.gap { return none }
+  if @is_on_other_ground(other) or @gap != other.gap { return none }
   var samples = take @samples
   samples.extend(other.samples)
   if not samples.all(sample => sample.point.distance(point) <= @reach) { return none }
