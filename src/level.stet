@@ -31,7 +31,9 @@ fn Level.is_above(self, other: Level, gap: Millimeters) -> Bool {
 pub fn Level.is_apart(self, other: Level, gap: Millimeters) -> Bool {
   // Clearly different heights are always apart, and so are the two sides of a crossing.
   claim if @low - other.high > gap and @low <= @high and other.low <= other.high { result }
+  claim if other.low - @high > gap and @low <= @high and other.low <= other.high { result }
   claim if @floor is not none and @floor == other.ceiling { result }
+  claim if @ceiling is not none and @ceiling == other.floor { result }
 
   @is_above(other, gap) or other.is_above(self, gap)
 }

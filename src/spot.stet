@@ -34,6 +34,9 @@ pub type Spot {
 spec fn covers(whole: Level, part: Level) -> Bool { whole.join(part) == whole }
 
 pub fn Spot.new(sample: Sample, limits: Limits) -> Spot {
+  claim identical(result.reach, limits.reach())
+    and result.gap == level.millimeters(limits.height_gap)
+
   Spot {
     point: sample.point,
     samples: [sample],
@@ -51,6 +54,7 @@ pub fn Spot.accepts(self, sample: Sample) -> Bool {
 pub fn Spot.add(edit self, sample: Sample) -> Bool {
   claim result == (old self).accepts(sample)
   claim identical(@samples, if result { old @samples + [sample] } else { old @samples })
+  claim identical(@reach, old @reach) and @gap == old @gap
 
   if not @accepts(sample) { return false }
   @samples.push(sample)
@@ -63,6 +67,9 @@ pub fn Spot.is_on_other_ground(self, other: Spot) -> Bool { @level.is_apart(othe
 // Returns one spot at `point` with the samples of both, or none if they can't all go there.
 pub fn Spot.merge(take self, other: Spot, point: Point) -> Spot? {
   claim if result is some(merged) { identical(merged.samples, old @samples + other.samples) }
+  claim if result is some(merged) {
+    identical(merged.reach, old @reach) and merged.gap == old @gap
+  }
 
   if @is_on_other_ground(other) or @gap != other.gap { return none }
   var samples = take @samples
