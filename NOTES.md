@@ -9,7 +9,21 @@
 ## Rules that must always hold
 1. My hike is still one unbroken walk, in the direction that I drew it, with every stretch that I walk twice.
 2. No point of my hike has moved farther than the tolerance.
-3. The map never offers a turn from a bridge onto the path below it, or across a switchback.
+3. The map never offers a turn between lines at clearly different heights, such as a bridge and the path below it.
 4. Every segment on the map belongs to some hike.
 5. A trail that several of us drew is on the map once, with a junction where we part.
 6. My notes are all kept, each on the nearest segment of my own hike.
+
+## Other rules
+- A junction is wherever trails fork, cross or stop, and wherever a hike starts, ends or turns back.
+- Lines that cross at clearly different heights stay apart for twice the tolerance along each, even if a slope brings their heights together. Where one soon bends back to the other's side, as in a spiral, it's a third of the way round.
+- A walk that comes back past itself after climbing at 1 in 30 or more is a switchback, and its arms stay apart. If it's flatter, it's the same trail walked twice.
+- Lines share a segment only if they run together for more than about the tolerance, and longer if they're far apart. Lines that approach at more than about 9 degrees share from where they meet, not from where they come within the tolerance.
+- Trails that cross, touch or end within the tolerance of each other at one height get a junction, unless they're already connected a short way round, or joining them would move some hike too far.
+- A segment of up to three tolerances, whose ends are within the tolerance of each other, shrinks to one junction if all its hikes can move there. A whole hike never shrinks to a point.
+- Jitter in one place, as when a recording runs during a rest, becomes one point.
+- The largest shift keeps the order of the walk (it's the Fréchet distance). The mean shift is from the drawn line to the route, along the drawn line. Lengths ignore climbing.
+- A note's elevation, if it has one, counts in finding its nearest segment. In a tie, the segment that's walked first wins.
+- The tolerance and the height gap are from 1 to 1000 m. Elevations are from -1000 to 10,000 m, and a hike's consecutive positions at most 100 km apart, to catch typing errors and devices' markers for "unknown".
+- A MultiLineString counts as a hike only if it has one part. One bad feature refuses the whole run, and nothing is written.
+- Ids are given afresh in each run. An interrupted run may leave the routes or the report missing, but never beside another run's network. An input is never overwritten.
