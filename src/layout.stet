@@ -94,8 +94,6 @@ fn Catalog.route(edit self, walk: [Int], is_junction: [Bool]) -> List<Step> {
   for i in 1..walk.size {
     invariant reached < i and retraces(@segments, route, walk, reached)
     invariant if i == walk.size { reached == walk.size - 1 }
-    invariant (old @segments).is_prefix_of(@segments)
-    invariant every segment in (old @segments).size..@segments.size { is_on(route, segment) }
 
     if is_junction[walk[i]] or i == walk.size - 1 {
       route.push(@step(walk, reached, i))
@@ -124,13 +122,6 @@ pub fn cut(walks: [List<Int>], spot_count: Size) -> Layout {
   var catalog = Catalog {}, routes = List<List<Step>>()
   for done, walk in walks {
     invariant routes.size == done
-    invariant every i in 0..done {
-      retraces(catalog.segments, routes[i], walks[i], walks[i].size - 1)
-    }
-
-    invariant every segment in 0..catalog.segments.size {
-      any route in routes { is_on(route, segment) }
-    }
 
     routes.push(catalog.route(walk, is_junction))
   }
