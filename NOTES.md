@@ -8,7 +8,7 @@
 
 ## Rules that must always hold
 1. My hike is still one unbroken walk, in the direction that I drew it, with every stretch that I walk twice.
-2. No point of my hike has moved farther than the tolerance.
+2. No point of my hike has moved farther than the tolerance, or up or down by more than the height gap.
 3. The map never offers a turn between lines at clearly different heights, such as a bridge and the path below it.
 4. Every segment on the map belongs to some hike.
 5. A trail that several of us drew is on the map once, with a junction where we part.

@@ -52,6 +52,11 @@ pub fn Level.join(self, other: Level) -> Level {
   joined
 }
 
+// Returns the height nearest to `wanted` that's within the gap of all the level's points.
+pub fn Level.nearest_height(self, wanted: F64, gap: Millimeters) -> F64 {
+  min(max(wanted, F64(@high - gap) / 1000.0), F64(@low + gap) / 1000.0)
+}
+
 pub fn Level.keep_above(edit self, floor: Millimeters) { @floor = max(@floor else floor, floor) }
 
 pub fn Level.keep_below(edit self, ceiling: Millimeters) {

@@ -1,4 +1,5 @@
 import random
+import ./guarantees { build_checked, junctions_on }
 import ./sketch { at, drawing, hike, line }
 
 const limits = Limits { tolerance: 10.0, height_gap: 4.0 }
@@ -21,46 +22,8 @@ test "hikes are merged at a pole and across the 180th meridian" {
   expect network.segments.size == 1 and network.routes[1].steps[0].is_reversed
 }
 
-// Returns the junctions that a route passes, and checks that it has no gap.
-fn Network.junctions_on(self, route: Route) -> List<Int> {
-  var passed = List<Int>()
-  for step in route.steps {
-    segment = @segments[step.segment]
-    (from, to) = if step.is_reversed {
-      (segment.end, segment.start)
-    } else {
-      (segment.start, segment.end)
-    }
-
-    expect segment.line[0] == @junctions[segment.start]
-    expect segment.line.last() == @junctions[segment.end]
-    if passed.is_empty() { passed.push(from) }
-    expect passed.last() == from
-    passed.push(to)
-  }
-
-  passed
-}
-
-fn distance_to(points: [Point], target: Point) -> F64 {
-  geo.legs(points).map(leg => leg.nearest(target).distance(target)).min() else panic("no legs")
-}
-
-// Checks the spec's guarantees in the slow and obvious way.
-fn expect_guarantees(lines: [List<Point>], network: Network, tolerance: F64) {
-  for number, route in network.routes {
-    expect network.junctions_on(route).size >= 2
-    drawn = lines[number]
-    walked = trace_route(network.segments, route.steps)
-    expect drawn[0].distance(walked[0]) <= tolerance
-    expect drawn[drawn.size - 1].distance(walked[walked.size - 1]) <= tolerance
-    expect drawn.all(point => distance_to(walked, point) <= tolerance)
-    expect walked.all(point => distance_to(drawn, point) <= tolerance)
-  }
-
-  for segment in 0..network.segments.size {
-    expect network.routes.any(route => route.steps.any(step => step.segment == segment))
-  }
+test "a trailhead that's led on to a steep trail keeps within the height gap" {
+  _ = build_checked([line("15,16,14 5,23,3"), line("2,26,12 32,1,1")], limits)
 }
 
 data Corner {
@@ -77,8 +40,7 @@ test "any tangle of scribbles keeps the guarantees" (
 ) {
   tolerance = if is_coarse { 25.0 } else { 6.0 }
   lines = scribbles.first_items(6).map(corners => copy corners.map(corner => corner.point())[..])
-  network = build(lines.map(points => hike(points)), Limits { tolerance, height_gap: 4.0 })
-  expect_guarantees(lines, network, tolerance)
+  _ = build_checked(lines, Limits { tolerance, height_gap: 4.0 })
 }
 
 test "straight hikes that cross at different heights share no junction there" (seed: u32) {
@@ -92,14 +54,13 @@ test "straight hikes that cross at different heights share no junction there" (s
     lines.push(corners)
   }
 
-  network = build(lines.map(points => hike(points)), limits)
-  expect_guarantees(lines, network, 10.0)
+  network = build_checked(lines, limits)
   for a in 0..5 {
     for b in 0..a {
       (here, there) = geo.legs(lines[a])[0].crossing(geo.legs(lines[b])[0]) else continue
       if here.rise(there) <= 4.001 { continue }
-      for junction in network.junctions_on(network.routes[a]) {
-        is_shared = network.junctions_on(network.routes[b]).has(junction)
+      for junction in junctions_on(network, network.routes[a]) {
+        is_shared = junctions_on(network, network.routes[b]).has(junction)
         expect not is_shared or network.junctions[junction].distance(here) > 10.0
       }
     }

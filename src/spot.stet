@@ -10,19 +10,28 @@ pub data Limits { tolerance: F64, height_gap: F64 }
 // How far a point may move to a spot. This leaves a centimeter for rounding the output.
 pub fn Limits.reach(self) -> F64 { @tolerance - 0.01 }
 
+// How far a point may move up or down. This allows for comparing heights in whole millimeters.
+pub fn Limits.height_reach(self) -> F64 { @height_gap + 0.002 }
+
+fn Limits.allow_move(self, from: Point, to: Point) -> Bool {
+  from.distance(to) <= @reach() and from.rise(to) <= @height_reach()
+}
+
 // A point of a drawn hike.
 pub data Sample { point: Point, level: Level }
 
 pub type Spot {
   pub readonly point: Point,
   pub readonly samples: List<Sample>,
-  reach: F64,
+  pub readonly limits: Limits,
   gap: Millimeters,
   level: Level,
 }
-  // No point has moved out of reach.
+  // No point has moved out of reach, on the map or in height.
   claim every sample in @samples {
-    identical(sample.point, @point) or sample.point.distance(@point) <= @reach
+    identical(sample.point, @point)
+      or (sample.point.distance(@point) <= @limits.reach()
+        and sample.point.rise(@point) <= @limits.height_reach())
   }
   // Points on different ground never meet.
   claim every i in 0..@samples.size {
@@ -34,27 +43,26 @@ pub type Spot {
 spec fn covers(whole: Level, part: Level) -> Bool { whole.join(part) == whole }
 
 pub fn Spot.new(sample: Sample, limits: Limits) -> Spot {
-  claim identical(result.reach, limits.reach())
-    and result.gap == level.millimeters(limits.height_gap)
+  claim identical(result.limits, limits) and result.gap == level.millimeters(limits.height_gap)
 
   Spot {
     point: sample.point,
     samples: [sample],
-    reach: limits.reach(),
+    limits,
     gap: level.millimeters(limits.height_gap),
     level: sample.level,
   }
 }
 
 pub fn Spot.accepts(self, sample: Sample) -> Bool {
-  sample.point.distance(@point) <= @reach and not @level.is_apart(sample.level, @gap)
+  @limits.allow_move(sample.point, @point) and not @level.is_apart(sample.level, @gap)
 }
 
 // Returns false, and changes nothing, if the sample is too far away or on different ground.
 pub fn Spot.add(edit self, sample: Sample) -> Bool {
   claim result == (old self).accepts(sample)
   claim identical(@samples, if result { old @samples + [sample] } else { old @samples })
-  claim identical(@reach, old @reach) and @gap == old @gap
+  claim identical(@limits, old @limits) and @gap == old @gap
 
   if not @accepts(sample) { return false }
   @samples.push(sample)
@@ -64,16 +72,19 @@ pub fn Spot.add(edit self, sample: Sample) -> Bool {
 
 pub fn Spot.is_on_other_ground(self, other: Spot) -> Bool { @level.is_apart(other.level, @gap) }
 
-// Returns one spot at `point` with the samples of both, or none if they can't all go there.
-pub fn Spot.merge(take self, other: Spot, point: Point) -> Spot? {
+// Returns one spot at `place` with the samples of both, or none if they can't all go there. It's
+// above or below `place` if that's too low or too high for some of them.
+pub fn Spot.merge(take self, other: Spot, place: Point) -> Spot? {
   claim if result is some(merged) { identical(merged.samples, old @samples + other.samples) }
   claim if result is some(merged) {
-    identical(merged.reach, old @reach) and merged.gap == old @gap
+    identical(merged.limits, old @limits) and merged.gap == old @gap
   }
 
   if @is_on_other_ground(other) or @gap != other.gap { return none }
+  joined = @level.join(other.level)
+  point = Point { ..place, height: joined.nearest_height(place.height, @gap) }
   var samples = take @samples
   samples.extend(other.samples)
-  if not samples.all(sample => sample.point.distance(point) <= @reach) { return none }
-  Spot { point, samples, reach: @reach, gap: @gap, level: @level.join(other.level) }
+  if not samples.all(sample => @limits.allow_move(sample.point, point)) { return none }
+  Spot { point, samples, limits: @limits, gap: @gap, level: joined }
 }

@@ -36,3 +36,10 @@ test "merging can't carry a point out of reach in two moves" {
   expect west.merge(east, east.point) is none
   expect west.merge(east, west.point)?.samples.size == 3
 }
+
+test "a merged spot stays within the height gap of all its points" {
+  low = Spot.new(sample(0.0, 0.0), limits)
+  high = Spot.new(sample(2.0, 3.0), limits)
+  (wanted, height) = each((-5.0, 999.0), (-0.5, 999.5), (3.5, 1003.5), (9.0, 1004.0))
+  expect low.merge(high, at(1.0, 0.0, wanted))?.point.height == height
+}
