@@ -53,8 +53,12 @@ pub fn Leg.at(self, fraction: F64) -> Point {
   radius_squared = below.xy().length_squared() + below.z * below.z / (1.0 - eccentricity_squared)
   Point {
     ground: below.scale(equator_radius / radius_squared.sqrt()),
-    height: @start.height + (@end.height - @start.height) * fraction,
+    height: @height_at(fraction),
   }
+}
+
+pub fn Leg.height_at(self, fraction: F64) -> F64 {
+  @start.height + (@end.height - @start.height) * fraction
 }
 
 // Returns the leg's nearest point to `target`. A meter of height counts as `height_weight` meters

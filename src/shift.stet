@@ -4,35 +4,79 @@ import ./geo { Leg, Point }
 
 pub data Shift { largest: F64, mean: F64 }
 
+// How far apart two walkers may be, on the map and in height.
+pub data Leash { length: F64, rise: F64 = F64.infinity() }
+
+// The heights from `low` to `high`. It starts with none.
+pub data Band { low: F64 = F64.infinity(), high: F64 = -F64.infinity() }
+
+fn Band.including(self, height: F64) -> Band {
+  Band { low: min(@low, height), high: max(@high, height) }
+}
+
 // Returns none if the route strays beyond the tolerance.
 //
 // The largest shift is the Fréchet distance, rounded up by at most 4 mm: the shortest leash that
 // lets one person walk the drawn line and another the route, with neither going backward. So a
 // route that's reversed, or that leaves out a stretch that's walked twice, is far from its hike.
 pub fn measure(drawn: [Point], route: [Point], tolerance: F64) -> Shift? {
-  // The test takes legs to be straight. At 100 m, they're within a millimeter of the earth's curve.
-  points = geo.subdivide(drawn, min(tolerance, 100.0))
-  trail = geo.legs(geo.subdivide(route, min(4.0 * tolerance, 100.0)))
+  points = straightened(drawn, tolerance)
+  trail = geo.legs(straightened(route, 4.0 * tolerance))
 
   var distances = List<F64>()
-  is_close = can_keep_within(points, trail, tolerance, (point, legs) => {
-    nearest = legs.map(leg => leg.nearest(point).distance(point)).min()
-    distances.push(nearest else panic("a point that was reached is near a leg"))
-  })
+  is_close = can_keep_within(
+    points,
+    trail,
+    Leash { length: tolerance },
+    (_, _) => {},
+    (point, legs) => {
+      nearest = legs.map(leg => leg.nearest(point).distance(point)).min()
+      distances.push(nearest else panic("a point that was reached is near a leg"))
+    },
+  )
 
   if not is_close { return none }
 
   var too_short = 0.0, enough = tolerance
   while enough - too_short > 0.004 {
-    leash = (too_short + enough) / 2.0
-    if can_keep_within(points, trail, leash, (_, _) => {}) {
-      enough = leash
+    length = (too_short + enough) / 2.0
+    if can_keep_within(points, trail, Leash { length }, (_, _) => {}, (_, _) => {}) {
+      enough = length
     } else {
-      too_short = leash
+      too_short = length
     }
   }
 
   Shift { largest: enough, mean: mean_along(points, distances) }
+}
+
+// Walks the drawn line beside a route that's given in parts. Returns the heights that the drawn
+// line can have at the route's start and at the end of each part, or none if the leash is too
+// short.
+pub fn heights_passed(drawn: [Point], parts: [List<Point>], leash: Leash) -> List<Band>? {
+  var trail = List<Leg>(), last_legs = List<Int>()
+  for part in parts {
+    trail.append(geo.legs(straightened(part, 4.0 * leash.length)))
+    last_legs.push(trail.size - 1)
+  }
+
+  var bands = List.filled(trail.size, Band {})
+  is_close = can_keep_within(
+    straightened(drawn, leash.length),
+    trail,
+    leash,
+    (leg, height) => { bands[leg] = bands[leg].including(height) },
+    (_, _) => {},
+  )
+
+  if not is_close { return none }
+  bands[trail.size - 1] = Band {}.including(drawn[drawn.size - 1].height)
+  [Band {}.including(drawn[0].height)] + last_legs.map(leg => bands[leg])
+}
+
+// The test takes legs to be straight. At 100 m, they're within a millimeter of the earth's curve.
+fn straightened(line: [Point], max_length: F64) -> List<Point> {
+  geo.subdivide(line, min(max_length, 100.0))
 }
 
 // Averages a value that each point has over the length of the line.
@@ -47,24 +91,41 @@ fn mean_along(line: [Point], values: [F64]) -> F64 {
 data Reach { leg: Int, from: F64 }
 
 // This is Alt and Godau's test, which here visits only the legs that are in reach. It calls `visit`
-// with each drawn point, and the legs that the route's walker can be on at that point.
-fn can_keep_within(points: [Point], trail: [Leg], leash: F64, visit: fn(Point, [Leg])) -> Bool {
-  if points[0].distance(trail[0].start) > leash { return false }
+// with each drawn point, and the legs that the route's walker can be on at that point. It calls
+// `pass` with a leg's number, and the extreme heights that the other walker can have at its end.
+fn can_keep_within(
+  points: [Point],
+  trail: [Leg],
+  leash: Leash,
+  pass: fn(Int, F64),
+  visit: fn(Point, [Leg]),
+) -> Bool {
+  if not leash.reaches(points[0], trail[0].start) { return false }
 
   var reached: List<Reach> = [Reach { leg: 0, from: 0.0 }], previous = points[0]
   for point in points {
-    reached = advance(reached, Leg { start: previous, end: point }, trail, leash)
+    reached = advance(reached, Leg { start: previous, end: point }, trail, leash, pass)
     if reached.is_empty() { return false }
     visit(point, reached.map(reach => trail[reach.leg]))
     previous = point
   }
 
   last = trail.size - 1
-  reached.last()?.leg == last and previous.distance(trail[last].end) <= leash
+  reached.last()?.leg == last and leash.reaches(previous, trail[last].end)
+}
+
+fn Leash.reaches(self, from: Point, to: Point) -> Bool {
+  from.distance(to) <= @length and from.rise(to) <= @rise
 }
 
 // Returns where the route's walker can be once the other has walked `stride`.
-fn advance(reached: [Reach], stride: Leg, trail: [Leg], leash: F64) -> List<Reach> {
+fn advance(
+  reached: [Reach],
+  stride: Leg,
+  trail: [Leg],
+  leash: Leash,
+  pass: fn(Int, F64),
+) -> List<Reach> {
   var next = List<Reach>(), waiting = 0, leg = reached[0].leg
 
   // This is the earliest fraction of the stride at which the route's walker can start the leg.
@@ -79,26 +140,43 @@ fn advance(reached: [Reach], stride: Leg, trail: [Leg], leash: F64) -> List<Reac
 
     // A walker who comes in by one side of the cell can leave anywhere on the two sides that meet
     // at the far corner, except behind where they are.
-    if first_within(trail[leg], stride.end, leash, if entry is none { from } else { 0.0 })
-        is some(at) {
+    if part_within(trail[leg], stride.end, leash, if entry is none { from } else { 0.0 })
+        is some((at, _)) {
       next.push(Reach { leg, from: at })
     }
 
-    entry = first_within(stride, trail[leg].end, leash, if from is none { entry } else { 0.0 })
+    part = part_within(stride, trail[leg].end, leash, if from is none { entry } else { 0.0 })
+    entry = none
+    if part is some((first, last)) {
+      entry = first
+      pass(leg, stride.height_at(first))
+      pass(leg, stride.height_at(last))
+    }
+
     leg += 1
   }
 
   next
 }
 
-// Returns the first fraction of the leg, from `from` on, that's within `radius` of `center`.
-fn first_within(leg: Leg, center: Point, radius: F64, from: F64?) -> F64? {
+// Returns the first and last fractions of the leg, from `from` on, that the leash reaches from
+// `center`.
+fn part_within(leg: Leg, center: Point, leash: Leash, from: F64?) -> (F64, F64)? {
   earliest = try from
+  near = try near_part(leg, center, leash.length)
+  level = try level_part(leg, center.height, leash.rise)
+  first = max(max(near.0, level.0), earliest)
+  last = min(min(near.1, level.1), 1.0)
+  if first <= last { (first, last) } else { none }
+}
+
+// Returns the fractions between which the leg, if it went on, would be within `radius` of `center`.
+fn near_part(leg: Leg, center: Point, radius: F64) -> (F64, F64)? {
   run = leg.end.ground - leg.start.ground
   away = center.ground - leg.start.ground
   length_squared = run.length_squared()
   if length_squared == 0.0 {
-    return if away.length() <= radius { earliest } else { none }
+    return if away.length() <= radius { (0.0, 1.0) } else { none }
   }
 
   middle = away.dot(run) / length_squared
@@ -106,6 +184,16 @@ fn first_within(leg: Leg, center: Point, radius: F64, from: F64?) -> F64? {
   if slack < 0.0 { return none }
 
   half = (slack / length_squared).sqrt()
-  first = max(middle - half, earliest)
-  if first <= min(middle + half, 1.0) { first } else { none }
+  (middle - half, middle + half)
+}
+
+// Returns the fractions between which the leg, if it went on, would be within `rise` of `height`.
+fn level_part(leg: Leg, height: F64, rise: F64) -> (F64, F64)? {
+  above = height - leg.start.height
+  climb = leg.end.height - leg.start.height
+  if climb == 0.0 {
+    return if above.abs() <= rise { (0.0, 1.0) } else { none }
+  }
+
+  ((above - rise.copysign(climb)) / climb, (above + rise.copysign(climb)) / climb)
 }
