@@ -1,0 +1,143 @@
+// Lines that cross at clearly different heights never get a junction.
+import math { pi, tau }
+import ./canvas { Canvas, Place, polar }
+import ./geo { Leg, Point }
+import ./guarantees { build_checked }
+import ./spot { Limits }
+import ./tracks { Track }
+import ./weave
+
+// One line's way through a crossing, which is at `point` on the leg with this number.
+data Pass { hike: Int, leg: Int, point: Point }
+
+// Finds the crossings at clearly different heights by trying every pair of legs.
+fn overpasses(lines: [List<Point>], limits: Limits) -> List<(Pass, Pass)> {
+  var legs = List<(Int, Int, Leg)>(), found = List<(Pass, Pass)>()
+  for hike, line in lines {
+    for number, leg in geo.legs(line) {
+      for (other_hike, other_number, other) in legs {
+        (here, there) = leg.crossing(other) else continue
+        if here.rise(there) <= 1.01 * limits.height_gap { continue }
+        found.push(
+          (
+            Pass { hike, leg: number, point: here },
+            Pass { hike: other_hike, leg: other_number, point: there },
+          )
+        )
+      }
+
+      legs.push((hike, number, leg))
+    }
+  }
+
+  found
+}
+
+// Returns the sampled points that have to stay off the other line: those for twice the tolerance
+// each way, or a third of the way round if the line bends back to the other's side.
+fn kept_apart(line: [Point], track: Track, pass: Pass, other: Pass, limits: Limits) -> List<Point> {
+  leg_start = geo.length(line[..pass.leg + 1])
+  leg_end = geo.length(line[..pass.leg + 2])
+  crossing = leg_start + line[pass.leg].distance(pass.point)
+  var back = 2.0 * limits.tolerance, ahead = 2.0 * limits.tolerance
+  for i, sample in track.samples {
+    is_on_other_side = sample.point.rise(other.point) <= sample.point.rise(pass.point) + 0.002
+    is_near = sample.point.distance(pass.point) <= 1.01 * limits.tolerance
+    if not (is_on_other_side and is_near) { continue }
+    if track.along[i] < leg_start { back = min(back, (crossing - track.along[i]) / 3.0) }
+    if track.along[i] > leg_end { ahead = min(ahead, (track.along[i] - crossing) / 3.0) }
+  }
+
+  var kept = List<Point>()
+  for i, sample in track.samples {
+    if -0.99 * back <= track.along[i] - crossing <= 0.99 * ahead { kept.push(sample.point) }
+  }
+
+  kept
+}
+
+fn tangle(edit canvas: Canvas) -> List<List<Point>> {
+  width = canvas.between(2.0, 8.0)
+  depth = canvas.between(1.5, 5.0)
+  var lines = List<List<Point>>()
+  for _ in 0..canvas.count(1, 4) {
+    var corners = List<Place>()
+    for _ in 0..canvas.count(3, 7) {
+      corners.push(Place {
+        x: canvas.between(0.0, width),
+        y: canvas.between(0.0, width),
+        z: canvas.between(0.0, depth),
+      })
+    }
+
+    lines.push(canvas.line(corners))
+  }
+
+  lines
+}
+
+// A bent hike may pass one place several times, so this looks at which of its points were merged.
+test "in a tangle of bent hikes, no spot has points from both sides of an overpass" (seed: u32) {
+  var canvas = Canvas.with_any_limits(seed)
+  limits = canvas.limits
+  lines = tangle(edit canvas)
+  _ = build_checked(lines, limits)
+
+  sampled = tracks.sample_all(lines, limits)
+  woven = weave.weave(lines, limits)
+  for (a, b) in overpasses(lines, limits) {
+    ours = kept_apart(lines[a.hike], sampled[a.hike], a, b, limits)
+    theirs = kept_apart(lines[b.hike], sampled[b.hike], b, a, limits)
+    for spot in woven.walks[a.hike] {
+      merged = woven.spots[spot].samples.map(sample => sample.point)
+      expect not (merged.any(point => ours.has(point)) and merged.any(point => theirs.has(point)))
+    }
+  }
+}
+
+// Returns a trail through the middle of the scene at height `z`. It bends on each side, and between
+// the bends it may be steep enough to reach the height of a trail that it crosses.
+fn bent_trail(edit canvas: Canvas, angle: F64, z: F64) -> List<Place> {
+  climb = canvas.between(-3.0, 3.0)
+  [
+    polar(9.0, angle + pi + canvas.between(-0.15, 0.15), z - climb),
+    polar(4.0, angle + pi, z - climb),
+    polar(4.0, angle, z + climb),
+    polar(9.0, angle + canvas.between(-0.15, 0.15), z + climb),
+  ]
+}
+
+test "a bridge and the path below are one segment each, however many hikes use them" (seed: u32) {
+  var canvas = Canvas.new(seed)
+  bridge = bent_trail(edit canvas, 0.0, canvas.between(1.7, 3.0))
+  path = bent_trail(edit canvas, canvas.between(0.6, pi - 0.6), 0.0)
+  built = build_checked(canvas.member_lines([bridge, path]), canvas.limits)
+  expect built.segments.size == 2 and built.junctions.size == 4
+}
+
+test "a trail that loops round and passes over or under itself is one segment" (seed: u32) {
+  var canvas = Canvas.new(seed)
+  size = canvas.between(1.5, 5.0)
+  z = canvas.sign() * canvas.between(1.5, 3.0)
+  trail = [
+    Place { x: -5.0, y: 0.0, z: 0.0 },
+    Place { x: size, y: 0.0, z: 0.0 },
+    Place { x: size, y: size, z: z * canvas.between(0.2, 0.8) },
+    Place { x: 0.0, y: size, z },
+    Place { x: canvas.between(-3.0, 1.0), y: -5.0, z },
+  ]
+  expect build_checked(canvas.member_lines([trail]), canvas.limits).segments.size == 1
+}
+
+test "a spiral is one segment, however tight" (seed: u32) {
+  var canvas = Canvas.new(seed)
+  radius = canvas.between(0.3, 2.0)
+  climb_per_turn = canvas.between(1.5, 4.0)
+  var trail: List<Place> = [Place { x: radius, y: -4.0 - radius, z: 0.0 }]
+  for twelfth in 0..=canvas.count(14, 36) {
+    turns = F64(twelfth) / 12.0
+    trail.push(polar(radius, tau * turns, climb_per_turn * turns))
+  }
+
+  expect build_checked(canvas.member_lines([trail]), canvas.limits).segments.size == 1
+}
