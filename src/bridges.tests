@@ -141,3 +141,19 @@ test "a spiral is one segment, however tight" (seed: u32) {
 
   expect build_checked(canvas.member_lines([trail]), canvas.limits).segments.size == 1
 }
+
+test "a line at a height in between joins the bridge or the path below, but not both" (seed: u32) {
+  var canvas = Canvas.new(seed)
+  z = canvas.between(1.1, 1.8)
+  aside = canvas.between(-0.25, 0.25)
+  angle = canvas.between(0.65, 0.9)
+  between = [polar(5.0, angle + pi, z / 2.0), polar(5.0, angle, z / 2.0)]
+  var lines = [
+    canvas.line([polar(5.0, pi, 0.0), polar(5.1, 0.0, 0.0)]),
+    canvas.line([polar(5.0, -pi / 2.0, z), polar(5.1, pi / 2.0, z)]),
+    canvas.line(between.map(place => Place { ..place, x: place.x + aside })),
+  ]
+  lines.swap(2, canvas.count(0, 2))
+  built = build_checked(lines, canvas.limits)
+  expect built.routes.map(route => route.steps.size).sorted() == [1, 2, 2]
+}

@@ -2,7 +2,7 @@
 // so one scene serves at every scale.
 import math { tau }
 import random
-import ./geo { Point }
+import ./geo { Leg, Point }
 import ./sketch { at }
 import ./spot { Limits }
 
@@ -46,11 +46,18 @@ pub fn Canvas.sign(edit self) -> F64 {
   if @rng.chance(0.5) { 1.0 } else { -1.0 }
 }
 
+// Projects the place toward the earth's center, which keeps straight lines straight at any scale.
 pub fn Canvas.point(self, place: Place) -> Point {
   east = place.x * @bearing.cos() - place.y * @bearing.sin()
   north = place.x * @bearing.sin() + place.y * @bearing.cos()
-  at(east * @limits.tolerance, north * @limits.tolerance, place.z * @limits.height_gap)
+  middle = at(0.0, 0.0, place.z * @limits.height_gap)
+  offset = (at(1.0, 0.0).ground - middle.ground).scale(east)
+    + (at(0.0, 1.0).ground - middle.ground).scale(north)
+  above = Point { ..middle, ground: middle.ground + offset.scale(@limits.tolerance) }
+  Leg { start: middle, end: above }.at(1.0)
 }
+
+pub fn Canvas.middle(self) -> Point { @point(Place { x: 0.0, y: 0.0, z: 0.0 }) }
 
 pub fn Canvas.line(self, places: [Place]) -> List<Point> { places.map(place => @point(place)) }
 

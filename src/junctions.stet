@@ -8,15 +8,25 @@ import ./mesh { Mesh }
 import ./returns
 import ./spot { Limits }
 
-// Two spots where trails are closest to each other.
-data Contact { earlier: Int, later: Int, distance: F64 }
+// Two spots where trails are closest to each other, or beside a crossing. `crossing_rise` is how
+// far apart in height the trails are where they cross, and is none for a closest pair.
+data Contact { earlier: Int, later: Int, distance: F64, crossing_rise: F64? = none }
 
 pub fn join_contacts(edit mesh: Mesh, limits: Limits) {
-  for contact in find_contacts(mesh, limits).sorted_by(contact => contact.distance) {
+  // On a slope the closest spots can be too far apart in height, though the trails cross within
+  // the gap. So the other spots beside each crossing are tried afterward.
+  contacts = find_contacts(mesh, limits)
+  for contact in contacts.sorted_by(
+    contact => (contact.crossing_rise is not none, contact.distance)
+  ) {
     earlier = mesh.current(contact.earlier)
     later = mesh.current(contact.later)
     if mesh.spots[earlier].is_on_other_ground(mesh.spots[later]) { continue }
-    if mesh.is_connected(earlier, later, fair_way_round(mesh, earlier, later, limits)) { continue }
+    rise = max(mesh.point(earlier).rise(mesh.point(later)), contact.crossing_rise else 0.0)
+    way_round = fair_way_round(mesh, earlier, later, rise, limits)
+    if mesh.reachable(earlier, way_round).has(later) { continue }
+    if shortcuts_overpass(edit mesh, earlier, later, limits) { continue }
+    if shortcuts_overpass(edit mesh, later, earlier, limits) { continue }
 
     // If every place would take some hike beyond the tolerance, the trails stay apart.
     _ = mesh.merge([earlier, later], meeting_places(mesh, earlier, later))
@@ -31,7 +41,12 @@ fn find_contacts(mesh: Mesh, limits: Limits) -> List<Contact> {
     passed.each_near(spot.point, earlier => {
       distance = mesh.point(earlier).distance(spot.point)
       contact = Contact { earlier, later, distance }
-      if distance <= limits.reach() and is_closest(mesh, contact) { contacts.push(contact) }
+      if distance > limits.reach() { return }
+      if is_closest(mesh, contact) {
+        contacts.push(contact)
+      } else if crossing_rise(mesh, earlier, later) is some(rise) and rise <= limits.height_gap {
+        contacts.push(Contact { ..contact, crossing_rise: rise })
+      }
     })
 
     passed.add(spot.point, later)
@@ -51,13 +66,36 @@ fn is_closest(mesh: Mesh, contact: Contact) -> Bool {
   true
 }
 
+// If a link of one spot crosses a link of the other, returns how far apart in height they do so.
+fn crossing_rise(mesh: Mesh, a: Int, b: Int) -> F64? {
+  for after_a in mesh.links[a] {
+    for after_b in mesh.links[b] {
+      if after_a == b or after_b == a or after_a == after_b { continue }
+      (here, there) = mesh.leg(a, after_a).crossing(mesh.leg(b, after_b)) else continue
+      return here.rise(there)
+    }
+  }
+
+  none
+}
+
 // Spots that the trails already connect within this distance need no junction. They're on the two
 // sides of one bend, one switchback or one narrow fork.
-fn fair_way_round(mesh: Mesh, a: Int, b: Int, limits: Limits) -> F64 {
+fn fair_way_round(mesh: Mesh, a: Int, b: Int, rise: F64, limits: Limits) -> F64 {
   bend = returns.longest_bend(limits)
-  switchback = min(mesh.point(a).rise(mesh.point(b)), limits.height_gap) / returns.switchback_grade
+  switchback = min(rise, limits.height_gap) / returns.switchback_grade
   if is_dead_end(mesh, a) or is_dead_end(mesh, b) { return bend + switchback }
   bend + switchback + 2.0 * mesh.point(a).distance(mesh.point(b)) / forks.parting_rate
+}
+
+// A line at a height in between can be within the gap of both a bridge and the path below. If it
+// has just met one of them, joining `other` would offer a turn between the two. Steps that really
+// climb from one to the other are on different ground at each end, so they may join both.
+fn shortcuts_overpass(edit mesh: Mesh, spot: Int, other: Int, limits: Limits) -> Bool {
+  mesh.reachable(spot, limits.tolerance).any(near => {
+    mesh.spots[near].is_across_overpass(mesh.spots[other])
+      and not mesh.spots[near].is_on_other_ground(mesh.spots[spot])
+  })
 }
 
 fn is_dead_end(mesh: Mesh, spot: Int) -> Bool { mesh.links[spot].size == 1 }
@@ -78,12 +116,12 @@ fn meeting_places(mesh: Mesh, earlier: Int, later: Int) -> List<Point> {
     places.extend(feet.sorted_by(foot => foot.distance(mesh.point(end))))
   }
 
-  between = Leg { start: mesh.point(earlier), end: mesh.point(later) }
+  between = mesh.leg(earlier, later)
   places + [between.at(0.5), between.start, between.end]
 }
 
 fn legs_at(mesh: Mesh, spot: Int) -> List<Leg> {
-  mesh.links[spot].map(next => Leg { start: mesh.point(spot), end: mesh.point(next) })
+  mesh.links[spot].map(next => mesh.leg(spot, next))
 }
 
 // Shrinks each short segment to a point, if its hikes can all move there. That tidies overshot

@@ -24,8 +24,12 @@ pub fn Level.at(height: F64) -> Level {
 }
 
 fn Level.is_above(self, other: Level, gap: Millimeters) -> Bool {
-  @high - other.low > gap
-    or (@floor is some(floor) and other.ceiling is some(ceiling) and floor >= ceiling)
+  @high - other.low > gap or @passes_over(other)
+}
+
+// Whether this is on the upper line of a crossing, and the other on the lower.
+pub fn Level.passes_over(self, other: Level) -> Bool {
+  @floor is some(floor) and other.ceiling is some(ceiling) and floor >= ceiling
 }
 
 pub fn Level.is_apart(self, other: Level, gap: Millimeters) -> Bool {

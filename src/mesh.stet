@@ -1,6 +1,6 @@
 // The laid hikes, in a form whose spots can still be merged.
 import graph { UnionFind }
-import ./geo { Point }
+import ./geo { Leg, Point }
 import ./layout
 import ./spot { Spot }
 
@@ -19,6 +19,8 @@ pub fn Mesh.new(take spots: List<Spot>, take walks: List<List<Int>>) -> Mesh {
 }
 
 pub fn Mesh.point(self, spot: Int) -> Point { @spots[spot].point }
+
+pub fn Mesh.leg(self, from: Int, to: Int) -> Leg { Leg { start: @point(from), end: @point(to) } }
 
 // Returns the spot that this one has become part of, or else itself.
 pub fn Mesh.current(edit self, spot: Int) -> Int { @merged.find(spot) }
@@ -55,13 +57,11 @@ pub fn Mesh.renumber(edit self) {
   @links = layout.neighbors(@walks, @spots.size)
 }
 
-// Whether the trails lead from one spot to the other within this distance.
-pub fn Mesh.is_connected(edit self, from: Int, to: Int, max_distance: F64) -> Bool {
-  goal = @current(to)
+// Returns the spots that the trails lead to within this distance.
+pub fn Mesh.reachable(edit self, from: Int, max_distance: F64) -> Set<Int> {
   var seen = Set<Int>(), open = Heap<(F64, Int)>()
   open.push((0.0, @current(from)), is_nearer)
   while open.pop(is_nearer) is some((distance, spot)) and distance <= max_distance {
-    if spot == goal { return true }
     if seen.has(spot) { continue }
     seen.add(spot)
     for link in @links[spot] {
@@ -70,7 +70,7 @@ pub fn Mesh.is_connected(edit self, from: Int, to: Int, max_distance: F64) -> Bo
     }
   }
 
-  false
+  seen
 }
 
 fn is_nearer(a: (F64, Int), b: (F64, Int)) -> Bool { a.0 < b.0 }

@@ -72,6 +72,10 @@ pub fn Spot.add(edit self, sample: Sample) -> Bool {
 
 pub fn Spot.is_on_other_ground(self, other: Spot) -> Bool { @level.is_apart(other.level, @gap) }
 
+pub fn Spot.is_across_overpass(self, other: Spot) -> Bool {
+  @level.passes_over(other.level) or other.level.passes_over(@level)
+}
+
 // Returns one spot at `place` with the samples of both, or none if they can't all go there. It's
 // above or below `place` if that's too low or too high for some of them.
 pub fn Spot.merge(take self, other: Spot, place: Point) -> Spot? {

@@ -103,6 +103,11 @@ test "lines that cross at one height get one junction, right at the crossing" {
     == ["-101,0 0,0 | 0,0 104,0", "{start} 0,0 | 0,0 {end}"]
 }
 
+test "trails that cross just within the gap get a junction, though their nearest samples aren't" {
+  found = routes(["-50,0,-10 50,0,10", "1,-51,-6.3 1,50,13.9"])
+  expect found[0] == "-50,0,-10 1,0 | 1,0 50,0,10"
+}
+
 test "a hike that crosses itself gets a junction only at one height" {
   expect routes(["-50,0 50,0 50,50 0,50 0,-50"])
     == ["-50,0 0,0 | 0,0 50,0 50,50 0,50 0,0 | 0,0 0,-50"]
@@ -132,8 +137,14 @@ test "a steep bridge gets no junction where it comes near the height of the path
 }
 
 test "a line at a height in between doesn't join a bridge to the path below" {
-  found = routes(["-50,-50,3 50,50,3", "-50,0 50,0", "0,-50,6 0,50,6"])
+  between = each("-50,-50,3 50,50,3", "-47,-50,3 53,50,3")
+  found = routes([between, "-50,0 50,0", "0,-50,6 0,50,6"])
   expect found[1].contains("|") != found[2].contains("|")
+}
+
+test "steps that climb from a path to the bridge above join both" {
+  found = routes(["-50,0 50,0", "0,-50,6 0,50,6", each("5,0 0,5,6", "0,9,6 9,0", "15,0 0,15,6")])
+  expect found.map(route => route.count("|")) == [1, 1, 0]
 }
 
 test "an end that overshoots a trail is trimmed" {

@@ -1,0 +1,66 @@
+// Trails that cross within the height gap are joined, so that the map offers the turn.
+import math { pi }
+import ./canvas { Canvas, Place, polar }
+import ./guarantees { build_checked, junctions_on }
+import ./network { Network }
+
+// Returns a straight trail that passes the middle of the scene at height `z`. It climbs or falls by
+// up to `max_climb` gaps in each tolerance.
+fn trail(edit canvas: Canvas, angle: F64, reach: F64, z: F64, max_climb: F64) -> List<Place> {
+  climb = canvas.between(-max_climb, max_climb)
+  back = reach * canvas.between(1.0, 1.2)
+  [polar(back, angle + pi, z - climb * back), polar(reach, angle, z + climb * reach)]
+}
+
+// Half the scenes are close to the gap, where a slope matters most.
+fn rise_within_gap(edit canvas: Canvas) -> F64 {
+  canvas.sign() * min(canvas.between(0.0, 1.8), canvas.between(0.9, 0.99))
+}
+
+fn Network.shared_junctions(self) -> List<Int> {
+  junctions_on(self, @routes[0]).filter(junction => junctions_on(self, @routes[1]).has(junction))
+}
+
+test "trails that cross on slopes get one junction, at the crossing" (seed: u32) {
+  var canvas = Canvas.new(seed)
+  first = trail(edit canvas, 0.0, 6.0, 0.0, 1.5)
+  second = trail(edit canvas, canvas.between(0.6, pi - 0.6), 6.0, rise_within_gap(edit canvas), 1.5)
+  built = build_checked([canvas.line(first), canvas.line(second)], canvas.limits)
+  expect built.segments.size == 4
+  [junction] = built.shared_junctions() else panic("there should be one junction")
+  expect built.junctions[junction].distance(canvas.middle()) <= canvas.limits.tolerance / 2.0
+}
+
+// They may be joined beside the crossing, where their heights agree better.
+test "trails that cross at a narrow angle get a junction or share a stretch" (seed: u32) {
+  var canvas = Canvas.new(seed)
+  angle = canvas.between(0.02, canvas.between(0.1, 0.6))
+  reach = min(4.0 + 2.0 / angle, 30.0)
+  max_climb = canvas.between(0.0, 1.5)
+  first = trail(edit canvas, 0.0, reach, 0.0, max_climb)
+  second = trail(edit canvas, canvas.sign() * angle, reach, rise_within_gap(edit canvas), max_climb)
+  built = build_checked([canvas.line(first), canvas.member_line(second, 0.0)], canvas.limits)
+  expect not built.shared_junctions().is_empty()
+}
+
+test "a crossroads on a slope has one junction, however many hikes pass it" (seed: u32) {
+  var canvas = Canvas.new(seed)
+  first = trail(edit canvas, 0.0, 6.0, 0.0, 0.5)
+  second = trail(edit canvas, canvas.between(0.6, pi - 0.6), 6.0, canvas.between(-0.2, 0.2), 0.5)
+  built = build_checked(canvas.member_lines([first, second]), canvas.limits)
+  expect built.segments.size == 4 and built.junctions.size == 5
+}
+
+test "a hike that crosses itself within the gap gets a junction there" (seed: u32) {
+  var canvas = Canvas.new(seed)
+  angle = canvas.between(0.8, pi - 0.8)
+
+  // Any shorter, and the loop could be a switchback.
+  reach = 4.0 + 12.0 * canvas.limits.height_gap / canvas.limits.tolerance
+  first = trail(edit canvas, 0.0, reach, 0.0, 0.5)
+  second = trail(edit canvas, angle, reach, rise_within_gap(edit canvas), 0.5)
+  built = build_checked([canvas.line(first + second)], canvas.limits)
+  passed = junctions_on(built, built.routes[0])
+  expect passed.size == 4 and passed[1] == passed[2]
+  expect built.junctions[passed[1]].distance(canvas.middle()) <= canvas.limits.tolerance / 2.0
+}
