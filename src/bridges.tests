@@ -115,6 +115,21 @@ test "a bridge and the path below are one segment each, however many hikes use t
   expect built.segments.size == 2 and built.junctions.size == 4
 }
 
+test "a trail that passes over one path and under the next is one segment" (seed: u32) {
+  var canvas = Canvas.new(seed)
+  apart = canvas.between(2.0, 4.0)
+  climb = canvas.between(-1.0, 1.0) * apart
+  trail = [(-6.0, 0.0), (0.0, 0.0), (apart, climb), (apart + 6.0, climb)].map(((x, z)) => Place {
+    x,
+    y: 0.0,
+    z,
+  })
+
+  below = [-6.0, 6.0].map(y => Place { x: 0.0, y, z: -1.7 })
+  above = [-6.0, 6.0].map(y => Place { x: apart, y, z: climb + 1.7 })
+  expect build_checked(canvas.member_lines([trail, below, above]), canvas.limits).segments.size == 3
+}
+
 test "a trail that loops round and passes over or under itself is one segment" (seed: u32) {
   var canvas = Canvas.new(seed)
   size = canvas.between(1.5, 5.0)

@@ -20,8 +20,10 @@ fn floor(number: F64) -> Int {
   number.floor().to_int() else panic("a point is on the earth")
 }
 
+pub fn Grid.cell_of(self, point: Point) -> (Int, Int, Int) { @cell(point, 0.0) }
+
 pub fn Grid.add(edit self, point: Point, take item: T) {
-  @cells.get_or_insert(@cell(point, 0.0), []).push(item)
+  @cells.get_or_insert(@cell_of(point), []).push(item)
 }
 
 // Visits every item within the radius of `point`, and some that are farther.

@@ -7,17 +7,25 @@ pub fn millimeters(meters: F64) -> Millimeters {
   rounded else panic("heights are checked as they're read")
 }
 
-// The heights of one or more points, from `low` to `high`.
-//
 // On a slope, a bridge can come within the height gap of the path below it just beside their
-// crossing. So points near such a crossing also carry the height halfway between the two lines:
-// as a `floor` on the upper line, and as a `ceiling` on the lower one.
-pub data Level {
-  low: Millimeters,
-  high: Millimeters,
-  floor: Millimeters? = none,
-  ceiling: Millimeters? = none,
+// crossing. So points near such a crossing are marked with `divide`, the height halfway between the
+// two lines, and their side of it. `place` is a number for where the crossing is, since a trail may
+// pass over one line and then drop below another.
+pub data Mark { place: Int, divide: Millimeters, is_upper: Bool }
+
+fn Mark.is_above(self, other: Mark) -> Bool {
+  @place == other.place and @is_upper and not other.is_upper and @divide >= other.divide
 }
+
+// Whether this mark keeps apart all that the other one does.
+pub fn Mark.implies(self, other: Mark) -> Bool {
+  @place == other.place
+    and @is_upper == other.is_upper
+    and if @is_upper { @divide >= other.divide } else { @divide <= other.divide }
+}
+
+// The heights of one or more points, from `low` to `high`, and their marks.
+pub data Level { low: Millimeters, high: Millimeters, marks: List<Mark> = [] }
 
 pub fn Level.at(height: F64) -> Level {
   Level { low: millimeters(height), high: millimeters(height) }
@@ -29,31 +37,45 @@ fn Level.is_above(self, other: Level, gap: Millimeters) -> Bool {
 
 // Whether this is on the upper line of a crossing, and the other on the lower.
 pub fn Level.passes_over(self, other: Level) -> Bool {
-  @floor is some(floor) and other.ceiling is some(ceiling) and floor >= ceiling
+  @marks.any(upper => other.marks.any(lower => upper.is_above(lower)))
 }
 
 pub fn Level.is_apart(self, other: Level, gap: Millimeters) -> Bool {
   // Clearly different heights are always apart, and so are the two sides of a crossing.
   claim if @low - other.high > gap and @low <= @high and other.low <= other.high { result }
   claim if other.low - @high > gap and @low <= @high and other.low <= other.high { result }
-  claim if @floor is not none and @floor == other.ceiling { result }
-  claim if @ceiling is not none and @ceiling == other.floor { result }
+  claim every mark: Mark {
+    if @has(mark) and other.has(Mark { ..mark, is_upper: not mark.is_upper }) { result }
+  }
 
   @is_above(other, gap) or other.is_above(self, gap)
 }
 
-// Returns one level that stands for the points of both.
-pub fn Level.join(self, other: Level) -> Level {
+pub fn Level.has(self, mark: Mark) -> Bool { @marks.any(held => held.implies(mark)) }
+
+// Whether this level stands for all the points that `part` does.
+pub spec fn Level.covers(self, part: Level) -> Bool {
+  @low <= part.low and @high >= part.high and every mark in part.marks { @has(mark) }
+}
+
+// Makes this level stand for the other's points too.
+pub fn Level.join(edit self, other: Level) {
+  claim @covers(old self) and @covers(other)
   claim every third: Level {
     every gap: Millimeters {
-      result.is_apart(third, gap) == (@is_apart(third, gap) or other.is_apart(third, gap))
+      @is_apart(third, gap) == ((old self).is_apart(third, gap) or other.is_apart(third, gap))
     }
   }
 
-  var joined = Level { ..self, low: min(@low, other.low), high: max(@high, other.high) }
-  if other.floor is some(floor) { joined.keep_above(floor) }
-  if other.ceiling is some(ceiling) { joined.keep_below(ceiling) }
-  joined
+  @low = min(@low, other.low)
+  @high = max(@high, other.high)
+  for done, mark in other.marks {
+    invariant @low == min(old @low, other.low) and @high == max(old @high, other.high)
+    invariant @covers(old self) and every earlier in other.marks[..done] { @has(earlier) }
+    invariant every held in @marks { (old @marks).has(held) or other.marks.has(held) }
+
+    @mark(mark)
+  }
 }
 
 // Returns the height nearest to `wanted` that's within the gap of all the level's points.
@@ -61,8 +83,15 @@ pub fn Level.nearest_height(self, wanted: F64, gap: Millimeters) -> F64 {
   min(max(wanted, F64(@high - gap) / 1000.0), F64(@low + gap) / 1000.0)
 }
 
-pub fn Level.keep_above(edit self, floor: Millimeters) { @floor = max(@floor else floor, floor) }
+// Only the strongest mark for each side of each place is kept, however many hikes cross there.
+pub fn Level.mark(edit self, mark: Mark) {
+  claim @has(mark) and @covers(old self) and @low == old @low and @high == old @high
+  claim every held in @marks { held == mark or (old @marks).has(held) }
 
-pub fn Level.keep_below(edit self, ceiling: Millimeters) {
-  @ceiling = min(@ceiling else ceiling, ceiling)
+  if @has(mark) { return }
+  if @marks.find_where(held => mark.implies(held)) is some(weaker) {
+    @marks[weaker] = mark
+  } else {
+    @marks.push(mark)
+  }
 }

@@ -38,9 +38,7 @@ pub type Spot {
     every j in 0..i { not @samples[j].level.is_apart(@samples[i].level, @gap) }
   }
   // `level` stands for all the samples, so that a newcomer needs only one test.
-  claim every sample in @samples { covers(@level, sample.level) }
-
-spec fn covers(whole: Level, part: Level) -> Bool { whole.join(part) == whole }
+  claim every sample in @samples { @level.covers(sample.level) }
 
 pub fn Spot.new(sample: Sample, limits: Limits) -> Spot {
   claim identical(result.limits, limits) and result.gap == level.millimeters(limits.height_gap)
@@ -66,7 +64,7 @@ pub fn Spot.add(edit self, sample: Sample) -> Bool {
 
   if not @accepts(sample) { return false }
   @samples.push(sample)
-  @level = @level.join(sample.level)
+  @level.join(sample.level)
   true
 }
 
@@ -85,7 +83,8 @@ pub fn Spot.merge(take self, other: Spot, place: Point) -> Spot? {
   }
 
   if @is_on_other_ground(other) or @gap != other.gap { return none }
-  joined = @level.join(other.level)
+  var joined = take @level
+  joined.join(other.level)
   point = Point { ..place, height: joined.nearest_height(place.height, @gap) }
   var samples = take @samples
   samples.extend(other.samples)

@@ -1,3 +1,4 @@
+import ./level { Mark }
 import ./sketch { at }
 
 const limits = Limits { tolerance: 10.0, height_gap: 4.0 }
@@ -22,8 +23,8 @@ test "a height in the middle doesn't join those above and below it" {
 
 test "the two sides of a crossing stay apart, even at one height" {
   var upper = sample(0.0, 0.0), lower = sample(1.0, 0.0)
-  upper.level.keep_above(998_000)
-  lower.level.keep_below(998_000)
+  upper.level.mark(Mark { place: 0, divide: 998_000, is_upper: true })
+  lower.level.mark(Mark { place: 0, divide: 998_000, is_upper: false })
   expect not Spot.new(upper, limits).accepts(lower)
   expect Spot.new(upper, limits).accepts(upper)
   expect Spot.new(lower, limits).merge(Spot.new(upper, limits), lower.point) is none

@@ -1,7 +1,7 @@
 // Turns drawn lines into closely spaced samples, and marks where one line passes over another.
 import ./geo { Leg, Point }
 import ./grid { Grid }
-import ./level { Level, Millimeters }
+import ./level { Level, Mark, Millimeters }
 import ./spot { Limits, Sample }
 
 // `along` has each sample's distance from the start of the hike. A sample where the hiker rested
@@ -45,7 +45,7 @@ data LegEntry { track: Int, start: Int, middle: Point }
 
 fn mark_overpasses(edit tracks: List<Track>, limits: Limits) {
   spacing = sample_spacing(limits)
-  var earlier = Grid.new<LegEntry>(1.01 * spacing)
+  var earlier = Grid.new<LegEntry>(1.01 * spacing), places = Map<(Int, Int, Int), Int>()
   for track in 0..tracks.size {
     for start in 0..tracks[track].samples.size - 1 {
       leg = tracks[track].leg(start)
@@ -57,8 +57,11 @@ fn mark_overpasses(edit tracks: List<Track>, limits: Limits) {
         if here.rise(there) <= limits.height_gap + 0.0005 { return }
 
         divide = level.millimeters((here.height + there.height) / 2.0)
-        tracks[track].mark_crossing(start, here, divide, limits)
-        tracks[other.track].mark_crossing(other.start, there, divide, limits)
+        place = places.get_or_insert(earlier.cell_of(here), places.size)
+        mark = Mark { place, divide, is_upper: here.height > there.height }
+        tracks[track].mark_crossing(start, here, mark, limits)
+        opposite = Mark { ..mark, is_upper: not mark.is_upper }
+        tracks[other.track].mark_crossing(other.start, there, opposite, limits)
       })
 
       earlier.add(entry.middle, entry)
@@ -66,51 +69,41 @@ fn mark_overpasses(edit tracks: List<Track>, limits: Limits) {
   }
 }
 
-// Keeps the samples on both sides of a crossing above or below the height `divide`. The marks go on
-// for twice the tolerance, to cover every sample that could move to within the tolerance of it.
-fn Track.mark_crossing(
-  edit self,
-  start: Int,
-  crossing: Point,
-  divide: Millimeters,
-  limits: Limits,
-) {
-  is_upper = level.millimeters(crossing.height) > divide
+// Marks the samples before and after a crossing. The marks go on for twice the tolerance, to cover
+// every sample that could move to within the tolerance of it.
+fn Track.mark_crossing(edit self, start: Int, crossing: Point, mark: Mark, limits: Limits) {
   for (first, direction) in [(start, -1), (start + 1, 1)] {
     // At a switchback or a spiral, the line itself becomes the other side of the crossing. Marks
     // that met there would keep a second hike from sharing the bend.
-    way_round = @way_round(first, direction, crossing, divide, limits)
+    way_round = @way_round(first, direction, crossing, mark, limits)
     reach = min(2.0 * limits.tolerance, (way_round else F64.infinity()) / 3.0)
 
     var i = first
     while 0 <= i < @samples.size and @walked(first, i) <= reach {
-      if is_upper {
-        @samples[i].level.keep_above(divide)
-      } else {
-        @samples[i].level.keep_below(divide)
-      }
-
+      @samples[i].level.mark(mark)
       i += direction
     }
   }
 }
 
-// If the track soon bends back past the crossing on the other side of `divide`, returns how far it
-// goes to get there.
+// If the track soon bends back past the crossing on the other side of the divide, returns how far
+// it goes to get there.
 fn Track.way_round(
   self,
   first: Int,
   direction: Int,
   crossing: Point,
-  divide: Millimeters,
+  mark: Mark,
   limits: Limits,
 ) -> F64? {
-  is_upper = level.millimeters(crossing.height) > divide
   var i = first
   while 0 <= i < @samples.size and @walked(first, i) <= 6.0 * limits.tolerance {
     distance = @samples[i].point.distance(crossing)
     has_bent_back = distance <= limits.tolerance and @walked(first, i) > 2.0 * distance
-    if has_bent_back and (@samples[i].level.low > divide) != is_upper { return @walked(first, i) }
+    if has_bent_back and (@samples[i].level.low > mark.divide) != mark.is_upper {
+      return @walked(first, i)
+    }
+
     i += direction
   }
 

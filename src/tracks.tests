@@ -14,17 +14,24 @@ fn Track.marked(self, has_mark: fn(Level) -> Bool) -> Text {
 
 test "a bridge marks both lines for twice the tolerance" {
   tracks = tracks_of(["-49,0,6 49,0,6", "1,-48 1,50"])
-  expect tracks[0].marked(level => level.floor == 1_003_000) == "-20,0,6 22,0,6"
-  expect tracks[1].marked(level => level.ceiling == 1_003_000) == "1,-21 1,21"
+  expect tracks[0].marked(
+    level => level.marks == [Mark { place: 0, divide: 1_003_000, is_upper: true }]
+  ) == "-20,0,6 22,0,6"
+  expect tracks[1].marked(
+    level => level.marks == [Mark { place: 0, divide: 1_003_000, is_upper: false }]
+  ) == "1,-21 1,21"
 }
 
 test "lines that cross within the height gap, or don't cross, aren't marked" {
   tracks = tracks_of(["-50,0 50,0", each("0,-50,4 0,50,4", "0,1,9 0,50,9")])
-  expect tracks.all(track => track.marked(level => level.floor is not none) == "")
+  expect tracks.all(track => track.marked(level => not level.marks.is_empty()) == "")
 }
 
 test "a tight spiral is marked, but no sample is on both sides" {
   samples = tracks_of(["-50,0 8,0 8,8,2 0,8,4 0,0,6 0,-50,6"])[0].samples
-  expect samples.any(sample => sample.level.floor is not none)
-  expect samples.all(sample => sample.level.floor is none or sample.level.ceiling is none)
+  expect samples.any(sample => sample.level.marks.any(mark => mark.is_upper))
+  expect samples.all(
+    sample => sample.level.marks.all(mark => mark.is_upper)
+      or sample.level.marks.all(mark => not mark.is_upper)
+  )
 }

@@ -147,6 +147,18 @@ test "steps that climb from a path to the bridge above join both" {
   expect found.map(route => route.count("|")) == [1, 1, 0]
 }
 
+test "a trail that comes off a bridge and drops below another is shared all the way" {
+  trail = "-100,0,6 0,0,6 30,0 100,0"
+  (below, above) = ("0,-50 0,50", "30,-50,5 30,50,5")
+  expect routes([trail, below, above, "-100,1,6 0,1,6 30,1 100,1"]) == [trail, below, above, "+0"]
+}
+
+test "a trail that comes off a bridge joins one that comes up from an underpass" {
+  trails = ["-100,0,6 0,0,6 15,0,2 100,0,2", "15,-100 15,-15 15,0,2 15,100,2"]
+  found = routes(trails + ["0,-8 0,50", "8,-15,5 60,-15,5"])
+  expect found[0].count("|") == 1 and found[1].count("|") == 1
+}
+
 test "an end that overshoots a trail is trimmed" {
   expect routes(["-50,0 50,0", "1,60 1,-7"]) == ["-50,0 1,0 | 1,0 50,0", "1,60 1,0"]
   expect routes(["1,60 1,-7", "-50,0 50,0"]) == ["1,60 1,0", "-50,0 1,0 | 1,0 50,0"]
