@@ -18,7 +18,7 @@
 - A junction is wherever trails fork, cross or stop, and wherever a hike starts, ends or turns back.
 - Lines that cross at clearly different heights stay apart for twice the tolerance along each, even if a slope brings their heights together. Where one soon bends back to the other's side, as in a spiral, it's a third of the way round.
 - A line whose height is between a bridge's and the path's below, and within the gap of each, joins only one of them within a tolerance along it. Steps that climb more than the gap may join both.
-- A walk that comes back past itself after climbing at 1 in 30 or more is a switchback, and its arms stay apart. If it's flatter, it's the same trail walked twice.
+- A walk that comes back past itself after climbing at 1 in 30 or more is a switchback, and its arms stay apart. If it's flatter, it's the same trail walked twice. If a hike turns back at the end of an arm that's hardly longer than the tolerance, that arm may be merged with the one before.
 - Lines share a segment only if they run together for more than about the tolerance, and longer if they're far apart. Lines that approach at more than about 9 degrees share from where they meet, not from where they come within the tolerance.
 - Trails that cross within the height gap, or touch or end within the tolerance of each other at one height, get a junction, unless they're already connected a short way round, or joining them would move some hike too far.
 - A segment of up to three tolerances, whose ends are within the tolerance of each other, shrinks to one junction if all its hikes can move there. A whole hike never shrinks to a point.

@@ -6,8 +6,9 @@
 import ./draft { Draft }
 import ./tracks { Track }
 
-// The cost of each meter of known trail, which only makes the shorter of two equal ways win.
-const wander_rate = 0.001
+// The cost of each meter of known trail, which makes the shorter of two similar ways win. Any less,
+// and a route may run round a tight switchback and back. Much more, and it turns back early.
+const wander_rate = 0.005
 
 // A sample and the spot that it goes to, which is none on new trail. A sample has several stops if
 // the trail's spots are closer together than the hike's samples.

@@ -1,5 +1,6 @@
 // Finds where a hike comes back over its own ground. The search only sees trails that are already
 // in the draft, so the way out has to be laid before the way back is planned.
+import ./geo { Point }
 import ./grid { Grid }
 import ./spot { Limits }
 import ./tracks { Track }
@@ -23,15 +24,37 @@ pub fn piece_end(track: Track, first: Int, limits: Limits) -> Int {
       if is_retracing(track, earlier, later, limits) { retraced = earlier }
     })
 
-    if retraced is some(earlier) {
-      farthest = track.samples[earlier..later].find_max_by(sample => sample.point.distance(point))
-      return earlier + (farthest else panic("earlier comes before later"))
-    }
-
+    if retraced is some(earlier) { return turning_point(track, earlier, later, limits) }
     passed.add(point, later)
   }
 
   track.samples.size - 1
+}
+
+// Returns the sample at which the hike turned, between two visits to one place.
+fn turning_point(track: Track, earlier: Int, later: Int, limits: Limits) -> Int {
+  farthest = most(track, earlier, later, point => point.distance(track.samples[later].point))
+  summit = most(track, earlier, later, point => point.rise(track.samples[earlier].point))
+
+  // A hike that turns at the top of some switchbacks can seem to retrace the arm below before it
+  // has retraced its own. Then the farthest sample is only the last bend.
+  is_past_bend = summit > farthest and track.walked(farthest, summit) > limits.tolerance / 2.0
+  if is_past_bend and turns_back_at(track, summit, later) { summit } else { farthest }
+}
+
+// Returns the sample in `first..end` whose point measures most.
+fn most(track: Track, first: Int, end: Int, measure: fn(Point) -> F64) -> Int {
+  found = track.samples[first..end].find_max_by(sample => measure(sample.point))
+  first + (found else panic("there's a sample"))
+}
+
+// Whether the hike is near where it was as long before `turn` as `later` is after it.
+fn turns_back_at(track: Track, turn: Int, later: Int) -> Bool {
+  since = track.walked(turn, later)
+  mirror = track.along[..turn].partition_point(along => along < track.along[turn] - since)
+  track.samples[max(mirror - 1, 0)..mirror + 1].any(sample => {
+    sample.point.distance(track.samples[later].point) < since / 2.0
+  })
 }
 
 // Whether the hike is back where it was at the earlier sample, and not above or below it.

@@ -97,6 +97,10 @@ test "switchbacks that are climbed and then descended are one segment" {
     == ["0,0 60,2,6 0,4,12 60,6,18 | -0"]
 }
 
+test "gentle switchbacks that are climbed and then descended keep their top arm" {
+  expect routes(["0,0 67,7,2.4 21,10,4 67,7,2.4 0,0"]) == ["0,0 67,7,2 21,10,4 | -0"]
+}
+
 test "lines that cross at one height get one junction, right at the crossing" {
   (start, end) = each(("0,-51", "0,51"), ("-41,-41", "41,41"), ("-90,-30", "90,30"))
   expect routes(["-101,0 104,0", "{start} {end}"])

@@ -1,0 +1,83 @@
+// The arms of a switchback are close on the map, but the map offers no shortcut between them.
+import ./canvas { Canvas, Place }
+import ./guarantees { build_checked }
+import ./sketch { line }
+import ./spot { Limits }
+
+// Returns a trail whose arms are within the tolerance of each other at every bend. It climbs or
+// falls steadily at 1 in 28 or more, and its bends are either all sharp or all square.
+fn switchbacks(edit canvas: Canvas) -> List<Place> {
+  grade = canvas.sign() * canvas.between(0.036, canvas.between(0.05, 0.3))
+  climb = grade * canvas.limits.tolerance / canvas.limits.height_gap
+  longest = canvas.between(2.0, 8.0)
+  is_square = canvas.sign() > 0.0
+  var trail: List<Place> = [Place { x: 0.0, y: 0.0, z: 0.0 }]
+  for arm in 0..canvas.count(2, 5) {
+    along = canvas.between(1.5, longest) * if arm % 2 == 0 { 1.0 } else { -1.0 }
+    aside = canvas.between(0.05, 0.9)
+    if is_square and arm > 0 { go(edit trail, 0.0, aside, climb) }
+    go(edit trail, along, if is_square { 0.0 } else { aside }, climb)
+  }
+
+  trail
+}
+
+fn go(edit trail: List<Place>, x: F64, y: F64, climb: F64) {
+  from = trail[trail.size - 1]
+  trail.push(Place { x: from.x + x, y: from.y + y, z: from.z + climb * x.hypot(y) })
+}
+
+test "switchbacks keep every bend, and the hikes that follow them share one segment" (seed: u32) {
+  var canvas = Canvas.new(seed)
+  trail = switchbacks(edit canvas)
+  first = canvas.line(trail)
+  built = build_checked([first] + canvas.member_lines([trail]), canvas.limits)
+  expect built.segments.size == 1 and built.routes.all(route => route.steps.size == 1)
+  expect built.routes[0].shift.largest < 0.01
+}
+
+test "a hike that turns back at the end of some switchbacks keeps the last arm" (seed: u32) {
+  var canvas = Canvas.new(seed)
+  trail = switchbacks(edit canvas)
+  built = build_checked([canvas.line(trail + trail.reversed()[1..])], canvas.limits)
+  expect built.segments.size == 1
+  expect built.routes[0].steps.map(step => step.is_reversed) == [false, true]
+}
+
+test "a walk that comes back almost level is one trail walked twice" (seed: u32) {
+  var canvas = Canvas.new(seed)
+  length = canvas.between(3.0, 10.0)
+  scale = canvas.limits.tolerance / canvas.limits.height_gap
+  climb = canvas.between(-1.0, 1.0) * min(0.03 * scale, 0.4 / length)
+  var trail: List<Place> = [Place { x: 0.0, y: 0.0, z: 0.0 }]
+  go(edit trail, length, 0.0, climb)
+  go(edit trail, -length, canvas.between(0.0, 0.5), climb)
+  built = build_checked([canvas.line(trail)], canvas.limits)
+  expect built.segments.size == 1 and built.routes[0].steps.size == 2
+}
+
+// Now and then the noise makes the way back climb like a switchback, and then it stays apart.
+test "99% of walks that turn back are one segment, in spite of noisy heights" {
+  var split = 0
+  for seed in 0..300 {
+    var canvas = Canvas.new(seed), trail = List<Place>()
+    climb = canvas.between(-0.3, 0.3)
+    stride = canvas.between(0.5, 2.5)
+    for i in -6..=6 {
+      x = stride * F64(6 - i.abs())
+      trail.push(Place { x, y: 0.0, z: climb * x + canvas.between(-0.2, 0.2) })
+    }
+
+    drawn = canvas.member_line(trail, 0.15)
+    if build_checked([drawn], canvas.limits).segments.size != 1 { split += 1 }
+  }
+
+  expect split <= 3
+}
+
+test "a hike doesn't run to the end of a tight switchback and back to fit the other arm" {
+  first = line("0,0 23,0,-2.2 23,0.5,-2.2 8,0.5,-3.6")
+  second = line("-1,-0.5,1 23,-0.5,-2 23,0,-4 9,-0.5,-4")
+  built = build_checked([first, second], Limits { tolerance: 10.0, height_gap: 15.0 })
+  expect built.routes[1].steps.size == 1
+}
