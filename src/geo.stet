@@ -99,6 +99,9 @@ pub fn Leg.crossing(self, other: Leg) -> (Point, Point)? {
 }
 
 pub fn legs(line: [Point]) -> List<Leg> {
+  claim result.size == max(line.size - 1, 0)
+  claim every i, leg in result { identical(leg, Leg { start: line[i], end: line[i + 1] }) }
+
   var found = List<Leg>()
   for i in 1..line.size { found.push(Leg { start: line[i - 1], end: line[i] }) }
   found

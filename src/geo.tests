@@ -1,3 +1,4 @@
+import random
 import ./sketch { at, drawing, line }
 
 fn leg(text: Str) -> Leg { legs(line(text))[0] }
@@ -25,6 +26,27 @@ test "the nearest point stays on the leg" {
   expect drawing([leg("0,0 100,0").nearest(at(130.0, 40.0))]) == "100,0"
   expect drawing([leg("5,5 5,5").nearest(at(30.0, 40.0))]) == "5,5"
   expect drawing([leg("0,0 0,0,20").nearest(at(3.0, 0.0, 7.0), height_weight: 1.0)]) == "0,0,7"
+}
+
+// A note may be kilometers from a leg that's long enough for the earth's curve to matter.
+test "no point of a leg is nearer than the nearest" (seed: u32, has_height: Bool) {
+  var rng = random.new(seed), points = List<Point>()
+  size = F64(10).pow(5.0 * rng.float())
+  for _ in 0..3 {
+    points.push(
+      at(0.7 * size * rng.float(), 0.7 * size * rng.float(), min(size, 9000.0) * rng.float())
+    )
+  }
+
+  (long, target) = (Leg { start: points[0], end: points[1] }, points[2])
+  weight = if has_height { 1.0 } else { 0.0 }
+  found = long.nearest(target, weight)
+  expect (long.start.distance(found) + found.distance(long.end)).is_near(long.length(), 1e-5 * size)
+  for i in 0..=500 {
+    other = long.at(F64(i) / 500.0)
+    expect found.distance(target).hypot(weight * found.rise(target))
+      <= other.distance(target).hypot(weight * other.rise(target)) + 0.001
+  }
 }
 
 test "a crossing has each leg's own height" {

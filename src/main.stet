@@ -43,10 +43,7 @@ fn read_hikes(files: [cli.File]) -> List<Hike> {
 
 fn remodel(drawn: [Hike], limits: Limits) -> List<OutputFile> {
   built = network.build(drawn, limits)
-  placements = List.filled_by(drawn.size, i => {
-    drawn[i].notes.map(note => notes.place(note, built.routes[i].steps, built.segments))
-  })
-
+  placements = notes.place_all(drawn, built)
   [
     OutputFile {
       name: "network.geojson",

@@ -1,6 +1,7 @@
 // These tests run the real main on a simulated machine.
 import system { FakeDisk }
 import server/scenarios { CommandResult, check_concurrent, read_file, run_command, write_file }
+import ./written_notes
 
 const lake = `{"type":"Feature","properties":{"name":"Lake","by":"Ann"},"geometry":{"type":"LineString","coordinates":[[8,47,900],[8.001,47,910],[8.002,47,910]]}}`
 const peak = `{"type":"Feature","properties":{"name":"Peak"},"geometry":{"type":"LineString","coordinates":[[8.001,47.001,950],[8.001,47.00003,910],[8,47.00003,900]]}}`
@@ -27,6 +28,21 @@ test "the report has each hike's shift, and the notes that moved far" with scena
   with_tool(() => {
     expect run_command("lake peak note -o map") == CommandResult {}
     expect read_file("map/report.txt") == expected_report
+  })
+}
+
+test "every note is written once, at the nearest place on its own route" (seed: u32)
+    with scenarios {
+  club = written_notes.draw_club(seed)
+  with_tool(() => {
+    write_file("hikes", club.hikes)
+    write_file("notes", club.notes)
+    expect run_command("notes hikes -o map") == CommandResult {}
+    [network, routes, report] = ["network.geojson", "routes.json", "report.txt"].map(name => {
+      read_file("map/{name}") else panic("a file is missing")
+    }) else panic("there are three")
+
+    club.expect_notes_placed(network, routes, report)
   })
 }
 

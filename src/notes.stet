@@ -1,18 +1,40 @@
 // Moves a member's note to the nearest segment of its own hike.
 import ./geo { Point }
-import ./hikes { Note }
+import ./hikes { Hike, Note }
 import ./layout { Step }
-import ./network { Segment }
+import ./network { Network, Segment }
 
 pub data Placement { segment: Int, point: Point }
 
-// If several segments are equally near, the note goes to the one that's walked first.
-pub fn place(note: Note, steps: [Step], segments: [Segment]) -> Placement {
+// Returns the placements of each hike's notes.
+pub fn place_all(drawn: [Hike], built: Network) -> List<List<Placement>> {
+  // Every note is kept, and is placed by the route of its own hike.
+  claim result.size == drawn.size
+  claim every i, hike in drawn {
+    result[i].size == hike.notes.size and every j, note in hike.notes {
+      identical(result[i][j], place(note, built.routes[i].steps, built.segments))
+    }
+  }
+
+  List.filled_by(drawn.size, i => {
+    drawn[i].notes.map(note => place(note, built.routes[i].steps, built.segments))
+  })
+}
+
+fn place(note: Note, steps: [Step], segments: [Segment]) -> Placement {
   claim any step in steps { step.segment == result.segment }
   claim identical(result.point, nearest_point(note, segments[result.segment].line))
   claim every step in steps {
     separation(note, result.point)
       <= separation(note, nearest_point(note, segments[step.segment].line))
+  }
+
+  // If several segments are equally near, the note goes to the one that's walked first.
+  claim any i, step in steps {
+    step.segment == result.segment and every earlier in steps[..i] {
+      separation(note, result.point)
+        < separation(note, nearest_point(note, segments[earlier.segment].line))
+    }
   }
 
   nearest = steps.min_by(step => separation(note, nearest_point(note, segments[step.segment].line)))
@@ -32,6 +54,15 @@ fn separation(note: Note, point: Point) -> Int {
 }
 
 fn nearest_point(note: Note, line: [Point]) -> Point {
+  // It's the nearest point of one of the line's legs, and no other leg's is nearer.
+  claim any leg in geo.legs(line) {
+    identical(result, leg.nearest(note.point, height_weight(note)))
+  }
+
+  claim every leg in geo.legs(line) {
+    separation(note, result) <= separation(note, leg.nearest(note.point, height_weight(note)))
+  }
+
   feet = geo.legs(line).map(leg => leg.nearest(note.point, height_weight(note)))
   feet.min_by(foot => separation(note, foot)) else panic("a segment has a leg")
 }

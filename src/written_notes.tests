@@ -1,0 +1,141 @@
+// Compares the notes that the command writes with a plain search for the nearest place. This reads
+// only the written files, and has its own geometry, so that it shares no mistake with the program.
+import json
+import random
+
+// Meters east, north and up from a place in the Alps. Nearby, distances are right to a centimeter.
+data Place { x: F64, y: F64, z: F64 }
+
+fn Place.position(self, has_height: Bool) -> List<F64> {
+  position = [
+    (8.0 + @x / 76_056.0).round_to(8),
+    (47.0 + @y / 111_170.8).round_to(8),
+    @z.round_to(3),
+  ]
+  copy position[..if has_height { 3 } else { 2 }]
+}
+
+fn place_of(position: [F64]) -> Place {
+  Place {
+    x: (position[0] - 8.0) * 76_056.0,
+    y: (position[1] - 47.0) * 111_170.8,
+    z: position.get(2) else 0.0,
+  }
+}
+
+fn Place.distance(self, other: Place, has_height: Bool) -> F64 {
+  (@x - other.x).hypot(@y - other.y).hypot(if has_height { @z - other.z } else { 0.0 })
+}
+
+fn Place.toward(self, other: Place, part: F64) -> Place {
+  Place {
+    x: @x + part * (other.x - @x),
+    y: @y + part * (other.y - @y),
+    z: @z + part * (other.z - @z),
+  }
+}
+
+// Closes in on each leg's nearest place by dropping the worse third of it, again and again.
+fn Place.distance_to_line(self, line: [Place], has_height: Bool) -> F64 {
+  var best = F64.infinity()
+  for i in 1..line.size {
+    var from = line[i - 1], to = line[i]
+    for _ in 0..30 {
+      (a, b) = (from.toward(to, 1.0 / 3.0), from.toward(to, 2.0 / 3.0))
+      if @distance(a, has_height) < @distance(b, has_height) { to = b } else { from = a }
+    }
+
+    best = min(best, @distance(from, has_height))
+  }
+
+  best
+}
+
+data DrawnNote { hike: Int, position: List<F64> }
+
+// `notes` has one file of GeoJSON, and `hikes` another.
+pub data Club { hikes: Text, notes: Text, drawn_notes: List<DrawnNote> }
+
+fn anywhere(edit rng: random.Rng, margin: F64) -> Place {
+  width = 80.0 + 2.0 * margin
+  Place { x: width * rng.float() - margin, y: width * rng.float() - margin, z: 20.0 * rng.float() }
+}
+
+fn feature(kind: Str, coordinates: Str, properties: Str) -> Text {
+  geometry = `{"type":"` + kind + `","coordinates":` + coordinates + "}"
+  `{"type":"Feature","properties":{` + properties + `},"geometry":` + geometry + "}"
+}
+
+fn collection(features: [Text]) -> Text {
+  `{"type":"FeatureCollection","features":[` + features.join(",") + "]}"
+}
+
+// Draws three hikes between the same few corners, so that they share trails and pass over each
+// other. Some notes are at corners, some near the trails, and some well away.
+pub fn draw_club(seed: Int) -> Club {
+  var rng = random.new(seed), corners = List<Place>(), hikes = List<Text>()
+  for _ in 0..6 { corners.push(anywhere(edit rng, 0.0)) }
+  for hike in 0..3 {
+    line = rng.sample(corners, 4).map(corner => corner.position(true))
+    hikes.push(feature("LineString", "{line}", "\"name\":\"H{hike}\""))
+  }
+
+  var notes = List<Text>(), drawn_notes = List<DrawnNote>()
+  for number in 0..12 {
+    place = if number < 3 {
+      corners[number]
+    } else {
+      anywhere(edit rng, if number < 9 { 0.0 } else { 60.0 })
+    }
+
+    note = DrawnNote { hike: rng.below(3), position: place.position(rng.chance(0.5)) }
+    notes.push(feature("Point", "{note.position}", "\"hike\":\"H{note.hike}\",\"number\":{number}"))
+    drawn_notes.push(note)
+  }
+
+  Club { hikes: collection(hikes), notes: collection(notes), drawn_notes }
+}
+
+fn numbers(list: json.Node) -> List<F64> { list.list(f: number => number.float()) }
+
+pub fn Club.expect_notes_placed(self, network: Str, routes: Str, report: Str) {
+  written = json.parse(network)
+  var segments = Map<Text, List<Place>>(), notes = List<json.Node>()
+  for entry in written.root().at("features").items() {
+    kind = entry.at("properties").at("kind").text()
+    if kind == "note" { notes.push(entry) }
+    if kind == "segment" {
+      segments[entry.at("properties").at("id").text()] =
+        entry.at("geometry").at("coordinates").list(f: position => place_of(numbers(position)))
+    }
+  }
+
+  walks = json.parse(routes)
+    .root()
+    .list(f: route => route.at("steps").list(f: step => step.at("segment").text()))
+  expect notes.size == @drawn_notes.size
+  for number, drawn in @drawn_notes {
+    note = notes.first_where(
+      entry => entry.at("properties").at("note").at("number").as_int() == number
+    ) else panic("a note was lost")
+    properties = note.at("properties")
+    segment = properties.at("segment").text()
+    expect properties.at("hike").text() == "H{drawn.hike}" and walks[drawn.hike].has(segment)
+    expect numbers(properties.at("original")) == drawn.position
+
+    (from, to) =
+      (place_of(drawn.position), place_of(numbers(note.at("geometry").at("coordinates"))))
+    has_height = drawn.position.size == 3
+    expect to.distance_to_line(segments[segment], true) <= 0.005
+    for other in walks[drawn.hike] {
+      expect from.distance(to, has_height)
+        <= from.distance_to_line(segments[other], has_height) + 0.005
+    }
+
+    moved = from.distance(to, false)
+    expect properties.at("moved_m").float().is_near(moved, 0.02)
+    if not moved.is_near(10.0, 0.02) {
+      expect report.contains("\"number\":{number}}") == (moved > 10.0)
+    }
+  }
+}
