@@ -113,15 +113,36 @@ pub fn length(line: [Point]) -> F64 {
   total
 }
 
+// Whether `points` is the line with other points put between its own.
+pub spec fn refines(points: [Point], line: [Point]) -> Bool {
+  decreases points.size
+
+  if line.size <= 1 { return identical(points, line) }
+  points.size >= line.size
+    and identical(points[points.size - 1], line[line.size - 1])
+    and any end in 1..points.size { refines(points[..end], line[..line.size - 1]) }
+}
+
 // Returns the same line with points added, so that no leg is longer than `max_length` or climbs
 // more than `max_rise`.
 pub fn subdivide(line: [Point], max_length: F64, max_rise: F64 = F64.infinity()) -> List<Point> {
+  claim refines(result, line)
+
   var points = copy line.first_items(1)
-  for leg in legs(line) {
+  for done, leg in legs(line) {
+    invariant refines(points, line.first_items(done + 1))
+
+    spec before = points
     needed = max(leg.length() / max_length, leg.start.rise(leg.end) / max_rise)
     parts = needed.ceil().to_int() else panic("a leg's length is finite")
-    for part in 1..parts { points.push(leg.at(F64(part) / F64(parts))) }
+    for part in 1..parts {
+      invariant before.size <= points.size and identical(points[..before.size], before)
+
+      points.push(leg.at(F64(part) / F64(parts)))
+    }
+
     points.push(leg.end)
+    prove refines(points[..before.size], line[..done + 2][..done + 1])
   }
 
   points

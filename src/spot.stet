@@ -1,7 +1,7 @@
 // A spot is one point of the network, with all the points of drawn hikes that have moved to it.
 // Its claims hold however those points were chosen, so the code that chooses needs no proof.
 import ./geo { Point }
-import ./level { Level, Millimeters }
+import ./level { Level, Mark, Millimeters }
 
 // `tolerance` is how far a point may move on the map. Points whose heights differ by more than
 // `height_gap` are on different ground.
@@ -18,7 +18,16 @@ fn Limits.allow_move(self, from: Point, to: Point) -> Bool {
 }
 
 // A point of a drawn hike.
-pub data Sample { point: Point, level: Level }
+pub type Sample { pub readonly point: Point, pub readonly level: Level }
+  claim @level.low == @level.high == level.millimeters(@point.height)
+
+pub fn Sample.new(point: Point) -> Sample { Sample { point, level: Level.at(point.height) } }
+
+pub fn Sample.mark(edit self, mark: Mark) {
+  claim identical(@point, old @point) and @level.has(mark) and @level.covers(old @level)
+
+  @level.mark(mark)
+}
 
 pub type Spot {
   pub readonly point: Point,
@@ -37,8 +46,21 @@ pub type Spot {
   claim every i in 0..@samples.size {
     every j in 0..i { not @samples[j].level.is_apart(@samples[i].level, @gap) }
   }
+  claim @gap == level.millimeters(@limits.height_gap)
   // `level` stands for all the samples, so that a newcomer needs only one test.
   claim every sample in @samples { @level.covers(sample.level) }
+
+pub spec fn Spot.holds(self, sample: Sample) -> Bool {
+  any held in @samples { identical(held, sample) }
+}
+
+// The map offers no turn between clearly different heights, or from a bridge to the path below.
+pub proof fn one_ground(spot: Spot, a: Sample, b: Sample, mark: Mark) {
+  require spot.holds(a), spot.holds(b), not identical(a, b)
+  claim level.millimeters(a.point.height) - level.millimeters(b.point.height)
+    <= level.millimeters(spot.limits.height_gap)
+  claim not (a.level.has(mark) and b.level.has(Mark { ..mark, is_upper: not mark.is_upper }))
+}
 
 pub fn Spot.new(sample: Sample, limits: Limits) -> Spot {
   claim identical(result.limits, limits) and result.gap == level.millimeters(limits.height_gap)

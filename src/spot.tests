@@ -1,12 +1,8 @@
-import ./level { Mark }
 import ./sketch { at }
 
 const limits = Limits { tolerance: 10.0, height_gap: 4.0 }
 
-fn sample(east: F64, up: F64) -> Sample {
-  point = at(east, 0.0, up)
-  Sample { point, level: Level.at(point.height) }
-}
+fn sample(east: F64, up: F64) -> Sample { Sample.new(at(east, 0.0, up)) }
 
 test "a spot takes points up to the tolerance and the height gap" {
   spot = Spot.new(sample(0.0, 0.0), limits)
@@ -23,8 +19,8 @@ test "a height in the middle doesn't join those above and below it" {
 
 test "the two sides of a crossing stay apart, even at one height" {
   var upper = sample(0.0, 0.0), lower = sample(1.0, 0.0)
-  upper.level.mark(Mark { place: 0, divide: 998_000, is_upper: true })
-  lower.level.mark(Mark { place: 0, divide: 998_000, is_upper: false })
+  upper.mark(Mark { place: 0, divide: 998_000, is_upper: true })
+  lower.mark(Mark { place: 0, divide: 998_000, is_upper: false })
   expect not Spot.new(upper, limits).accepts(lower)
   expect Spot.new(upper, limits).accepts(upper)
   expect Spot.new(lower, limits).merge(Spot.new(upper, limits), lower.point) is none

@@ -1,14 +1,18 @@
 // Turns drawn lines into closely spaced samples, and marks where one line passes over another.
 import ./geo { Leg, Point }
 import ./grid { Grid }
-import ./level { Level, Mark, Millimeters }
+import ./level { Mark }
 import ./spot { Limits, Sample }
 
 // `along` has each sample's distance from the start of the hike. A sample where the hiker rested
 // stands for others too, which are in `rests` and have to move to the same spot.
 pub data Track { samples: List<Sample>, along: List<F64>, rests: Map<Int, List<Sample>> = Map() }
 
+pub spec fn Track.points(self) -> [Point] { @samples.map(sample => sample.point) }
+
 pub fn Track.new(take samples: List<Sample>) -> Track {
+  claim identical(result.samples, old samples) and result.rests.is_empty()
+
   var along: List<F64> = [0.0]
   for i in 1..samples.size {
     along.push(along[i - 1] + samples[i - 1].point.distance(samples[i].point))
@@ -23,14 +27,20 @@ pub fn Track.companions(self, sample: Int) -> [Sample] { @rests.get(sample) else
 pub fn sample_spacing(limits: Limits) -> F64 { limits.tolerance / 4.0 }
 
 pub fn sample_all(lines: [List<Point>], limits: Limits) -> List<Track> {
+  // Each track has all the points of its line, in order, and the same ends.
+  claim result.size == lines.size
+  claim every i, track in result { geo.refines(track.points(), lines[i]) }
+
   var tracks = lines.map(line => sample(line, limits))
   mark_overpasses(edit tracks, limits)
   tracks
 }
 
 fn sample(line: [Point], limits: Limits) -> Track {
+  claim geo.refines(result.points(), line)
+
   points = geo.subdivide(line, sample_spacing(limits), limits.height_gap / 4.0)
-  Track.new(points.map(point => Sample { point, level: Level.at(point.height) }))
+  Track.new(points.map(point => Sample.new(point)))
 }
 
 // Returns the distance walked between two samples, in either order.
@@ -44,6 +54,9 @@ fn Track.leg(self, start: Int) -> Leg {
 data LegEntry { track: Int, start: Int, middle: Point }
 
 fn mark_overpasses(edit tracks: List<Track>, limits: Limits) {
+  claim tracks.size == (old tracks).size
+  claim every i, track in tracks { identical(track.points(), (old tracks)[i].points()) }
+
   spacing = sample_spacing(limits)
   var earlier = Grid.new<LegEntry>(1.01 * spacing), places = Map<(Int, Int, Int), Int>()
   for track in 0..tracks.size {
@@ -72,6 +85,8 @@ fn mark_overpasses(edit tracks: List<Track>, limits: Limits) {
 // Marks the samples before and after a crossing. The marks go on for twice the tolerance, to cover
 // every sample that could move to within the tolerance of it.
 fn Track.mark_crossing(edit self, start: Int, crossing: Point, mark: Mark, limits: Limits) {
+  claim identical(@points(), (old self).points())
+
   for (first, direction) in [(start, -1), (start + 1, 1)] {
     // At a switchback or a spiral, the line itself becomes the other side of the crossing. Marks
     // that met there would keep a second hike from sharing the bend.
@@ -80,7 +95,7 @@ fn Track.mark_crossing(edit self, start: Int, crossing: Point, mark: Mark, limit
 
     var i = first
     while 0 <= i < @samples.size and @walked(first, i) <= reach {
-      @samples[i].level.mark(mark)
+      @samples[i].mark(mark)
       i += direction
     }
   }

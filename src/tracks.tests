@@ -7,7 +7,7 @@ fn tracks_of(drawings: [Str]) -> List<Track> {
 }
 
 // Returns the first and last samples that have such a mark.
-fn Track.marked(self, has_mark: fn(Level) -> Bool) -> Text {
+fn Track.marked(self, has_mark: fn(level.Level) -> Bool) -> Text {
   points = @samples.filter(sample => has_mark(sample.level)).map(sample => sample.point)
   drawing(points.first_items(1) + points.last_items(1))
 }
