@@ -4,9 +4,12 @@ import ./grid { Grid }
 import ./level { Mark }
 import ./spot { Limits, Sample }
 
+// The samples that one sample stands for. The first `earlier` came before it, and the others after.
+pub data Companions { samples: List<Sample>, earlier: Size } where earlier <= samples.size
+
 // `along` has each sample's distance from the start of the hike. A sample where the hiker rested
 // stands for others too, which are in `rests` and have to move to the same spot.
-pub data Track { samples: List<Sample>, along: List<F64>, rests: Map<Int, List<Sample>> = Map() }
+pub data Track { samples: List<Sample>, along: List<F64>, rests: Map<Int, Companions> = Map() }
 
 pub spec fn Track.points(self) -> [Point] { @samples.map(sample => sample.point) }
 
@@ -21,7 +24,23 @@ pub fn Track.new(take samples: List<Sample>) -> Track {
   Track { samples, along }
 }
 
-pub fn Track.companions(self, sample: Int) -> [Sample] { @rests.get(sample) else [] }
+pub fn Track.companions(self, sample: Int) -> [Sample] {
+  rest = @rests.get(sample) else return []
+  rest.samples
+}
+
+// Returns a sample among its companions, in the order that they were drawn.
+pub spec fn stay(sample: Sample, rest: Companions?) -> [Sample] {
+  around = rest else return [sample]
+  around.samples[..around.earlier] + [sample] + around.samples[around.earlier..]
+}
+
+// Returns the samples with all their companions put back.
+pub spec fn with_rests(samples: [Sample], rests: Map<Int, Companions>) -> [Sample] {
+  if samples.size == 0 { return [] }
+  last = samples.size - 1
+  with_rests(samples[..last], rests) + stay(samples[last], rests.get(last))
+}
 
 // At this spacing, parallel lines find each other's samples up to 99% of the tolerance apart.
 pub fn sample_spacing(limits: Limits) -> F64 { limits.tolerance / 4.0 }
