@@ -14,20 +14,45 @@ const wander_rate = 0.005
 // the trail's spots are closer together than the hike's samples.
 pub data Stop { sample: Int, spot: Int? }
 
+// Whether the stops go through the samples `first..end` in order, and skip none.
+pub spec fn covers(stops: [Stop], first: Int, end: Int) -> Bool {
+  stops.size > 0
+    and stops[0].sample == first
+    and stops[stops.size - 1].sample == end - 1
+    and every i in 1..stops.size { 0 <= stops[i].sample - stops[i - 1].sample <= 1 }
+}
+
 // `came_from` is the spot before this one on a known trail, which shows when a walk turns back.
 // `parent` is the position of the state before this one in `Search.settled`.
 data State { stop: Stop, came_from: Int?, cost: F64, parent: Int? }
 
 fn is_cheaper(a: State, b: State) -> Bool { a.cost < b.cost }
 
+// Whether the state starts the search, or is at most one sample on from one of the first `count`.
+spec fn carries_on(state: State, settled: [State], count: Int, first: Int) -> Bool {
+  parent = state.parent else return state.stop.sample <= first
+  0 <= parent < count <= settled.size and 0 <= state.stop.sample - settled[parent].stop.sample <= 1
+}
+
 type Search {
   draft: read Draft,
   track: read Track,
+  first: Int,
   settled: List<State> = [],
-  // These are for the sample at hand: what a meter costs at each spot that accepts it, and the
-  // states that have been reached but not settled.
+  // These are for the sample at hand: its number, what a meter costs at each spot that accepts it,
+  // and the states that have been reached but not settled.
+  sample: Int,
   rates: Map<Int, F64> = Map(),
   open: Heap<State> = Heap(),
+}
+  claim every i, state in @settled { carries_on(state, @settled, i, @first) }
+  claim every state in @open.items() {
+    state.stop.sample == @sample and carries_on(state, @settled, @settled.size, @first)
+  }
+
+// Whether there are states from `start` on, and they're all at this sample.
+spec fn ends_at(settled: [State], start: Int, sample: Int) -> Bool {
+  0 <= start < settled.size and every i in start..settled.size { settled[i].stop.sample == sample }
 }
 
 // Returns the stops for the samples `first..end`, carrying on from the end of `walk`. The samples
@@ -41,8 +66,9 @@ pub fn plan(
   kept_off: Set<Int>,
 ) -> List<Stop> {
   require first < end
+  claim covers(result, first, end)
 
-  var search = Search { draft, track }
+  var search = Search { draft, track, first, sample: first }
   if walk.last() is some(spot) {
     stop = Stop { sample: first - 1, spot }
     search.settled.push(State { stop, came_from: walk.get(walk.size - 2), cost: 0.0, parent: none })
@@ -50,21 +76,26 @@ pub fn plan(
 
   var previous_start = 0
   for sample in first..end {
+    invariant search.first == first and search.open.items().size == 0
+    invariant (sample == first and search.settled.size == 0)
+      or ends_at(search.settled, previous_start, sample - 1)
+
     start = search.settled.size
+    search.sample = sample
     search.rates.clear()
-    if not kept_off.has(sample) { search.rate_spots(sample) }
-    if start == 0 { search.begin(sample) } else { search.advance(sample, previous_start) }
+    if not kept_off.has(sample) { search.rate_spots() }
+    if start == 0 { search.begin() } else { search.advance(previous_start) }
     search.settle()
     previous_start = start
   }
 
-  search.cheapest_stops(previous_start).filter(stop => stop.sample >= first)
+  search.cheapest_stops(previous_start)
 }
 
-fn Search.rate_spots(edit self, index: Int) {
-  sample = @track.samples[index]
+fn Search.rate_spots(edit self) {
+  sample = @track.samples[@sample]
   limits = @draft.limits
-  @draft.each_accepting(sample, @track.companions(index), spot => {
+  @draft.each_accepting(sample, @track.companions(@sample), spot => {
     point = @draft.spots[spot].point
     @rates[spot] = 0.3 * point.distance(sample.point) / limits.tolerance
       + 0.1 * point.rise(sample.point) / limits.height_gap
@@ -86,7 +117,11 @@ fn Search.offset(self, stop: Stop) -> F64 {
   @draft.distance(stop.spot else return 0.0, @track.samples[stop.sample].point)
 }
 
-fn Search.begin(edit self, sample: Int) {
+fn Search.begin(edit self) {
+  proved require @sample == @first
+  claim @open.items().size > 0
+
+  sample = @sample
   @reach(State { stop: Stop { sample, spot: none }, came_from: none, cost: 0.0, parent: none })
   for spot, rate in copy @rates {
     stop = Stop { sample, spot }
@@ -95,14 +130,18 @@ fn Search.begin(edit self, sample: Int) {
   }
 }
 
-// Moves on to `sample` from each state of the sample before, which start at `previous_start`.
-fn Search.advance(edit self, sample: Int, previous_start: Int) {
+// Moves on from each state of the sample before, which start at `previous_start`.
+fn Search.advance(edit self, previous_start: Int) {
+  proved require ends_at(@settled, previous_start, @sample - 1)
+  claim @open.items().size > 0
+
+  sample = @sample
   walked = @track.walked(sample - 1, sample)
   var new_trail = State {
     stop: Stop { sample, spot: none },
     came_from: none,
     cost: F64.infinity(),
-    parent: none,
+    parent: previous_start,
   }
 
   for parent in previous_start..@settled.size {
@@ -111,11 +150,11 @@ fn Search.advance(edit self, sample: Int, previous_start: Int) {
     if cost < new_trail.cost { new_trail = State { ..new_trail, cost, parent } }
 
     spot = state.stop.spot else {
-      @join_trails(parent, sample, walked)
+      @join_trails(parent, walked)
       continue
     }
 
-    @follow_links(parent, sample, walked)
+    @follow_links(parent, walked)
     if @rates.get(spot) is some(rate) {
       stop = Stop { sample, spot }
       @reach(State { ..state, stop, cost: state.cost + rate * walked, parent })
@@ -125,22 +164,26 @@ fn Search.advance(edit self, sample: Int, previous_start: Int) {
   @reach(new_trail)
 }
 
-fn Search.join_trails(edit self, parent: Int, sample: Int, walked: F64) {
+fn Search.join_trails(edit self, parent: Int, walked: F64) {
+  proved require @can_follow(parent)
+
   state = @settled[parent]
   for spot in @rates.keys() {
-    stop = Stop { sample, spot }
+    stop = Stop { sample: @sample, spot }
     cost = state.cost + @junction_cost(spot) + @offset(stop) + walked
     @reach(State { stop, came_from: none, cost, parent })
   }
 }
 
-// Goes one link along a known trail, while the hike goes `walked` meters to `sample`.
-fn Search.follow_links(edit self, parent: Int, sample: Int, walked: F64) {
+// Goes one link along a known trail, while the hike goes `walked` meters to the sample at hand.
+fn Search.follow_links(edit self, parent: Int, walked: F64) {
+  proved require @can_follow(parent)
+
   state = @settled[parent]
   spot = state.stop.spot else return
   for next in @draft.links[spot] {
     rate = @rates.get(next) else continue
-    stop = Stop { sample, spot: next }
+    stop = Stop { sample: @sample, spot: next }
     length = @draft.distance(spot, @draft.spots[next].point)
     cost = if state.came_from == next { @exit_cost(state) } else { state.cost }
     @reach(State {
@@ -152,26 +195,50 @@ fn Search.follow_links(edit self, parent: Int, sample: Int, walked: F64) {
   }
 }
 
-fn Search.reach(edit self, state: State) { @open.push(state, is_cheaper) }
+spec fn Search.can_follow(self, parent: Int) -> Bool {
+  0 <= parent < @settled.size and 0 <= @sample - @settled[parent].stop.sample <= 1
+}
+
+fn Search.reach(edit self, state: State) {
+  proved require state.stop.sample == @sample and carries_on(state, @settled, @settled.size, @first)
+  claim @open.items().size > 0
+
+  @open.push(state, is_cheaper)
+}
 
 // Keeps the cheapest way to each state of the sample at hand, as in Dijkstra's algorithm.
 fn Search.settle(edit self) {
+  proved require @open.items().size > 0
+  claim @open.items().size == 0 and ends_at(@settled, (old @settled).size, @sample)
+
   var seen = Set<(Int?, Int?)>()
   while @open.pop(is_cheaper) is some(state) {
+    invariant ends_at(@settled, (old @settled).size, @sample)
+      or (seen.is_empty() and @open.items().size > 0 and @settled.size == (old @settled).size)
+
     if seen.has((state.stop.spot, state.came_from)) { continue }
     seen.add((state.stop.spot, state.came_from))
     @settled.push(state)
-    @follow_links(@settled.size - 1, state.stop.sample, 0.0)
+    @follow_links(@settled.size - 1, 0.0)
   }
 }
 
 fn Search.cheapest_stops(self, last_start: Int) -> List<Stop> {
+  proved require ends_at(@settled, last_start, @sample) and @sample >= @first
+  claim covers(result, @first, @sample + 1)
+
   best = @settled[last_start..].find_min_by(state => @exit_cost(state))
-  var stops = List<Stop>()
-  var position: Int? = last_start + (best else panic("new trail is always open"))
-  while position is some(at) {
+  var at = last_start + (best else panic("new trail is always open"))
+  var stops: List<Stop> = [@settled[at].stop]
+  while @settled[at].parent is some(parent) and @settled[parent].stop.sample >= @first {
+    invariant 0 <= at < @settled.size and @settled[at].stop.sample >= @first
+    invariant stops.size > 0
+      and stops[0].sample == @sample
+      and stops[stops.size - 1] == @settled[at].stop
+    invariant every i in 1..stops.size { 0 <= stops[i - 1].sample - stops[i].sample <= 1 }
+
+    at = parent
     stops.push(@settled[at].stop)
-    position = @settled[at].parent
   }
 
   stops.reversed()
