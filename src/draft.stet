@@ -1,7 +1,9 @@
 // The network while hikes are being added to it: closely spaced spots, and the links between them.
 import ./geo { Leg, Point }
 import ./grid { Grid }
+import ./order
 import ./spot { Limits, Sample, Spot }
+import ./tracks { Track }
 
 pub type Draft {
   pub readonly limits: Limits,
@@ -9,6 +11,7 @@ pub type Draft {
   pub readonly links: List<List<Int>> = [],
   grid: Grid<Int>,
 }
+  claim every spot in @spots { identical(spot.limits, @limits) }
 
 pub fn Draft.new(limits: Limits) -> Draft {
   Draft { limits, grid: Grid.new<Int>(limits.tolerance) }
@@ -39,25 +42,26 @@ pub fn Draft.nearest_along(self, from: Int, target: Point) -> Point {
 
 pub fn Draft.distance(self, spot: Int, target: Point) -> F64 { @spots[spot].point.distance(target) }
 
-// Moves the sample to the wanted spot, and makes that the walk's next. The sample gets a new spot
-// if none is wanted, or if the wanted one no longer accepts it.
-pub fn Draft.extend(
-  edit self,
-  edit walk: List<Int>,
-  sample: Sample,
-  companions: [Sample],
-  wanted: Int?,
-) {
-  spot = if wanted is some(known)
-      and @accepts(known, sample, companions)
-      and @spots[known].add(sample) {
-    known
-  } else {
-    @add_spot(sample)
-  }
+// Moves a sample of the track to the wanted spot, and makes that the walk's next. The sample gets a
+// new spot if none is wanted, or if the wanted one no longer accepts it.
+pub fn Draft.extend(edit self, edit walk: List<Int>, track: Track, index: Int, wanted: Int?) {
+  // It's the next sample or the last one again.
+  proved require 0 <= index < track.samples.size
+  proved require track.is_laid(@spots, walk, index) or track.is_laid(@spots, walk, index + 1)
+  claim track.is_laid(@spots, walk, index + 1)
+  claim order.grows(old @spots, @spots) and identical(@limits, old @limits)
+  claim if wanted is none { walk.size == (old walk).size + 1 }
 
-  for other in companions {
-    if not @spots[spot].add(other) { panic("the samples of a rest fit in one spot") }
+  spot = @settle(track.samples[index], track.companions(index), wanted)
+
+  spec laid = tracks.with_rests(track.samples[..index], track.rests)
+  spec stay = tracks.stay(track.samples[index], track.rests.get(index))
+  prove identical(tracks.with_rests(track.samples[..index + 1], track.rests), laid + stay)
+  prove @spots[spot].holds_all(stay)
+  proof order.growing(old @spots, @spots, walk, laid)
+  proof order.growing(old @spots, @spots, walk, laid + stay)
+  prove order.carries(@spots, order.stepped(walk, spot), laid + stay) by {
+    if order.carries(@spots, walk, laid) { order.advancing(@spots, walk, laid, spot, stay) }
   }
 
   if walk.last() is some(previous) {
@@ -67,6 +71,32 @@ pub fn Draft.extend(
   }
 
   walk.push(spot)
+}
+
+// Returns the spot that the sample and its companions have moved to.
+fn Draft.settle(edit self, sample: Sample, companions: [Sample], wanted: Int?) -> Int {
+  claim 0 <= result < @spots.size and (wanted is not none or result == (old @spots).size)
+  claim @spots[result].holds(sample) and @spots[result].holds_all(companions)
+  claim order.grows(old @spots, @spots) and identical(@limits, old @limits)
+
+  spot = if wanted is some(known)
+      and @accepts(known, sample, companions)
+      and @spots[known].add(sample) {
+    known
+  } else {
+    @add_spot(sample)
+  }
+
+  for done, other in companions {
+    invariant 0 <= spot < @spots.size
+      and @spots[spot].holds(sample)
+      and @spots[spot].holds_all(companions[..done])
+    invariant order.grows(old @spots, @spots)
+
+    if not @spots[spot].add(other) { panic("the samples of a rest fit in one spot") }
+  }
+
+  spot
 }
 
 fn Draft.add_spot(edit self, sample: Sample) -> Int {

@@ -16,16 +16,20 @@ pub fn longest_bend(limits: Limits) -> F64 { 3.0 * limits.tolerance }
 // Returns the last sample of the longest piece from `first` on that doesn't retrace itself. That's
 // the point where the hike turns back, or the far side of a loop.
 pub fn piece_end(track: Track, first: Int, limits: Limits) -> Int {
-  var passed = Grid.new<Int>(limits.tolerance)
+  require first < track.samples.size
+  claim first <= result < track.samples.size
+
+  // Its samples are numbered from `first`, so none can be before the piece.
+  var passed = Grid.new<Size>(limits.tolerance)
   for later in first..track.samples.size {
     point = track.samples[later].point
-    var retraced: Int? = none
+    var retraced: Size? = none
     passed.each_near(point, earlier => {
-      if is_retracing(track, earlier, later, limits) { retraced = earlier }
+      if is_retracing(track, first + earlier, later, limits) { retraced = earlier }
     })
 
-    if retraced is some(earlier) { return turning_point(track, earlier, later, limits) }
-    passed.add(point, later)
+    if retraced is some(earlier) { return turning_point(track, first + earlier, later, limits) }
+    passed.add(point, later - first)
   }
 
   track.samples.size - 1
@@ -33,6 +37,8 @@ pub fn piece_end(track: Track, first: Int, limits: Limits) -> Int {
 
 // Returns the sample at which the hike turned, between two visits to one place.
 fn turning_point(track: Track, earlier: Int, later: Int, limits: Limits) -> Int {
+  claim earlier <= result < later <= track.samples.size
+
   farthest = most(track, earlier, later, point => point.distance(track.samples[later].point))
   summit = most(track, earlier, later, point => point.rise(track.samples[earlier].point))
 

@@ -54,6 +54,10 @@ pub spec fn Spot.holds(self, sample: Sample) -> Bool {
   any held in @samples { identical(held, sample) }
 }
 
+pub spec fn Spot.holds_all(self, samples: [Sample]) -> Bool {
+  every sample in samples { @holds(sample) }
+}
+
 // The map offers no turn between clearly different heights, or from a bridge to the path below.
 pub proof fn one_ground(spot: Spot, a: Sample, b: Sample, mark: Mark) {
   require spot.holds(a), spot.holds(b), not identical(a, b)
@@ -64,6 +68,7 @@ pub proof fn one_ground(spot: Spot, a: Sample, b: Sample, mark: Mark) {
 
 pub fn Spot.new(sample: Sample, limits: Limits) -> Spot {
   claim identical(result.limits, limits) and result.gap == level.millimeters(limits.height_gap)
+  claim identical(result.samples, [sample])
 
   Spot {
     point: sample.point,

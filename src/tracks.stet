@@ -2,7 +2,8 @@
 import ./geo { Leg, Point }
 import ./grid { Grid }
 import ./level { Mark }
-import ./spot { Limits, Sample }
+import ./order
+import ./spot { Limits, Sample, Spot }
 
 // The samples that one sample stands for. The first `earlier` came before it, and the others after.
 pub data Companions { samples: List<Sample>, earlier: Size } where earlier <= samples.size
@@ -40,6 +41,11 @@ pub spec fn with_rests(samples: [Sample], rests: Map<Int, Companions>) -> [Sampl
   if samples.size == 0 { return [] }
   last = samples.size - 1
   with_rests(samples[..last], rests) + stay(samples[last], rests.get(last))
+}
+
+// Whether the walk carries the first `count` samples and their companions.
+pub spec fn Track.is_laid(self, spots: [Spot], walk: [Int], count: Int) -> Bool {
+  0 <= count <= @samples.size and order.carries(spots, walk, with_rests(@samples[..count], @rests))
 }
 
 // At this spacing, parallel lines find each other's samples up to 99% of the tolerance apart.

@@ -5,6 +5,7 @@ import ./geo { Point }
 import ./junctions
 import ./matching { Stop }
 import ./mesh { Mesh }
+import ./order
 import ./rests
 import ./returns
 import ./spot { Limits }
@@ -26,14 +27,31 @@ pub fn weave(lines: [List<Point>], limits: Limits) -> Mesh {
 }
 
 fn lay(edit draft: Draft, track: Track) -> List<Int> {
+  // The walk keeps every sample in order, and no earlier hike loses any.
+  claim track.is_laid(draft.spots, result, track.samples.size)
+  claim order.grows(old draft.spots, draft.spots) and identical(draft.limits, old draft.limits)
+  claim result.size >= min(track.samples.size, 2)
+
   var walk = List<Int>(), first = 0
   while first < track.samples.size {
+    invariant track.is_laid(draft.spots, walk, first)
+    invariant order.grows(old draft.spots, draft.spots)
+
     last = returns.piece_end(track, first, draft.limits)
     ahead = track.along[last] + look_ahead * draft.limits.tolerance
-    end = track.along.partition_point(along => along <= ahead)
-    for stop in plan(draft, track, walk, first, end) {
+    end = last + 1 + track.along[last + 1..].partition_point(along => along <= ahead)
+    stops = plan(draft, track, walk, first, end)
+    for done, stop in stops {
+      invariant done == 0 or stops[done - 1].sample <= last
+      invariant track.is_laid(
+        draft.spots,
+        walk,
+        if done == 0 { first } else { stops[done - 1].sample + 1 },
+      )
+      invariant order.grows(old draft.spots, draft.spots)
+
       if stop.sample > last { break }
-      draft.extend(edit walk, track.samples[stop.sample], track.companions(stop.sample), stop.spot)
+      draft.extend(edit walk, track, stop.sample, stop.spot)
     }
 
     first = last + 1
@@ -42,7 +60,12 @@ fn lay(edit draft: Draft, track: Track) -> List<Int> {
   // A tiny hike can fit in one spot, but a route needs a segment.
   if walk.size == 1 {
     walk.clear()
-    for i, sample in track.samples { draft.extend(edit walk, sample, track.companions(i), none) }
+    for i in 0..track.samples.size {
+      invariant track.is_laid(draft.spots, walk, i) and walk.size == i
+      invariant order.grows(old draft.spots, draft.spots)
+
+      draft.extend(edit walk, track, i, none)
+    }
   }
 
   walk
@@ -51,6 +74,8 @@ fn lay(edit draft: Draft, track: Track) -> List<Int> {
 // The first search finds which trails the hike follows, and the second fits it to them between the
 // places where it really joins and leaves them.
 fn plan(draft: Draft, track: Track, walk: [Int], first: Int, end: Int) -> List<Stop> {
+  claim matching.covers(result, first, end)
+
   rough = matching.plan(draft, track, walk, first, end, Set())
   passing = forks.passing_samples(draft, track, rough)
   if passing.is_empty() { rough } else { matching.plan(draft, track, walk, first, end, passing) }
