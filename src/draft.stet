@@ -51,6 +51,7 @@ pub fn Draft.extend(edit self, edit walk: List<Int>, track: Track, index: Int, w
   claim track.is_laid(@spots, walk, index + 1)
   claim order.grows(old @spots, @spots) and identical(@limits, old @limits)
   claim if wanted is none { walk.size == (old walk).size + 1 }
+  claim walk.size > 0 and walk == order.stepped(old walk, walk[walk.size - 1])
 
   spot = @settle(track.samples[index], track.companions(index), wanted)
 

@@ -10,7 +10,9 @@ pub const max_height = 10_000.0
 // `properties` are passed on as the member wrote them, but on one line.
 pub data Note { point: Point, has_height: Bool, properties: json.RawJson }
 
-pub data Hike { name: Text, line: List<Point>, properties: json.RawJson, notes: List<Note> = [] }
+pub type Line = List<Point> where it.size >= 2
+
+pub data Hike { name: Text, line: Line, properties: json.RawJson, notes: List<Note> = [] }
 
 pub data BadInput { message: Text }
 

@@ -13,6 +13,8 @@ import ./spot { Limits }
 data Contact { earlier: Int, later: Int, distance: F64, crossing_rise: F64? = none }
 
 pub fn join_contacts(edit mesh: Mesh, limits: Limits) {
+  claim identical(mesh.limits, old mesh.limits) and identical(mesh.sampled, old mesh.sampled)
+
   // On a slope the closest spots can be too far apart in height, though the trails cross within
   // the gap. So the other spots beside each crossing are tried afterward.
   contacts = find_contacts(mesh, limits)
@@ -24,9 +26,9 @@ pub fn join_contacts(edit mesh: Mesh, limits: Limits) {
     if mesh.spots[earlier].is_on_other_ground(mesh.spots[later]) { continue }
     rise = max(mesh.point(earlier).rise(mesh.point(later)), contact.crossing_rise else 0.0)
     way_round = fair_way_round(mesh, earlier, later, rise, limits)
-    if mesh.reachable(earlier, way_round).has(later) { continue }
-    if shortcuts_overpass(edit mesh, earlier, later, limits) { continue }
-    if shortcuts_overpass(edit mesh, later, earlier, limits) { continue }
+    if mesh.leads_to(earlier, way_round, spot => spot == later) { continue }
+    if shortcuts_overpass(mesh, earlier, later, limits) { continue }
+    if shortcuts_overpass(mesh, later, earlier, limits) { continue }
 
     // If every place would take some hike beyond the tolerance, the trails stay apart.
     _ = mesh.merge([earlier, later], meeting_places(mesh, earlier, later))
@@ -91,8 +93,8 @@ fn fair_way_round(mesh: Mesh, a: Int, b: Int, rise: F64, limits: Limits) -> F64 
 // A line at a height in between can be within the gap of both a bridge and the path below. If it
 // has just met one of them, joining `other` would offer a turn between the two. Steps that really
 // climb from one to the other are on different ground at each end, so they may join both.
-fn shortcuts_overpass(edit mesh: Mesh, spot: Int, other: Int, limits: Limits) -> Bool {
-  mesh.reachable(spot, limits.tolerance).any(near => {
+fn shortcuts_overpass(mesh: Mesh, spot: Int, other: Int, limits: Limits) -> Bool {
+  mesh.leads_to(spot, limits.tolerance, near => {
     mesh.spots[near].is_across_overpass(mesh.spots[other])
       and not mesh.spots[near].is_on_other_ground(mesh.spots[spot])
   })
@@ -127,6 +129,8 @@ fn legs_at(mesh: Mesh, spot: Int) -> List<Leg> {
 // Shrinks each short segment to a point, if its hikes can all move there. That tidies overshot
 // ends, scattered trailheads and crossings of three or more trails.
 pub fn collapse_short_segments(edit mesh: Mesh, limits: Limits) {
+  claim identical(mesh.limits, old mesh.limits) and identical(mesh.sampled, old mesh.sampled)
+
   loop {
     segments = layout.cut(mesh.walks, mesh.spots.size).segments
     short = segments.filter(spots => is_short(mesh, spots, limits))

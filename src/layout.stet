@@ -106,6 +106,7 @@ fn Catalog.route(edit self, walk: [Int], is_junction: [Bool]) -> List<Step> {
 
 pub fn cut(walks: [List<Int>], spot_count: Size) -> Layout {
   require every walk in walks { walk.size >= 2 }
+  proved require every walk in walks { walk.size >= 2 }
 
   // Each route is its whole walk, unbroken and in the same direction.
   claim result.routes.size == walks.size

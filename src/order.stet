@@ -75,3 +75,22 @@ pub proof fn advancing(spots: [Spot], walk: [Int], samples: [Sample], spot: Int,
 
   if more.size > 1 { advancing(spots, walk, samples, spot, more[..more.size - 1]) }
 }
+
+// A spot that a walk names twice in a row is needed only once.
+pub proof fn deduping(spots: [Spot], walk: [Int], samples: [Sample]) {
+  require carries(spots, walk, samples)
+  decreases walk.size + samples.size
+  claim carries(spots, walk.deduped(), samples)
+
+  if walk.size == 0 { return }
+  shorter = walk[..walk.size - 1]
+  fewer = samples[..samples.size - 1]
+  prove walk.deduped() == stepped(shorter.deduped(), walk[walk.size - 1])
+  if carries(spots, shorter, samples) {
+    deduping(spots, shorter, samples)
+  } else if carries(spots, walk, fewer) {
+    deduping(spots, walk, fewer)
+  } else {
+    deduping(spots, shorter, fewer)
+  }
+}

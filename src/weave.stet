@@ -15,12 +15,34 @@ import ./tracks { Track }
 const look_ahead = 12.0
 
 pub fn weave(lines: [List<Point>], limits: Limits) -> Mesh {
-  var draft = Draft.new(limits), walks = List<List<Int>>()
-  for track in tracks.sample_all(lines, limits) {
-    walks.push(lay(edit draft, rests.gather(track, limits)))
+  proved require every line in lines { line.size >= 2 }
+
+  // Each walk keeps every sample of its hike, in order, at spots that have the user's limits.
+  claim result.walks.size == lines.size
+  claim every i, track in tracks.sample_all(lines, limits) {
+    order.carries(result.spots, result.walks[i], track.samples)
   }
 
-  var woven = Mesh.new(draft.spots, walks)
+  claim every spot in result.spots { identical(spot.limits, limits) }
+
+  sampled = tracks.sample_all(lines, limits)
+  var draft = Draft.new(limits), walks = List<List<Int>>()
+  for done, track in sampled {
+    invariant walks.size == done and identical(draft.limits, limits)
+    invariant every i, walk in walks { order.carries(draft.spots, walk, sampled[i].samples) }
+    invariant every walk in walks { walk.size >= 2 and walk[0] != walk[1] }
+
+    spec before = draft.spots
+    prove track.samples.size >= 2 by { prove geo.refines(track.points(), lines[done]) }
+    laid = lay(edit draft, rests.gather(track, limits))
+    prove every i, walk in walks { order.carries(draft.spots, walk, sampled[i].samples) } by {
+      order.growing(before, draft.spots, walk, sampled[i].samples)
+    }
+
+    walks.push(laid)
+  }
+
+  var woven = Mesh.new(limits, draft.spots, walks, proof_only(sampled.map(track => track.samples)))
   junctions.join_contacts(edit woven, limits)
   junctions.collapse_short_segments(edit woven, limits)
   woven
@@ -30,12 +52,12 @@ fn lay(edit draft: Draft, track: Track) -> List<Int> {
   // The walk keeps every sample in order, and no earlier hike loses any.
   claim track.is_laid(draft.spots, result, track.samples.size)
   claim order.grows(old draft.spots, draft.spots) and identical(draft.limits, old draft.limits)
-  claim result.size >= min(track.samples.size, 2)
+  claim if track.samples.size >= 2 { result.size >= 2 and result[0] != result[1] }
 
   var walk = List<Int>(), first = 0
   while first < track.samples.size {
     invariant track.is_laid(draft.spots, walk, first)
-    invariant order.grows(old draft.spots, draft.spots)
+    invariant order.grows(old draft.spots, draft.spots) and (walk.size < 2 or walk[0] != walk[1])
 
     last = returns.piece_end(track, first, draft.limits)
     ahead = track.along[last] + look_ahead * draft.limits.tolerance
@@ -48,7 +70,7 @@ fn lay(edit draft: Draft, track: Track) -> List<Int> {
         walk,
         if done == 0 { first } else { stops[done - 1].sample + 1 },
       )
-      invariant order.grows(old draft.spots, draft.spots)
+      invariant order.grows(old draft.spots, draft.spots) and (walk.size < 2 or walk[0] != walk[1])
 
       if stop.sample > last { break }
       draft.extend(edit walk, track, stop.sample, stop.spot)
@@ -62,7 +84,7 @@ fn lay(edit draft: Draft, track: Track) -> List<Int> {
     walk.clear()
     for i in 0..track.samples.size {
       invariant track.is_laid(draft.spots, walk, i) and walk.size == i
-      invariant order.grows(old draft.spots, draft.spots)
+      invariant order.grows(old draft.spots, draft.spots) and (walk.size < 2 or walk[0] != walk[1])
 
       draft.extend(edit walk, track, i, none)
     }
