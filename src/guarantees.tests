@@ -21,8 +21,11 @@ pub fn build_checked(lines: [List<Point>], limits: Limits) -> Network {
     expect walked.all(point => passes_near(drawn, point, limits))
   }
 
-  for segment in 0..built.segments.size {
-    expect built.routes.any(route => route.steps.any(step => step.segment == segment))
+  for number, segment in built.segments {
+    users = List
+      .filled_by(lines.size, i => i)
+      .filter(i => built.routes[i].steps.any(step => step.segment == number))
+    expect not users.is_empty() and segment.hikes == users
   }
 
   expect_level_junctions(lines, built, limits)

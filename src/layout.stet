@@ -55,7 +55,7 @@ spec fn retraces(segments: [List<Int>], route: [Step], walk: [Int], reached: Int
     and (every step in route { matches(segments, step, walk) })
 }
 
-spec fn is_on(route: [Step], segment: Int) -> Bool {
+pub spec fn is_on(route: [Step], segment: Int) -> Bool {
   any step in route { step.segment == segment }
 }
 

@@ -7,30 +7,78 @@ import ./spot { Limits }
 import ./weave
 
 // `start` and `end` are the numbers of junctions. `hikes` has the numbers of those that use it.
-pub data Segment { start: Int, end: Int, line: List<Point>, hikes: List<Int> = [] }
+pub data Segment { start: Int, end: Int, line: List<Point>, hikes: List<Int> }
 
 pub data Route { steps: List<Step>, shift: Shift }
 
 // The routes are in the order of their hikes.
 pub data Network { junctions: List<Point>, segments: List<Segment>, routes: List<Route> }
 
+// Whether each step starts at the junction where the one before it ends.
+spec fn is_unbroken(steps: [Step], segments: [Segment]) -> Bool {
+  steps.size > 0
+    and (every step in steps { step.segment < segments.size })
+    and every i in 1..steps.size {
+      before = segments[steps[i - 1].segment]
+      after = segments[steps[i].segment]
+      (if steps[i - 1].is_reversed { before.start } else { before.end })
+        == if steps[i].is_reversed { after.end } else { after.start }
+    }
+}
+
 pub fn build(drawn: [Hike], limits: Limits) -> Network {
+  // Every hike has an unbroken route, and every segment is on some route.
+  claim result.routes.size == drawn.size
+  claim every route in result.routes { is_unbroken(route.steps, result.segments) }
+  claim every segment in 0..result.segments.size {
+    any route in result.routes { layout.is_on(route.steps, segment) }
+  }
+
+  // These two hold because they're checked below.
+  claim every i, route in result.routes {
+    identical(
+      shift.measure(drawn[i].line, trace_route(result.segments, route.steps), limits.tolerance),
+      route.shift,
+    )
+  }
+
   claim result.keeps_heights(drawn, limits)
 
   woven = weave.weave(drawn.map(hike => hike.line), limits)
   cut = layout.cut(woven.walks, woven.spots.size)
 
+  var users = List.filled(cut.segments.size, List<Int>())
+  for number, steps in cut.routes {
+    for step in steps { users[step.segment].push_unique(number) }
+  }
+
   var junction_numbers = Map<Int, Int>(), segments = List<Segment>()
-  for spots in cut.segments {
+  for done, spots in cut.segments {
+    invariant segments.size == done
+    invariant every i, segment in segments {
+      cut.segments[i].size > 0
+        and junction_numbers.get(cut.segments[i][0]) == segment.start
+        and junction_numbers.get(cut.segments[i][cut.segments[i].size - 1]) == segment.end
+    }
+
     start = junction_numbers.get_or_insert(spots[0], junction_numbers.size)
     end = junction_numbers.get_or_insert(spots[spots.size - 1], junction_numbers.size)
     line = geo.simplify(spots.map(spot => woven.point(spot))).map(point => point.rounded())
-    segments.push(Segment { start, end, line })
+    segments.push(Segment { start, end, line, hikes: users[done] })
   }
+
+  prove every steps in cut.routes { is_unbroken(steps, segments) }
 
   var routes = List<Route>()
   for number, steps in cut.routes {
-    for step in steps { segments[step.segment].hikes.push_unique(number) }
+    invariant routes.size == number
+    invariant every i, route in routes { route.steps == cut.routes[i] }
+    invariant every i, route in routes {
+      identical(
+        shift.measure(drawn[i].line, trace_route(segments, route.steps), limits.tolerance),
+        route.shift,
+      )
+    }
 
     // This checks the very coordinates that will be written.
     measured = shift.measure(drawn[number].line, trace_route(segments, steps), limits.tolerance)

@@ -1,4 +1,5 @@
 import random
+import ./canvas { Canvas, Place }
 import ./guarantees { build_checked, junctions_on }
 import ./sketch { at, drawing, hike, line }
 
@@ -60,6 +61,26 @@ test "any tangle of scribbles keeps the guarantees" (
   tolerance = if is_coarse { 25.0 } else { 6.0 }
   lines = scribbles.first_items(6).map(corners => copy corners.map(corner => corner.point())[..])
   _ = build_checked(lines, Limits { tolerance, height_gap: 4.0 })
+}
+
+// Small steps make rests, and steep ones make a hike pass over itself while it rests.
+test "recordings that jitter and drift keep the guarantees, at any limits" (seed: u32) {
+  var canvas = Canvas.with_any_limits(seed), lines = List<List<Point>>()
+  stride = canvas.between(0.1, 1.0)
+  climb = canvas.between(0.0, 1.0).powi(2)
+  for _ in 0..canvas.count(1, 3) {
+    var place = Place { x: 0.0, y: 0.0, z: 0.0 }, places = List<Place>()
+    for _ in 0..canvas.count(2, 40) {
+      place.x = 0.8 * place.x + canvas.between(-stride, stride)
+      place.y = 0.8 * place.y + canvas.between(-stride, stride)
+      place.z = 0.8 * place.z + canvas.between(-climb, climb)
+      places.push(place)
+    }
+
+    lines.push(canvas.line(places))
+  }
+
+  _ = build_checked(lines, canvas.limits)
 }
 
 test "straight hikes that cross at different heights share no junction there" (seed: u32) {
