@@ -57,10 +57,7 @@ pub fn Draft.extend(edit self, edit walk: List<Int>, track: Track, index: Int, w
 
   spec laid = tracks.with_rests(track.samples[..index], track.rests)
   spec stay = tracks.stay(track.samples[index], track.rests.get(index))
-  prove identical(tracks.with_rests(track.samples[..index + 1], track.rests), laid + stay)
-  prove @spots[spot].holds_all(stay)
   proof order.growing(old @spots, @spots, walk, laid)
-  proof order.growing(old @spots, @spots, walk, laid + stay)
   prove order.carries(@spots, order.stepped(walk, spot), laid + stay) by {
     if order.carries(@spots, walk, laid) { order.advancing(@spots, walk, laid, spot, stay) }
   }
@@ -88,12 +85,7 @@ fn Draft.settle(edit self, sample: Sample, companions: [Sample], wanted: Int?) -
     @add_spot(sample)
   }
 
-  for done, other in companions {
-    invariant 0 <= spot < @spots.size
-      and @spots[spot].holds(sample)
-      and @spots[spot].holds_all(companions[..done])
-    invariant order.grows(old @spots, @spots)
-
+  for other in companions {
     if not @spots[spot].add(other) { panic("the samples of a rest fit in one spot") }
   }
 

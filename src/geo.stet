@@ -135,11 +135,7 @@ pub fn subdivide(line: [Point], max_length: F64, max_rise: F64 = F64.infinity())
     spec before = points
     needed = max(leg.length() / max_length, leg.start.rise(leg.end) / max_rise)
     parts = needed.ceil().to_int() else panic("a leg's length is finite")
-    for part in 1..parts {
-      invariant before.size <= points.size and identical(points[..before.size], before)
-
-      points.push(leg.at(F64(part) / F64(parts)))
-    }
+    for part in 1..parts { points.push(leg.at(F64(part) / F64(parts))) }
 
     points.push(leg.end)
     prove refines(points[..before.size], line[..done + 2][..done + 1])

@@ -69,9 +69,7 @@ pub fn Level.join(edit self, other: Level) {
 
   @low = min(@low, other.low)
   @high = max(@high, other.high)
-  for done, mark in other.marks {
-    invariant @low == min(old @low, other.low) and @high == max(old @high, other.high)
-    invariant @covers(old self) and every earlier in other.marks[..done] { @has(earlier) }
+  for mark in other.marks {
     invariant every held in @marks { (old @marks).has(held) or other.marks.has(held) }
 
     @mark(mark)

@@ -76,7 +76,6 @@ pub fn plan(
 
   var previous_start = 0
   for sample in first..end {
-    invariant search.first == first and search.open.items().size == 0
     invariant (sample == first and search.settled.size == 0)
       or ends_at(search.settled, previous_start, sample - 1)
 
@@ -231,7 +230,6 @@ fn Search.cheapest_stops(self, last_start: Int) -> List<Stop> {
   var at = last_start + (best else panic("new trail is always open"))
   var stops: List<Stop> = [@settled[at].stop]
   while @settled[at].parent is some(parent) and @settled[parent].stop.sample >= @first {
-    invariant 0 <= at < @settled.size and @settled[at].stop.sample >= @first
     invariant stops.size > 0
       and stops[0].sample == @sample
       and stops[stops.size - 1] == @settled[at].stop

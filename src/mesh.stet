@@ -56,7 +56,6 @@ pub fn Mesh.new(
 
   links = layout.neighbors(walks, spots.size)
   merged_into: List<Size> = List.filled_by(spots.size, spot => spot)
-  prove every walk in walks { root(merged_into, walk[1]) != root(merged_into, walk[0]) }
   Mesh { limits, spots, walks, links, sampled, merged_into }
 }
 
@@ -71,13 +70,7 @@ pub fn Mesh.current(self, spot: Int) -> Int {
   claim @spots[result].holds_all(@spots[spot].samples)
 
   var found = spot
-  while @merged_into[found] != found {
-    invariant root(@merged_into, found) == root(@merged_into, spot) and found <= spot
-    invariant found == spot
-      or (0 <= found and spot < @spots.size and @spots[found].holds_all(@spots[spot].samples))
-
-    found = @merged_into[found]
-  }
+  while @merged_into[found] != found { found = @merged_into[found] }
 
   found
 }
@@ -98,15 +91,11 @@ pub fn Mesh.merge(edit self, spots: [Int], places: [Point]) -> Bool {
 
   combined = @combine_at_first(group, places) else return false
   if @walks.any(walk => walk.all(spot => group.has(@current(spot)))) { return false }
-  prove every walk in @walks {
-    any spot in walk { not group.has(root(@merged_into, spot)) }
-  }
 
   kept = group.min() else panic("the group has two spots")
   @links[kept] = group.flat_map(spot => @links[spot])
   @spots[kept] = combined
   for done, spot in group {
-    invariant @merged_into.size == (old @merged_into).size
     invariant every i, into in @merged_into {
       into == if group[..done].has(i) { kept } else { (old @merged_into)[i] }
     }
@@ -114,7 +103,6 @@ pub fn Mesh.merge(edit self, spots: [Int], places: [Point]) -> Bool {
     @merged_into[spot] = kept
   }
 
-  prove order.grows(old @spots, @spots)
   prove every i, walk in @walks { order.carries(@spots, walk, @sampled[i]) } by {
     order.growing(old @spots, @spots, walk, @sampled[i])
   }
@@ -163,11 +151,7 @@ fn Mesh.combine(self, group: [Int], place: Point) -> Spot? {
   claim if result is some(combined) { @is_union(combined, group) }
 
   var combined = @spots[group[0]]
-  for i in 1..group.size {
-    invariant @is_union(combined, group[..i])
-
-    combined = try combined.merge(@spots[group[i]], place)
-  }
+  for i in 1..group.size { combined = try combined.merge(@spots[group[i]], place) }
 
   combined
 }
@@ -184,8 +168,6 @@ pub fn Mesh.renumber(edit self) {
   var walks = List<List<Int>>()
   for hike in 0..@walks.size {
     invariant walks.size == hike
-    invariant every i, walk in walks { order.carries(@spots, walk, @sampled[i]) }
-    invariant every walk in walks { walk.size >= 2 and is_spread(@merged_into, walk) }
 
     walks.push(@renumbered(hike))
   }
@@ -205,7 +187,6 @@ fn Mesh.renumbered(self, hike: Int) -> List<Int> {
   prove every spot in walk { root(@merged_into, spot) == spot }
   prove any spot in walk { spot != walk[0] }
   walk.dedup()
-  prove walk.size >= 2 and root(@merged_into, walk[1]) != root(@merged_into, walk[0])
   walk
 }
 

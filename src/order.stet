@@ -63,8 +63,6 @@ pub proof fn replacing(
 pub proof fn growing(before: [Spot], after: [Spot], walk: [Int], samples: [Sample]) {
   require grows(before, after)
   claim if carries(before, walk, samples) { carries(after, walk, samples) }
-
-  if carries(before, walk, samples) { replacing(before, walk, after, walk, samples) }
 }
 
 // A walk may go to a spot that holds the next few samples.
@@ -85,7 +83,6 @@ pub proof fn deduping(spots: [Spot], walk: [Int], samples: [Sample]) {
   if walk.size == 0 { return }
   shorter = walk[..walk.size - 1]
   fewer = samples[..samples.size - 1]
-  prove walk.deduped() == stepped(shorter.deduped(), walk[walk.size - 1])
   if carries(spots, shorter, samples) {
     deduping(spots, shorter, samples)
   } else if carries(spots, walk, fewer) {

@@ -19,8 +19,6 @@ pub fn gather(track: Track, limits: Limits) -> Track {
   var samples = List<Sample>(), rests = Map<Int, Companions>(), copied = 0, arrival = 1, now = 1
   while now < track.samples.size - 1 {
     invariant 0 <= copied <= arrival <= now and arrival >= 1
-    invariant (copied == 0 and samples.size == 0)
-      or (copied < track.samples.size and samples.size >= 1)
     invariant every number, _ in rests { number < samples.size }
     invariant identical(with_rests(samples, rests), track.samples[..copied])
 

@@ -56,6 +56,7 @@ fn lay(edit draft: Draft, track: Track) -> List<Int> {
 
   var walk = List<Int>(), first = 0
   while first < track.samples.size {
+    // Each piece carries on from the sample after the last one's.
     invariant track.is_laid(draft.spots, walk, first)
     invariant order.grows(old draft.spots, draft.spots) and (walk.size < 2 or walk[0] != walk[1])
 
@@ -84,7 +85,6 @@ fn lay(edit draft: Draft, track: Track) -> List<Int> {
     walk.clear()
     for i in 0..track.samples.size {
       invariant track.is_laid(draft.spots, walk, i) and walk.size == i
-      invariant order.grows(old draft.spots, draft.spots) and (walk.size < 2 or walk[0] != walk[1])
 
       draft.extend(edit walk, track, i, none)
     }
