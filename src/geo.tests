@@ -44,6 +44,7 @@ test "no point of a leg is nearer than the nearest" (seed: u32, has_height: Bool
   expect (long.start.distance(found) + found.distance(long.end)).is_near(long.length(), 1e-5 * size)
   for i in 0..=500 {
     other = long.at(F64(i) / 500.0)
+    expect long.nearest(other, weight).distance(other) <= 0.001
     expect found.distance(target).hypot(weight * found.rise(target))
       <= other.distance(target).hypot(weight * other.rise(target)) + 0.001
   }
