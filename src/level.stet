@@ -48,6 +48,9 @@ pub fn Level.is_apart(self, other: Level, gap: Millimeters) -> Bool {
     if @has(mark) and other.has(Mark { ..mark, is_upper: not mark.is_upper }) { result }
   }
 
+  // Away from crossings, heights within the gap are never apart.
+  claim if @marks.is_empty() and max(@high, other.high) - min(@low, other.low) <= gap { not result }
+
   @is_above(other, gap) or other.is_above(self, gap)
 }
 
