@@ -4,6 +4,7 @@
 - **Does the tolerance hold for notes?** The spec moves each note to the nearest segment of its hike, and also says that no point moves farther than the tolerance. A note on a view 50 m off the trail can't meet both. It goes to its segment, keeps its original position beside the new one, and is listed in the report.
 - **Is the tolerance measured on the map or in space?** On the map. Heights have a limit of their own, the height gap.
 - **What are "clearly different heights"?** More than the height gap, which is 4 m unless the user sets it.
+- **What if a line is within the height gap of both a bridge and the path below?** Joining both would offer a turn between them, so it joins only the first that's tried, and crosses the other with no junction. That holds within a tolerance along the line. Steps that climb more than the gap may join both.
 - **What about hikes with no elevation?** They're refused, since their bridges couldn't be told from junctions.
 
 ## Rules that must always hold
@@ -17,7 +18,7 @@
 ## Other rules
 - A junction is wherever trails fork, cross or stop, and wherever a hike starts, ends or turns back.
 - Lines that cross at clearly different heights stay apart for twice the tolerance along each, even if a slope brings their heights together. Where one soon bends back to the other's side, as in a spiral, it's a third of the way round.
-- A line whose height is between a bridge's and the path's below, and within the gap of each, joins only one of them within a tolerance along it. Steps that climb more than the gap may join both.
+- A trail that passes over one line and drops below another within about a tolerance may be stored there once for each hike. Keeping bridges apart comes before sharing.
 - A walk that comes back past itself after climbing at 1 in 30 or more is a switchback, and its arms stay apart. If it's flatter, it's the same trail walked twice. If a hike turns back at the end of an arm that's hardly longer than the tolerance, that arm may be merged with the one before.
 - Lines share a segment only if they run together for more than about the tolerance, and longer if they're far apart. Lines that approach at more than about 9 degrees share from where they meet, not from where they come within the tolerance.
 - Trails that cross within the height gap, or touch or end within the tolerance of each other at one height, get a junction, unless they're already connected a short way round, or joining them would move some hike too far.

@@ -32,11 +32,24 @@ Other properties are passed on. Where hikes share a trail, the one that comes fi
 Hikes are sampled closely (src/tracks.stet) and laid one at a time, each along the trails already there where it can (src/weave.stet). Crossings and near misses then become junctions (src/junctions.stet), and the result is cut into segments (src/layout.stet).
 
 ## What's proved, checked and tested
-**Proved**
-- Cutting the laid hikes into segments loses nothing. Each route is its whole laid hike, unbroken and in the same direction, and every segment is on some route.
-- Sampled points that are merged are all within reach of the place that they move to. No two of them differ by more than the height gap, or are marked as the upper and lower line of one crossing. Sampling, measuring distances and finding those crossings are only tested.
-- A note goes to a segment of its own route, and no other segment of that route is nearer. Finding the nearest point of each segment is only tested.
+**Proved,** for any run that finishes:
+- A hike stays whole and in order. Sampling keeps every drawn point. Gathering rests, laying, merging and renumbering keep every sample, in order, and add no place that the hike didn't pass (src/order.stet says exactly what that means). No hike shrinks to a point.
+- Every hike gets a route, whose steps meet at junctions and retrace its laid walk in the same direction. Every segment is on some route.
+- No sample moves farther than the tolerance on the map, or the height gap (plus 2 mm) up or down.
+- Samples that share a junction, or any other point of a trail, differ in height by at most the gap, to the millimeter. None are marked as the upper and lower line of one crossing.
+- Every note of a hike is placed, on a segment of that hike's route. It's at the best of the nearest points of all the route's legs, to the millimeter, and in a tie the segment that's walked first wins.
 
-**Checked on every run,** before anything is written: each route has no gap, and follows its drawn hike from start to end, in order, within the tolerance.
+**Where the proofs stop.** They're about sampled points, before the segments are simplified, rounded and written. They take the geometry as given: distances, points along a leg, and a leg's nearest point. Finding and marking the crossings is only tested. A program that never merged anything would meet them all, so they don't say that trails are shared or joined.
 
-**Only tested:** that shared trails are stored once, that junctions appear where they should and not at bridges or switchbacks, and all reading and writing. Sharing and switchbacks are judged from the lines' shapes, so noisy lines occasionally get an extra short segment beside a junction or at the tip of a switchback.
+**Checked on every run,** on the final coordinates and before anything is written. If a check fails, that's a bug, and the command stops with 101.
+- Each route has no gap, and follows its drawn hike from start to end, in order, within the tolerance and the height gap.
+- All the passes through a junction are within the height gap of each other, each at some place within the tolerance of it. Both checks of heights allow a centimeter for rounding. On a slope this one can't tell a bridge from the path beside it, which is left to the marks.
+
+**Only tested,** mostly on random scenes:
+- Bridges get no junction. The scenes have bent lines, hikes over themselves, spirals, bridges that several hikes share, and lines at a height in between. Tangles of hikes are tried at limits from 1 to 1000 m, and the other scenes at six likely pairs of limits.
+- Trails that cross within the height gap are joined, on slopes and at angles down to about a degree.
+- Shared trails are stored once, and switchbacks keep their arms apart.
+- The written notes are where a plain search of the written network puts them.
+- The geometry, the checks above, and all reading and writing.
+
+All the test data is synthetic. Sharing and switchbacks are judged from the lines' shapes, so noisy lines occasionally get an extra short segment beside a junction or at the tip of a switchback.
