@@ -81,3 +81,13 @@ test "a hike doesn't run to the end of a tight switchback and back to fit the ot
   built = build_checked([first, second], Limits { tolerance: 10.0, height_gap: 15.0 })
   expect built.routes[1].steps.size == 1
 }
+
+test "switchbacks keep their upper arms when an earlier hike drew only the lowest" {
+  (lowest, whole, height_gap) = each(
+    ("0,0 60,0,4", "0,0 60,0,4 60,7,4.4 35,7,6", 4.0),
+    ("76,6,3 0,0", "0,0 76,6,3 7,10,5.8 97,16,9.4 31,24,12.1", 15.0),
+  )
+  built = build_checked([line(lowest), line(whole)], Limits { tolerance: 10.0, height_gap })
+  expect built.routes[1].steps.map(step => step.segment) == [0, 1]
+  expect built.routes[1].shift.largest < 0.01
+}
