@@ -1,19 +1,21 @@
 // The arms of a switchback are close on the map, but the map offers no shortcut between them.
 import ./canvas { Canvas, Place }
+import ./geo
 import ./guarantees { build_checked }
+import ./network
 import ./sketch { line }
 import ./spot { Limits }
 
 // Returns a trail whose arms are within the tolerance of each other at every bend. It climbs or
 // falls steadily at 1 in 28 or more, and its bends are either all sharp or all square.
-fn switchbacks(edit canvas: Canvas) -> List<Place> {
+fn switchbacks(edit canvas: Canvas, shortest_arm: F64 = 1.5) -> List<Place> {
   grade = canvas.sign() * canvas.between(0.036, canvas.between(0.05, 0.3))
   climb = grade * canvas.limits.tolerance / canvas.limits.height_gap
   longest = canvas.between(2.0, 8.0)
   is_square = canvas.sign() > 0.0
   var trail: List<Place> = [Place { x: 0.0, y: 0.0, z: 0.0 }]
   for arm in 0..canvas.count(2, 5) {
-    along = canvas.between(1.5, longest) * if arm % 2 == 0 { 1.0 } else { -1.0 }
+    along = canvas.between(shortest_arm, longest) * if arm % 2 == 0 { 1.0 } else { -1.0 }
     aside = canvas.between(0.05, 0.9)
     if is_square and arm > 0 { go(edit trail, 0.0, aside, climb) }
     go(edit trail, along, if is_square { 0.0 } else { aside }, climb)
@@ -34,6 +36,20 @@ test "switchbacks keep every bend, and the hikes that follow them share one segm
   built = build_checked([first] + canvas.member_lines([trail]), canvas.limits)
   expect built.segments.size == 1 and built.routes.all(route => route.steps.size == 1)
   expect built.routes[0].shift.largest < 0.01
+}
+
+// A shorter arm fits within the tolerance of one point, so it may be lost to the earlier trail.
+test "switchbacks are walked with no turning back, whichever part was drawn first" (seed: u32) {
+  var canvas = Canvas.new(seed)
+  trail = switchbacks(edit canvas, shortest_arm: 2.0)
+  first = canvas.count(0, trail.size - 2)
+  part = canvas.member_line(trail[first..canvas.count(first + 2, trail.size)], 0.0)
+  whole = canvas.member_line(trail, 0.0)
+  built = build_checked([part, whole], canvas.limits)
+  steps = built.routes[1].steps
+  expect Set.of(steps.map(step => step.segment)).size == steps.size
+  walked = geo.length(network.trace_route(built.segments, steps))
+  expect walked.is_near(geo.length(whole), 2.0 * canvas.limits.tolerance)
 }
 
 test "a hike that turns back at the end of some switchbacks keeps the last arm" (seed: u32) {
