@@ -1,6 +1,7 @@
 // Finds where two lines really part. Left to itself, the search keeps a hike on a known trail for
 // as long as it's in reach, which would end every shared stretch with a sideways jump.
 import ./draft { Draft }
+import ./geo { Point }
 import ./matching { Stop }
 import ./tracks { Track }
 
@@ -37,11 +38,11 @@ pub fn passing_samples(draft: Draft, track: Track, stops: [Stop]) -> Set<Int> {
 fn offset(draft: Draft, track: Track, stop: Stop) -> Offset {
   point = track.samples[stop.sample].point
   foot = draft.nearest_along(stop.spot else panic("the run is on a known trail"), point)
-  Offset {
-    sample: stop.sample,
-    meters: foot.distance(point).hypot(height_weight * foot.rise(point)),
-  }
+  Offset { sample: stop.sample, meters: separation(foot, point) }
 }
+
+// Returns how far apart two points are, with their heights counted in.
+pub fn separation(a: Point, b: Point) -> F64 { a.distance(b).hypot(height_weight * a.rise(b)) }
 
 // Returns the first and last samples at which the lines run together, or none if they approach and
 // then part at once.

@@ -55,15 +55,15 @@ spec fn ends_at(settled: [State], start: Int, sample: Int) -> Bool {
   0 <= start < settled.size and every i in start..settled.size { settled[i].stop.sample == sample }
 }
 
-// Returns the stops for the samples `first..end`, carrying on from the end of `walk`. The samples
-// in `kept_off` always get new trail.
+// Returns the stops for the samples `first..end`, carrying on from the end of `walk`. A sample
+// goes to a known spot only if `allows(sample, spot)`.
 pub fn plan(
   draft: Draft,
   track: Track,
   walk: [Int],
   first: Int,
   end: Int,
-  kept_off: Set<Int>,
+  allows: fn(Int, Int) -> Bool,
 ) -> List<Stop> {
   require first < end
   claim covers(result, first, end)
@@ -82,7 +82,7 @@ pub fn plan(
     start = search.settled.size
     search.sample = sample
     search.rates.clear()
-    if not kept_off.has(sample) { search.rate_spots() }
+    search.rate_spots(spot => allows(sample, spot))
     if start == 0 { search.begin() } else { search.advance(previous_start) }
     search.settle()
     previous_start = start
@@ -91,10 +91,11 @@ pub fn plan(
   search.cheapest_stops(previous_start)
 }
 
-fn Search.rate_spots(edit self) {
+fn Search.rate_spots(edit self, allows: fn(Int) -> Bool) {
   sample = @track.samples[@sample]
   limits = @draft.limits
   @draft.each_accepting(sample, @track.companions(@sample), spot => {
+    if not allows(spot) { return }
     point = @draft.spots[spot].point
     @rates[spot] = 0.3 * point.distance(sample.point) / limits.tolerance
       + 0.1 * point.rise(sample.point) / limits.height_gap

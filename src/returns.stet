@@ -71,5 +71,24 @@ pub fn is_retracing(track: Track, earlier: Int, later: Int, limits: Limits) -> B
 
   walked > longest_bend(limits)
     and before.distance(now) <= limits.tolerance
-    and before.rise(now) <= min(limits.height_gap, walked * switchback_grade)
+    and not has_climbed(track, earlier, later, limits)
+}
+
+// Whether two samples that are near each other have a switchback between them. A hiker who only
+// lingered, while the recorded height drifted, didn't leave in between.
+pub fn are_on_different_arms(track: Track, earlier: Int, later: Int, limits: Limits) -> Bool {
+  before = track.samples[earlier].point
+  now = track.samples[later].point
+
+  track.walked(earlier, later) > longest_bend(limits)
+    and has_climbed(track, earlier, later, limits)
+    and track.samples[earlier..later].any(sample => {
+      min(sample.point.distance(before), sample.point.distance(now)) > limits.tolerance
+    })
+}
+
+// Whether the hike has gone up or down as much as on a switchback, or by more than the gap.
+fn has_climbed(track: Track, earlier: Int, later: Int, limits: Limits) -> Bool {
+  rise = track.samples[earlier].point.rise(track.samples[later].point)
+  rise > min(limits.height_gap, track.walked(earlier, later) * switchback_grade)
 }

@@ -38,10 +38,10 @@ test "switchbacks keep every bend, and the hikes that follow them share one segm
   expect built.routes[0].shift.largest < 0.01
 }
 
-// A shorter arm fits within the tolerance of one point, so it may be lost to the earlier trail.
+// A shorter arm can pass for a single bend, and may be merged with the earlier trail.
 test "switchbacks are walked with no turning back, whichever part was drawn first" (seed: u32) {
   var canvas = Canvas.new(seed)
-  trail = switchbacks(edit canvas, shortest_arm: 2.0)
+  trail = switchbacks(edit canvas, shortest_arm: 2.5)
   first = canvas.count(0, trail.size - 2)
   part = canvas.member_line(trail[first..canvas.count(first + 2, trail.size)], 0.0)
   whole = canvas.member_line(trail, 0.0)
@@ -106,4 +106,15 @@ test "switchbacks keep their upper arms when an earlier hike drew only the lowes
   built = build_checked([line(lowest), line(whole)], Limits { tolerance: 10.0, height_gap })
   expect built.routes[1].steps.map(step => step.segment) == [0, 1]
   expect built.routes[1].shift.largest < 0.01
+}
+
+test "an arm that's kept off one arm's trail doesn't move to the next one's" {
+  whole = line(
+    "0,0 58.124,0,-3.915 58.124,6.205,-4.333 21.987,6.205,-6.767 21.987,7.083,-6.826 "
+      + "59.805,7.083,-9.373 59.805,9.314,-9.523 -0.78,9.314,-13.604 -0.78,10.448,-13.68 "
+      + "55.29,10.448,-17.457"
+  )
+  built = build_checked([copy whole[1..9], whole], Limits { tolerance: 10.0, height_gap: 15.0 })
+  steps = built.routes[1].steps
+  expect Set.of(steps.map(step => step.segment)).size == steps.size
 }

@@ -1,4 +1,5 @@
 // Lays the hikes into one network, each along the trails of those before it where it can.
+import ./arms { Arms }
 import ./draft { Draft }
 import ./forks
 import ./geo { Point }
@@ -63,7 +64,7 @@ fn lay(edit draft: Draft, track: Track) -> List<Int> {
     last = returns.piece_end(track, first, draft.limits)
     ahead = track.along[last] + look_ahead * draft.limits.tolerance
     end = last + 1 + track.along[last + 1..].partition_point(along => along <= ahead)
-    stops = plan(draft, track, walk, first, end)
+    stops = plan(draft, track, walk, first, last, end)
     for done, stop in stops {
       invariant done == 0 or stops[done - 1].sample <= last
       invariant track.is_laid(
@@ -93,12 +94,38 @@ fn lay(edit draft: Draft, track: Track) -> List<Int> {
   walk
 }
 
-// The first search finds which trails the hike follows, and the second fits it to them between the
-// places where it really joins and leaves them.
-fn plan(draft: Draft, track: Track, walk: [Int], first: Int, end: Int) -> List<Stop> {
+// Plans the piece `first..=last`, and what follows it up to `end`. The first search finds which
+// trails the hike follows, and the second fits it to them between the places where it really joins
+// and leaves them.
+fn plan(draft: Draft, track: Track, walk: [Int], first: Int, last: Int, end: Int) -> List<Stop> {
   claim matching.covers(result, first, end)
 
-  rough = matching.plan(draft, track, walk, first, end, Set())
+  var arms = Arms.new(draft, track, last)
+  rough = search(draft, track, walk, first, end, edit arms, Set())
   passing = forks.passing_samples(draft, track, rough)
-  if passing.is_empty() { rough } else { matching.plan(draft, track, walk, first, end, passing) }
+  if passing.is_empty() { return rough }
+  search(draft, track, walk, first, end, edit arms, passing)
+}
+
+// Searches until no spot has two arms of a switchback. That ends, since it only goes round again
+// if another spot has got its owner. The samples in `kept_off` always get new trail.
+fn search(
+  draft: Draft,
+  track: Track,
+  walk: [Int],
+  first: Int,
+  end: Int,
+  edit arms: Arms,
+  kept_off: Set<Int>,
+) -> List<Stop> {
+  claim matching.covers(result, first, end)
+
+  loop {
+    stops = matching.plan(draft, track, walk, first, end, (sample, spot) => {
+      not kept_off.has(sample) and arms.allows(sample, spot)
+    })
+
+    arms.assign(stops)
+    if stops.all(stop => arms.allows(stop.sample, stop.spot else return true)) { return stops }
+  }
 }
