@@ -200,3 +200,10 @@ test "jitter during a rest adds neither trail nor junctions" {
   found = routes(["0,0 50,0 {rest} 50,0 100,0", "100,3 50,0 {rest} 0,3"])
   expect geo.length(line(found[0])) < 102.0 and found[1] == "-0"
 }
+
+test "hikes share a ladder or a lift, and the trail on each side of it" {
+  lift = "0,0 100,0 100,0,20 150,80,20"
+  expect routes([lift, lift]) == [lift, "+0"]
+  ladder = "0,0 100,0 101,0,8 150,80,8"
+  expect routes([ladder, "0,1 99,-1 99,-2,8 150,81,8"]) == [ladder, "+0"]
+}
