@@ -157,6 +157,32 @@ test "a spiral is one segment, however tight" (seed: u32) {
   expect build_checked(canvas.member_lines([trail]), canvas.limits).segments.size == 1
 }
 
+// The ladder may lean any way, and the trail may turn at its top.
+test "a trail with a ladder or a lift is one segment, however many hikes use it" (seed: u32) {
+  var canvas = Canvas.new(seed), lines = List<List<Point>>()
+  z = canvas.between(1.5, 5.0)
+  turn = canvas.between(-2.2, 2.2)
+  for _ in 0..canvas.count(2, 3) {
+    foot = polar(canvas.between(0.0, 0.15), canvas.between(0.0, tau), 0.0)
+    lean = polar(max(canvas.between(-0.1, 0.2), 0.0), canvas.between(0.0, tau), z)
+    top = Place { x: foot.x + lean.x, y: foot.y + lean.y, z }
+    lines.push(canvas.member_line([polar(6.0, pi, 0.0), foot, top, polar(6.0, turn, z)], 0.0))
+  }
+
+  expect build_checked(lines, canvas.limits).segments.size == 1
+}
+
+test "a bridge with a ladder beside the path below still gets no junction" (seed: u32) {
+  var canvas = Canvas.new(seed)
+  deck = canvas.between(1.5, 5.0)
+  aside = canvas.between(0.1, 0.9)
+  bridge =
+    [(-6.0, deck), (aside, deck), (aside, 0.0), (6.0, 0.0)].map(((x, z)) => Place { x, y: 0.0, z })
+  path = [-6.0, 6.0].map(y => Place { x: 0.0, y, z: 0.0 })
+  lines = [canvas.member_line(bridge, 0.0), canvas.member_line(path, 0.0)]
+  expect build_checked(lines, canvas.limits).segments.size == 2
+}
+
 test "a line at a height in between joins the bridge or the path below, but not both" (seed: u32) {
   var canvas = Canvas.new(seed)
   z = canvas.between(1.1, 1.8)
