@@ -18,6 +18,7 @@
 ## Other rules
 - A junction is wherever trails fork, cross or stop, and wherever a hike starts, ends or turns back.
 - Lines that cross at clearly different heights stay apart for twice the tolerance along each, even if a slope brings their heights together. Where one soon bends back to the other's side, as in a spiral, it's a third of the way round.
+- Two lines aren't a bridge and a path if both climb from the one's level to the other's within the tolerance of their crossing, almost on the spot, as on a ladder or in a lift. That means more than the height gap, as steeply as one gap in a quarter of the tolerance.
 - A trail that passes over one line and drops below another within about a tolerance may be stored there once for each hike. Keeping bridges apart comes before sharing.
 - A walk that comes back past itself after climbing at 1 in 30 or more is a switchback, and its arms stay apart. If it's flatter, it's the same trail walked twice. If a hike turns back at the end of an arm that's hardly longer than the tolerance, that arm may be merged with the one before. So may an arm that's shorter than about two and a half tolerances, if an earlier hike drew only part of the switchbacks.
 - Lines share a segment only if they run together for more than about the tolerance, and longer if they're far apart. Lines that approach at more than about 9 degrees share from where they meet, not from where they come within the tolerance.

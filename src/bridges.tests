@@ -56,6 +56,15 @@ fn kept_apart(line: [Point], track: Track, pass: Pass, other: Pass, limits: Limi
   kept
 }
 
+// Whether a leg near the point is steep enough to be a ladder, which two lines may share.
+fn is_at_ladder(line: [Point], point: Point, limits: Limits) -> Bool {
+  geo.legs(line).any(leg => {
+    gaps = leg.start.rise(leg.end) / limits.height_gap
+    leg.length() <= 0.26 * gaps * limits.tolerance
+      and leg.nearest(point).distance(point) <= 1.01 * limits.tolerance
+  })
+}
+
 fn tangle(edit canvas: Canvas) -> List<List<Point>> {
   width = canvas.between(2.0, 8.0)
   depth = canvas.between(1.5, 5.0)
@@ -86,6 +95,7 @@ test "in a tangle of bent hikes, no spot has points from both sides of an overpa
   sampled = tracks.sample_all(lines, limits)
   woven = weave.weave(lines, limits)
   for (a, b) in overpasses(lines, limits) {
+    if [a, b].all(pass => is_at_ladder(lines[pass.hike], pass.point, limits)) { continue }
     ours = kept_apart(lines[a.hike], sampled[a.hike], a, b, limits)
     theirs = kept_apart(lines[b.hike], sampled[b.hike], b, a, limits)
     for spot in woven.walks[a.hike] {

@@ -1,7 +1,7 @@
 // Turns drawn lines into closely spaced samples, and marks where one line passes over another.
 import ./geo { Leg, Point }
 import ./grid { Grid }
-import ./level { Mark }
+import ./level { Mark, Millimeters }
 import ./order
 import ./spot { Limits, Sample, Spot }
 
@@ -95,6 +95,12 @@ fn mark_overpasses(edit tracks: List<Track>, limits: Limits) {
         if here.rise(there) <= limits.height_gap + 0.0005 { return }
 
         divide = level.millimeters((here.height + there.height) / 2.0)
+
+        // If both lines climb from one level to the other here, they're on the same ladder.
+        is_ladder = tracks[track].has_ladder(start, here, divide, limits)
+          and tracks[other.track].has_ladder(other.start, there, divide, limits)
+        if is_ladder { return }
+
         place = places.get_or_insert(earlier.cell_of(here), places.size)
         mark = Mark { place, divide, is_upper: here.height > there.height }
         tracks[track].mark_crossing(start, here, mark, limits)
@@ -105,6 +111,36 @@ fn mark_overpasses(edit tracks: List<Track>, limits: Limits) {
       earlier.add(entry.middle, entry)
     }
   }
+}
+
+// Whether the track climbs past the divide within the tolerance of a crossing, by more than the gap
+// and almost on the spot, as on a ladder or in a lift.
+fn Track.has_ladder(
+  self,
+  start: Int,
+  crossing: Point,
+  divide: Millimeters,
+  limits: Limits,
+) -> Bool {
+  reach = 2.0 * limits.tolerance
+  var foot = @along.partition_point(along => along < @along[start] - reach)
+  for top in foot + 1..@along.partition_point(along => along <= @along[start + 1] + reach) {
+    (from, to) = (@samples[foot], @samples[top])
+    if not is_sheer(@leg(top - 1), limits) {
+      foot = top
+    } else if (from.level.low > divide) != (to.level.low > divide)
+        and from.point.rise(to.point) > limits.height_gap
+        and to.point.distance(crossing) <= limits.tolerance {
+      return true
+    }
+  }
+
+  false
+}
+
+// Whether the leg is steep enough to climb the height gap in a quarter of the tolerance.
+fn is_sheer(leg: Leg, limits: Limits) -> Bool {
+  leg.start.rise(leg.end) / limits.height_gap >= 4.0 * leg.length() / limits.tolerance
 }
 
 // Marks the samples before and after a crossing. The marks go on for twice the tolerance, to cover
