@@ -27,3 +27,11 @@ test "a note's elevation chooses between a bridge and the path below" {
   expect placed(over, "2,1,6") == "0: 0,1,6"
   expect placed(over, "2,1") == "0: 2,0"
 }
+
+// Some editors write 0 for every marker, and a GPS device can be tens of meters out.
+test "a wrong elevation doesn't carry a note away along its trail" {
+  slope = ["0,0 2000,0,600"]
+  expect placed(slope, "1900,0,-1000") == "0: 1900,0,570"
+  expect placed(slope, "1000,0,345") == "0: 1000,0,300"
+  expect placed(slope, "1000,30,-1000") == "0: 1000,0,300"
+}
