@@ -43,7 +43,7 @@ fn read_hikes(files: [cli.File]) -> List<Hike> {
 
 fn remodel(drawn: [Hike], limits: Limits) -> List<OutputFile> {
   built = network.build(drawn, limits)
-  placements = notes.place_all(drawn, built)
+  placements = notes.place_all(drawn, built, limits)
   [
     OutputFile {
       name: "network.geojson",

@@ -3,25 +3,34 @@ import ./geo { Point }
 import ./hikes { Hike, Note }
 import ./layout { Step }
 import ./network { Network, Segment }
+import ./spot { Limits }
 
 pub data Placement { segment: Int, point: Point }
 
 // Returns the placements of each hike's notes.
-pub fn place_all(drawn: [Hike], built: Network) -> List<List<Placement>> {
+pub fn place_all(drawn: [Hike], built: Network, limits: Limits) -> List<List<Placement>> {
   // Every note is kept, and is placed by the route of its own hike.
   claim result.size == drawn.size
   claim every i, hike in drawn {
     result[i].size == hike.notes.size and every j, note in hike.notes {
-      identical(result[i][j], place(note, built.routes[i].steps, built.segments))
+      identical(result[i][j], place(note, built.routes[i].steps, built.segments, limits))
     }
   }
 
   List.filled_by(drawn.size, i => {
-    drawn[i].notes.map(note => place(note, built.routes[i].steps, built.segments))
+    drawn[i].notes.map(note => place(note, built.routes[i].steps, built.segments, limits))
   })
 }
 
-fn place(note: Note, steps: [Step], segments: [Segment]) -> Placement {
+fn place(note: Note, steps: [Step], segments: [Segment], limits: Limits) -> Placement {
+  // Whatever its elevation, a note moves beyond the tolerance only as far as it has to.
+  claim every step in steps {
+    every leg in geo.legs(segments[step.segment].line) {
+      moved(note, result.point)
+        <= max(millimeters(limits.reach()), moved(note, leg.nearest(note.point)))
+    }
+  }
+
   claim any step in steps { step.segment == result.segment }
   claim identical(result.point, nearest_point(note, segments[result.segment].line))
   claim every step in steps {
@@ -47,9 +56,15 @@ fn height_weight(note: Note) -> F64 {
   if note.has_height { 1.0 } else { 0.0 }
 }
 
-// Returns the distance in whole millimeters, so that rounding doesn't decide a tie.
 fn separation(note: Note, point: Point) -> Int {
-  meters = note.point.distance(point).hypot(height_weight(note) * note.point.rise(point))
+  millimeters(note.point.distance(point).hypot(height_weight(note) * note.point.rise(point)))
+}
+
+// Returns the distance on the map.
+fn moved(note: Note, point: Point) -> Int { millimeters(note.point.distance(point)) }
+
+// Distances are compared in whole millimeters, so that rounding doesn't decide a tie.
+fn millimeters(meters: F64) -> Int {
   (meters * 1000.0).round().to_int() else panic("both points are on the earth")
 }
 

@@ -133,6 +133,10 @@ pub fn Club.expect_notes_placed(self, network: Str, routes: Str, report: Str) {
     }
 
     moved = from.distance(to, false)
+    for other in walks[drawn.hike] {
+      expect moved <= max(10.0, from.distance_to_line(segments[other], false)) + 0.005
+    }
+
     expect properties.at("moved_m").float().is_near(moved, 0.02)
     if not moved.is_near(10.0, 0.02) {
       expect report.contains("\"number\":{number}}") == (moved > 10.0)
