@@ -26,7 +26,7 @@
 - A segment of up to three tolerances, whose ends are within the tolerance of each other, shrinks to one junction if all its hikes can move there. A whole hike never shrinks to a point.
 - Jitter in one place, as when a recording runs during a rest, becomes one point.
 - The largest shift keeps the order of the walk (it's the Fréchet distance). The mean shift is from the drawn line to the route, along the drawn line. Lengths ignore climbing.
-- A note's elevation, if it has one, counts in finding its nearest segment. In a tie, the segment that's walked first wins.
+- A note's elevation, if it has one, chooses among the places within the tolerance of it, such as a bridge and the path below. If there are none, the note goes to the nearest place on the map. In a tie, the segment that's walked first wins.
 - The tolerance and the height gap are from 1 to 1000 m. Elevations are from -1000 to 10,000 m, and a hike's consecutive positions at most 100 km apart, to catch typing errors and devices' markers for "unknown".
 - A MultiLineString counts as a hike only if it has one part. One bad feature refuses the whole run, and nothing is written.
 - Ids are given afresh in each run. An interrupted run may leave the routes or the report missing, but never beside another run's network. An input is never overwritten.

@@ -36,8 +36,8 @@ fn Place.toward(self, other: Place, part: F64) -> Place {
 }
 
 // Closes in on each leg's nearest place by dropping the worse third of it, again and again.
-fn Place.distance_to_line(self, line: [Place], has_height: Bool) -> F64 {
-  var best = F64.infinity()
+fn Place.nearest_on_legs(self, line: [Place], has_height: Bool) -> List<Place> {
+  var found = List<Place>()
   for i in 1..line.size {
     var from = line[i - 1], to = line[i]
     for _ in 0..30 {
@@ -45,10 +45,15 @@ fn Place.distance_to_line(self, line: [Place], has_height: Bool) -> F64 {
       if @distance(a, has_height) < @distance(b, has_height) { to = b } else { from = a }
     }
 
-    best = min(best, @distance(from, has_height))
+    found.push(from)
   }
 
-  best
+  found
+}
+
+fn Place.distance_to_line(self, line: [Place], has_height: Bool) -> F64 {
+  distances = @nearest_on_legs(line, has_height).map(place => @distance(place, has_height))
+  distances.min() else panic("a line has a leg")
 }
 
 data DrawnNote { hike: Int, position: List<F64> }
@@ -128,8 +133,11 @@ pub fn Club.expect_notes_placed(self, network: Str, routes: Str, report: Str) {
     has_height = drawn.position.size == 3
     expect to.distance_to_line(segments[segment], true) <= 0.005
     for other in walks[drawn.hike] {
-      expect from.distance(to, has_height)
-        <= from.distance_to_line(segments[other], has_height) + 0.005
+      for rival in from.nearest_on_legs(segments[other], has_height) {
+        // An elevation counts only among the places within the tolerance.
+        if has_height and from.distance(rival, false) > 9.98 { continue }
+        expect from.distance(to, has_height) <= from.distance(rival, has_height) + 0.005
+      }
     }
 
     moved = from.distance(to, false)
