@@ -6,6 +6,9 @@
 - **What are "clearly different heights"?** More than the height gap, which is 4 m unless the user sets it.
 - **What if a line is within the height gap of both a bridge and the path below?** Joining both would offer a turn between them, so it joins only the first that's tried, and crosses the other with no junction. That holds within a tolerance along the line. Steps that climb more than the gap may join both.
 - **What about hikes with no elevation?** They're refused, since their bridges couldn't be told from junctions.
+- **Should a hike whose elevations are all 0 be refused too?** Some editors write that for "unknown". It's accepted, since a walk on a beach looks the same. Two such hikes get a junction at a bridge, and neither shares a trail with a hike that has real heights.
+- **How short a stretch counts as walked twice?** A step back of under two tolerances along an earlier hike's trail may be left out of the route, since no point has to move too far for that. Keeping it would put two junctions wherever somebody hesitated.
+- **Should a rest with noisy heights become one point?** It can't without moving points by more than the height gap. So it stays a knot of short segments, which can be hundreds after an hour's recording. A larger gap helps. The alternative is to smooth the heights first.
 
 ## Rules that must always hold
 1. My hike is still one unbroken walk, in the direction that I drew it, with every stretch that I walk twice.
@@ -16,15 +19,16 @@
 6. My notes are all kept, each on the nearest segment of my own hike.
 
 ## Other rules
-- A junction is wherever trails fork, cross or stop, and wherever a hike starts, ends or turns back.
+- A junction is wherever trails fork, cross or stop, and wherever a hike starts, ends or turns back. A turn back of less than about one and a half tolerances may stay inside its segment.
 - Lines that cross at clearly different heights stay apart for twice the tolerance along each, even if a slope brings their heights together. Where one soon bends back to the other's side, as in a spiral, it's a third of the way round.
 - Two lines aren't a bridge and a path if both climb from the one's level to the other's within the tolerance of their crossing, almost on the spot, as on a ladder or in a lift. That means more than the height gap, as steeply as one gap in a quarter of the tolerance.
 - A trail that passes over one line and drops below another within about a tolerance may be stored there once for each hike. Keeping bridges apart comes before sharing.
 - A walk that comes back past itself after climbing at 1 in 30 or more is a switchback, and its arms stay apart. If it's flatter, it's the same trail walked twice. If a hike turns back at the end of an arm that's hardly longer than the tolerance, that arm may be merged with the one before. So may an arm that's shorter than about two and a half tolerances, if an earlier hike drew only part of the switchbacks.
+- Two arms of a switchback that are within both limits of each other are merged if different hikes drew them, or if the hike made a side trip between them.
 - Lines share a segment only if they run together for more than about the tolerance, and longer if they're far apart. Lines that approach at more than about 9 degrees share from where they meet, not from where they come within the tolerance.
 - Trails that cross within the height gap, or touch or end within the tolerance of each other at one height, get a junction, unless they're already connected a short way round, or joining them would move some hike too far.
 - A segment of up to three tolerances, whose ends are within the tolerance of each other, shrinks to one junction if all its hikes can move there. A whole hike never shrinks to a point.
-- Jitter in one place, as when a recording runs during a rest, becomes one point.
+- Jitter in one place, as when a recording runs during a rest, becomes one point, if it keeps within about 0.6 tolerances of its middle and within the height gap.
 - The largest shift keeps the order of the walk (it's the Fréchet distance). The mean shift is from the drawn line to the route, along the drawn line. Lengths ignore climbing.
 - A note's elevation, if it has one, chooses among the places within the tolerance of it, such as a bridge and the path below. If there are none, the note goes to the nearest place on the map. In a tie, the segment that's walked first wins.
 - The tolerance and the height gap are from 1 to 1000 m. Elevations are from -1000 to 10,000 m, and a hike's consecutive positions at most 100 km apart, to catch typing errors and devices' markers for "unknown".

@@ -14,7 +14,7 @@ Remodels separately drawn hikes as one network of junctions and shared trail seg
 
 Set both a little above the disagreement between members' lines. Heights that a GPS device recorded often need a gap of 15 m or more. If the report shows far more segments than you expect, one of the two is too small.
 
-It exits with 1 for input that it can't use, 2 for a wrong command line, and 3 if it can't write. 200 hikes of 10 km take about 8 seconds and 250 MB. A tolerance far from the lines' real accuracy, such as 1 m or 1000 m, can take minutes.
+It exits with 1 for input that it can't use, 2 for a wrong command line, and 3 if it can't write. 200 hikes of 10 km take about 8 seconds and 250 MB. A tolerance far from the lines' real accuracy, such as 1 m or 1000 m, can take minutes. So can a long recorded rest whose heights jitter by more than the gap.
 
 ## Input
 Give one or more GeoJSON files, like [example/club.geojson](example/club.geojson).
@@ -32,24 +32,31 @@ Other properties are passed on. Where hikes share a trail, the one that comes fi
 Hikes are sampled closely (src/tracks.stet) and laid one at a time, each along the trails already there where it can (src/weave.stet). Crossings and near misses then become junctions (src/junctions.stet), and the result is cut into segments (src/layout.stet).
 
 ## What's proved, checked and tested
-**Proved,** for any run that finishes:
-- A hike stays whole and in order. Sampling keeps every drawn point. Gathering rests, laying, merging and renumbering keep every sample, in order, and add no place that the hike didn't pass (src/order.stet says exactly what that means). No hike shrinks to a point.
-- Every hike gets a route, whose steps meet at junctions and retrace its laid walk in the same direction. Every segment is on some route.
-- No sample moves farther than the tolerance on the map, or the height gap (plus 2 mm) up or down.
-- Samples that share a junction, or any other point of a trail, differ in height by at most the gap, to the millimeter. None are marked as the upper and lower line of one crossing.
-- Every note of a hike is placed, on a segment of that hike's route. It's at the best of the nearest points of all the route's legs, to the millimeter, and in a tie the segment that's walked first wins.
+The proofs are about *samples*: a hike's drawn points, and more that are put between them.
 
-**Where the proofs stop.** They're about sampled points, before the segments are simplified, rounded and written. They take the geometry as given: distances, points along a leg, and a leg's nearest point. Finding and marking the crossings is only tested. A program that never merged anything would meet them all, so they don't say that trails are shared or joined.
+**Proved,** for any run that finishes:
+- Every hike gets an unbroken route, which passes all its samples in the order that they were drawn.
+- Every segment is on some route.
+- No sample moves farther than the tolerance on the map, or the height gap (plus 2 mm) up or down.
+- Samples that share a junction, or any other point of a trail, are within the height gap of each other, to the millimeter.
+- Once a bridge has been found, its samples near the crossing never share a point with those of the path below. Finding bridges is only tested.
+- Every note of a hike goes to the nearest segment of that hike's route, and in a tie to the one that's walked first. Its elevation counts only among places within the tolerance, so it moves farther than that only if it has to.
+
+**Where the proofs stop.**
+- They don't say that trails are shared or joined, or that switchbacks keep their arms. Any map within the two limits would meet them.
+- Samples in a row may move to one point, so a short step back can vanish from a route.
+- They take distances and the other geometry as given. They don't cover reading the input, or simplifying, rounding and writing the segments.
 
 **Checked on every run,** on the final coordinates and before anything is written. If a check fails, that's a bug, and the command stops with 101.
 - Each route has no gap, and follows its drawn hike from start to end, in order, within the tolerance and the height gap.
-- All the passes through a junction are within the height gap of each other, each at some place within the tolerance of it. Both checks of heights allow a centimeter for rounding. On a slope this one can't tell a bridge from the path beside it, which is left to the marks.
+- All the passes through a junction are within the height gap of each other, each at some place within the tolerance of it. Both checks of heights allow a centimeter for rounding. On a slope this one can't tell a bridge from the path beside it.
 
 **Only tested,** mostly on random scenes:
 - Bridges get no junction. The scenes have bent lines, hikes over themselves, spirals, bridges that several hikes share, and lines at a height in between. Tangles of hikes are tried at limits from 1 to 1000 m, and the other scenes at six likely pairs of limits.
 - Trails that cross within the height gap are joined, on slopes and at angles down to about a degree.
-- Shared trails are stored once, and switchbacks keep their arms apart.
+- Shared trails are stored once, even at a ladder or a lift.
+- Switchbacks keep their arms apart, even if an earlier hike drew only part of them.
 - The written notes are where a plain search of the written network puts them.
 - The geometry, the checks above, and all reading and writing.
 
-All the test data is synthetic. Sharing and switchbacks are judged from the lines' shapes, so noisy lines occasionally get an extra short segment beside a junction or at the tip of a switchback.
+All the test data is synthetic. Sharing and switchbacks are judged from the lines' shapes, so noisy lines occasionally get an extra short segment beside a junction or at the tip of a switchback. Noisy heights can also make a gentle switchback look like a turn back.
