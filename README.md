@@ -54,7 +54,7 @@ The proofs are about *samples*: a hike's drawn points, and more that are put bet
 **Only tested,** mostly on random scenes:
 - Bridges get no junction. The scenes have bent lines, hikes over themselves, spirals, bridges that several hikes share, and lines at a height in between. Tangles of hikes are tried at limits from 1 to 1000 m, and the other scenes at six likely pairs of limits.
 - Trails that cross within the height gap are joined, on slopes and at angles down to about a degree.
-- Shared trails are stored once, even at a ladder or a lift.
+- Shared trails are stored once, even at a lift, or a ladder whose drawings don't cross each other.
 - Switchbacks keep their arms apart, even if an earlier hike drew only part of them.
 - The written notes are where a plain search of the written network puts them.
 - The geometry, the checks above, and all reading and writing.

@@ -56,11 +56,15 @@ fn kept_apart(line: [Point], track: Track, pass: Pass, other: Pass, limits: Limi
   kept
 }
 
+// Returns how many tolerances the leg goes on the map for each gap that it climbs.
+fn run_per_climb(leg: Leg, limits: Limits) -> F64 {
+  (leg.length() / limits.tolerance) / (leg.start.rise(leg.end) / limits.height_gap)
+}
+
 // Whether a leg near the point is steep enough to be a ladder, which two lines may share.
 fn is_at_ladder(line: [Point], point: Point, limits: Limits) -> Bool {
   geo.legs(line).any(leg => {
-    gaps = leg.start.rise(leg.end) / limits.height_gap
-    leg.length() <= 0.26 * gaps * limits.tolerance
+    run_per_climb(leg, limits) <= 0.26
       and leg.nearest(point).distance(point) <= 1.01 * limits.tolerance
   })
 }
@@ -95,7 +99,9 @@ test "in a tangle of bent hikes, no spot has points from both sides of an overpa
   sampled = tracks.sample_all(lines, limits)
   woven = weave.weave(lines, limits)
   for (a, b) in overpasses(lines, limits) {
-    if [a, b].all(pass => is_at_ladder(lines[pass.hike], pass.point, limits)) { continue }
+    may_share_ladder = [a, b].all(pass => is_at_ladder(lines[pass.hike], pass.point, limits))
+      and [a, b].any(pass => run_per_climb(geo.legs(lines[pass.hike])[pass.leg], limits) > 0.24)
+    if may_share_ladder { continue }
     ours = kept_apart(lines[a.hike], sampled[a.hike], a, b, limits)
     theirs = kept_apart(lines[b.hike], sampled[b.hike], b, a, limits)
     for spot in woven.walks[a.hike] {
@@ -167,14 +173,16 @@ test "a spiral is one segment, however tight" (seed: u32) {
   expect build_checked(canvas.member_lines([trail]), canvas.limits).segments.size == 1
 }
 
-// The ladder may lean any way, and the trail may turn at its top.
+// The trail may turn at the top. Members' ladders lean the same way, since two that cross at
+// different heights are kept apart.
 test "a trail with a ladder or a lift is one segment, however many hikes use it" (seed: u32) {
   var canvas = Canvas.new(seed), lines = List<List<Point>>()
   z = canvas.between(1.5, 5.0)
   turn = canvas.between(-2.2, 2.2)
+  bearing = canvas.between(0.0, tau)
   for _ in 0..canvas.count(2, 3) {
     foot = polar(canvas.between(0.0, 0.15), canvas.between(0.0, tau), 0.0)
-    lean = polar(max(canvas.between(-0.1, 0.2), 0.0), canvas.between(0.0, tau), z)
+    lean = polar(max(canvas.between(-0.1, 0.2), 0.0), bearing, z)
     top = Place { x: foot.x + lean.x, y: foot.y + lean.y, z }
     lines.push(canvas.member_line([polar(6.0, pi, 0.0), foot, top, polar(6.0, turn, z)], 0.0))
   }

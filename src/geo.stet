@@ -81,11 +81,14 @@ pub fn Leg.nearest(self, target: Point, height_weight: F64 = 0.0) -> Point {
   point
 }
 
-// Returns the point of each leg where they cross or touch on the map. Parallel legs have none.
+// Returns the point of each leg where they cross or touch on the map. Parallel legs have none, and
+// nor does a vertical one, whose direction on the map is only rounding.
 pub fn Leg.crossing(self, other: Leg) -> (Point, Point)? {
   up = try @start.ground.normalize()
   run = @end.ground - @start.ground
   other_run = other.end.ground - other.start.ground
+  if min(run.length(), other_run.length()) < 1e-6 { return none }
+
   turn = run.cross(other_run).dot(up)
   if turn.abs() <= 1e-6 * run.length() * other_run.length() { return none }
 

@@ -91,13 +91,16 @@ fn mark_overpasses(edit tracks: List<Track>, limits: Limits) {
       earlier.each_near(entry.middle, other => {
         // No leg climbs more than a quarter of the gap, so this quick test misses no overpass.
         if other.middle.rise(entry.middle) < limits.height_gap / 2.0 { return }
-        (here, there) = leg.crossing(tracks[other.track].leg(other.start)) else return
+        other_leg = tracks[other.track].leg(other.start)
+        (here, there) = leg.crossing(other_leg) else return
         if here.rise(there) <= limits.height_gap + 0.0005 { return }
 
         divide = level.millimeters((here.height + there.height) / 2.0)
 
-        // If both lines climb from one level to the other here, they're on the same ladder.
-        is_ladder = tracks[track].has_ladder(start, here, divide, limits)
+        // If both lines climb from one level to the other here, they're on the same ladder,
+        // unless it's the ladders themselves that cross.
+        is_ladder = not (is_sheer(leg, limits) and is_sheer(other_leg, limits))
+          and tracks[track].has_ladder(start, here, divide, limits)
           and tracks[other.track].has_ladder(other.start, there, divide, limits)
         if is_ladder { return }
 

@@ -207,3 +207,8 @@ test "hikes share a ladder or a lift, and the trail on each side of it" {
   ladder = "0,0 100,0 101,0,8 150,80,8"
   expect routes([ladder, "0,1 99,-1 99,-2,8 150,81,8"]) == [ladder, "+0"]
 }
+
+test "two sheer lines that cross at different heights aren't one ladder" {
+  expect routes(["19.55,67.78,3.05 26.86,68.8,19.33", "22,68.78,5.96 17.86,66.52,16.35"])
+    == ["20,68,3 27,69,19", "22,69,6 18,67,16"]
+}
