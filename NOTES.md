@@ -1,14 +1,7 @@
 # Notes
 
 ## Open questions
-- **Does the tolerance hold for notes?** The spec moves each note to the nearest segment of its hike, and also says that no point moves farther than the tolerance. A note on a view 50 m off the trail can't meet both. It goes to its segment, keeps its original position beside the new one, and is listed in the report.
-- **Is the tolerance measured on the map or in space?** On the map. Heights have a limit of their own, the height gap.
-- **What are "clearly different heights"?** More than the height gap, which is 4 m unless the user sets it.
-- **What if a line is within the height gap of both a bridge and the path below?** Joining both would offer a turn between them, so it joins only the first that's tried, and crosses the other with no junction. That holds within a tolerance along the line. Steps that climb more than the gap may join both.
-- **What about hikes with no elevation?** They're refused, since their bridges couldn't be told from junctions.
-- **Should a hike whose elevations are all 0 be refused too?** Some editors write that for "unknown". It's accepted, since a walk on a beach looks the same. Two such hikes get a junction at a bridge, and neither shares a trail with a hike that has real heights.
-- **How short a stretch counts as walked twice?** A step back of under two tolerances along an earlier hike's trail may be left out of the route, since no point has to move too far for that. Keeping it would put two junctions wherever somebody hesitated.
-- **Should a rest with noisy heights become one point?** It can't without moving points by more than the height gap. So it stays a knot of short segments, which can be hundreds after an hour's recording. A larger gap helps. The alternative is to smooth the heights first.
+None.
 
 ## Rules that must always hold
 1. My hike is still one unbroken walk, in the direction that I drew it, with every stretch that I walk twice.
@@ -19,6 +12,10 @@
 6. My notes are all kept, each on the nearest segment of my own hike.
 
 ## Other rules
+- The tolerance is measured on the map. Heights are "clearly different" if they're more than the height gap apart.
+- A line that's within the height gap of both a bridge and the path below joins only the first that's tried, and crosses the other with no junction. That holds within a tolerance along the line. Steps that climb more than the gap may join both.
+- A hike with no elevation is refused, since its bridges couldn't be told from junctions.
+- A step back of under two tolerances along an earlier hike's trail may be left out of the route.
 - A junction is wherever trails fork, cross or stop, and wherever a hike starts, ends or turns back. A turn back of less than about one and a half tolerances may stay inside its segment.
 - Lines that cross at clearly different heights stay apart for twice the tolerance along each, even if a slope brings their heights together. Where one soon bends back to the other's side, as in a spiral, it's a third of the way round.
 - Two lines aren't a bridge and a path if both climb from the one's level to the other's within the tolerance of their crossing, almost on the spot, as on a ladder or in a lift. That means more than the height gap, as steeply as one gap in a quarter of the tolerance. But if the ladders themselves cross at clearly different heights, they're kept apart, and the trail there may be stored twice.
@@ -30,6 +27,7 @@
 - A segment of up to three tolerances, whose ends are within the tolerance of each other, shrinks to one junction if all its hikes can move there. A whole hike never shrinks to a point.
 - Jitter in one place, as when a recording runs during a rest, becomes one point, if it keeps within about 0.6 tolerances of its middle and within the height gap.
 - The largest shift keeps the order of the walk (it's the Fréchet distance). The mean shift is from the drawn line to the route, along the drawn line. Lengths ignore climbing.
+- The tolerance doesn't hold for notes. One that's farther from its hike still goes to its segment, keeps its original position beside the new one, and is listed in the report.
 - A note's elevation, if it has one, chooses among the places within the tolerance of it, such as a bridge and the path below. If there are none, the note goes to the nearest place on the map. In a tie, the segment that's walked first wins.
 - The tolerance and the height gap are from 1 to 1000 m. Elevations are from -1000 to 10,000 m, and a hike's consecutive positions at most 100 km apart, to catch typing errors and devices' markers for "unknown".
 - A MultiLineString counts as a hike only if it has one part. One bad feature refuses the whole run, and nothing is written.
