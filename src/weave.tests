@@ -212,3 +212,13 @@ test "two sheer lines that cross at different heights aren't one ladder" {
   expect routes(["19.55,67.78,3.05 26.86,68.8,19.33", "22,68.78,5.96 17.86,66.52,16.35"])
     == ["20,68,3 27,69,19", "22,69,6 18,67,16"]
 }
+
+test "hikes that cross between lifts of their own get no junction" {
+  (over, under) = ("-100,0,30 9,0,30 9,0 100,0", "0,-100 0,9 0,9,30 0,100,30")
+  expect routes([over, under]) == [over, under]
+}
+
+test "a lift that two hikes drew a meter apart is shared" {
+  lift = "-100,0 0,0 0,0,30 0,100,30"
+  expect routes([lift, "-100,1 1,1 1,1,30 1,100,30"]) == [lift, "+0"]
+}
