@@ -61,12 +61,36 @@ fn run_per_climb(leg: Leg, limits: Limits) -> F64 {
   (leg.length() / limits.tolerance) / (leg.start.rise(leg.end) / limits.height_gap)
 }
 
-// Whether a leg near the point is steep enough to be a ladder, which two lines may share.
-fn is_at_ladder(line: [Point], point: Point, limits: Limits) -> Bool {
-  geo.legs(line).any(leg => {
-    run_per_climb(leg, limits) <= 0.26
-      and leg.nearest(point).distance(point) <= 1.01 * limits.tolerance
-  })
+// Returns where the line passes this height on a ladder that's beside the crossing, both on the map
+// and along the line.
+fn ladders(line: [Point], pass: Pass, height: F64, limits: Limits) -> List<Point> {
+  crossing = geo.length(line[..pass.leg + 1]) + line[pass.leg].distance(pass.point)
+  var found = List<Point>(), along = 0.0
+  for run in geo.legs(line).chunks_by(leg => run_per_climb(leg, limits) <= 0.251) {
+    is_ladder = run_per_climb(run[0], limits) <= 0.251
+      and run.any(leg => run.any(other => leg.start.rise(other.end) > limits.height_gap))
+      and run.any(leg => leg.nearest(pass.point).distance(pass.point) <= 1.001 * limits.tolerance)
+    for leg in run {
+      part = (height - leg.start.height) / (leg.end.height - leg.start.height)
+
+      // That's twice the tolerance from the samples on each side of the crossing.
+      is_near = (along + part * leg.length() - crossing).abs() <= 2.25 * limits.tolerance
+      if is_ladder and is_near and -0.001 <= part <= 1.001 { found.push(leg.at(part)) }
+      along += leg.length()
+    }
+  }
+
+  found
+}
+
+// Whether both lines go from the one's level to the other's on ladders that are within the
+// tolerance of each other, and it isn't the ladders themselves that cross.
+fn share_ladder(lines: [List<Point>], a: Pass, b: Pass, limits: Limits) -> Bool {
+  halfway = (a.point.height + b.point.height) / 2.0
+  ours = ladders(lines[a.hike], a, halfway, limits)
+  theirs = ladders(lines[b.hike], b, halfway, limits)
+  ours.any(here => theirs.any(there => here.distance(there) <= 1.001 * limits.tolerance))
+    and [a, b].any(pass => run_per_climb(geo.legs(lines[pass.hike])[pass.leg], limits) > 0.249)
 }
 
 fn tangle(edit canvas: Canvas) -> List<List<Point>> {
@@ -90,18 +114,13 @@ fn tangle(edit canvas: Canvas) -> List<List<Point>> {
 }
 
 // A bent hike may pass one place several times, so this looks at which of its points were merged.
-test "in a tangle of bent hikes, no spot has points from both sides of an overpass" (seed: u32) {
-  var canvas = Canvas.with_any_limits(seed)
-  limits = canvas.limits
-  lines = tangle(edit canvas)
+fn expect_overpasses_apart(lines: [List<Point>], limits: Limits) {
   _ = build_checked(lines, limits)
 
   sampled = tracks.sample_all(lines, limits)
   woven = weave.weave(lines, limits)
   for (a, b) in overpasses(lines, limits) {
-    may_share_ladder = [a, b].all(pass => is_at_ladder(lines[pass.hike], pass.point, limits))
-      and [a, b].any(pass => run_per_climb(geo.legs(lines[pass.hike])[pass.leg], limits) > 0.24)
-    if may_share_ladder { continue }
+    if share_ladder(lines, a, b, limits) { continue }
     ours = kept_apart(lines[a.hike], sampled[a.hike], a, b, limits)
     theirs = kept_apart(lines[b.hike], sampled[b.hike], b, a, limits)
     for spot in woven.walks[a.hike] {
@@ -109,6 +128,30 @@ test "in a tangle of bent hikes, no spot has points from both sides of an overpa
       expect not (merged.any(point => ours.has(point)) and merged.any(point => theirs.has(point)))
     }
   }
+}
+
+test "in a tangle of bent hikes, no spot has points from both sides of an overpass" (seed: u32) {
+  var canvas = Canvas.with_any_limits(seed)
+  lines = tangle(edit canvas)
+  expect_overpasses_apart(lines, canvas.limits)
+}
+
+// Returns a trail that passes the middle of the scene at the height `from`, and soon takes a ladder
+// or a lift to the height `to`. That is most often nearly a tolerance from the middle.
+fn trail_with_ladder(edit canvas: Canvas, angle: F64, from: F64, to: F64) -> List<Place> {
+  start = 1.05 - canvas.between(0.0, 1.0).powi(2)
+  end = start + max(canvas.between(-0.3, 0.3), 0.0)
+  [(-6.0, from), (start, from), (end, to), (6.0, to)].map(((way, z)) => polar(way, angle, z))
+}
+
+test "hikes that swap levels beside their crossing meet only on the same ladder" (seed: u32) {
+  var canvas = Canvas.with_any_limits(seed)
+  deck = canvas.between(1.5, 8.0)
+  angle = canvas.between(0.3, pi - 0.3)
+  over = trail_with_ladder(edit canvas, 0.0, deck, 0.0)
+  under = trail_with_ladder(edit canvas, angle, 0.0, deck)
+  lines = [canvas.member_line(over, 0.0), canvas.member_line(under, 0.0)]
+  expect_overpasses_apart(lines, canvas.limits)
 }
 
 // Returns a trail through the middle of the scene at height `z`. It bends on each side, and between
