@@ -6,7 +6,7 @@ None.
 ## Rules that must always hold
 1. My hike is still one unbroken walk, in the direction that I drew it, with every stretch that I walk twice.
 2. No point of my hike has moved farther than the tolerance, or up or down by more than the height gap.
-3. The map never offers a turn between lines at clearly different heights, such as a bridge and the path below it.
+3. The map never offers a turn between lines at clearly different heights, such as a bridge and the path below it, unless they use the same ladder.
 4. Every segment on the map belongs to some hike.
 5. A trail that several of us drew is on the map once, with a junction where we part.
 6. My notes are all kept, each on the nearest segment of my own hike.
@@ -18,7 +18,7 @@ None.
 - A step back of under two tolerances along an earlier hike's trail may be left out of the route.
 - A junction is wherever trails fork, cross or stop, and wherever a hike starts, ends or turns back. A turn back of less than about one and a half tolerances may stay inside its segment.
 - Lines that cross at clearly different heights stay apart for twice the tolerance along each, even if a slope brings their heights together. Where one soon bends back to the other's side, as in a spiral, it's a third of the way round.
-- Two lines aren't a bridge and a path if both climb from the one's level to the other's within the tolerance of their crossing, almost on the spot, as on a ladder or in a lift. That means more than the height gap, as steeply as one gap in a quarter of the tolerance. But if the ladders themselves cross at clearly different heights, they're kept apart, and the trail there may be stored twice.
+- Two lines aren't a bridge and a path if both climb from the one's level to the other's within the tolerance of their crossing, almost on the spot, as on a ladder or in a lift. That means more than the height gap, as steeply as one gap in a quarter of the tolerance. It has to be the same ladder, so halfway between the levels the two are within the tolerance of each other. If the ladders themselves cross at clearly different heights, they're kept apart, and the trail there may be stored twice.
 - A trail that passes over one line and drops below another within about a tolerance may be stored there once for each hike. Keeping bridges apart comes before sharing.
 - A walk that comes back past itself after climbing at 1 in 30 or more is a switchback, and its arms stay apart. If it's flatter, it's the same trail walked twice. If a hike turns back at the end of an arm that's hardly longer than the tolerance, that arm may be merged with the one before. So may an arm that's shorter than about two and a half tolerances, if an earlier hike drew only part of the switchbacks.
 - Two arms of a switchback that are within both limits of each other are merged if different hikes drew them, or if the hike made a side trip between them.

@@ -52,7 +52,7 @@ The proofs are about *samples*: a hike's drawn points, and more that are put bet
 - All the passes through a junction are within the height gap of each other, each at some place within the tolerance of it. Both checks of heights allow a centimeter for rounding. On a slope this one can't tell a bridge from the path beside it.
 
 **Only tested,** mostly on random scenes:
-- Bridges get no junction. The scenes have bent lines, hikes over themselves, spirals, bridges that several hikes share, and lines at a height in between. Tangles of hikes are tried at limits from 1 to 1000 m, and the other scenes at six likely pairs of limits.
+- Bridges get no junction, unless both lines use the same ladder there. The scenes have bent lines, hikes over themselves, spirals, bridges that several hikes share, hikes with a ladder each, and lines at a height in between. Tangles of hikes are tried at limits from 1 to 1000 m, and the other scenes at six likely pairs of limits.
 - Trails that cross within the height gap are joined, on slopes and at angles down to about a degree.
 - Shared trails are stored once, even at a lift, or a ladder whose drawings don't cross each other.
 - Switchbacks keep their arms apart, even if an earlier hike drew only part of them.

@@ -97,12 +97,14 @@ fn mark_overpasses(edit tracks: List<Track>, limits: Limits) {
 
         divide = level.millimeters((here.height + there.height) / 2.0)
 
-        // If both lines climb from one level to the other here, they're on the same ladder,
+        // If both lines climb from one level to the other at one place, they're on the same ladder,
         // unless it's the ladders themselves that cross.
-        is_ladder = not (is_sheer(leg, limits) and is_sheer(other_leg, limits))
-          and tracks[track].has_ladder(start, here, divide, limits)
-          and tracks[other.track].has_ladder(other.start, there, divide, limits)
-        if is_ladder { return }
+        if not (is_sheer(leg, limits) and is_sheer(other_leg, limits)) {
+          for ours in tracks[track].ladders(start, here, divide, limits) {
+            theirs = tracks[other.track].ladders(other.start, there, divide, limits)
+            if theirs.any(ladder => ladder.distance(ours) <= limits.tolerance) { return }
+          }
+        }
 
         place = places.get_or_insert(earlier.cell_of(here), places.size)
         mark = Mark { place, divide, is_upper: here.height > there.height }
@@ -116,29 +118,45 @@ fn mark_overpasses(edit tracks: List<Track>, limits: Limits) {
   }
 }
 
-// Whether the track climbs past the divide within the tolerance of a crossing, by more than the gap
-// and almost on the spot, as on a ladder or in a lift.
-fn Track.has_ladder(
+// Returns where the track climbs past the divide on a ladder or in a lift. That's a climb of more
+// than the gap, almost on the spot, that comes within the tolerance of the crossing.
+fn Track.ladders(
   self,
   start: Int,
   crossing: Point,
   divide: Millimeters,
   limits: Limits,
-) -> Bool {
+) -> List<Point> {
   reach = 2.0 * limits.tolerance
   var foot = @along.partition_point(along => along < @along[start] - reach)
+  var found = List<Point>(), passes = List<Point>(), is_ladder = false
   for top in foot + 1..@along.partition_point(along => along <= @along[start + 1] + reach) {
-    (from, to) = (@samples[foot], @samples[top])
-    if not is_sheer(@leg(top - 1), limits) {
+    leg = @leg(top - 1)
+    if not is_sheer(leg, limits) {
       foot = top
-    } else if (from.level.low > divide) != (to.level.low > divide)
-        and from.point.rise(to.point) > limits.height_gap
-        and to.point.distance(crossing) <= limits.tolerance {
-      return true
+      is_ladder = false
+      passes.clear()
+      continue
     }
+
+    if @straddles(top - 1, top, divide) {
+      climb = leg.end.height - leg.start.height
+      passes.push(leg.at((F64(divide) / 1000.0 - leg.start.height) / climb))
+    }
+
+    is_ladder = is_ladder
+      or (@straddles(foot, top, divide)
+        and @samples[foot].point.rise(leg.end) > limits.height_gap
+        and leg.end.distance(crossing) <= limits.tolerance)
+    if is_ladder { found.append(replace(edit passes, [])) }
   }
 
-  false
+  found
+}
+
+// Whether the two samples are on opposite sides of the divide.
+fn Track.straddles(self, a: Int, b: Int, divide: Millimeters) -> Bool {
+  (@samples[a].level.low > divide) != (@samples[b].level.low > divide)
 }
 
 // Whether the leg is steep enough to climb the height gap in a quarter of the tolerance.
