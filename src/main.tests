@@ -107,3 +107,35 @@ test "a power cut never leaves files from two runs"
   network = io.read("map/network")
   expect not io.exists("map/routes") or io.read("map/routes") == network
 }
+
+fn hike_at(name: Str, positions: Str) -> Text {
+  geometry = "\{\"type\":\"LineString\",\"coordinates\":{positions}}"
+  "\{\"type\":\"Feature\",\"properties\":\{\"name\":\"{name}\"},\"geometry\":{geometry}}"
+}
+
+test "a hike whose elevations are all 0 is refused, and nothing is written" with scenarios {
+  with_tool(() => {
+    write_file("path", hike_at("H0", "[[8,47,0.0],[8.00262964,47,0.0]]"))
+    write_file("bridge", hike_at("H1", "[[8.00131482,46.99910048,0],[8.00131482,47.00089952,0]]"))
+    expect run_command("lake path bridge --out map") == CommandResult {
+      exit_code: 1,
+      stderr: "trailnet: path: every elevation of the hike \"H0\" is 0, which means unknown\n",
+    }
+
+    for name in ["network.geojson", "routes.json", "report.txt"] {
+      expect read_file("map/{name}") is none
+    }
+  })
+}
+
+test "a hike with one elevation that isn't 0 is accepted, and so is a note at 0" with scenarios {
+  with_tool(() => {
+    write_file("beach", hike_at("H0", "[[8,47,0],[8.00131482,47,0.5],[8.00262964,47,0]]"))
+    write_file(
+      "shell",
+      `{"type":"Feature","properties":{"hike":"H0"},"geometry":{"type":"Point","coordinates":[8.00065741,47.00001799,0]}}`,
+    )
+    expect run_command("beach shell --out map") == CommandResult {}
+    expect read_file("map/network.geojson")?.contains(`"kind":"note"`) == true
+  })
+}
