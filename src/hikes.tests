@@ -79,3 +79,31 @@ test "properties are kept whole, on one line" {
   hikes = read_all([feature("LineString", "[[8,47,1],[8,47,2]]", properties)])
   expect hikes[0].properties.text() == `{"name":"a b","id":12345678901234567890}`
 }
+
+table Elevation | written: Str | is_zero: Bool {
+  zero          | "0"          | true
+  decimal_zero  | "0.0"        | true
+  minus_zero    | "-0.0"       | true
+  just_above    | "0.0001"     | false
+  below         | "-2"         | false
+}
+
+test "a hike is refused just if all its elevations are 0, however they're written" (
+  elevations: [Elevation; 3],
+  is_track: Bool,
+) {
+  [start, middle, end] = elevations
+  positions = "[[8,47,{start.written}],[8.1,47,{middle.written}],[8.2,47,{end.written}]]"
+  hike = if is_track {
+    feature("MultiLineString", "[{positions}]", `{"name":"a"}`)
+  } else {
+    hike_at(positions)
+  }
+
+  expect refusal(file([hike_named("b"), hike]))
+    == if elevations.all(height => height.is_zero) {
+      `in: every elevation of the hike "a" is 0, which means unknown`
+    } else {
+      "accepted"
+    }
+}
