@@ -21,6 +21,8 @@ Give one or more GeoJSON files, like [example/club.geojson](example/club.geojson
 - A **hike** is a LineString of `[longitude, latitude, elevation]`, with a unique `name` among its properties.
 - A **note** is a Point whose `hike` property names its hike. That can be left out if the file has just one hike. The elevation is optional.
 
+Some editors write 0 for an elevation that they don't know, so a hike whose elevations are all exactly 0 is refused. For a real walk at sea level, give at least one position another elevation, such as 0.1.
+
 Other properties are passed on. Where hikes share a trail, the one that comes first supplies its shape, so put the best-drawn first.
 
 ## Output

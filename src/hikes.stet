@@ -24,7 +24,7 @@ pub type Collection { hikes: Map<Text, Hike> = Map(), notes: List<LooseNote> = [
 pub fn Collection.new() -> Collection { Collection {} }
 
 pub fn Collection.add_file(edit self, file: Str, contents: [u8]) {
-  @add_features(file, json.parse(contents).root()) catch e {
+  @add_features(file, json.parse(contents).root()) catch json.Error(e) {
     fail BadInput { message: "{file}: {e}" }
   }
 }
@@ -43,6 +43,14 @@ fn Collection.add_features(edit self, file: Str, root: json.Node) {
     hike = read_hike(feature)
     if @hikes.has(hike.name) {
       fail feature.at("properties").at("name").error("is the name of an earlier hike")
+    }
+
+    // Some editors write 0 for every elevation, which would hide the hike's bridges.
+    if hike.line.all(point => point.height == 0.0) {
+      name = json.quote(hike.name)
+      fail BadInput {
+        message: "{file}: every elevation of the hike {name} is 0, which means unknown",
+      }
     }
 
     names.push(hike.name)
