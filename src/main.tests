@@ -139,3 +139,36 @@ test "a hike with one elevation that isn't 0 is accepted, and so is a note at 0"
     expect read_file("map/network.geojson")?.contains(`"kind":"note"`) == true
   })
 }
+
+// A level walk at 100 m. Halfway, it has 60 positions within 3 m of one place, from 97 to 103 m up.
+const lunch: Str = embed "../test/lunch.geojson"
+
+fn report_for(hikes: [Str]) -> Text {
+  write_file("in", "\{\"type\":\"FeatureCollection\",\"features\":[{hikes.join(",")}]}")
+  expect run_command("in --out map") == CommandResult {}
+  read_file("map/report.txt") else panic("the report is missing")
+}
+
+test "a lunch stop with noisy heights adds no junction" with scenarios {
+  with_tool(() => {
+    report = report_for([lunch])
+    expect report.contains("1 segment, 2 junctions, 0.40 km")
+  })
+}
+
+test "a lunch stop with noisy heights stays off the bridge above it" with scenarios {
+  bridge = hike_at("H1", "[[8.00262964,46.99910048,106],[8.00262964,47.00089952,106]]")
+  with_tool(() => {
+    report = report_for([lunch, bridge])
+    expect report.contains(" 2 segments, 4 junctions")
+  })
+}
+
+test "a tower that's climbed once keeps its heights, and isn't a lunch stop" with scenarios {
+  up = "[8,47,100],[8.00262964,47,100],[8.00265594,47,110],[8.00262964,47.00001799,120]"
+  down = "[8.00265594,47,110],[8.00262964,47,100],[8.00525928,47,100]"
+  with_tool(() => {
+    expect not report_for([hike_at("H0", "[{up},{down}]")]).contains("Rests")
+    expect read_file("map/network.geojson")?.contains("[8.00262964,47.00001799,120]") == true
+  })
+}
