@@ -1,0 +1,73 @@
+// A rest is one point or one short climb, however its recorded heights jitter.
+import math { tau }
+import ./canvas { Canvas, Place, polar }
+import ./geo { Point }
+import ./guarantees { build_checked }
+
+// Returns a recording of a rest in the middle of the scene, whose heights span more than the gap.
+fn noisy_rest(edit canvas: Canvas) -> List<Place> {
+  radius = max(canvas.between(-0.05, 0.4), 0.0)
+  noise = canvas.between(0.6, 4.0)
+  var rest = List<Place>()
+  for _ in 0..canvas.count(10, 30) {
+    for z in [-noise, canvas.between(-noise, noise), noise] {
+      rest.push(polar(radius * canvas.between(0.0, 1.0).sqrt(), canvas.between(0.0, tau), z))
+    }
+  }
+
+  rest
+}
+
+// Returns a trail that reaches the middle of the scene at 0, and leaves it at the height `z`.
+fn trail_with(rest: [Place], z: F64) -> List<Place> {
+  [polar(-6.0, 0.0, 0.0), polar(-0.1, 0.0, 0.0)] + rest + [polar(0.1, 0.0, z), polar(6.0, 0.0, z)]
+}
+
+fn climbed(line: [Point]) -> F64 {
+  var total = 0.0
+  for leg in geo.legs(line) { total += leg.start.rise(leg.end) }
+  total
+}
+
+test "a noisy rest adds no junction, and only the climb from arriving to leaving" (seed: u32) {
+  var canvas = Canvas.new(seed)
+  z = each(0.0, canvas.between(-1.0, 1.0), canvas.between(-8.0, 8.0))
+  rest = noisy_rest(edit canvas)
+  built = build_checked([canvas.line(trail_with(rest, z))], canvas.limits)
+  expect built.segments.size == 1 and built.junctions.size == 2
+  expect geo.length(built.segments[0].line) < 12.5 * canvas.limits.tolerance
+  expect climbed(built.segments[0].line) < z.abs() * canvas.limits.height_gap + 0.002
+}
+
+test "a noisy rest adds no junction where a hike starts, ends or turns back" (seed: u32) {
+  var canvas = Canvas.new(seed)
+  way = trail_with([], 0.0)[..2]
+  rest = noisy_rest(edit canvas)
+  line = canvas.line(each(way + rest, rest + way.reversed(), way + rest + way.reversed()))
+  expect build_checked([line], canvas.limits).segments.size == 1
+}
+
+test "hikes share a trail or a lift, whichever of them has a noisy rest there" (seed: u32) {
+  var canvas = Canvas.new(seed), lines = List<List<Point>>()
+  z = each(0.0, canvas.between(2.0, 8.0))
+  for _ in 0..3 {
+    rest = if canvas.count(0, 2) > 0 { noisy_rest(edit canvas) } else { [] }
+    lines.push(canvas.member_line(trail_with(rest, z), 0.0))
+  }
+
+  expect build_checked(lines, canvas.limits).segments.size == 1
+}
+
+test "a noisy rest joins a path at its trail's height, and none above or below" (seed: u32) {
+  var canvas = Canvas.new(seed)
+  (height, segments) = each((canvas.between(0.0, 0.95), 4), (canvas.between(1.05, 3.0), 2))
+  z = canvas.sign() * height
+  angle = canvas.between(0.8, 2.3)
+  rest = noisy_rest(edit canvas)
+  var lines = [
+    canvas.line(trail_with(rest, 0.0)),
+    canvas.line([polar(-6.0, angle, z), polar(6.0, angle, z)]),
+  ]
+  lines.swap(0, canvas.count(0, 1))
+  expect build_checked(lines, canvas.limits).segments.size == segments
+}
