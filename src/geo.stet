@@ -116,6 +116,21 @@ pub fn length(line: [Point]) -> F64 {
   total
 }
 
+// Returns the mean of the points on the map, at sea level.
+pub fn middle(points: [Point]) -> Point {
+  var total = points[0].ground
+  for point in points[1..] { total = total + point.ground }
+  Point { ground: total.scale(1.0 / F64(points.size)), height: 0.0 }
+}
+
+// Returns the number of the point that's nearest to the middle of them all.
+pub fn most_central(points: [Point]) -> Int {
+  claim 0 <= result < points.size
+
+  mean = middle(points)
+  points.find_min_by(point => point.distance(mean)) else panic("there's a point")
+}
+
 // Whether `points` is the line with other points put between its own.
 pub spec fn refines(points: [Point], line: [Point]) -> Bool {
   decreases points.size

@@ -12,10 +12,16 @@ pub data Companions { samples: List<Sample>, earlier: Size } where earlier <= sa
 // stands for others too, which are in `rests` and have to move to the same spot.
 pub data Track { samples: List<Sample>, along: List<F64>, rests: Map<Int, Companions> = Map() }
 
-pub spec fn Track.points(self) -> [Point] { @samples.map(sample => sample.point) }
+// The samples `first..=last`, which all fit in a spot at the sample `center`.
+pub data Rest { first: Int, center: Int, last: Int } where first <= center <= last
+
+spec fn points_of(samples: [Sample]) -> [Point] { samples.map(sample => sample.point) }
 
 pub fn Track.new(take samples: List<Sample>) -> Track {
   claim identical(result.samples, old samples) and result.rests.is_empty()
+  claim identical(result.all_samples(), old samples) by {
+    walking_on(result.samples, 0, result.samples.size, result.rests)
+  }
 
   var along: List<F64> = [0.0]
   for i in 1..samples.size {
@@ -43,6 +49,71 @@ pub spec fn with_rests(samples: [Sample], rests: Map<Int, Companions>) -> [Sampl
   with_rests(samples[..last], rests) + stay(samples[last], rests.get(last))
 }
 
+pub spec fn Track.all_samples(self) -> [Sample] { with_rests(@samples, @rests) }
+
+// Returns the track with each of these rests gathered around its center.
+pub fn Track.gathered(self, found: [Rest]) -> Track {
+  // No sample is lost, added or put out of order.
+  claim identical(result.all_samples(), @all_samples())
+  claim result.samples.size >= min(@samples.size, 2)
+
+  var samples = List<Sample>(), rests = Map<Int, Companions>(), copied = 0, next = 0
+  while copied < @samples.size {
+    invariant 0 <= copied <= @samples.size and samples.size >= min(copied, 2)
+    invariant every number, _ in rests { number < samples.size }
+    invariant identical(with_rests(samples, rests), with_rests(@samples[..copied], @rests))
+
+    spec before = rests
+    if found.get(next) is some(rest) and rest.first == copied {
+      if copied == 0 { panic("a rest doesn't take the first sample") }
+      for i in rest.first..rest.last + 1 {
+        invariant every earlier in rest.first..i { not @rests.has(earlier) }
+
+        if @rests.has(i) { panic("rests don't overlap") }
+      }
+
+      rests[samples.size] = Companions {
+        samples: @samples[rest.first..rest.center] + @samples[rest.center + 1..rest.last + 1],
+        earlier: rest.center - rest.first,
+      }
+
+      proof later_rests_ignored(samples, before, rests)
+      proof walking_on(@samples, rest.first, rest.last + 1, @rests)
+      prove identical(
+        stay(@samples[rest.center], rests.get(samples.size)),
+        @samples[rest.first..rest.last + 1],
+      )
+      samples.push(@samples[rest.center])
+      copied = rest.last + 1
+      next += 1
+    } else {
+      if @rests.get(copied) is some(companions) { rests[samples.size] = companions }
+      proof later_rests_ignored(samples, before, rests)
+      samples.push(@samples[copied])
+      copied += 1
+    }
+  }
+
+  Track { ..Track.new(samples), rests }
+}
+
+proof fn walking_on(samples: [Sample], start: Int, end: Int, rests: Map<Int, Companions>) {
+  require 0 <= start <= end <= samples.size, every i in start..end { not rests.has(i) }
+  claim identical(
+    with_rests(samples[..end], rests),
+    with_rests(samples[..start], rests) + samples[start..end],
+  )
+
+  if start < end { walking_on(samples, start, end - 1, rests) }
+}
+
+proof fn later_rests_ignored(samples: [Sample], a: Map<Int, Companions>, b: Map<Int, Companions>) {
+  require every i in 0..samples.size { identical(a.get(i), b.get(i)) }
+  claim identical(with_rests(samples, a), with_rests(samples, b))
+
+  if samples.size > 0 { later_rests_ignored(samples[..samples.size - 1], a, b) }
+}
+
 // Whether the walk carries the first `count` samples and their companions.
 pub spec fn Track.is_laid(self, spots: [Spot], walk: [Int], count: Int) -> Bool {
   0 <= count <= @samples.size and order.carries(spots, walk, with_rests(@samples[..count], @rests))
@@ -54,15 +125,31 @@ pub fn sample_spacing(limits: Limits) -> F64 { limits.tolerance / 4.0 }
 pub fn sample_all(lines: [List<Point>], limits: Limits) -> List<Track> {
   // Each track has all the points of its line, in order, and the same ends.
   claim result.size == lines.size
-  claim every i, track in result { geo.refines(track.points(), lines[i]) }
+  claim every i, track in result { geo.refines(points_of(track.all_samples()), lines[i]) }
+  claim every i, track in result { track.samples.size >= min(lines[i].size, 2) }
 
   var tracks = lines.map(line => sample(line, limits))
+  spec unmarked = tracks
   mark_overpasses(edit tracks, limits)
+  prove every i, track in tracks {
+    identical(points_of(track.all_samples()), points_of(unmarked[i].all_samples()))
+  } by {
+    same_points(track.samples, unmarked[i].samples, track.rests)
+  }
+
   tracks
 }
 
+proof fn same_points(a: [Sample], b: [Sample], rests: Map<Int, Companions>) {
+  require identical(points_of(a), points_of(b))
+  claim identical(points_of(with_rests(a, rests)), points_of(with_rests(b, rests)))
+
+  if a.size > 0 { same_points(a[..a.size - 1], b[..b.size - 1], rests) }
+}
+
 fn sample(line: [Point], limits: Limits) -> Track {
-  claim geo.refines(result.points(), line)
+  claim geo.refines(points_of(result.all_samples()), line)
+  claim result.samples.size >= min(line.size, 2)
 
   points = geo.subdivide(line, sample_spacing(limits), limits.height_gap / 4.0)
   Track.new(points.map(point => Sample.new(point)))
@@ -78,9 +165,13 @@ fn Track.leg(self, start: Int) -> Leg {
 // `start` is the number of the leg's first sample.
 data LegEntry { track: Int, start: Int, middle: Point }
 
+spec fn Track.has_shape_of(self, other: Track) -> Bool {
+  identical(points_of(@samples), points_of(other.samples)) and identical(@rests, other.rests)
+}
+
 fn mark_overpasses(edit tracks: List<Track>, limits: Limits) {
   claim tracks.size == (old tracks).size
-  claim every i, track in tracks { identical(track.points(), (old tracks)[i].points()) }
+  claim every i, track in tracks { track.has_shape_of((old tracks)[i]) }
 
   spacing = sample_spacing(limits)
   var earlier = Grid.new<LegEntry>(1.01 * spacing), places = Map<(Int, Int, Int), Int>()
@@ -167,7 +258,7 @@ fn is_sheer(leg: Leg, limits: Limits) -> Bool {
 // Marks the samples before and after a crossing. The marks go on for twice the tolerance, to cover
 // every sample that could move to within the tolerance of it.
 fn Track.mark_crossing(edit self, start: Int, crossing: Point, mark: Mark, limits: Limits) {
-  claim identical(@points(), (old self).points())
+  claim @has_shape_of(old self)
 
   for (first, direction) in [(start, -1), (start + 1, 1)] {
     // At a switchback or a spiral, the line itself becomes the other side of the crossing. Marks

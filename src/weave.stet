@@ -21,7 +21,7 @@ pub fn weave(lines: [List<Point>], limits: Limits) -> Mesh {
   // Each walk keeps every sample of its hike, in order, at spots that have the user's limits.
   claim result.walks.size == lines.size
   claim every i, track in tracks.sample_all(lines, limits) {
-    order.carries(result.spots, result.walks[i], track.samples)
+    order.carries(result.spots, result.walks[i], track.all_samples())
   }
 
   claim every spot in result.spots { identical(spot.limits, limits) }
@@ -30,20 +30,20 @@ pub fn weave(lines: [List<Point>], limits: Limits) -> Mesh {
   var draft = Draft.new(limits), walks = List<List<Int>>()
   for done, track in sampled {
     invariant walks.size == done and identical(draft.limits, limits)
-    invariant every i, walk in walks { order.carries(draft.spots, walk, sampled[i].samples) }
+    invariant every i, walk in walks { order.carries(draft.spots, walk, sampled[i].all_samples()) }
     invariant every walk in walks { walk.size >= 2 and walk[0] != walk[1] }
 
     spec before = draft.spots
-    prove track.samples.size >= 2 by { prove geo.refines(track.points(), lines[done]) }
     laid = lay(edit draft, rests.gather(track, limits))
-    prove every i, walk in walks { order.carries(draft.spots, walk, sampled[i].samples) } by {
-      order.growing(before, draft.spots, walk, sampled[i].samples)
+    prove every i, walk in walks { order.carries(draft.spots, walk, sampled[i].all_samples()) } by {
+      order.growing(before, draft.spots, walk, sampled[i].all_samples())
     }
 
     walks.push(laid)
   }
 
-  var woven = Mesh.new(limits, draft.spots, walks, proof_only(sampled.map(track => track.samples)))
+  var woven =
+    Mesh.new(limits, draft.spots, walks, proof_only(sampled.map(track => track.all_samples())))
   junctions.join_contacts(edit woven, limits)
   junctions.collapse_short_segments(edit woven, limits)
   woven
