@@ -141,6 +141,12 @@ pub spec fn refines(points: [Point], line: [Point]) -> Bool {
     and any end in 1..points.size { refines(points[..end], line[..line.size - 1]) }
 }
 
+// Returns how many legs `subdivide` makes of this one.
+pub fn Leg.parts(self, max_length: F64, max_rise: F64) -> Int {
+  needed = max(@length() / max_length, @start.rise(@end) / max_rise)
+  max(needed.ceil().to_int() else panic("a leg's length is finite"), 1)
+}
+
 // Returns the same line with points added, so that no leg is longer than `max_length` or climbs
 // more than `max_rise`.
 pub fn subdivide(line: [Point], max_length: F64, max_rise: F64 = F64.infinity()) -> List<Point> {
@@ -151,8 +157,7 @@ pub fn subdivide(line: [Point], max_length: F64, max_rise: F64 = F64.infinity())
     invariant refines(points, line.first_items(done + 1))
 
     spec before = points
-    needed = max(leg.length() / max_length, leg.start.rise(leg.end) / max_rise)
-    parts = needed.ceil().to_int() else panic("a leg's length is finite")
+    parts = leg.parts(max_length, max_rise)
     for part in 1..parts { points.push(leg.at(F64(part) / F64(parts))) }
 
     points.push(leg.end)

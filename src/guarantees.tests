@@ -11,14 +11,22 @@ const rounding = 0.003
 pub fn build_checked(lines: [List<Point>], limits: Limits) -> Network {
   built = network.build(lines.map(points => hike(points)), limits)
   expect built.routes.size == lines.size
+  outlines = List.filled_by(lines.size, i => outline(lines[i], built.routes[i]))
   for number, route in built.routes {
     expect junctions_on(built, route).size >= 2
     drawn = lines[number]
     walked = network.trace_route(built.segments, route.steps)
     expect drawn[0].distance(walked[0]) <= limits.tolerance
     expect drawn[drawn.size - 1].distance(walked[walked.size - 1]) <= limits.tolerance
-    expect drawn.all(point => passes_near(walked, point, limits))
-    expect walked.all(point => passes_near(drawn, point, limits))
+    for i, point in drawn {
+      if route.rests.any(rest => rest.stay.arrival < i < rest.stay.leaving) {
+        expect passes_between(walked, point, limits.tolerance, -F64.infinity(), F64.infinity())
+      } else {
+        expect passes_near(walked, point, limits)
+      }
+    }
+
+    expect walked.all(point => passes_near(outlines[number], point, limits))
   }
 
   for number, segment in built.segments {
@@ -28,8 +36,24 @@ pub fn build_checked(lines: [List<Point>], limits: Limits) -> Network {
     expect not users.is_empty() and segment.hikes == users
   }
 
-  expect_level_junctions(lines, built, limits)
+  expect_level_junctions(outlines, built, limits)
   built
+}
+
+// Returns the line without the jitter of the rests that its route lists. It goes to the center of
+// each at the height that it arrives at, and on from there at the height that it leaves at.
+fn outline(drawn: [Point], route: Route) -> List<Point> {
+  var line = List<Point>(), copied = 0
+  for rest in route.rests {
+    line.extend(drawn[copied..rest.stay.arrival + 1])
+    for end in [rest.stay.arrival, rest.stay.leaving] {
+      line.push(Point { ..rest.stay.center, height: drawn[end].height })
+    }
+
+    copied = rest.stay.leaving
+  }
+
+  line + drawn[copied..]
 }
 
 // Returns the junctions that a route passes, and checks that it has no gap.

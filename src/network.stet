@@ -1,6 +1,7 @@
 // The finished network: junctions, the segments between them, and each hike's route.
 import ./geo { Point }
 import ./hikes { Hike }
+import ./jitter { NoisyRest }
 import ./layout { Step }
 import ./shift { Band, Leash, Shift }
 import ./spot { Limits }
@@ -9,7 +10,8 @@ import ./weave
 // `start` and `end` are the numbers of junctions. `hikes` has the numbers of those that use it.
 pub data Segment { start: Int, end: Int, line: List<Point>, hikes: List<Int> }
 
-pub data Route { steps: List<Step>, shift: Shift }
+// `rests` are those of the hike whose heights were evened out.
+pub data Route { steps: List<Step>, shift: Shift, rests: List<NoisyRest> }
 
 // The routes are in the order of their hikes.
 pub data Network { junctions: List<Point>, segments: List<Segment>, routes: List<Route> }
@@ -82,7 +84,8 @@ pub fn build(drawn: [Hike], limits: Limits) -> Network {
 
     // This checks the very coordinates that will be written.
     measured = shift.measure(drawn[number].line, trace_route(segments, steps), limits.tolerance)
-    routes.push(Route { steps, shift: measured else panic("a route strayed from its hike") })
+    rests = jitter.noisy_rests(drawn[number].line, limits)
+    routes.push(Route { steps, shift: measured else panic("a route strayed from its hike"), rests })
   }
 
   junctions = junction_numbers.keys().map(spot => woven.point(spot).rounded())
@@ -92,14 +95,16 @@ pub fn build(drawn: [Hike], limits: Limits) -> Network {
 }
 
 // Whether each route stays within the height gap of its hike, and the hikes that pass a junction
-// all do so within the gap of each other. That includes a hike that passes it twice.
+// all do so within the gap of each other. That includes a hike that passes it twice. Only the
+// rests that the route lists count as evened out.
 fn Network.keeps_heights(self, drawn: [Hike], limits: Limits) -> Bool {
   // The centimeter allows for rounding the output.
   leash = Leash { length: limits.tolerance, rise: limits.height_gap + 0.01 }
   var passes = List.filled(@junctions.size, List<Band>())
   for number, route in @routes {
     parts = route.steps.map(step => @segments[step.segment].line_for(step))
-    bands = shift.heights_passed(drawn[number].line, parts, leash) else return false
+    line = jitter.even_out(drawn[number].line, route.rests, limits).line
+    bands = shift.heights_passed(line, parts, leash) else return false
     for i, step in route.steps {
       segment = @segments[step.segment]
       passes[segment.start].push(bands[if step.is_reversed { i + 1 } else { i }])

@@ -46,6 +46,14 @@ test "the check on every run refuses a junction halfway between a bridge and the
   expect not passes_narrower_check([between, "0,0 50,0", "0,-50,5 0,0,5"])
 }
 
+test "the check on every run lets heights go only in a rest that the route lists" {
+  drawn = [hike(line("0,0 49,0 {"50,2,9 50,-2,-9 ".repeat(10)} 51,0 100,0"))]
+  var built = build(drawn, limits)
+  expect built.keeps_heights(drawn, limits)
+  built.routes[0].rests.clear()
+  expect not built.keeps_heights(drawn, limits)
+}
+
 data Corner {
   east: Int where 0 <= it <= 60,
   north: Int where 0 <= it <= 60,

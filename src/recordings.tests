@@ -71,3 +71,24 @@ test "a noisy rest joins a path at its trail's height, and none above or below" 
   lines.swap(0, canvas.count(0, 1))
   expect build_checked(lines, canvas.limits).segments.size == segments
 }
+
+// These stops may be too wide, short or quiet to be noisy rests, and may overlap each other.
+test "any huddle of stops keeps the guarantees, at any limits" (seed: u32) {
+  var canvas = Canvas.with_any_limits(seed), lines = List<List<Point>>()
+  for _ in 0..canvas.count(1, 3) {
+    var places = List<Place>()
+    for _ in 0..canvas.count(2, 3) {
+      middle = polar(canvas.between(0.0, 1.5), canvas.between(0.0, tau), canvas.between(0.0, 2.0))
+      radius = max(canvas.between(-0.1, 0.7), 0.0)
+      noise = canvas.between(0.2, 1.0)
+      for _ in 0..canvas.count(1, 30) {
+        off = polar(canvas.between(0.0, radius), canvas.between(0.0, tau), noise * canvas.sign())
+        places.push(Place { x: middle.x + off.x, y: middle.y + off.y, z: middle.z + off.z })
+      }
+    }
+
+    lines.push(canvas.line(places))
+  }
+
+  _ = build_checked(lines, canvas.limits)
+}

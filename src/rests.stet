@@ -6,7 +6,7 @@ import ./spot { Limits, Spot }
 import ./tracks { Rest, Track }
 
 // A hiker who goes more than this part of the tolerance from where they rested has walked on.
-const max_stray = 0.6
+pub const max_stray = 0.6
 
 // The first and last samples are never part of a rest, so a track keeps at least two.
 pub fn gather(track: Track, limits: Limits) -> Track {

@@ -1,6 +1,7 @@
 // Turns drawn lines into closely spaced samples, and marks where one line passes over another.
 import ./geo { Leg, Point }
 import ./grid { Grid }
+import ./jitter
 import ./level { Mark, Millimeters }
 import ./order
 import ./spot { Limits, Sample, Spot }
@@ -122,10 +123,15 @@ pub spec fn Track.is_laid(self, spots: [Spot], walk: [Int], count: Int) -> Bool 
 // At this spacing, parallel lines find each other's samples up to 99% of the tolerance apart.
 pub fn sample_spacing(limits: Limits) -> F64 { limits.tolerance / 4.0 }
 
+fn sample_rise(limits: Limits) -> F64 { limits.height_gap / 4.0 }
+
 pub fn sample_all(lines: [List<Point>], limits: Limits) -> List<Track> {
-  // Each track has all the points of its line, in order, and the same ends.
+  // Each track has all the points of its evened line, in order, and the same ends.
   claim result.size == lines.size
-  claim every i, track in result { geo.refines(points_of(track.all_samples()), lines[i]) }
+  claim every i, track in result {
+    geo.refines(points_of(track.all_samples()), evened(lines[i], limits).line)
+  }
+
   claim every i, track in result { track.samples.size >= min(lines[i].size, 2) }
 
   var tracks = lines.map(line => sample(line, limits))
@@ -147,12 +153,39 @@ proof fn same_points(a: [Sample], b: [Sample], rests: Map<Int, Companions>) {
   if a.size > 0 { same_points(a[..a.size - 1], b[..b.size - 1], rests) }
 }
 
-fn sample(line: [Point], limits: Limits) -> Track {
-  claim geo.refines(points_of(result.all_samples()), line)
-  claim result.samples.size >= min(line.size, 2)
+fn evened(drawn: [Point], limits: Limits) -> jitter.Evened {
+  jitter.even_out(drawn, jitter.noisy_rests(drawn, limits), limits)
+}
 
-  points = geo.subdivide(line, sample_spacing(limits), limits.height_gap / 4.0)
-  Track.new(points.map(point => Sample.new(point)))
+// A noisy rest is gathered at once, so that its jitter crosses nothing.
+fn sample(drawn: [Point], limits: Limits) -> Track {
+  claim geo.refines(points_of(result.all_samples()), evened(drawn, limits).line)
+  claim result.samples.size >= min(drawn.size, 2)
+
+  jitter.Evened { line, halts } = evened(drawn, limits)
+  points = geo.subdivide(line, sample_spacing(limits), sample_rise(limits))
+  track = Track.new(points.map(point => Sample.new(point)))
+  if halts.is_empty() { return track }
+
+  // This has the number of each position's sample.
+  var numbers: List<Int> = [0]
+  for i, leg in geo.legs(line) {
+    numbers.push(numbers[i] + leg.parts(sample_spacing(limits), sample_rise(limits)))
+  }
+
+  var rests = List<Rest>()
+  for halt in halts {
+    (first, last) = (numbers[halt.arrival] + 1, numbers[halt.leaving] - 1)
+    (foot, top) = (numbers[halt.foot], numbers[halt.top])
+    if foot == top {
+      rests.push(Rest { first, center: foot, last })
+    } else {
+      rests.push(Rest { first, center: foot, last: foot })
+      rests.push(Rest { first: top, center: top, last })
+    }
+  }
+
+  track.gathered(rests)
 }
 
 // Returns the distance walked between two samples, in either order.
@@ -165,6 +198,21 @@ fn Track.leg(self, start: Int) -> Leg {
 // `start` is the number of the leg's first sample.
 data LegEntry { track: Int, start: Int, middle: Point }
 
+// The legs to and from a rest can be longer than the others, so they get an entry for each part.
+fn leg_entries(track: Track, number: Int, limits: Limits) -> List<LegEntry> {
+  var entries = List<LegEntry>()
+  for start in 0..track.samples.size - 1 {
+    leg = track.leg(start)
+    parts = leg.parts(sample_spacing(limits), sample_rise(limits))
+    for part in 0..parts {
+      middle = leg.at((F64(part) + 0.5) / F64(parts))
+      entries.push(LegEntry { track: number, start, middle })
+    }
+  }
+
+  entries
+}
+
 spec fn Track.has_shape_of(self, other: Track) -> Bool {
   identical(points_of(@samples), points_of(other.samples)) and identical(@rests, other.rests)
 }
@@ -176,11 +224,11 @@ fn mark_overpasses(edit tracks: List<Track>, limits: Limits) {
   spacing = sample_spacing(limits)
   var earlier = Grid.new<LegEntry>(1.01 * spacing), places = Map<(Int, Int, Int), Int>()
   for track in 0..tracks.size {
-    for start in 0..tracks[track].samples.size - 1 {
+    for entry in leg_entries(tracks[track], track, limits) {
+      start = entry.start
       leg = tracks[track].leg(start)
-      entry = LegEntry { track, start, middle: leg.at(0.5) }
       earlier.each_near(entry.middle, other => {
-        // No leg climbs more than a quarter of the gap, so this quick test misses no overpass.
+        // No part climbs more than a quarter of the gap, so this quick test misses no overpass.
         if other.middle.rise(entry.middle) < limits.height_gap / 2.0 { return }
         other_leg = tracks[other.track].leg(other.start)
         (here, there) = leg.crossing(other_leg) else return

@@ -35,3 +35,11 @@ test "a tight spiral is marked, but no sample is on both sides" {
       or sample.level.marks.all(mark => not mark.is_upper)
   )
 }
+
+test "a bridge is found wherever it crosses the way through a noisy rest" {
+  rest = "0,5,3 0,-5,-3 ".repeat(20)
+  east = F64(each(-10..11)) / 2.0 + 0.1
+  tracks = tracks_of(["-50,0 -5.8,0 {rest} 5.8,0 50,0", "{east},-50,6 {east},50,6"])
+  expect tracks[0].rests.size == 1
+  expect tracks.all(track => track.marked(level => not level.marks.is_empty()) != "")
+}
