@@ -28,7 +28,7 @@ Other properties are passed on. Where hikes share a trail, the one that comes fi
 ## Output
 - **network.geojson** has features of three `kind`s. A `junction` has an `id`. A `segment` has an `id`, the junctions `from` and `to`, its `length_m` and its `hikes`. A `note` has its `hike`, its `segment`, its `original` position, `moved_m`, and its own properties as `note`.
 - **routes.json** lists each hike's `steps` in order, each a `segment` and a `direction` of `forward` or `backward`.
-- **report.txt** gives each hike's largest and mean shift and its length before and after, and lists the notes that moved farther than the tolerance.
+- **report.txt** gives each hike's largest and mean shift and its length before and after, and lists the notes that moved farther than the tolerance. It ends with any rests whose heights were evened out, in the order of the hikes and then of the walk: the hike, the longitude, the latitude and the span of the heights.
 
 ## How it works
 Hikes are sampled closely (src/tracks.stet) and laid one at a time, each along the trails already there where it can (src/weave.stet). Crossings and near misses then become junctions (src/junctions.stet), and the result is cut into segments (src/layout.stet).

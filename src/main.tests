@@ -142,6 +142,7 @@ test "a hike with one elevation that isn't 0 is accepted, and so is a note at 0"
 
 // A level walk at 100 m. Halfway, it has 60 positions within 3 m of one place, from 97 to 103 m up.
 const lunch: Str = embed "../test/lunch.geojson"
+const listed_lunch = "\n\nRests whose heights were evened out:\nH0  8.002629  47.000001  5.9 m\n"
 
 fn report_for(hikes: [Str]) -> Text {
   write_file("in", "\{\"type\":\"FeatureCollection\",\"features\":[{hikes.join(",")}]}")
@@ -153,6 +154,7 @@ test "a lunch stop with noisy heights adds no junction" with scenarios {
   with_tool(() => {
     report = report_for([lunch])
     expect report.contains("1 segment, 2 junctions, 0.40 km")
+    expect report.ends_with(listed_lunch)
   })
 }
 
@@ -161,6 +163,7 @@ test "a lunch stop with noisy heights stays off the bridge above it" with scenar
   with_tool(() => {
     report = report_for([lunch, bridge])
     expect report.contains(" 2 segments, 4 junctions")
+    expect report.ends_with(listed_lunch)
   })
 }
 
@@ -170,5 +173,28 @@ test "a tower that's climbed once keeps its heights, and isn't a lunch stop" wit
   with_tool(() => {
     expect not report_for([hike_at("H0", "[{up},{down}]")]).contains("Rests")
     expect read_file("map/network.geojson")?.contains("[8.00262964,47.00001799,120]") == true
+  })
+}
+
+// Returns positions that go up from 100 m and back ten times.
+fn bobbing(place: Str, height: Int) -> Text {
+  "[{place},100],[{place},{height}],".repeat(10) + "[{place},100]"
+}
+
+test "the report ends with the rests, in the order of the hikes and then of the walk"
+    with scenarios {
+  west = hike_at("West", "[{bobbing("8.02,47", 105)},{bobbing("8.01,47", 112)}]")
+  south = hike_at("South", "[[-70,-33,100],{bobbing("-70,-33.001", 107)}]")
+  expected = """
+    "View"}
+
+    Rests whose heights were evened out:
+    West     8.020000   47.000000   5.0 m
+    West     8.010000   47.000000  12.0 m
+    South  -70.000000  -33.001000   7.0 m
+
+    """
+  with_tool(() => {
+    expect report_for([west, peak, note, south]).ends_with(expected)
   })
 }

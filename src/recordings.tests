@@ -35,6 +35,7 @@ test "a noisy rest adds no junction, and only the climb from arriving to leaving
   rest = noisy_rest(edit canvas)
   built = build_checked([canvas.line(trail_with(rest, z))], canvas.limits)
   expect built.segments.size == 1 and built.junctions.size == 2
+  expect built.routes[0].rests.size == 1
   expect geo.length(built.segments[0].line) < 12.5 * canvas.limits.tolerance
   expect climbed(built.segments[0].line) < z.abs() * canvas.limits.height_gap + 0.002
 }

@@ -1,4 +1,4 @@
-// Tells the club how far each walk shifted, and which notes to look at again.
+// Tells the club how far each walk shifted, and which notes and rests to look at again.
 import unicode
 import ./documents
 import ./geo
@@ -18,6 +18,7 @@ pub fn text(
     + "\n"
     + shifts(drawn, network)
     + far_notes(drawn, placements, limits)
+    + evened_rests(drawn, network)
 }
 
 fn summary(drawn: [Hike], network: Network, limits: Limits) -> Text {
@@ -63,6 +64,20 @@ fn far_notes(drawn: [Hike], placements: [List<Placement>], limits: Limits) -> Te
 
   if rows.is_empty() { return "" }
   "\nNotes that moved farther than the tolerance:\n" + unicode.format_table(rows, [:left, :right])
+}
+
+fn evened_rests(drawn: [Hike], built: Network) -> Text {
+  var rows = List<List<Text>>()
+  for number, hike in drawn {
+    for rest in built.routes[number].rests {
+      [longitude, latitude, _] = rest.stay.center.coordinates()
+      rows.push([hike.name, longitude.to_fixed(6), latitude.to_fixed(6), meters(rest.span)])
+    }
+  }
+
+  if rows.is_empty() { return "" }
+  "\nRests whose heights were evened out:\n"
+    + unicode.format_table(rows, [:left, :right, :right, :right])
 }
 
 fn meters(length: F64) -> Text { "{length.to_fixed(1)} m" }

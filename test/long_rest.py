@@ -19,3 +19,4 @@ subprocess.run([os.environ["PROGRAM"], "hike.geojson", "--out", "map"], check=Tr
 report = open("map/report.txt").read()
 assert "1 segment, 2 junctions, 0.40 km" in report, report
 assert resource.getrusage(resource.RUSAGE_CHILDREN).ru_utime < 3, "it should take seconds at most"
+assert report.endswith(" 6.0 m\n") and report.count("Lunch") == 2, "it should be listed once"
