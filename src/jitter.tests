@@ -50,3 +50,12 @@ test "a tower beside a noisy rest keeps its height" {
   built = build_checked([line("0,0 50,0 {rest} 50,0 55,0 55,0,30 55,0 100,0")], limits)
   expect built.segments.map(segment => drawing(segment.line)) == ["0,0 55,0 55,0,30 55,0 100,0"]
 }
+
+// Not even rounding sets the points of the second climb apart on the map.
+test "two hikes that rest at the same short climb share all of it" {
+  lines = ["201.1,2.4,3 200,-1.5,-3 ", "198.4,1.8,3 201.6,-2.1,-3 "].map(rest => {
+    line("150,0 199,0 {rest.repeat(6)} 201,0,6 250,0,6")
+  })
+
+  expect build_checked(lines, limits).segments.size == 1
+}

@@ -50,7 +50,7 @@ test "a noisy rest adds no junction where a hike starts, ends or turns back" (se
 
 test "hikes share a trail or a lift, whichever of them has a noisy rest there" (seed: u32) {
   var canvas = Canvas.new(seed), lines = List<List<Point>>()
-  z = each(0.0, canvas.between(2.0, 8.0))
+  z = each(0.0, canvas.between(1.0, 2.0), canvas.between(2.0, 8.0))
   for _ in 0..3 {
     rest = if canvas.count(0, 2) > 0 { noisy_rest(edit canvas) } else { [] }
     lines.push(canvas.member_line(trail_with(rest, z), 0.0))
