@@ -10,6 +10,10 @@ import ./tracks { Track }
 // and a route may run round a tight switchback and back. Much more, and it turns back early.
 const wander_rate = 0.005
 
+// A step straight up counts as this many meters. If it were free, all the spots of a lift would
+// tie, and one might be chosen for samples whose heights don't fit together.
+const min_step = 0.001
+
 // A sample and the spot that it goes to, which is none on new trail. A sample has several stops if
 // the trail's spots are closer together than the hike's samples.
 pub data Stop { sample: Int, spot: Int? }
@@ -136,7 +140,7 @@ fn Search.advance(edit self, previous_start: Int) {
   claim @open.items().size > 0
 
   sample = @sample
-  walked = @track.walked(sample - 1, sample)
+  walked = max(@track.walked(sample - 1, sample), min_step)
   var new_trail = State {
     stop: Stop { sample, spot: none },
     came_from: none,
