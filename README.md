@@ -14,7 +14,7 @@ Remodels separately drawn hikes as one network of junctions and shared trail seg
 
 Set both a little above the disagreement between members' lines. Heights that a GPS device recorded often need a gap of 15 m or more. If the report shows far more segments than you expect, one of the two is too small. But a large height gap can merge a switchback's arms if the hike makes a side trip between them.
 
-It exits with 1 for input that it can't use, 2 for a wrong command line, and 3 if it can't write. 200 hikes of 10 km take about 8 seconds and 250 MB. A tolerance far from the lines' real accuracy, such as 1 m or 1000 m, can take minutes. So can a long recorded rest whose heights jitter by more than the gap.
+It exits with 1 for input that it can't use, 2 for a wrong command line, and 3 if it can't write. 200 hikes of 10 km take about 8 seconds and 250 MB. A tolerance far from the lines' real accuracy, such as 1 m or 1000 m, can take minutes.
 
 ## Input
 Give one or more GeoJSON files, like [example/club.geojson](example/club.geojson).
@@ -30,16 +30,23 @@ Other properties are passed on. Where hikes share a trail, the one that comes fi
 - **routes.json** lists each hike's `steps` in order, each a `segment` and a `direction` of `forward` or `backward`.
 - **report.txt** gives each hike's largest and mean shift and its length before and after, and lists the notes that moved farther than the tolerance. It ends with any rests whose heights were evened out, in the order of the hikes and then of the walk: the hike, the longitude, the latitude and the span of the heights.
 
+## Rests with noisy heights
+A recording jitters while the hiker rests. If it keeps within about 0.6 tolerances of its middle, and its heights span more than the gap and turn at least ten times, the heights between arriving and leaving are ignored. The rest becomes one point, or one short climb if the hike leaves at another height, and the report lists it.
+- A noisy recording of a tower may pass for a rest and lose its climb, and so may a tower with a rest on it or right at its foot. So look through the list. A tower that's drawn once up and once down keeps its heights.
+- The positions of arriving and leaving keep their heights. If those are meters off too, the hike may join a low bridge there, or leave a shared trail for a moment. A larger gap helps with the second.
+- Jitter that strays farther is several rests or none, and may still be a knot of short segments, and slow. A larger tolerance helps.
+
 ## How it works
-Hikes are sampled closely (src/tracks.stet) and laid one at a time, each along the trails already there where it can (src/weave.stet). Crossings and near misses then become junctions (src/junctions.stet), and the result is cut into segments (src/layout.stet).
+Noisy rests are found and evened out first (src/stays.stet and src/jitter.stet). Hikes are then sampled closely (src/tracks.stet) and laid one at a time, each along the trails already there where it can (src/weave.stet). Crossings and near misses become junctions (src/junctions.stet), and the result is cut into segments (src/layout.stet).
 
 ## What's proved, checked and tested
-The proofs are about *samples*: a hike's drawn points, and more that are put between them.
+The proofs are about *samples*: a hike's drawn points, and more that are put between them. Inside a rest that was evened out, they're about the new heights.
 
 **Proved,** for any run that finishes:
 - Every hike gets an unbroken route, which passes all its samples in the order that they were drawn.
 - Every segment is on some route.
 - No sample moves farther than the tolerance on the map, or the height gap (plus 2 mm) up or down.
+- Evening out moves no drawn point on the map, and changes the height of none outside the rests that are kept for the report. Finding those rests and printing them is only tested.
 - Samples that share a junction, or any other point of a trail, are within the height gap of each other, to the millimeter.
 - Once a bridge has been found, its samples near the crossing never share a point with those of the path below. Finding bridges is only tested.
 - Every note of a hike goes to the nearest segment of that hike's route, and in a tie to the one that's walked first. Its elevation counts only among places within the tolerance, so it moves farther than that only if it has to.
@@ -50,13 +57,14 @@ The proofs are about *samples*: a hike's drawn points, and more that are put bet
 - They take distances and the other geometry as given. They don't cover reading the input, or simplifying, rounding and writing the segments.
 
 **Checked on every run,** on the final coordinates and before anything is written. If a check fails, that's a bug, and the command stops with 101.
-- Each route has no gap, and follows its drawn hike from start to end, in order, within the tolerance and the height gap.
+- Each route has no gap, and follows its drawn hike from start to end, in order, within the tolerance and the height gap. Inside a rest that the report lists, this check and the next use the evened heights.
 - All the passes through a junction are within the height gap of each other, each at some place within the tolerance of it. Both checks of heights allow a centimeter for rounding. On a slope this one can't tell a bridge from the path beside it.
 
 **Only tested,** mostly on random scenes:
 - Bridges get no junction, unless both lines use the same ladder there. The scenes have bent lines, hikes over themselves, spirals, bridges that several hikes share, hikes with a ladder each, and lines at a height in between. Tangles of hikes are tried at limits from 1 to 1000 m, and the other scenes at six likely pairs of limits.
 - Trails that cross within the height gap are joined, on slopes and at angles down to about a degree.
 - Shared trails are stored once, even at a lift, or a ladder whose drawings don't cross each other.
+- A noisy rest adds no junction: alone, at a hike's end, on a shared trail or lift, or under a bridge. An hour of it takes under 3 seconds.
 - Switchbacks keep their arms apart, even if an earlier hike drew only part of them.
 - The written notes are where a plain search of the written network puts them.
 - The geometry, the checks above, and all reading and writing.

@@ -36,6 +36,11 @@ pub fn build(drawn: [Hike], limits: Limits) -> Network {
     any route in result.routes { layout.is_on(route.steps, segment) }
   }
 
+  // Each route lists just the rests that were evened out when its hike was sampled.
+  claim every i, route in result.routes {
+    identical(route.rests, jitter.noisy_rests(drawn[i].line, limits))
+  }
+
   // These two hold because they're checked below.
   claim every i, route in result.routes {
     identical(
@@ -75,6 +80,10 @@ pub fn build(drawn: [Hike], limits: Limits) -> Network {
   for number, steps in cut.routes {
     invariant routes.size == number
     invariant every i, route in routes { route.steps == cut.routes[i] }
+    invariant every i, route in routes {
+      identical(route.rests, jitter.noisy_rests(drawn[i].line, limits))
+    }
+
     invariant every i, route in routes {
       identical(
         shift.measure(drawn[i].line, trace_route(segments, route.steps), limits.tolerance),
