@@ -156,12 +156,10 @@ pub fn subdivide(line: [Point], max_length: F64, max_rise: F64 = F64.infinity())
   for done, leg in legs(line) {
     invariant refines(points, line.first_items(done + 1))
 
-    spec before = points
     parts = leg.parts(max_length, max_rise)
     for part in 1..parts { points.push(leg.at(F64(part) / F64(parts))) }
 
     points.push(leg.end)
-    prove refines(points[..before.size], line[..done + 2][..done + 1])
   }
 
   points
