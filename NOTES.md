@@ -28,7 +28,7 @@ None.
 - Jitter in one place, as when a recording runs during a rest, becomes one point, if it keeps within about 0.6 tolerances of its middle and within the height gap.
 - Such jitter is a rest even if its heights span more than the gap, so long as they turn from rising to falling, or back, at least ten times. A repeated height is no turn. The span is from the lowest turn to the highest, so a steady climb to a quiet rest doesn't count.
 - The positions at which the hike arrives at that rest and leaves it keep their heights. The heights between them are ignored, also for finding bridges and joining trails. If the two are within the gap, the rest becomes one point, halfway between their heights. Otherwise it becomes one climb on the spot. It adds no junction of its own.
- the order of the walk (it's the Fréchet distance). The mean shift is from the drawn line to the route, along the drawn line. Lengths ignore climbing.
+- The largest shift keeps the order of the walk (it's the Fréchet distance). The mean shift is from the drawn line to the route, along the drawn line. Lengths ignore climbing.
 - The tolerance doesn't hold for notes. One that's farther from its hike still goes to its segment, keeps its original position beside the new one, and is listed in the report.
 - A note's elevation, if it has one, chooses among the places within the tolerance of it, such as a bridge and the path below. If there are none, the note goes to the nearest place on the map. In a tie, the segment that's walked first wins.
 - The tolerance and the height gap are from 1 to 1000 m. Elevations are from -1000 to 10,000 m, and a hike's consecutive positions at most 100 km apart, to catch typing errors and devices' markers for "unknown".
