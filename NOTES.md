@@ -10,6 +10,8 @@ None.
 4. Every segment on the map belongs to some hike.
 5. A trail that several of us drew is on the map once, with a junction where we part.
 6. My notes are all kept, each on the nearest segment of my own hike.
+7. Leveling moves my whole hike up or down by the one amount that the report gives, never by more than `--level`, and never if it's fixed.
+8. With `--level`, the junctions, segments and routes are those that I'd get by adding the offsets myself. So every other rule here is about the leveled heights.
 
 ## Other rules
 - The tolerance is measured on the map. Heights are "clearly different" if they're more than the height gap apart.
@@ -31,6 +33,11 @@ None.
 - The largest shift keeps the order of the walk (it's the Fréchet distance). The mean shift is from the drawn line to the route, along the drawn line. Lengths ignore climbing.
 - The tolerance doesn't hold for notes. One that's farther from its hike still goes to its segment, keeps its original position beside the new one, and is listed in the report.
 - A note's elevation, if it has one, chooses among the places within the tolerance of it, such as a bridge and the path below. If there are none, the note goes to the nearest place on the map. In a tie, the segment that's walked first wins.
-- The tolerance and the height gap are from 1 to 1000 m. Elevations are from -1000 to 10,000 m, and a hike's consecutive positions at most 100 km apart, to catch typing errors and devices' markers for "unknown".
+- The tolerance, the height gap and `--level` are from 1 to 1000 m. Elevations, as they're given, are from -1000 to 10,000 m, and a hike's consecutive positions at most 100 km apart, to catch typing errors and devices' markers for "unknown".
 - A MultiLineString counts as a hike only if it has one part. One bad feature refuses the whole run, and nothing is written.
 - Ids are given afresh in each run. An interrupted run may leave the routes or the report missing, but never beside another run's network. An input is never overwritten.
+- The input is checked before it's leveled, so leveled heights may be out of that range, or all 0. A note with no elevation still has none. Without `--level`, `fixed_heights` is a property like any other.
+- The stretches of a pair are measured along the hike that's being settled, so one that it walks twice counts twice. A rest counts as the straight way from arriving to leaving, and a climb on the spot has no length.
+- Where the settled hike passes a place more than once, as on switchbacks, heights are compared with the pass that can be followed with no jump or turn back, and that climbs the same way. If that leaves a choice, it's the nearest on the map.
+- Pairs that run together equally long, to the meter, are a tie. It goes to the unsettled hike that comes first in the input, and then to the settled one that does.
+- An offset is rounded, with halves away from 0, before it's compared with `--level` or used to settle another hike. The report writes no offset as +0.0 m.
