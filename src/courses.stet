@@ -1,0 +1,146 @@
+// Finds the stretches along which one hike runs with another. This looks only at the map.
+import ./geo { Leg, Point }
+import ./grid { Grid }
+import ./rests
+import ./spot { Limits }
+import ./stays
+import ./tracks
+
+// A stretch has two points that are this many tolerances apart.
+const min_width = 20.0
+
+// A hike without its rests, in short legs. `along` has each point's distance from the start, and
+// `legs` has the number of each leg's first point.
+pub type Course { points: List<Point>, along: List<F64>, legs: Grid<Int>, limits: Limits }
+
+// A part of a course, by the distances of its ends from the start.
+pub data Stretch { from: F64, to: F64 }
+
+pub fn total_length(stretches: [Stretch]) -> F64 {
+  var total = 0.0
+  for stretch in stretches { total += stretch.to - stretch.from }
+  total
+}
+
+pub fn Course.new(line: [Point], limits: Limits) -> Course {
+  spacing = tracks.sample_spacing(limits)
+  points = geo.subdivide(without_rests(line, limits), spacing)
+  var along: List<F64> = [0.0], legs = Grid.new<Int>(limits.tolerance + spacing)
+  for i, leg in geo.legs(points) {
+    along.push(along[i] + leg.length())
+    legs.add(leg.at(0.5), i)
+  }
+
+  Course { points, along, legs, limits }
+}
+
+// Goes straight to the center of each rest, and straight on from there.
+fn without_rests(line: [Point], limits: Limits) -> List<Point> {
+  var kept = List<Point>(), copied = 0
+  for stay in stays.find(line, limits) {
+    if stay.leaving <= copied { continue }
+    arrival = farthest_visit(line, max(stay.arrival, copied), copied, stay.center, limits)
+    leaving = farthest_visit(line, stay.leaving, line.size - 1, stay.center, limits)
+    kept.extend(line[copied..arrival + 1])
+    kept.push(Point { ..stay.center, height: (line[arrival].height + line[leaving].height) / 2.0 })
+    copied = leaving
+  }
+
+  kept + line[copied..]
+}
+
+// A stray position cuts a stay short, though the hiker hasn't walked on. This goes from the
+// position `start` toward `end` while the line keeps in reach, and returns its last visit to the
+// rest.
+fn farthest_visit(line: [Point], start: Int, end: Int, center: Point, limits: Limits) -> Int {
+  var visit = start, i = start
+  while i != end and line[i].distance(center) <= limits.tolerance {
+    i += (end - start).sign()
+    if line[i].distance(center) <= rests.max_stray * limits.tolerance { visit = i }
+  }
+
+  visit
+}
+
+fn Course.leg(self, start: Int) -> Leg { Leg { start: @points[start], end: @points[start + 1] } }
+
+// Returns the stretches of this course that run with the other, in the order of the walk.
+pub fn Course.stretches_with(self, other: Course) -> List<Stretch> {
+  // The centimeter allows for rounding in the input.
+  width = min_width * @limits.tolerance - 0.01
+  var found = List<Stretch>(), follower = Follower { course: other }, probe = 0
+  while probe < @points.size {
+    // Most hikes are far from most others, and no stretch fits between two probes.
+    if not follower.is_near(@points[probe]) {
+      probe = @along.partition_point(along => along < @along[probe] + width / 2.0)
+      continue
+    }
+
+    var first = probe, last = probe
+    while first > 0 and follower.is_near(@points[first - 1]) { first -= 1 }
+    (start, from) = @edge(first, first - 1, edit follower)
+    while last + 1 < @points.size and follower.is_near(@points[last + 1]) { last += 1 }
+    (end, to) = @edge(last, last + 1, edit follower)
+    if start.distance(end) >= width
+        or is_as_wide([start] + @points[first..last + 1] + [end], width) {
+      found.push(Stretch { from, to })
+    }
+
+    probe = last + 1
+  }
+
+  found
+}
+
+// Returns where a stretch ends between two points, and how far along the course that is.
+fn Course.edge(self, inside: Int, outside: Int, edit follower: Follower) -> (Point, F64) {
+  end = @points.get(outside) else return (@points[inside], @along[inside])
+  leg = Leg { start: @points[inside], end }
+  var near = 0.0, far = 1.0
+  while (far - near) * leg.length() > 0.001 {
+    middle = (near + far) / 2.0
+    if follower.is_near(leg.at(middle)) { near = middle } else { far = middle }
+  }
+
+  (leg.at(near), @along[inside] + near * (@along[outside] - @along[inside]))
+}
+
+// Whether two of the points are at least `width` apart. Only those far from the middle can be, and
+// the farthest are tried first.
+fn is_as_wide(points: [Point], width: F64) -> Bool {
+  middle = geo.middle(points)
+  radius = points.map(point => point.distance(middle)).max() else panic("there's a point")
+  outer = points
+    .filter(point => point.distance(middle) + radius >= width)
+    .sorted_by(point => { -point.distance(middle) })
+
+  outer.any(point => outer.any(other => point.distance(other) >= width))
+}
+
+// Keeps up with a walk beside a course. `nearest` is the point that was last found near the walk.
+type Follower { course: read Course, nearest: Int = 0 }
+
+// Whether the target is within the tolerance of the course.
+fn Follower.is_near(edit self, target: Point) -> Bool {
+  tolerance = @course.limits.tolerance
+  var distance = @course.points[@nearest].distance(target)
+  for direction in [1, -1] {
+    while distance > tolerance and @course.points.get(@nearest + direction) is some(next) {
+      if next.distance(target) >= distance { break }
+      distance = next.distance(target)
+      @nearest += direction
+    }
+  }
+
+  if distance <= tolerance { return true }
+
+  var found: Int? = none
+  @course.legs.each_near(target, start => {
+    if found is none and @course.leg(start).nearest(target).distance(target) <= tolerance {
+      found = start
+    }
+  })
+
+  @nearest = found else return false
+  true
+}
