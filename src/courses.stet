@@ -1,4 +1,5 @@
-// Finds the stretches along which one hike runs with another. This looks only at the map.
+// Finds the stretches along which one hike runs with another on the map, and the other's passes by
+// each place on them.
 import ./geo { Leg, Point }
 import ./grid { Grid }
 import ./rests
@@ -9,9 +10,21 @@ import ./tracks
 // A stretch has two points that are this many tolerances apart.
 const min_width = 20.0
 
+// A grade is measured over this many tolerances each way, so that noisy heights hardly change it.
+const grade_reach = 2.0
+
 // A hike without its rests, in short legs. `along` has each point's distance from the start, and
 // `legs` has the number of each leg's first point.
-pub type Course { points: List<Point>, along: List<F64>, legs: Grid<Int>, limits: Limits }
+pub type Course {
+  points: List<Point>,
+  along: List<F64>,
+  grades: List<F64>,
+  legs: Grid<Int>,
+  pub readonly limits: Limits,
+}
+
+// A place on a course, with its distance from the start, and how much the course climbs per meter.
+pub data Station { point: Point, along: F64, grade: F64 }
 
 // A part of a course, by the distances of its ends from the start.
 pub data Stretch { from: F64, to: F64 }
@@ -22,16 +35,27 @@ pub fn total_length(stretches: [Stretch]) -> F64 {
   total
 }
 
+// Between two of its points, a stretch may be half a leg beyond the tolerance, and the leg that
+// it's nearest to there may start a whole leg farther off.
+fn search_radius(limits: Limits) -> F64 { limits.tolerance + 1.6 * tracks.sample_spacing(limits) }
+
 pub fn Course.new(line: [Point], limits: Limits) -> Course {
   spacing = tracks.sample_spacing(limits)
   points = geo.subdivide(without_rests(line, limits), spacing)
-  var along: List<F64> = [0.0], legs = Grid.new<Int>(limits.tolerance + spacing)
+  var along: List<F64> = [0.0], legs = Grid.new<Int>(search_radius(limits))
   for i, leg in geo.legs(points) {
     along.push(along[i] + leg.length())
-    legs.add(leg.at(0.5), i)
+    legs.add(leg.start, i)
   }
 
-  Course { points, along, legs, limits }
+  reach = grade_reach * limits.tolerance
+  grades = along.map(middle => {
+    first = along.partition_point(distance => distance < middle - reach)
+    last = along.partition_point(distance => distance <= middle + reach) - 1
+    (points[last].height - points[first].height) / (2.0 * reach)
+  })
+
+  Course { points, along, grades, legs, limits }
 }
 
 // Goes straight to the center of each rest, and straight on from there.
@@ -63,6 +87,39 @@ fn farthest_visit(line: [Point], start: Int, end: Int, center: Point, limits: Li
 }
 
 fn Course.leg(self, start: Int) -> Leg { Leg { start: @points[start], end: @points[start + 1] } }
+
+// Returns the place at this distance from the start, which has to be before the end.
+pub fn Course.station(self, along: F64) -> Station {
+  start = @along.partition_point(distance => distance <= along) - 1
+  point = @leg(start).at((along - @along[start]) / (@along[start + 1] - @along[start]))
+  Station { point, along, grade: @grades[start] }
+}
+
+// Returns the nearest place of each pass by the target, in the order of the walk. The target has to
+// be on a stretch that runs with this course.
+pub fn Course.passes(self, target: Point) -> List<Station> {
+  var starts = List<Int>()
+  @legs.each_near(target, start => {
+    if @points[start].distance(target) <= search_radius(@limits) { starts.push(start) }
+  })
+
+  starts.sort()
+  feet = starts.map(start => @leg(start).nearest(target))
+  distances = feet.map(foot => foot.distance(target))
+
+  // If no pass is within the tolerance, the nearest will do.
+  limit = max(@limits.tolerance, distances.min() else panic("a stretch is near the course"))
+  var found = List<Station>()
+  for i, start in starts {
+    was_nearer = starts.get(i - 1) == start - 1 and distances[i - 1] <= distances[i]
+    gets_nearer = starts.get(i + 1) == start + 1 and distances[i + 1] < distances[i]
+    if was_nearer or gets_nearer or distances[i] > limit { continue }
+    along = @along[start] + @points[start].distance(feet[i])
+    found.push(Station { point: feet[i], along, grade: @grades[start] })
+  }
+
+  found
+}
 
 // Returns the stretches of this course that run with the other, in the order of the walk.
 pub fn Course.stretches_with(self, other: Course) -> List<Stretch> {

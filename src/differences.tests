@@ -1,0 +1,117 @@
+import ./canvas { Canvas, Place }
+import ./geo { Point }
+import ./sketch { line }
+import ./spot { Limits }
+
+fn difference(drawn: [Point], other: [Point], limits: Limits) -> Difference {
+  (ours, theirs) = (Course.new(drawn, limits), Course.new(other, limits))
+  measure(ours, theirs, ours.stretches_with(theirs))
+}
+
+fn described(drawing: Str, other: Str = "0,0 900,0") -> Text {
+  found = difference(line(drawing), line(other), Limits { tolerance: 10.0, height_gap: 4.0 })
+  "{(F64(found.millimeters) / 1000.0).to_fixed(1)} {if found.is_steady { "steady" } else { "unsteady" }}"
+}
+
+test "the difference is the median by length, however closely each part is drawn" {
+  expect described("0,3,-5 900,3,-5") == "-5.0 steady"
+  expect described("0,0,2 600,0,8") == "5.0 steady"
+  crowded = List.filled_by(200, i => "{i},0,30").join(" ")
+  expect described("{crowded} 200,0,7 900,0,7") == "7.0 steady"
+}
+
+test "all the stretches count, and nothing between them" {
+  expect described("0,0,1 210,0,1 210,500,50 300,500,50 300,0,3 900,0,3") == "3.0 steady"
+  expect described("0,0,1 400,0,1 400,50 500,50 500,0,9 800,0,9") == "1.0 unsteady"
+}
+
+test "a pair is steady if two thirds of its length is within the gap of the median" {
+  expect described("0,0 605,0 605,0,4.01 900,0,4.01") == "0.0 steady"
+  expect described("0,0 595,0 595,0,4.01 900,0,4.01") == "0.0 unsteady"
+  expect described("0,0 595,0 595,0,4 900,0,4") == "0.0 steady"
+}
+
+test "of two passes, the nearer counts, unless the hikes came there together along the other" {
+  expect described("0,4,5 900,4,5", "0,0 900,0 900,5,20 0,5,20 0,90,20") == "-15.0 steady"
+  expect described("0,-90,5 0,4,5 900,4,5", "0,-90 0,0 900,0 900,5,20 0,5,20") == "5.0 steady"
+}
+
+test "a long arm is told from the next by its slope, even if that one is nearer" {
+  arms = "0,0 300,0,15 300,6,15 0,6,30"
+  expect described("0,4,2 280,4,16", arms) == "2.0 steady"
+  expect described("0,4,2 300,4,17 0,4,2", arms) == "2.0 steady"
+}
+
+// Returns a long way in, and then arms that climb or fall steadily, with sharp or square bends.
+fn switchbacks(edit canvas: Canvas) -> List<Place> {
+  grade = canvas.sign() * canvas.between(0.036, 0.3)
+  climb = grade * canvas.limits.tolerance / canvas.limits.height_gap
+  (length, aside) = (canvas.between(2.5, 12.0), canvas.between(0.1, 0.6))
+  is_square = canvas.sign() > 0.0
+  var trail: List<Place> = [Place { x: -22.0, y: 0.0, z: 0.0 }, Place { x: 0.0, y: 0.0, z: 0.0 }]
+  for arm in 0..canvas.count(4, 30) {
+    from = trail[trail.size - 1]
+    end = Place { x: length - from.x, y: from.y + aside, z: from.z + climb * length }
+    if is_square { trail.push(Place { ..end, y: from.y }) }
+    trail.push(end)
+  }
+
+  trail
+}
+
+test "each arm of a switchback is compared with the same arm, wherever the hike is drawn" (
+  seed: u32,
+) {
+  var canvas = Canvas.new(seed)
+  trail = switchbacks(edit canvas)
+  (north, up) = (canvas.between(-0.8, 0.8), canvas.between(-5.0, 5.0))
+  walked = trail[..canvas.count(trail.size / 2 + 1, trail.size)].map(place => Place {
+    ..place,
+    y: place.y + north,
+    z: place.z + up,
+  })
+
+  drawn = canvas.member_line(each(walked, walked + walked.reversed()[1..]), 0.0)
+  found = difference(drawn, canvas.member_line(trail, 0.0), canvas.limits)
+  expect found.is_steady
+
+  // On a slanting arm, moving north also moves a little way up the slope.
+  (from, to) = (trail[1], trail[2])
+  slide = (north * (to.y - from.y) * (to.z - from.z) / (to.x - from.x).powi(2)).abs()
+  gap = canvas.limits.height_gap
+  expect (F64(found.millimeters) / 1000.0).is_near(up * gap, slide * gap + 0.01)
+}
+
+// Returns a recording with a position every `stride`, each up to `error` off along each axis.
+fn recorded(edit canvas: Canvas, trail: [Place], stride: F64, error: F64) -> List<Point> {
+  var places = List<Place>()
+  for i in 1..trail.size {
+    (from, to) = (trail[i - 1], trail[i])
+    var part = 0.0
+    while part < 1.0 {
+      places.push(Place {
+        x: from.x + part * (to.x - from.x),
+        y: from.y + part * (to.y - from.y),
+        z: from.z + part * (to.z - from.z),
+      })
+
+      part += stride / (to.x - from.x).hypot(to.y - from.y)
+    }
+  }
+
+  canvas.member_line(places, error)
+}
+
+test "noisy recordings of switchbacks are compared arm by arm too" (seed: u32) {
+  var canvas = Canvas.new(seed)
+  trail = switchbacks(edit canvas)
+  (north, up) = (canvas.between(-0.4, 0.4), canvas.between(-5.0, 5.0))
+  moved = trail.map(place => Place { ..place, y: place.y + north, z: place.z + up })
+  [drawn, other] = [moved, trail].map(places => {
+    recorded(edit canvas, places, canvas.between(0.1, 2.0), canvas.between(0.0, 0.2))
+  }) else panic("there are two")
+
+  found = difference(drawn, other, canvas.limits)
+  expect found.is_steady
+  expect (F64(found.millimeters) / 1000.0 / canvas.limits.height_gap).is_near(up, 0.25)
+}
