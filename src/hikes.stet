@@ -12,16 +12,28 @@ pub data Note { point: Point, has_height: Bool, properties: json.RawJson }
 
 pub type Line = List<Point> where it.size >= 2
 
-pub data Hike { name: Text, line: Line, properties: json.RawJson, notes: List<Note> = [] }
+// Leveling never moves a hike that `is_fixed`.
+pub data Hike {
+  name: Text,
+  line: Line,
+  properties: json.RawJson,
+  notes: List<Note> = [],
+  is_fixed: Bool = false,
+}
 
 pub data BadInput { message: Text }
 
 data LooseNote { file: Text, hike: Text, note: Note }
 
 // Gathers the hikes of several files. A note may come before its hike, or in another file.
-pub type Collection { hikes: Map<Text, Hike> = Map(), notes: List<LooseNote> = [] }
+// The property fixed_heights is only read if the hikes are to be leveled.
+pub type Collection {
+  is_leveled: Bool,
+  hikes: Map<Text, Hike> = Map(),
+  notes: List<LooseNote> = [],
+}
 
-pub fn Collection.new() -> Collection { Collection {} }
+pub fn Collection.new(is_leveled: Bool = false) -> Collection { Collection { is_leveled } }
 
 pub fn Collection.add_file(edit self, file: Str, contents: [u8]) {
   @add_features(file, json.parse(contents).root()) catch json.Error(e) {
@@ -40,7 +52,11 @@ fn Collection.add_features(edit self, file: Str, root: json.Node) {
   var names = List<Text>()
   for feature in features {
     if is_note(feature) { continue }
-    hike = read_hike(feature)
+    var hike = read_hike(feature)
+    if @is_leveled {
+      hike.is_fixed = feature.at("properties").at("fixed_heights").opt_bool() == true
+    }
+
     if @hikes.has(hike.name) {
       fail feature.at("properties").at("name").error("is the name of an earlier hike")
     }

@@ -13,8 +13,8 @@ fn file(features: [Text]) -> Text {
   "\{\"type\":\"FeatureCollection\",\"features\":[{features.join(",")}]}"
 }
 
-fn read_all(files: [Text]) -> List<Hike> {
-  var collection = Collection.new()
+fn read_all(files: [Text], is_leveled: Bool = false) -> List<Hike> {
+  var collection = Collection.new(is_leveled)
   for contents in files { collection.add_file("in", contents) }
   collection.finish()
 }
@@ -106,4 +106,23 @@ test "a hike is refused just if all its elevations are 0, however they're writte
     } else {
       "accepted"
     }
+}
+
+fn hike_fixed_by(value: Str) -> Text {
+  feature("LineString", "[[8,47,1],[8,47,2]]", "\{\"name\":\"a\",\"fixed_heights\":{value}}")
+}
+
+test "a hike is fixed just if fixed_heights is true" {
+  for (value, is_fixed) in [("true", true), ("false", false), ("null", false)] {
+    hikes = read_all([hike_fixed_by(value), hike_named("b")], is_leveled: true)
+    expect hikes.map(hike => hike.is_fixed) == [is_fixed, false]
+  }
+}
+
+test "any other fixed_heights is refused, but only for leveling" {
+  hike = hike_fixed_by(each(`"yes"`, `"true"`, "1", "0", "[]", "\{}"))
+  expect not read_all([hike])[0].is_fixed
+  expect read_all([hike], is_leveled: true) fails BadInput {
+    message: `in: "properties.fixed_heights": must be true or false`,
+  }
 }
