@@ -5,6 +5,7 @@ import ./geo { Point }
 import ./hikes { Hike, Note }
 import ./network { Network, Segment }
 import ./notes { Placement }
+import ./offsets { Offset }
 
 type Geometry = point(Position) | line(Line)
 data Position { coordinates: [F64; 3] }
@@ -27,7 +28,13 @@ Feature is Json { kind as "type" }
 
 type Direction = forward | backward
 data StepEntry { segment: Text, direction: Direction }
-data RouteEntry is Json { name: Text, properties: json.RawJson, steps: List<StepEntry> }
+
+data RouteEntry is Json {
+  name: Text,
+  properties: json.RawJson,
+  height_offset_m: F64?,
+  steps: List<StepEntry>,
+}
 
 fn junction_id(number: Int) -> Text { "J{number + 1}" }
 
@@ -80,7 +87,8 @@ fn note_feature(hike: Hike, note: Note, placement: Placement) -> Feature {
   point_feature(placement.point, :note(entry))
 }
 
-pub fn routes_json(drawn: [Hike], network: Network) -> Text {
+// `chosen` has each hike's offset, and is empty if they weren't leveled.
+pub fn routes_json(drawn: [Hike], chosen: [Offset], network: Network) -> Text {
   var records = List<Text>()
   for number, hike in drawn {
     steps = network.routes[number].steps.map(step => StepEntry {
@@ -88,7 +96,9 @@ pub fn routes_json(drawn: [Hike], network: Network) -> Text {
       direction: if step.is_reversed { :backward } else { :forward },
     })
 
-    records.push(json.encode(RouteEntry { name: hike.name, properties: hike.properties, steps }))
+    height_offset_m = chosen.get(number).map(offset => offsets.meters(offset.decimeters))
+    entry = RouteEntry { name: hike.name, properties: hike.properties, height_offset_m, steps }
+    records.push(json.encode(entry))
   }
 
   "[\n{records.join(",\n")}\n]\n"

@@ -4,8 +4,10 @@ import io
 import system
 import ./documents
 import ./hikes { BadInput, Hike }
+import ./leveling
 import ./network
 import ./notes
+import ./offsets { Offset }
 import ./report
 import ./spot { Limits }
 
@@ -15,6 +17,7 @@ data Options {
   out: cli.File,             // the folder for the network, the routes and the report
   tolerance: Meters = 10.0,  // how far a point may move on the map
   height_gap: Meters = 4.0,  // lines farther apart in height than this are never joined
+  level: Meters?,            // level the hikes' heights, moving each up or down by at most this
 }
 
 type Files = List<cli.File> where it.size > 0
@@ -26,13 +29,14 @@ Options is cli.Cli {
   files as "FILE",
   out as "-o --out FOLDER",
   tolerance as "-t --tolerance METERS",
-  height_gap as "--height-gap METERS"
+  height_gap as "--height-gap METERS",
+  level as "--level METERS"
 }
 
 data OutputFile { name: Text, contents: Text }
 
-fn read_hikes(files: [cli.File]) -> List<Hike> {
-  var collection = hikes.Collection.new()
+fn read_hikes(files: [cli.File], is_leveled: Bool) -> List<Hike> {
+  var collection = hikes.Collection.new(is_leveled)
   for file in files {
     contents = io.read(file.path()) catch e { fail BadInput { message: "{e}" } }
     collection.add_file(file.text(), contents)
@@ -41,16 +45,23 @@ fn read_hikes(files: [cli.File]) -> List<Hike> {
   collection.finish()
 }
 
-fn remodel(drawn: [Hike], limits: Limits) -> List<OutputFile> {
-  built = network.build(drawn, limits)
-  placements = notes.place_all(drawn, built, limits)
+// `chosen` has each hike's offset, and is empty if they aren't to be leveled.
+fn remodel(drawn: [Hike], chosen: [Offset], limits: Limits) -> List<OutputFile> {
+  leveled = if chosen.is_empty() { drawn } else { leveling.apply(drawn, chosen)[..] }
+  built = network.build(leveled, limits)
+  placements = notes.place_all(leveled, built, limits)
+
+  // The only drawn heights that are written are the notes' originals, which stay as given.
   [
     OutputFile {
       name: "network.geojson",
       contents: documents.network_geojson(drawn, built, placements),
     },
-    OutputFile { name: "routes.json", contents: documents.routes_json(drawn, built) },
-    OutputFile { name: "report.txt", contents: report.text(drawn, built, placements, limits) },
+    OutputFile { name: "routes.json", contents: documents.routes_json(drawn, chosen, built) },
+    OutputFile {
+      name: "report.txt",
+      contents: report.text(drawn, chosen, built, placements, limits),
+    },
   ]
 }
 
@@ -72,7 +83,14 @@ fn save(outputs: [OutputFile], folder: Path, inputs: [cli.File]) {
 
 fn run(options: Options) {
   limits = Limits { tolerance: options.tolerance, height_gap: options.height_gap }
-  save(remodel(read_hikes(options.files), limits), options.out.path(), options.files)
+  drawn = read_hikes(options.files, is_leveled: options.level is not none)
+  chosen = if options.level is some(limit) {
+    leveling.find_offsets(drawn, limit, limits)
+  } else {
+    []
+  }
+
+  save(remodel(drawn, chosen, limits), options.out.path(), options.files)
 }
 
 fn report_error(exit_code: u8, message: Str) -> u8 {

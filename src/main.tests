@@ -1,4 +1,5 @@
 // These tests run the real main on a simulated machine.
+import json
 import system { FakeDisk }
 import server/scenarios { CommandResult, check_concurrent, read_file, run_command, write_file }
 import ./written_notes
@@ -144,9 +145,9 @@ test "a hike with one elevation that isn't 0 is accepted, and so is a note at 0"
 const lunch: Str = embed "../test/lunch.geojson"
 const listed_lunch = "\n\nRests whose heights were evened out:\nH0  8.002629  47.000001  5.9 m\n"
 
-fn report_for(hikes: [Str]) -> Text {
+fn report_for(hikes: [Str], options: Str = "") -> Text {
   write_file("in", "\{\"type\":\"FeatureCollection\",\"features\":[{hikes.join(",")}]}")
-  expect run_command("in --out map") == CommandResult {}
+  expect run_command("in --out map {options}") == CommandResult {}
   read_file("map/report.txt") else panic("the report is missing")
 }
 
@@ -196,5 +197,146 @@ test "the report ends with the rests, in the order of the hikes and then of the 
     """
   with_tool(() => {
     expect report_for([west, peak, note, south]).ends_with(expected)
+  })
+}
+
+const rest_under_bridge: Str = embed "../test/under_bridge.geojson"
+
+// Levels the features by up to 20 m, and checks that the routes have the report's offsets. Returns
+// the number of segments, and the report's rows on leveling.
+fn leveled(features: [Str]) -> (Int, List<Text>) {
+  report = report_for(features, "--level 20")
+  (_, some(rest)) = report.cut_text("\n\nHeights leveled:\n") else panic("it isn't reported")
+  rows = rest.cut_text("\n\n").0.lines().map(row => "{row}")
+  expect written_offsets()
+    == rows.map(row => row.words().get(1)?.to_float() else panic("no offset"))
+  (written("network.geojson").count(`"kind":"segment"`), rows)
+}
+
+fn written(name: Str) -> Text { read_file("map/{name}") else panic("a file is missing") }
+
+fn written_offsets() -> List<F64> {
+  json.parse(written("routes.json")).root().list(f: route => route.at("height_offset_m").float())
+}
+
+test "a hike is leveled against one that comes later, once that one is settled" with scenarios {
+  west = hike_at("H0", "[[8,47,100],[8.00788892,47,100]]")
+  east = hike_at("H1", "[[8.01577785,47.00001799,95],[8.01051857,47.00001799,95]]")
+  whole = hike_at("H2", "[[8,47.000009,108],[8.01577785,47.000009,108]]")
+  with_tool(() => {
+    expect leveled([west, east, whole])
+      == (
+        3,
+        [
+          "H0  +0.0 m  base",
+          "H1  +5.0 m  against H2 for 0.40 km",
+          "H2  -8.0 m  against H0 for 0.61 km",
+        ],
+      )
+  })
+}
+
+test "a fixed hike stays where it is, even if it isn't first" with scenarios {
+  low = hike_at("H0", "[[8,47,100],[8.00788892,47,100]]")
+  high = hike_at("H1", "[[8,47.00001799,108],[8.00788892,47.00001799,108]]")
+  with_tool(() => {
+    expect leveled([low, high.replace(`"H1"`, `"H1","fixed_heights":true`)])
+      == (1, ["H0  +8.0 m  against H1 for 0.60 km", "H1  +0.0 m  fixed"])
+  })
+}
+
+test "bridges, crossings and notes go by the leveled heights" with scenarios {
+  path = hike_at("H0", "[[8,47,100],[8.00788892,47,100]]")
+  round = hike_at(
+    "H1",
+    "[[8,47.000009,94],[8.00394446,47.000009,94],[8.00394446,47.00089952,94],"
+      + "[8.00328705,47.00089952,100],[8.00328705,46.99910048,100],[8.0065741,46.99910048,94],"
+      + "[8.0065741,47.00089952,94]]",
+  )
+  view = `{"type":"Feature","properties":{"hike":"H1","n":0},"geometry":{"type":"Point","coordinates":[8.00328705,47.000009,100]}}`
+  with_tool(() => {
+    expect leveled([path, round, view])
+      == (5, ["H0  +0.0 m  base", "H1  +6.0 m  against H0 for 0.31 km"])
+    lines = written("network.geojson").lines().map(line => "{line}")
+    junctions = lines.filter(line => line.contains(`"kind":"junction"`))
+    expect not junctions.any(line => line.contains("[8.00328"))
+    expect junctions.any(line => line.contains("[8.0065741,47.00000004,100]"))
+    placed = lines.first_where(line => line.contains(`"kind":"note"`)) else panic("it's lost")
+    expect placed.contains(`"original":[8.00328705,47.000009,100]`)
+    expect placed.contains(`"coordinates":[8.00328705,47.000009,106]`)
+  })
+}
+
+test "a rest under a bridge doesn't run with it" with scenarios {
+  bridge = hike_at("H0", "[[8.00262964,46.99730145,106],[8.00262964,47.00269855,106]]")
+  with_tool(() => {
+    expect leveled([bridge, rest_under_bridge]) == (2, ["H0  +0.0 m  base", "H1  +0.0 m  base"])
+  })
+}
+
+test "a hike that drifts, or is too far off, isn't moved, and the report says why" with scenarios {
+  flat = hike_at("H0", "[[8,47,100],[8.00788892,47,100]]")
+  drifting = hike_at("H1", "[[8,47.00003598,105],[8.00788892,47.00003598,135]]")
+  low = hike_at("H2", "[[8,46.99992804,69],[8.00788892,46.99992804,69]]")
+  with_tool(() => {
+    expect leveled([flat, drifting, low])
+      == (
+        3,
+        [
+          "H0  +0.0 m  base",
+          "H1  +0.0 m  unsteady against H0",
+          "H2  +0.0 m  needs +31.0 m against H0",
+        ],
+      )
+  })
+}
+
+test "switchbacks are leveled arm by arm" with scenarios {
+  up = hike_at(
+    "H0",
+    "[[7.99737036,47,100],[8,47,100],[8.00105186,47.00003598,108],"
+      + "[8,47.00007196,116],[8.00105186,47.00010794,124],[8,47.00014392,132],"
+      + "[8.00105186,47.0001799,140],[8,47.00021588,148],[8.00105186,47.00025186,156],"
+      + "[8,47.00028785,164],[8.00105186,47.00032383,172],[8,47.00035981,180],"
+      + "[8.00105186,47.00039579,188],[8,47.00043177,196]]",
+  )
+  down = hike_at(
+    "H1",
+    "[[8,47.00045875,203],[8.00105186,47.00042277,195],[8,47.00038679,187],"
+      + "[8.00105186,47.00035081,179],[8,47.00031483,171],[8.00105186,47.00027885,163],"
+      + "[8,47.00024287,155],[8.00105186,47.00020689,147],[8,47.00017091,139],"
+      + "[8.00105186,47.00013493,131],[8,47.00009895,123],[8.00105186,47.00006297,115],"
+      + "[8,47.00002699,107],[7.99737036,47.00002699,107]]",
+  )
+  with_tool(() => {
+    expect leveled([up, down]) == (1, ["H0  +0.0 m  base", "H1  -7.0 m  against H0 for 1.16 km"])
+  })
+}
+
+test "a wrong fixed_heights exits with 1 if it's used, and a wrong --level with 2" with scenarios {
+  with_tool(() => {
+    write_file("yes", lake.replace(`"by"`, `"fixed_heights":"yes","by"`))
+    expect run_command("yes --out map --level 20") == CommandResult {
+      exit_code: 1,
+      stderr: "trailnet: yes: \"properties.fixed_heights\": must be true or false\n",
+    }
+
+    for limit in ["0", "0.9", "1000.1", "-5", "nan", "high"] {
+      refused = run_command("lake --out map --level {limit}")
+      expect refused.exit_code == 2 and refused.stderr.contains("--level")
+    }
+
+    expect read_file("map/network.geojson") is none
+    for arguments in ["yes", "lake --level 1", "lake --level 1000"] {
+      expect run_command("{arguments} --out map") == CommandResult {}
+    }
+  })
+}
+
+test "the offsets come between the table of shifts and the notes" with scenarios {
+  rows = "Heights leveled:\nLake  +0.0 m  base\nPeak  +0.0 m  base\n\n"
+  with_tool(() => {
+    expect report_for([lake, peak, note], "--level 20")
+      == expected_report.replace("Notes that", rows + "Notes that")
   })
 }

@@ -5,11 +5,14 @@ import ./geo
 import ./hikes { Hike }
 import ./network { Network }
 import ./notes { Placement }
+import ./offsets { Offset }
 import ./spot { Limits }
 
-// `placements` has those of each hike's notes.
+// `chosen` has each hike's offset, if they were leveled, and `placements` those of each hike's
+// notes.
 pub fn text(
   drawn: [Hike],
+  chosen: [Offset],
   network: Network,
   placements: [List<Placement>],
   limits: Limits,
@@ -17,6 +20,7 @@ pub fn text(
   summary(drawn, network, limits)
     + "\n"
     + shifts(drawn, network)
+    + leveled_heights(drawn, chosen)
     + far_notes(drawn, placements, limits)
     + evened_rests(drawn, network)
 }
@@ -49,6 +53,28 @@ fn shifts(drawn: [Hike], built: Network) -> Text {
   }
 
   unicode.format_table(rows, [:left, :right, :right, :right, :right, :right])
+}
+
+fn leveled_heights(drawn: [Hike], chosen: [Offset]) -> Text {
+  var rows = List<List<Text>>()
+  for number, offset in chosen {
+    reason = match offset.reason {
+      :fixed => "fixed"
+      :against(other, length) => "against {drawn[other].name} for {kilometers(F64(length))}"
+      :base => "base"
+      :unsteady(other) => "unsteady against {drawn[other].name}"
+      :needs(other, decimeters) => "needs {signed(decimeters)} against {drawn[other].name}"
+    }
+
+    rows.push([drawn[number].name, signed(offset.decimeters), reason])
+  }
+
+  if rows.is_empty() { return "" }
+  "\nHeights leveled:\n" + unicode.format_table(rows, [:left, :right])
+}
+
+fn signed(decimeters: Int) -> Text {
+  (if decimeters >= 0 { "+" } else { "" }) + meters(offsets.meters(decimeters))
 }
 
 fn far_notes(drawn: [Hike], placements: [List<Placement>], limits: Limits) -> Text {
