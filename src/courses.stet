@@ -14,12 +14,12 @@ const min_width = 20.0
 const grade_reach = 2.0
 
 // A hike without its rests, in short legs. `along` has each point's distance from the start, and
-// `legs` has the number of each leg's first point.
+// `grid` has the points' numbers.
 pub type Course {
   points: List<Point>,
   along: List<F64>,
   grades: List<F64>,
-  legs: Grid<Int>,
+  grid: Grid<Int>,
   pub readonly limits: Limits,
 }
 
@@ -35,18 +35,16 @@ pub fn total_length(stretches: [Stretch]) -> F64 {
   total
 }
 
-// Between two of its points, a stretch may be half a leg beyond the tolerance, and the leg that
-// it's nearest to there may start a whole leg farther off.
-fn search_radius(limits: Limits) -> F64 { limits.tolerance + 1.6 * tracks.sample_spacing(limits) }
+// Between two of its points, a stretch may be half a leg beyond the tolerance, and the other
+// course's nearest point may be half a leg farther off.
+fn search_radius(limits: Limits) -> F64 { limits.tolerance + 1.1 * tracks.sample_spacing(limits) }
 
 pub fn Course.new(line: [Point], limits: Limits) -> Course {
   spacing = tracks.sample_spacing(limits)
   points = geo.subdivide(without_rests(line, limits), spacing)
-  var along: List<F64> = [0.0], legs = Grid.new<Int>(search_radius(limits))
-  for i, leg in geo.legs(points) {
-    along.push(along[i] + leg.length())
-    legs.add(leg.start, i)
-  }
+  var along: List<F64> = [0.0], grid = Grid.new<Int>(search_radius(limits))
+  for i, leg in geo.legs(points) { along.push(along[i] + leg.length()) }
+  for i, point in points { grid.add(point, i) }
 
   reach = grade_reach * limits.tolerance
   grades = along.map(middle => {
@@ -55,7 +53,7 @@ pub fn Course.new(line: [Point], limits: Limits) -> Course {
     (points[last].height - points[first].height) / (2.0 * reach)
   })
 
-  Course { points, along, grades, legs, limits }
+  Course { points, along, grades, grid, limits }
 }
 
 // Goes straight to the center of each rest, and straight on from there.
@@ -95,30 +93,35 @@ pub fn Course.station(self, along: F64) -> Station {
   Station { point, along, grade: @grades[start] }
 }
 
-// Returns the nearest place of each pass by the target, in the order of the walk. The target has to
-// be on a stretch that runs with this course.
+// Returns the nearest place of each pass by the target. The target has to be on a stretch that runs
+// with this course.
 pub fn Course.passes(self, target: Point) -> List<Station> {
-  var starts = List<Int>()
-  @legs.each_near(target, start => {
-    if @points[start].distance(target) <= search_radius(@limits) { starts.push(start) }
+  var found = List<Station>(), nearest = F64.infinity()
+  radius = search_radius(@limits)
+  @grid.each_near(target, i => {
+    distance = @points[i].squared_distance(target)
+    if distance > radius * radius { return }
+    if i > 0 and @points[i - 1].squared_distance(target) <= distance { return }
+    if i + 1 < @points.size and @points[i + 1].squared_distance(target) < distance { return }
+    pass = @foot_beside(i, target)
+    nearest = min(nearest, pass.point.distance(target))
+    found.push(pass)
   })
 
-  starts.sort()
-  feet = starts.map(start => @leg(start).nearest(target))
-  distances = feet.map(foot => foot.distance(target))
-
   // If no pass is within the tolerance, the nearest will do.
-  limit = max(@limits.tolerance, distances.min() else panic("a stretch is near the course"))
-  var found = List<Station>()
-  for i, start in starts {
-    was_nearer = starts.get(i - 1) == start - 1 and distances[i - 1] <= distances[i]
-    gets_nearer = starts.get(i + 1) == start + 1 and distances[i + 1] < distances[i]
-    if was_nearer or gets_nearer or distances[i] > limit { continue }
-    along = @along[start] + @points[start].distance(feet[i])
-    found.push(Station { point: feet[i], along, grade: @grades[start] })
-  }
-
+  found.retain(pass => pass.point.distance(target) <= max(@limits.tolerance, nearest))
+  if found.is_empty() { panic("a stretch is near the course") }
   found
+}
+
+// Returns the nearest place to the target on the leg that leads toward it from this point.
+fn Course.foot_beside(self, i: Int, target: Point) -> Station {
+  here = @points[i].ground
+  is_ahead =
+    @points.get(i + 1) is some(next) and (next.ground - here).dot(target.ground - here) > 0.0
+  start = if is_ahead or i == 0 { i } else { i - 1 }
+  point = @leg(start).nearest(target)
+  Station { point, along: @along[start] + @points[start].distance(point), grade: @grades[i] }
 }
 
 // Returns the stretches of this course that run with the other, in the order of the walk.
@@ -192,10 +195,9 @@ fn Follower.is_near(edit self, target: Point) -> Bool {
   if distance <= tolerance { return true }
 
   var found: Int? = none
-  @course.legs.each_near(target, start => {
-    if found is none and @course.leg(start).nearest(target).distance(target) <= tolerance {
-      found = start
-    }
+  @course.grid.each_near(target, i => {
+    if found is not none or i + 1 == @course.points.size { return }
+    if @course.leg(i).nearest(target).distance(target) <= tolerance { found = i }
   })
 
   @nearest = found else return false

@@ -40,6 +40,11 @@ pub fn Point.rounded(self) -> Point {
 // Returns the distance on the map, which ignores heights.
 pub fn Point.distance(self, other: Point) -> F64 { (@ground - other.ground).length() }
 
+// This is quicker, where distances are only compared.
+pub fn Point.squared_distance(self, other: Point) -> F64 {
+  (@ground - other.ground).length_squared()
+}
+
 // Returns how much higher or lower the other point is, without a sign.
 pub fn Point.rise(self, other: Point) -> F64 { (@height - other.height).abs() }
 
