@@ -1,5 +1,6 @@
 // These tests run the real main on a simulated machine.
 import json
+import random
 import system { FakeDisk }
 import server/scenarios { CommandResult, check_concurrent, read_file, run_command, write_file }
 import ./written_notes
@@ -338,5 +339,68 @@ test "the offsets come between the table of shifts and the notes" with scenarios
   with_tool(() => {
     expect report_for([lake, peak, note], "--level 20")
       == expected_report.replace("Notes that", rows + "Notes that")
+  })
+}
+
+// Returns three hikes between the same few corners, each with two notes. Each device is steadily
+// off, and `decimeters` is added to its heights, as a member would by hand.
+fn recorded_club(seed: Int, decimeters: [Int]) -> List<Text> {
+  var rng = random.new(seed), features = List<Text>()
+  corners = List.filled_by(5, _ => (rng.below(6_000), rng.below(4_000), rng.between(500, 800)))
+  for number, added in decimeters {
+    error = rng.between(-150, 150)
+    var places = List<Text>(), positions = List<Text>()
+    for (east, north, up) in rng.sample(corners, 4) {
+      place = "8.{(east + rng.below(30)).zero_pad(6)},47.{(north + rng.below(20)).zero_pad(6)}"
+      positions.push("[{place},{F64(up + rng.below(10) + error + added) / 10.0}]")
+      places.push("[{place}]")
+    }
+
+    name = "\"H{number}\""
+    hike = hike_at("H{number}", "[{positions.join(",")}]")
+    features.push(hike.replace(name, "{name},\"fixed_heights\":{rng.chance(0.2)}"))
+    for position in [positions[1], places[2]] {
+      features.push(note.replace(`"Peak"`, name).replace("[8.0015,47.001]", position))
+    }
+  }
+
+  features
+}
+
+// Drops each member with this name, which ends at the first `end` after it.
+fn without_member(document: Str, name: Str, end: Str) -> Text {
+  lines = document.lines().map(line => {
+    (before, some(rest)) = line.cut_text("\"{name}\":") else return "{line}"
+    before + (rest.cut_text(end).1 else panic("a member has an end"))
+  })
+
+  lines.join("\n") + "\n"
+}
+
+test "leveling writes what adding the reported offsets by hand does" (seed: u32) with scenarios {
+  with_tool(() => {
+    given = recorded_club(seed, [0, 0, 0])
+    _ = leveled(given.map(feature => feature[..]))
+    (network_text, routes) = (written("network.geojson"), written("routes.json"))
+    decimeters = written_offsets().map(meters => (10.0 * meters).round().to_int_clamped(-999, 999))
+    for number, added in decimeters {
+      expect added.abs() <= if given[3 * number].contains(":true") { 0 } else { 200 }
+    }
+
+    _ = report_for(recorded_club(seed, decimeters).map(feature => feature[..]))
+    expect without_member(routes, "height_offset_m", ",") == written("routes.json")
+    expect without_member(network_text, "original", "],")
+      == without_member(written("network.geojson"), "original", "],")
+  })
+}
+
+test "a hike may be leveled to 0 everywhere, or beyond the range of the input" with scenarios {
+  (surveyed, device, expected) = each(
+    ("[[8,47,0],[8.01,47,0],[8.02,47,0.1]]", "[[8,47,5],[8.01,47,5]]", "-5.0"),
+    ("[[8,47,10000],[8.01,47,10000]]", "[[8,47,9990],[8.01,47,9990],[8.02,47,10000]]", "+10.0"),
+    ("[[8,47,9],[8.01,47,9]]", "[[8,47,1],[8,47,1.0000000001],[8.01,47,1]]", "+8.0"),
+  )
+  with_tool(() => {
+    expect leveled([hike_at("H0", surveyed), hike_at("H1", device)]).1[1].contains(expected)
   })
 }
