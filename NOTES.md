@@ -38,6 +38,6 @@ None.
 - Ids are given afresh in each run. An interrupted run may leave the routes or the report missing, but never beside another run's network. An input is never overwritten.
 - The input is checked before it's leveled, so leveled heights may be out of that range, or all 0. A note with no elevation still has none. Without `--level`, `fixed_heights` is a property like any other.
 - The stretches of a pair are measured along the hike that's being settled, so one that it walks twice counts twice. A rest counts as the straight way in to its center and out again, and a climb on the spot has no length.
-- Where the settled hike passes a place more than once, as on switchbacks, heights are compared with the pass that can be followed with no jump or turn back, and that climbs the same way. If that leaves a choice, it's the nearest on the map.
+- Where the settled hike passes a place more than once, as on switchbacks, heights are compared with the pass that can be followed with no jump or turn back, and that climbs the same way. If that leaves a choice, it's the nearest on the map. Arms that only the unsettled hike walks still count while they're within the tolerance, so they can make a pair unsteady.
 - Pairs that run together equally long, to the meter, are a tie. It goes to the unsettled hike that comes first in the input, and then to the settled one that does.
 - An offset is rounded, with halves away from 0, before it's compared with `--level` or used to settle another hike. The report writes no offset as +0.0 m.

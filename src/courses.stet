@@ -10,6 +10,9 @@ import ./tracks
 // A stretch has two points that are this many tolerances apart.
 const min_width = 20.0
 
+// The jitter of a rest is at least this many times as long as its radius.
+const min_detour = 6.0
+
 // A grade is measured over this many tolerances each way, so that noisy heights hardly change it.
 const grade_reach = 2.0
 
@@ -25,6 +28,10 @@ pub type Course {
 
 // A place on a course, with its distance from the start, and how much the course climbs per meter.
 pub data Station { point: Point, along: F64, grade: F64 }
+
+// `nearest` is where a course comes nearest to some place, and `nearby` is the part around that
+// which keeps within about the tolerance of the place. At a tight bend, that has both arms.
+pub data Pass { nearest: Station, nearby: Stretch }
 
 // A part of a course, by the distances of its ends from the start.
 pub data Stretch { from: F64, to: F64 }
@@ -60,7 +67,7 @@ pub fn Course.new(line: [Point], limits: Limits) -> Course {
 fn without_rests(line: [Point], limits: Limits) -> List<Point> {
   var kept = List<Point>(), copied = 0
   for stay in stays.find(line, limits) {
-    if stay.leaving <= copied { continue }
+    if stay.leaving <= copied or is_bend(line[stay.arrival + 1..stay.leaving]) { continue }
     arrival = farthest_visit(line, max(stay.arrival, copied), copied, stay.center, limits)
     leaving = farthest_visit(line, stay.leaving, line.size - 1, stay.center, limits)
     kept.extend(line[copied..arrival + 1])
@@ -69,6 +76,17 @@ fn without_rests(line: [Point], limits: Limits) -> List<Point> {
   }
 
   kept + line[copied..]
+}
+
+// A tight bend that's closely drawn can pass for a stay, but it only goes in and out once.
+fn is_bend(positions: [Point]) -> Bool {
+  positions.is_empty() or geo.length(positions) < min_detour * radius_of(positions)
+}
+
+// Returns how far the points go from their middle.
+fn radius_of(points: [Point]) -> F64 {
+  middle = geo.middle(points)
+  points.map(point => point.distance(middle)).max() else panic("there's a point")
 }
 
 // A stray position cuts a stay short, though the hiker hasn't walked on. This goes from the
@@ -93,24 +111,26 @@ pub fn Course.station(self, along: F64) -> Station {
   Station { point, along, grade: @grades[start] }
 }
 
-// Returns the nearest place of each pass by the target. The target has to be on a stretch that runs
-// with this course.
-pub fn Course.passes(self, target: Point) -> List<Station> {
-  var found = List<Station>(), nearest = F64.infinity()
-  radius = search_radius(@limits)
+// Returns each pass by the target, which has to be on a stretch that runs with this course.
+pub fn Course.passes(self, target: Point) -> List<Pass> {
+  var found = List<Pass>()
+  reach = search_radius(@limits).powi(2)
   @grid.each_near(target, i => {
     distance = @points[i].squared_distance(target)
-    if distance > radius * radius { return }
+    if distance > reach { return }
     if i > 0 and @points[i - 1].squared_distance(target) <= distance { return }
     if i + 1 < @points.size and @points[i + 1].squared_distance(target) < distance { return }
-    pass = @foot_beside(i, target)
-    nearest = min(nearest, pass.point.distance(target))
-    found.push(pass)
+
+    var first = i, last = i
+    while first > 0 and @points[first - 1].squared_distance(target) <= reach { first -= 1 }
+    while last + 1 < @points.size and @points[last + 1].squared_distance(target) <= reach {
+      last += 1
+    }
+
+    nearby = Stretch { from: @along[first], to: @along[last] }
+    found.push(Pass { nearest: @foot_beside(i, target), nearby })
   })
 
-  // If no pass is within the tolerance, the nearest will do.
-  found.retain(pass => pass.point.distance(target) <= max(@limits.tolerance, nearest))
-  if found.is_empty() { panic("a stretch is near the course") }
   found
 }
 
@@ -169,7 +189,7 @@ fn Course.edge(self, inside: Int, outside: Int, edit follower: Follower) -> (Poi
 // the farthest are tried first.
 fn is_as_wide(points: [Point], width: F64) -> Bool {
   middle = geo.middle(points)
-  radius = points.map(point => point.distance(middle)).max() else panic("there's a point")
+  radius = radius_of(points)
   outer = points
     .filter(point => point.distance(middle) + radius >= width)
     .sorted_by(point => { -point.distance(middle) })

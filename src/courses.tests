@@ -93,3 +93,9 @@ test "the stretches are those that a plain search finds" (seed: u32) {
 fn Stretch.rounds_to(self, plain: Stretch, spacing: F64) -> Bool {
   0.0 <= plain.from - @from <= spacing and 0.0 <= @to - plain.to <= spacing
 }
+
+test "a tight bend that's closely drawn isn't a rest" {
+  out = List.filled_by(101, i => "{3 * i},0").join(" ")
+  back = List.filled_by(101, i => "{300 - 3 * i},4").join(" ")
+  expect stretches("{out} {back}", "0,0 300,0") == "0-604"
+}

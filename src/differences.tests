@@ -43,10 +43,10 @@ test "a long arm is told from the next by its slope, even if that one is nearer"
 }
 
 // Returns a long way in, and then arms that climb or fall steadily, with sharp or square bends.
-fn switchbacks(edit canvas: Canvas) -> List<Place> {
+fn switchbacks(edit canvas: Canvas, shortest_arm: F64 = 2.5) -> List<Place> {
   grade = canvas.sign() * canvas.between(0.036, 0.3)
   climb = grade * canvas.limits.tolerance / canvas.limits.height_gap
-  (length, aside) = (canvas.between(2.5, 12.0), canvas.between(0.1, 0.6))
+  (length, aside) = (canvas.between(shortest_arm, 12.0), canvas.between(0.1, 0.6))
   is_square = canvas.sign() > 0.0
   var trail: List<Place> = [Place { x: -22.0, y: 0.0, z: 0.0 }, Place { x: 0.0, y: 0.0, z: 0.0 }]
   for arm in 0..canvas.count(4, 30) {
@@ -102,9 +102,9 @@ fn recorded(edit canvas: Canvas, trail: [Place], stride: F64, error: F64) -> Lis
   canvas.member_line(places, error)
 }
 
-test "noisy recordings of switchbacks are compared arm by arm too" (seed: u32) {
+fn are_recordings_leveled(seed: Int, shortest_arm: F64) -> Bool {
   var canvas = Canvas.new(seed)
-  trail = switchbacks(edit canvas)
+  trail = switchbacks(edit canvas, shortest_arm)
   (north, up) = (canvas.between(-0.4, 0.4), canvas.between(-5.0, 5.0))
   moved = trail.map(place => Place { ..place, y: place.y + north, z: place.z + up })
   [drawn, other] = [moved, trail].map(places => {
@@ -112,6 +112,40 @@ test "noisy recordings of switchbacks are compared arm by arm too" (seed: u32) {
   }) else panic("there are two")
 
   found = difference(drawn, other, canvas.limits)
-  expect found.is_steady
-  expect (F64(found.millimeters) / 1000.0 / canvas.limits.height_gap).is_near(up, 0.25)
+  found.is_steady and (F64(found.millimeters) / 1000.0 / canvas.limits.height_gap).is_near(up, 0.25)
+}
+
+test "noisy recordings of switchbacks are compared arm by arm too" (seed: u32) {
+  expect are_recordings_leveled(seed, shortest_arm: 4.0)
+}
+
+// On an arm of under four tolerances, a walker can lag by a whole arm and still keep near. Then
+// only the slipping tells the arms apart, and now and then the noise outweighs it.
+test "99.8% of noisy recordings are compared arm by arm, if some have short arms" {
+  set_time_limit(120s)
+  expect List.filled_by(1000, seed => seed).count(seed => not are_recordings_leveled(seed, 2.5))
+    <= 2
+}
+
+// In these, one recording stops before the other, or has bends that pass for rests.
+test "recordings that were once compared with the wrong arm" {
+  expect are_recordings_leveled(each(161, 5077, 5280, 11_074, 2_908_925_935), shortest_arm: 2.5)
+}
+
+fn zigzag(arms: Int, north: Int, up: Int) -> Text {
+  bends = List.filled_by(arms + 1, i => "{80 * (i % 2)},{3 * i + north},{8 * i + up}")
+  "-200,{north},{up} {bends.join(" ")}"
+}
+
+test "switchbacks are compared arm by arm if either hike stops first, or if they're very long" {
+  (ours, theirs) = each((12, 10), (12, 6), (6, 12), (120, 120), (120, 117))
+  expect described(zigzag(ours, each(-5, 5), 7), zigzag(theirs, 0, 0)) == "7.0 steady"
+}
+
+test "a hike that goes up and down the switchbacks many times is compared arm by arm" {
+  up = line(zigzag(12, 5, 7))
+  var laps = copy up[..1]
+  for _ in 0..each(1, 2, 10) { laps.extend(up[1..] + up.reversed()[1..]) }
+  expect difference(laps, line(zigzag(12, 0, 0)), Limits { tolerance: 10.0, height_gap: 4.0 })
+    is Difference { millimeters: 6900..=7100, is_steady: true }
 }
