@@ -4,8 +4,10 @@ import ./level
 import ./pairing
 import ./tracks
 
-// Heights are read about this many times, from a quarter of the tolerance to a whole one apart.
+// Heights are read about this many times, but no closer than the samples, and at most
+// `max_spacing` tolerances apart.
 const wanted_readings = 500.0
+const max_spacing = 1.5
 
 // Along `length`, the hike is `rise` above the other. Both are in millimeters.
 data Reading { rise: Int, length: Size }
@@ -18,7 +20,7 @@ pub fn measure(course: Course, other: Course, stretches: [Stretch]) -> Differenc
   limits = course.limits
   spacing = (courses.total_length(stretches) / wanted_readings).clamp(
     tracks.sample_spacing(limits),
-    limits.tolerance,
+    max_spacing * limits.tolerance,
   )
   var readings = List<Reading>()
   for stretch in stretches {
