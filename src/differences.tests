@@ -149,3 +149,15 @@ test "a hike that goes up and down the switchbacks many times is compared arm by
   expect difference(laps, line(zigzag(12, 0, 0)), Limits { tolerance: 10.0, height_gap: 4.0 })
     is Difference { millimeters: 6900..=7100, is_steady: true }
 }
+
+test "the summary is that of the readings taken a millimeter at a time" (
+  first: (i8, u8),
+  others: List<(i8, u8)>,
+  gap: u8,
+) {
+  readings = ([first] + others).map(((rise, length)) => Reading { rise, length: Int(length) + 1 })
+  rises = readings.flat_map(reading => List.filled(reading.length, reading.rise)).sorted()
+  median = rises[(rises.size - 1) / 2]
+  is_steady = rises.count(rise => (rise - median).abs() > gap) <= rises.size / 3
+  expect summarize(readings, gap) == Difference { millimeters: median, is_steady }
+}
