@@ -47,6 +47,23 @@ fn read_hikes(files: [cli.File], is_leveled: Bool) -> List<Hike> {
 
 // `chosen` has each hike's offset, and is empty if they aren't to be leveled.
 fn remodel(drawn: [Hike], chosen: [Offset], limits: Limits) -> List<OutputFile> {
+  // The network and the notes go by the leveled heights, so what's proved of them holds for those.
+  claim before network.build(used, _) {
+    if chosen.is_empty() {
+      identical(used, drawn)
+    } else {
+      identical(used, leveling.apply(drawn, chosen))
+    }
+  }
+
+  claim before notes.place_all(used, _, _) {
+    if chosen.is_empty() {
+      identical(used, drawn)
+    } else {
+      identical(used, leveling.apply(drawn, chosen))
+    }
+  }
+
   leveled = if chosen.is_empty() { drawn } else { leveling.apply(drawn, chosen)[..] }
   built = network.build(leveled, limits)
   placements = notes.place_all(leveled, built, limits)

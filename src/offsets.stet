@@ -15,6 +15,11 @@ pub type Reason =
 
 pub data Offset { decimeters: Int = 0, reason: Reason }
 
+// Whether the offset is 0, or is within the limit and was taken from another hike.
+pub spec fn Offset.is_allowed(self, limit: F64) -> Bool {
+  @decimeters == 0 or (@reason is :against(_, _) and (F64(@decimeters) / 10.0).abs() <= limit)
+}
+
 // A hike that runs with the settled hike `other` for `length` meters.
 data Pair { hike: Int, other: Int, length: Int }
 
@@ -39,6 +44,11 @@ pub fn choose(
   length_with: fn(Int, Int) -> Int?,
   difference: fn(Int, Int) -> Difference,
 ) -> List<Offset> {
+  claim result.size == is_fixed.size
+  claim every i, offset in result {
+    offset.is_allowed(limit) and (offset.reason is :fixed) == is_fixed[i]
+  }
+
   offsets = is_fixed.map(stays => if stays { Offset { reason: :fixed } } else { none })
   var settling = Settling { offsets, limit }
   for hike, stays in is_fixed {
@@ -46,6 +56,15 @@ pub fn choose(
   }
 
   while settling.next(difference) is some((hike, offset)) {
+    invariant settling.offsets.size == is_fixed.size and identical(settling.limit, limit)
+    invariant every i, settled in settling.offsets {
+      if settled is some(chosen) {
+        chosen.is_allowed(limit) and (chosen.reason is :fixed) == is_fixed[i]
+      } else {
+        not is_fixed[i]
+      }
+    }
+
     settling.offsets[hike] = offset
     settling.pair_with(hike, length_with)
   }
@@ -68,6 +87,13 @@ fn Settling.pair_with(edit self, other: Int, length_with: fn(Int, Int) -> Int?) 
 // Returns the hike to settle next, and its offset. A pair that's no use now never will be, since
 // a settled hike doesn't move again.
 fn Settling.next(edit self, difference: fn(Int, Int) -> Difference) -> (Int, Offset)? {
+  claim if result is some((hike, offset)) {
+    0 <= hike < @offsets.size
+      and @offsets[hike] is none
+      and offset.is_allowed(@limit)
+      and offset.reason is not :fixed
+  }
+
   first = try @offsets.find_where(offset => offset is none)
   while @untried.pop(comes_first) is some(pair) {
     if @offsets[pair.hike] is not none { continue }
