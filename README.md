@@ -11,8 +11,9 @@ Remodels separately drawn hikes as one network of junctions and shared trail seg
 | `-o`, `--out FOLDER` | Where to write. It's made if it's missing. |
 | `-t`, `--tolerance METERS` | How far a point may move on the map. The default is 10. |
 | `--height-gap METERS` | Lines farther apart in height than this are never joined. The default is 4. |
+| `--level METERS` | Levels the hikes' heights, moving each up or down by at most this much. It's off by default. |
 
-Set both a little above the disagreement between members' lines. Heights that a GPS device recorded often need a gap of 15 m or more. If the report shows far more segments than you expect, one of the two is too small. But a large height gap can merge a switchback's arms if the hike makes a side trip between them.
+Set both a little above the disagreement between members' lines. Heights that a GPS device recorded often need a gap of 15 m or more. If the report shows far more segments than you expect, one of the two is too small, or the heights need [leveling](#leveling-heights). But a large height gap can merge a switchback's arms if the hike makes a side trip between them.
 
 It exits with 1 for input that it can't use, 2 for a wrong command line, and 3 if it can't write. 200 hikes of 10 km take about 8 seconds and 250 MB. A tolerance far from the lines' real accuracy, such as 1 m or 1000 m, can take minutes.
 
@@ -27,8 +28,32 @@ Other properties are passed on. Where hikes share a trail, the one that comes fi
 
 ## Output
 - **network.geojson** has features of three `kind`s. A `junction` has an `id`. A `segment` has an `id`, the junctions `from` and `to`, its `length_m` and its `hikes`. A `note` has its `hike`, its `segment`, its `original` position, `moved_m`, and its own properties as `note`.
-- **routes.json** lists each hike's `steps` in order, each a `segment` and a `direction` of `forward` or `backward`.
-- **report.txt** gives each hike's largest and mean shift and its length before and after, and lists the notes that moved farther than the tolerance. It ends with any rests whose heights were evened out, in the order of the hikes and then of the walk: the hike, the longitude, the latitude and the span of the heights.
+- **routes.json** lists each hike's `steps` in order, each a `segment` and a `direction` of `forward` or `backward`. With `--level`, it also has the hike's `height_offset_m`.
+- **report.txt** gives each hike's largest and mean shift and its length before and after, then any offsets from leveling, and lists the notes that moved farther than the tolerance. It ends with any rests whose heights were evened out, in the order of the hikes and then of the walk: the hike, the longitude, the latitude and the span of the heights.
+
+## Leveling heights
+Devices often read a steady few meters high or low. Use `--level` if the hikes come from different devices, and a shared trail shows up several times or in many short segments. Unlike a large height gap, it keeps the bridges. Set it a little above the largest disagreement that you expect, such as `--level 20`, and give surveyed hikes the property `"fixed_heights": true`. False or null means not fixed, and any other value is refused.
+
+Each hike gets one offset, rounded to 0.1 m, which is added to its elevations and its notes'. Everything else goes by those heights, but a note's `original` stays as given.
+
+A hike *runs with* another along each unbroken stretch that keeps within the tolerance of it on the map, and has two points at least 20 tolerances apart. Their difference is the median along those stretches, by length. They're *steady* if two thirds of that length is within the height gap of the median.
+
+Fixed hikes are settled first, at 0. Then the steady pair that runs together longest, of an unsettled hike and a settled one, gives the next offset, unless that's over the limit. If there's no such pair, the first remaining hike stays at 0. Under "Heights leveled:", the report has each hike's offset and its reason:
+
+| Reason | Meaning |
+|-|-|
+| `fixed` | Its heights are fixed. |
+| `against NAME for 0.61 km` | It was leveled to NAME, which it runs with for that far. |
+| `base` | It runs with no hike that was settled before it. |
+| `unsteady against NAME` | It wasn't moved. It runs with NAME longest, but their difference varies too much. |
+| `needs +31.0 m against NAME` | It wasn't moved. It runs with NAME longest, but that offset is over the limit. |
+
+- **Drift isn't corrected.** A device whose error changes during the walk still gets one offset, or none.
+- **Separate trails that run one above the other may be leveled into one,** unless their hikes are fixed.
+- With no fixed hike, heights follow the base's device, right or wrong.
+- If most of what two hikes share is switchbacks, the offset can be out by the climb of an arm or more. That happens mainly with arms of under two and a half tolerances, and rarely with noisy recordings of longer ones.
+
+For 200 hikes of 10 km, leveling adds 5 to 40% to the time. If they all share one trail and no pair can be leveled, it nearly doubles it.
 
 ## Rests with noisy heights
 A recording jitters while the hiker rests. If it keeps within about 0.6 tolerances of its middle, and its heights span more than the gap and turn at least ten times, the heights between arriving and leaving are ignored. The rest becomes one point, or one short climb if the hike leaves at another height, and the report lists it.
@@ -37,10 +62,12 @@ A recording jitters while the hiker rests. If it keeps within about 0.6 toleranc
 - Jitter that strays farther is several rests or none, and may still be a knot of short segments, and slow. A larger tolerance helps.
 
 ## How it works
-Noisy rests are found and evened out first (src/stays.stet and src/jitter.stet). Hikes are then sampled closely (src/tracks.stet) and laid one at a time, each along the trails already there where it can (src/weave.stet). Crossings and near misses become junctions (src/junctions.stet), and the result is cut into segments (src/layout.stet).
+Any leveling comes first (src/leveling.stet). It finds the shared stretches (src/courses.stet), compares their heights arm by arm (src/pairing.stet and src/differences.stet) and settles the hikes (src/offsets.stet).
+
+Noisy rests are found and evened out next (src/stays.stet and src/jitter.stet). Hikes are then sampled closely (src/tracks.stet) and laid one at a time, each along the trails already there where it can (src/weave.stet). Crossings and near misses become junctions (src/junctions.stet), and the result is cut into segments (src/layout.stet).
 
 ## What's proved, checked and tested
-The proofs are about *samples*: a hike's drawn points, and more that are put between them. Inside a rest that was evened out, they're about the new heights.
+The proofs are about *samples*: a hike's drawn points, and more that are put between them. Inside a rest that was evened out, they're about the new heights. With `--level`, the proofs and checks of the network and the notes are about the leveled hikes.
 
 **Proved,** for any run that finishes:
 - Every hike gets an unbroken route, which passes all its samples in the order that they were drawn.
@@ -50,6 +77,8 @@ The proofs are about *samples*: a hike's drawn points, and more that are put bet
 - Samples that share a junction, or any other point of a trail, are within the height gap of each other, to the millimeter.
 - Once a bridge has been found, its samples near the crossing never share a point with those of the path below. Finding bridges is only tested.
 - Every note of a hike goes to the nearest segment of that hike's route, and in a tie to the one that's walked first. Its elevation counts only among places within the tolerance, so it moves farther than that only if it has to.
+- Leveling adds one offset to all of a hike's elevations and its notes', to the nanometer, and moves nothing on the map. The network is built from those hikes, and the notes are placed by them.
+- The offset that's found for a hike is never more than the limit, and is 0 if the hike is fixed. Offsets that were all 0 would meet this. Finding the right ones, passing them on and printing them are only tested.
 
 **Where the proofs stop.**
 - They don't say that trails are shared or joined, or that switchbacks keep their arms. Any map within the two limits would meet them.
@@ -66,6 +95,8 @@ The proofs are about *samples*: a hike's drawn points, and more that are put bet
 - Shared trails are stored once, even at a lift, or a ladder whose drawings don't cross each other.
 - A noisy rest adds no junction: alone, at a hike's end, on a shared trail or lift, or under a bridge. An hour of it takes under 3 seconds.
 - Switchbacks keep their arms apart, even if an earlier hike drew only part of them.
+- The stretches that hikes share, the median and the choice of offsets are those that plain searches give. A rest adds no length, and switchbacks are compared arm by arm.
+- With `--level`, the network and the routes are those that adding the reported offsets by hand gives. slow/leveling_time.py checks that it at most doubles the time.
 - The written notes are where a plain search of the written network puts them.
 - The geometry, the checks above, and all reading and writing.
 
