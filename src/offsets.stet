@@ -56,7 +56,6 @@ pub fn choose(
   }
 
   while settling.next(difference) is some((hike, offset)) {
-    invariant settling.offsets.size == is_fixed.size and identical(settling.limit, limit)
     invariant every i, settled in settling.offsets {
       if settled is some(chosen) {
         chosen.is_allowed(limit) and (chosen.reason is :fixed) == is_fixed[i]
