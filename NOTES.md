@@ -1,7 +1,8 @@
 # Notes
 
 ## Open questions
-None.
+- **Should the default be 7 decimals?** The ticket on `--decimals` says that we write seven, and that the default of 7 gives today's files. We write eight. So that both of its "must hold" rules do hold, a run without the option still writes eight, and `--decimals 7` writes seven.
+- **Is there a better way to write a segment that rounds to one position?** That can happen to one of about a meter or less, whose heights are all the same. A line needs two positions and mustn't repeat one, and dropping it could leave a hike with no route, or join different heights. So it gets a position 1 mm higher between its ends, and its `length_m` is 0.
 
 ## Rules that must always hold
 1. My hike is still one unbroken walk, in the direction that I drew it, with every stretch that I walk twice.
@@ -12,6 +13,7 @@ None.
 6. My notes are all kept, each on the nearest segment of my own hike.
 7. Leveling moves my whole hike up or down by the one amount that the report gives, never by more than `--level`, and never if it's fixed.
 8. With `--level`, the junctions, segments and routes are those that I'd get by adding the offsets myself. So every other rule here is about the leveled heights.
+9. No junction, segment or note is placed with more decimals of longitude or latitude than `--decimals` asks for. Rules 1 to 4 and 6 are about the rounded network.
 
 ## Other rules
 - The tolerance is measured on the map. Heights are "clearly different" if they're more than the height gap apart.
@@ -26,7 +28,7 @@ None.
 - Two arms of a switchback that are within both limits of each other are merged if different hikes drew them, or if the hike made a side trip between them.
 - Lines share a segment only if they run together for more than about the tolerance, and longer if they're far apart. Lines that approach at more than about 9 degrees share from where they meet, not from where they come within the tolerance.
 - Trails that cross within the height gap, or touch or end within the tolerance of each other at one height, get a junction, unless they're already connected a short way round, or joining them would move some hike too far.
-- A segment of up to three tolerances, whose ends are within the tolerance of each other, shrinks to one junction if all its hikes can move there. A whole hike never shrinks to a point.
+- A segment of up to three tolerances, whose ends are within the tolerance of each other, shrinks to one junction if all its hikes can move there. A whole hike never shrinks to a point, though `--decimals` may round a tiny one to a single place on the map.
 - Jitter in one place, as when a recording runs during a rest, becomes one point, if it keeps within about 0.6 tolerances of its middle and within the height gap.
 - Such jitter is a rest even if its heights span more than the gap, so long as they turn from rising to falling, or back, at least ten times. A repeated height is no turn. The span is from the lowest turn to the highest, so a steady climb to a quiet rest doesn't count.
 - The positions at which the hike arrives at that rest and leaves it keep their heights. The heights between them are ignored, also for finding bridges and joining trails. If the two are within the gap, the rest becomes one point, halfway between their heights. Otherwise it becomes one climb on the spot. It adds no junction of its own.
@@ -41,3 +43,6 @@ None.
 - Where the settled hike passes a place more than once, as on switchbacks, heights are compared with the pass that can be followed with no jump or turn back, and that climbs the same way. If that leaves a choice, it's the nearest on the map. Arms that only the unsettled hike walks still count while they're within the tolerance, so they can make a pair unsteady.
 - Pairs that run together equally long, to the meter, are a tie. It goes to the unsettled hike that comes first in the input, and then to the settled one that does.
 - An offset is rounded, with halves away from 0, before it's compared with `--level` or used to settle another hike. The report writes no offset as +0.0 m.
+- Rounding counts toward the tolerance. `--decimals` rounds the network that a run without it gives, unless the result would break rule 2 or 3. Then the whole network is built again, with points moving less than the tolerance by the most that rounding can add: 0.79 m at 5 decimals, and a tenth of that for each further one. Leveling isn't affected.
+- With `--decimals`, a position is a repeat only if its elevation is the same too, so a climb on the spot is kept. Junctions that round to the same place stay separate.
+- A note goes to its place on the rounded network, and is then rounded itself. If that takes it beyond the tolerance, the report lists it.
