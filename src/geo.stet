@@ -21,20 +21,41 @@ pub fn Point.from_degrees(longitude: F64, latitude: F64, height: F64) -> Point {
   Point { ground, height }
 }
 
-// Returns the longitude, the latitude and the height as they're written, to about a millimeter.
-pub fn Point.coordinates(self) -> [F64; 3] {
+// How many decimals of a degree the user asks for.
+pub type Decimals = Int where 5 <= it <= 7, "must be a whole number from 5 to 7"
+
+// Without a request, degrees are written to about a millimeter.
+const full_decimals = 8
+
+// Returns the longitude, the latitude and the height as they're written. The height is always to a
+// millimeter.
+pub fn Point.coordinates(self, decimals: Decimals? = none) -> [F64; 3] {
+  places: Int = decimals else full_decimals
   from_axis = @ground.x.hypot(@ground.y)
   longitude = @ground.y.atan2(@ground.x).to_degrees()
   latitude = @ground.z.atan2((1.0 - eccentricity_squared) * from_axis).to_degrees()
 
   // Adding 0 turns -0 into 0.
-  [longitude.round_to(8) + 0.0, latitude.round_to(8) + 0.0, @height.round_to(3) + 0.0]
+  [longitude.round_to(places) + 0.0, latitude.round_to(places) + 0.0, @height.round_to(3) + 0.0]
 }
 
 // Returns the point that a reader of `coordinates` will get.
-pub fn Point.rounded(self) -> Point {
-  [longitude, latitude, height] = @coordinates()
+pub fn Point.rounded(self, decimals: Decimals?) -> Point {
+  [longitude, latitude, height] = @coordinates(decimals)
   Point.from_degrees(longitude, latitude, height)
+}
+
+// Returns the line as it's written. If `decimals` is given, it has no position twice in a row.
+pub fn rounded_line(line: [Point], decimals: Decimals?) -> List<Point> {
+  var points = line.map(point => point.rounded(decimals))
+  if decimals is none { return points }
+
+  points.dedup()
+  [only] = points else return points
+
+  // A line needs two positions. The least step that can be written is a millimeter up, and coming
+  // back leaves both ends at their junctions.
+  [only, Point { ..only, height: (only.height + 0.001).round_to(3) }, only]
 }
 
 // Returns the distance on the map, which ignores heights.

@@ -21,6 +21,59 @@ test "coordinates come back as they were given" (east: Longitude, north: Latitud
   expect Point.from_degrees(longitude, latitude, 12.5).coordinates() == [longitude, latitude, 12.5]
 }
 
+// Whether the degrees are the nearest to these billionths that have only so many decimals.
+fn is_nearest(degrees: F64, billionths: Int, decimals: Decimals) -> Bool {
+  step = Int(10).pow(9 - decimals)
+  below = billionths.floor_div(step) * step
+  [below, below + step].any(near => {
+    2 * (near - billionths).abs() <= step and degrees == F64(near) / 1e9
+  })
+}
+
+test "a rounded point is written at the nearest degrees, anywhere on the earth" (
+  seed: u32,
+  decimals: Decimals,
+) {
+  var rng = random.new(seed)
+  for _ in 0..100 {
+    east = rng.between(-180_000_000_000, 180_000_000_000)
+    north = rng.between(-90_000_000_000, 90_000_000_000)
+    point = Point.from_degrees(F64(east) / 1e9, F64(north) / 1e9, 12.345)
+    [longitude, latitude, height] = point.rounded(decimals).coordinates()
+    expect is_nearest(longitude, east, decimals) and is_nearest(latitude, north, decimals)
+    expect height == 12.345
+  }
+}
+
+fn written(positions: [[F64; 3]], decimals: Decimals?) -> Text {
+  points = positions.map(given => Point.from_degrees(given[0], given[1], given[2]))
+  "{rounded_line(points, decimals).map(point => point.coordinates())}"
+}
+
+test "degrees are rounded only once, and never to -0" {
+  expect written([[8.000004996, -0.000004, 1.0], [-0.000004, 47.0, 1.0]], 5)
+    == "[[8, 0, 1], [0, 47, 1]]"
+}
+
+test "the poles and the 180th meridian can be rounded to" {
+  expect written([[179.999996, 89.999996, 1.0], [-179.999996, -89.999996, 1.0]], 5)
+    == "[[180, 90, 1], [-180, -90, 1]]"
+}
+
+test "a rounded line drops repeats, but not a climb on the spot or a return" {
+  given = [[8.0, 47.0, 1.0], [8.000001, 47.0, 1.0], [8.000002, 47.0, 9.0], [8.0, 47.0, 1.0]]
+  expect written(given, 5) == "[[8, 47, 1], [8, 47, 9], [8, 47, 1]]"
+}
+
+test "a line that rounds to one position is still a line" {
+  expect written([[8.0, 47.0, 1.0], [8.000003, 47.0, 1.0]], 5)
+    == "[[8, 47, 1], [8, 47, 1.001], [8, 47, 1]]"
+}
+
+test "repeats are kept unless decimals are asked for" {
+  expect written([[8.0, 47.0, 1.0], [8.0, 47.0, 1.0001]], none) == "[[8, 47, 1], [8, 47, 1]]"
+}
+
 test "the nearest point stays on the leg" {
   expect drawing([leg("0,0 100,0,10").nearest(at(30.0, 40.0))]) == "30,0,3"
   expect drawing([leg("0,0 100,0").nearest(at(130.0, 40.0))]) == "100,0"

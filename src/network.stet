@@ -1,5 +1,5 @@
 // The finished network: junctions, the segments between them, and each hike's route.
-import ./geo { Point }
+import ./geo { Decimals, Point }
 import ./hikes { Hike }
 import ./jitter { NoisyRest }
 import ./layout { Step }
@@ -28,7 +28,7 @@ spec fn is_unbroken(steps: [Step], segments: [Segment]) -> Bool {
     }
 }
 
-pub fn build(drawn: [Hike], limits: Limits) -> Network {
+pub fn build(drawn: [Hike], limits: Limits, decimals: Decimals? = none) -> Network {
   // Every hike has an unbroken route, and every segment is on some route.
   claim result.routes.size == drawn.size
   claim every route in result.routes { is_unbroken(route.steps, result.segments) }
@@ -70,7 +70,7 @@ pub fn build(drawn: [Hike], limits: Limits) -> Network {
 
     start = junction_numbers.get_or_insert(spots[0], junction_numbers.size)
     end = junction_numbers.get_or_insert(spots[spots.size - 1], junction_numbers.size)
-    line = geo.simplify(spots.map(spot => woven.point(spot))).map(point => point.rounded())
+    line = geo.rounded_line(geo.simplify(spots.map(spot => woven.point(spot))), decimals)
     segments.push(Segment { start, end, line, hikes: users[done] })
   }
 
@@ -97,7 +97,7 @@ pub fn build(drawn: [Hike], limits: Limits) -> Network {
     routes.push(Route { steps, shift: measured else panic("a route strayed from its hike"), rests })
   }
 
-  junctions = junction_numbers.keys().map(spot => woven.point(spot).rounded())
+  junctions = junction_numbers.keys().map(spot => woven.point(spot).rounded(decimals))
   built = Network { junctions, segments, routes }
   if not built.keeps_heights(drawn, limits) { panic("lines at different heights were joined") }
   built

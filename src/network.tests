@@ -23,6 +23,17 @@ test "hikes are merged at a pole and across the 180th meridian" {
   expect network.segments.size == 1 and network.routes[1].steps[0].is_reversed
 }
 
+test "junctions and segments are rounded, and shifts are measured from the rounded lines" {
+  network = build([hike(line("0,0.5 100,0.5 200,0.5")), hike(line("100,90 100,0.5"))], limits, 5)
+  expect "{network.junctions.map(point => point.coordinates())}"
+    == "[[8, 47, 1000], [8.00131, 47, 1000], [8.00263, 47, 1000], [8.00131, 47.00081, 1000]]"
+  for segment in network.segments {
+    expect segment.line == [network.junctions[segment.start], network.junctions[segment.end]]
+  }
+
+  expect network.routes[0].shift.largest.to_fixed(1) == "0.5"
+}
+
 test "a trailhead that's led on to a steep trail keeps within the height gap" {
   _ = build_checked([line("15,16,14 5,23,3"), line("2,26,12 32,1,1")], limits)
 }
