@@ -45,6 +45,13 @@ pub fn Point.rounded(self, decimals: Decimals?) -> Point {
   Point.from_degrees(longitude, latitude, height)
 }
 
+// The farthest that rounding can move a point. That's half a step each way, at the equator.
+pub table max_rounding_shift(decimals: Decimals) -> F64 {
+  5 => 0.79
+  6 => 0.079
+  7 => 0.0079
+}
+
 // Returns the line as it's written. If `decimals` is given, it has no position twice in a row.
 pub fn rounded_line(line: [Point], decimals: Decimals?) -> List<Point> {
   var points = line.map(point => point.rounded(decimals))

@@ -42,7 +42,14 @@ test "a rounded point is written at the nearest degrees, anywhere on the earth" 
     [longitude, latitude, height] = point.rounded(decimals).coordinates()
     expect is_nearest(longitude, east, decimals) and is_nearest(latitude, north, decimals)
     expect height == 12.345
+    expect point.distance(point.rounded(decimals)) <= max_rounding_shift(decimals)
   }
+}
+
+test "the room for rounding covers the middle of a cell at the equator" (decimals: Decimals) {
+  half = 0.5 / F64(10).powi(decimals)
+  point = Point.from_degrees(half, half, 0.0)
+  expect 0.99 <= point.distance(point.rounded(decimals)) / max_rounding_shift(decimals) <= 1.0
 }
 
 fn written(positions: [[F64; 3]], decimals: Decimals?) -> Text {

@@ -1,5 +1,5 @@
 // Checks the spec's guarantees in the slow and obvious way, for the tests that draw hikes.
-import ./geo { Leg, Point }
+import ./geo { Decimals, Leg, Point }
 import ./network { Network, Route }
 import ./sketch { hike }
 import ./spot { Limits }
@@ -8,8 +8,8 @@ import ./spot { Limits }
 const rounding = 0.003
 
 // Builds the network, and expects it to keep the guarantees.
-pub fn build_checked(lines: [List<Point>], limits: Limits) -> Network {
-  built = network.build(lines.map(points => hike(points)), limits)
+pub fn build_checked(lines: [List<Point>], limits: Limits, decimals: Decimals? = none) -> Network {
+  built = network.build(lines.map(points => hike(points)), limits, decimals)
   expect built.routes.size == lines.size
   outlines = List.filled_by(lines.size, i => outline(lines[i], built.routes[i]))
   for number, route in built.routes {
@@ -34,10 +34,20 @@ pub fn build_checked(lines: [List<Point>], limits: Limits) -> Network {
       .filled_by(lines.size, i => i)
       .filter(i => built.routes[i].steps.any(step => step.segment == number))
     expect not users.is_empty() and segment.hikes == users
+    if decimals is some(places) { expect_rounded(segment.line, places) }
   }
 
   expect_level_junctions(outlines, built, limits)
   built
+}
+
+fn expect_rounded(line: [Point], decimals: Decimals) {
+  positions = line.map(point => point.coordinates())
+  expect positions.size >= 2
+  for i, position in positions {
+    expect i == 0 or position != positions[i - 1]
+    for degrees in position[..2] { expect degrees.to_fixed(decimals).to_float() == degrees }
+  }
 }
 
 // Returns the line without the jitter of the rests that its route lists. It goes to the center of

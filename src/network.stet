@@ -28,28 +28,50 @@ spec fn is_unbroken(steps: [Step], segments: [Segment]) -> Bool {
     }
 }
 
-pub fn build(drawn: [Hike], limits: Limits, decimals: Decimals? = none) -> Network {
+spec fn Network.is_sound(self, drawn: [Hike], limits: Limits) -> Bool {
   // Every hike has an unbroken route, and every segment is on some route.
-  claim result.routes.size == drawn.size
-  claim every route in result.routes { is_unbroken(route.steps, result.segments) }
-  claim every segment in 0..result.segments.size {
-    any route in result.routes { layout.is_on(route.steps, segment) }
+  @routes.size == drawn.size
+    and (every route in @routes { is_unbroken(route.steps, @segments) })
+    and (every segment in 0..@segments.size {
+      any route in @routes { layout.is_on(route.steps, segment) }
+    })
+    // Each route lists just the rests that were evened out when its hike was sampled.
+    and (every i, route in @routes {
+      identical(route.rests, jitter.noisy_rests(drawn[i].line, limits))
+    })
+    // These two hold because they're checked.
+    and (every i, route in @routes {
+      identical(
+        shift.measure(drawn[i].line, trace_route(@segments, route.steps), limits.tolerance),
+        route.shift,
+      )
+    })
+    and @keeps_heights(drawn, limits)
+}
+
+pub fn build(drawn: [Hike], limits: Limits, decimals: Decimals? = none) -> Network {
+  claim result.is_sound(drawn, limits)
+    or (decimals is some(places) and result.is_sound(drawn, with_rounding_room(limits, places)))
+
+  if try_build(drawn, limits, decimals) is some(built) { return built }
+
+  // Rounding can take a point that was nearly a tolerance away beyond it. Leaving room for that
+  // keeps some lines apart that could have been joined, so it's only done when it's needed.
+  if decimals is some(places)
+      and try_build(drawn, with_rounding_room(limits, places), decimals) is some(built) {
+    return built
   }
 
-  // Each route lists just the rests that were evened out when its hike was sampled.
-  claim every i, route in result.routes {
-    identical(route.rests, jitter.noisy_rests(drawn[i].line, limits))
-  }
+  panic("a route strayed from its hike, or lines at different heights were joined")
+}
 
-  // These two hold because they're checked below.
-  claim every i, route in result.routes {
-    identical(
-      shift.measure(drawn[i].line, trace_route(result.segments, route.steps), limits.tolerance),
-      route.shift,
-    )
-  }
+fn with_rounding_room(limits: Limits, decimals: Decimals) -> Limits {
+  Limits { ..limits, rounding_room: geo.max_rounding_shift(decimals) }
+}
 
-  claim result.keeps_heights(drawn, limits)
+// Returns none if the network, as it would be written, breaks the tolerance or the height gap.
+fn try_build(drawn: [Hike], limits: Limits, decimals: Decimals?) -> Network? {
+  claim if result is some(built) { built.is_sound(drawn, limits) }
 
   woven = weave.weave(drawn.map(hike => hike.line), limits)
   cut = layout.cut(woven.walks, woven.spots.size)
@@ -94,13 +116,12 @@ pub fn build(drawn: [Hike], limits: Limits, decimals: Decimals? = none) -> Netwo
     // This checks the very coordinates that will be written.
     measured = shift.measure(drawn[number].line, trace_route(segments, steps), limits.tolerance)
     rests = jitter.noisy_rests(drawn[number].line, limits)
-    routes.push(Route { steps, shift: measured else panic("a route strayed from its hike"), rests })
+    routes.push(Route { steps, shift: try measured, rests })
   }
 
   junctions = junction_numbers.keys().map(spot => woven.point(spot).rounded(decimals))
   built = Network { junctions, segments, routes }
-  if not built.keeps_heights(drawn, limits) { panic("lines at different heights were joined") }
-  built
+  if built.keeps_heights(drawn, limits) { built } else { none }
 }
 
 // Whether each route stays within the height gap of its hike, and the hikes that pass a junction

@@ -4,11 +4,12 @@ import ./geo { Point }
 import ./level { Level, Mark, Millimeters }
 
 // `tolerance` is how far a point may move on the map. Points whose heights differ by more than
-// `height_gap` are on different ground.
-pub data Limits { tolerance: F64, height_gap: F64 }
+// `height_gap` are on different ground. `rounding_room` is the part of the tolerance that's kept
+// for rounding the output to fewer decimals.
+pub data Limits { tolerance: F64, height_gap: F64, rounding_room: F64 = 0.0 }
 
-// How far a point may move to a spot. This leaves a centimeter for rounding the output.
-pub fn Limits.reach(self) -> F64 { @tolerance - 0.01 }
+// How far a point may move to a spot. This always leaves a centimeter for rounding the output.
+pub fn Limits.reach(self) -> F64 { @tolerance - 0.01 - @rounding_room }
 
 // How far a point may move up or down. This allows for comparing heights in whole millimeters.
 pub fn Limits.height_reach(self) -> F64 { @height_gap + 0.002 }
