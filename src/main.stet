@@ -3,6 +3,7 @@ import cli
 import io
 import system
 import ./documents
+import ./geo { Decimals }
 import ./hikes { BadInput, Hike }
 import ./leveling
 import ./network
@@ -18,6 +19,7 @@ data Options {
   tolerance: Meters = 10.0,  // how far a point may move on the map
   height_gap: Meters = 4.0,  // lines farther apart in height than this are never joined
   level: Meters?,            // level the hikes' heights, moving each up or down by at most this
+  decimals: Decimals?,       // round longitudes and latitudes to 5, 6 or 7 decimals, instead of 8
 }
 
 type Files = List<cli.File> where it.size > 0
@@ -30,7 +32,8 @@ Options is cli.Cli {
   out as "-o --out FOLDER",
   tolerance as "-t --tolerance METERS",
   height_gap as "--height-gap METERS",
-  level as "--level METERS"
+  level as "--level METERS",
+  decimals as "--decimals N"
 }
 
 data OutputFile { name: Text, contents: Text }
@@ -46,9 +49,14 @@ fn read_hikes(files: [cli.File], is_leveled: Bool) -> List<Hike> {
 }
 
 // `chosen` has each hike's offset, and is empty if they aren't to be leveled.
-fn remodel(drawn: [Hike], chosen: [Offset], limits: Limits) -> List<OutputFile> {
+fn remodel(
+  drawn: [Hike],
+  chosen: [Offset],
+  limits: Limits,
+  decimals: Decimals?,
+) -> List<OutputFile> {
   // The network and the notes go by the leveled heights, so what's proved of them holds for those.
-  claim before network.build(used, _) {
+  claim before network.build(used, _, _) {
     if chosen.is_empty() {
       identical(used, drawn)
     } else {
@@ -56,7 +64,7 @@ fn remodel(drawn: [Hike], chosen: [Offset], limits: Limits) -> List<OutputFile> 
     }
   }
 
-  claim before notes.place_all(used, _, _) {
+  claim before notes.place_all(used, _, _, _) {
     if chosen.is_empty() {
       identical(used, drawn)
     } else {
@@ -65,8 +73,8 @@ fn remodel(drawn: [Hike], chosen: [Offset], limits: Limits) -> List<OutputFile> 
   }
 
   leveled = if chosen.is_empty() { drawn } else { leveling.apply(drawn, chosen)[..] }
-  built = network.build(leveled, limits)
-  placements = notes.place_all(leveled, built, limits)
+  built = network.build(leveled, limits, decimals)
+  placements = notes.place_all(leveled, built, limits, decimals)
 
   // The only drawn heights that are written are the notes' originals, which stay as given.
   [
@@ -107,7 +115,7 @@ fn run(options: Options) {
     []
   }
 
-  save(remodel(drawn, chosen, limits), options.out.path(), options.files)
+  save(remodel(drawn, chosen, limits, options.decimals), options.out.path(), options.files)
 }
 
 fn report_error(exit_code: u8, message: Str) -> u8 {

@@ -404,3 +404,127 @@ test "a hike may be leveled to 0 everywhere, or beyond the range of the input" w
     expect leveled([hike_at("H0", surveyed), hike_at("H1", device)]).1[1].contains(expected)
   })
 }
+
+fn note_at(position: Str) -> Text {
+  note.replace("Peak", "H0").replace("[8.0015,47.001]", position)
+}
+
+// Returns the coordinates of the network's features of one kind, as they're written.
+fn written_places(kind: Str) -> List<Text> {
+  written("network.geojson").lines().filter_map(line => {
+    if not line.contains("\"kind\":\"{kind}\"") { return none }
+    coordinates = try line.cut_text(`"coordinates":`).1
+    "{coordinates.cut('}').0}"
+  })
+}
+
+fn first_length() -> F64 {
+  rest = written("network.geojson").cut_text(`"length_m":`).1 else panic("there's no segment")
+  rest.cut(',').0.to_float() else panic("it isn't a number")
+}
+
+const bend =
+  "[[8.0000123,47.0000371,100.25],[8.0040168,47.0000449,104.5],[8.0040232,47.0020083,110.125]]"
+
+const straight = "[[8.0000012,47.0000031,100],[8.0080021,47.0000031,100]]"
+
+test "--decimals rounds a segment, and its length is that of the rounded line" with scenarios {
+  (decimals, length, expected) = each(
+    (5, 524.0, "[[8.00001,47.00004,100.25],[8.00402,47.00004,104.5],[8.00402,47.00201,110.125]]"),
+    (
+      6,
+      522.8,
+      "[[8.000012,47.000037,100.25],[8.004017,47.000045,104.5],[8.004023,47.002008,110.125]]",
+    ),
+  )
+  with_tool(() => {
+    _ = report_for([hike_at("H0", bend)], "--decimals {decimals}")
+    expect written_places("segment") == [expected]
+    expect first_length().is_near(length, 0.1)
+  })
+}
+
+test "--decimals rounds west and south too, with no trailing zeros" with scenarios {
+  south = hike_at("H0", "[[-70.1234561,-33.4999982,900],[-70.1200039,-33.5012341,930]]")
+  with_tool(() => {
+    _ = report_for([south], "--decimals 5")
+    expect written_places("segment") == ["[[-70.12346,-33.5,900],[-70.12,-33.50123,930]]"]
+    expect written_places("junction") == ["[-70.12346,-33.5,900]", "[-70.12,-33.50123,930]"]
+  })
+}
+
+test "--decimals rounds a note but not its original, and moved_m is between the two"
+    with scenarios {
+  with_tool(() => {
+    _ = report_for([hike_at("H0", straight), note_at("[8.0031278,47.0000412]")], "--decimals 5")
+    expect written_places("segment") == ["[[8,47,100],[8.008,47,100]]"]
+    expect written_places("note") == ["[8.00313,47,100]"]
+    expect written("network.geojson").contains(`"moved_m":4.58,"original":[8.0031278,47.0000412]`)
+  })
+}
+
+test "the report lists a note that rounding takes beyond the tolerance" with scenarios {
+  // The note is just under 10 m from the rounded trail, and then moves 0.37 m along it.
+  features = [hike_at("H0", straight), note_at("[8.0000049,47.00008992]")]
+  with_tool(() => {
+    expect not report_for([features[0], features[1]]).contains("Notes that")
+    expect report_for([features[0], features[1]], "--decimals 5").contains("H0  10.0 m  to S1")
+  })
+}
+
+test "--decimals works with --level" with scenarios {
+  fork = "[[8.0000012,47.0000123,108],[8.0040033,47.0000123,108],[8.0040033,47.0030021,108]]"
+  with_tool(() => {
+    _ = report_for([hike_at("H0", straight), hike_at("H1", fork)], "--decimals 5 --level 20")
+    expect written_places("segment").map(line => line.contains("[8.004,47,100]"))
+      == [true, true, true]
+    expect written_offsets() == [0.0, -8.0]
+  })
+}
+
+test "--decimals leaves the positions of rests as they were" with scenarios {
+  with_tool(() => {
+    expect report_for([lunch], "--decimals 5").ends_with(listed_lunch)
+  })
+}
+
+test "there are eight decimals without the option, and seven with --decimals 7" with scenarios {
+  given = "[[8.00000012,47.00000018,100],[8.00100036,47.00000018,100]]"
+  with_tool(() => {
+    _ = report_for([hike_at("H0", given)])
+    expect written_places("segment") == [given]
+    _ = report_for([hike_at("H0", given)], "--decimals 7")
+    expect written_places("segment") == ["[[8.0000001,47.0000002,100],[8.0010004,47.0000002,100]]"]
+  })
+}
+
+test "no junction, segment or note has more decimals than were asked for" (
+  seed: u32,
+  decimals: Decimals,
+) with scenarios {
+  club = written_notes.draw_club(seed)
+  with_tool(() => {
+    write_file("hikes", club.hikes)
+    write_file("notes", club.notes)
+    expect run_command("notes hikes -o map --decimals {decimals}") == CommandResult {}
+    expect written_places("note").size == club.drawn_notes.size
+    for places in written_places("junction") + written_places("segment") + written_places("note") {
+      for i, number in places.split(',').list() {
+        digits = number.trim_chars(ascii_set("[]")).cut('.').1 else continue
+        expect digits.size <= (if i % 3 == 2 { 3 } else { decimals }) and not digits.ends_with("0")
+      }
+    }
+  })
+}
+
+test "a wrong --decimals exits with 2, and names the option" with scenarios {
+  with_tool(() => {
+    for decimals in ["4", "8", "5.5", "0", "-5", "five", "99999999999999999999", ""] {
+      refused = run_command("lake --out map --decimals {decimals}")
+      expect refused.exit_code == 2 and refused.stderr.contains("--decimals")
+    }
+
+    expect read_file("map/network.geojson") is none
+    expect run_command("--help").stdout.contains("--decimals N")
+  })
+}

@@ -1,5 +1,5 @@
 // Moves a member's note to the nearest segment of its own hike.
-import ./geo { Leg, Point }
+import ./geo { Decimals, Leg, Point }
 import ./hikes { Hike, Note }
 import ./layout { Step }
 import ./network { Network, Segment }
@@ -7,18 +7,33 @@ import ./spot { Limits }
 
 pub data Placement { segment: Int, point: Point }
 
+fn Placement.rounded(self, decimals: Decimals?) -> Placement {
+  if decimals is none { return self }
+  Placement { ..self, point: @point.rounded(decimals) }
+}
+
 // Returns the placements of each hike's notes.
-pub fn place_all(drawn: [Hike], built: Network, limits: Limits) -> List<List<Placement>> {
+pub fn place_all(
+  drawn: [Hike],
+  built: Network,
+  limits: Limits,
+  decimals: Decimals?,
+) -> List<List<Placement>> {
   // Every note is kept, and is placed by the route of its own hike.
   claim result.size == drawn.size
   claim every i, hike in drawn {
     result[i].size == hike.notes.size and every j, note in hike.notes {
-      identical(result[i][j], place(note, built.routes[i].steps, built.segments, limits))
+      identical(
+        result[i][j],
+        place(note, built.routes[i].steps, built.segments, limits).rounded(decimals),
+      )
     }
   }
 
   List.filled_by(drawn.size, i => {
-    drawn[i].notes.map(note => place(note, built.routes[i].steps, built.segments, limits))
+    drawn[i].notes.map(note => {
+      place(note, built.routes[i].steps, built.segments, limits).rounded(decimals)
+    })
   })
 }
 
