@@ -12,8 +12,9 @@ Remodels separately drawn hikes as one network of junctions and shared trail seg
 | `-t`, `--tolerance METERS` | How far a point may move on the map. The default is 10. |
 | `--height-gap METERS` | Lines farther apart in height than this are never joined. The default is 4. |
 | `--level METERS` | Levels the hikes' heights, moving each up or down by at most this much. It's off by default. |
+| `--decimals N` | [Rounds](#fewer-decimals) longitudes and latitudes to 5, 6 or 7 decimals. Without it, they have up to 8. |
 
-Set both a little above the disagreement between members' lines. Heights that a GPS device recorded often need a gap of 15 m or more. If the report shows far more segments than you expect, one of the two is too small, or the heights need [leveling](#leveling-heights). But a large height gap can merge a switchback's arms if the hike makes a side trip between them.
+Set the tolerance and the height gap a little above the disagreement between members' lines. Heights that a GPS device recorded often need a gap of 15 m or more. If the report shows far more segments than you expect, one of the two is too small, or the heights need [leveling](#leveling-heights). But a large height gap can merge a switchback's arms if the hike makes a side trip between them.
 
 It exits with 1 for input that it can't use, 2 for a wrong command line, and 3 if it can't write. 200 hikes of 10 km take about 8 seconds and 250 MB. A tolerance far from the lines' real accuracy, such as 1 m or 1000 m, can take minutes.
 
@@ -30,6 +31,12 @@ Other properties are passed on. Where hikes share a trail, the one that comes fi
 - **network.geojson** has features of three `kind`s. A `junction` has an `id`. A `segment` has an `id`, the junctions `from` and `to`, its `length_m` and its `hikes`. A `note` has its `hike`, its `segment`, its `original` position, `moved_m`, and its own properties as `note`.
 - **routes.json** lists each hike's `steps` in order, each a `segment` and a `direction` of `forward` or `backward`. With `--level`, it also has the hike's `height_offset_m`.
 - **report.txt** gives each hike's largest and mean shift and its length before and after, then any offsets from leveling, and lists the notes that moved farther than the tolerance. It ends with any rests whose heights were evened out, in the order of the hikes and then of the walk: the hike, the longitude, the latitude and the span of the heights.
+
+## Fewer decimals
+`--decimals 5` makes a smaller download. It rounds the longitude and latitude of every junction, segment position and note to the nearest, which moves them by at most 0.79 m, or 8 cm at 6 decimals. Lengths, shifts and `moved_m` are those of the rounded network. Elevations, a note's `original`, members' properties and the report's positions of rests aren't rounded any further.
+- **The tolerance still holds.** If rounding would take some hike beyond it, the whole network is built again with that much less room to move, which can double the time. Lines that are nearly a tolerance apart may then be stored separately. That matters at a tolerance of a few meters, and at 1 m only lines within 0.2 m are joined, so use 6 decimals there.
+- A segment never has the same position, with the same elevation, twice in a row. One that rounds to a single position gets another between its ends, 1 mm higher, and has a length of 0.
+- A note may sit a little beside its segment's line.
 
 ## Leveling heights
 Devices often read a steady few meters high or low. Use `--level` if the hikes come from different devices, and a shared trail shows up several times or in many short segments. Unlike a large height gap, it keeps the bridges. Set it a little above the largest disagreement that you expect, such as `--level 20`, and give surveyed hikes the property `"fixed_heights": true`. False or null means not fixed, and any other value is refused.
@@ -76,16 +83,16 @@ The proofs are about *samples*: a hike's drawn points, and more that are put bet
 - Evening out moves no drawn point on the map, and changes the height of none outside the rests that are kept for the report. Finding those rests and printing them is only tested.
 - Samples that share a junction, or any other point of a trail, are within the height gap of each other, to the millimeter.
 - Once a bridge has been found, its samples near the crossing never share a point with those of the path below. Finding bridges is only tested.
-- Every note of a hike goes to the nearest segment of that hike's route, and in a tie to the one that's walked first. Its elevation counts only among places within the tolerance, so it moves farther than that only if it has to.
+- Every note of a hike goes to the nearest segment of that hike's route, and in a tie to the one that's walked first. Its elevation counts only among places within the tolerance, so it moves farther than that only if it has to. With `--decimals`, that's on the rounded segments, and before the note itself is rounded.
 - Leveling adds one offset to all of a hike's elevations and its notes', to the nanometer, and moves nothing on the map. The network is built from those hikes, and the notes are placed by them.
 - The offset that's found for a hike is never more than the limit, and is 0 if the hike is fixed. Offsets that were all 0 would meet this. Finding the right ones, passing them on and printing them are only tested.
 
 **Where the proofs stop.**
 - They don't say that trails are shared or joined, or that switchbacks keep their arms. Any map within the two limits would meet them.
 - Samples in a row may move to one point, so a short step back can vanish from a route.
-- They take distances and the other geometry as given. They don't cover reading the input, or simplifying, rounding and writing the segments.
+- They take distances and the other geometry as given. They don't cover reading the input, or simplifying, rounding and writing the segments. So that a rounded route keeps within the tolerance is checked, and not proved.
 
-**Checked on every run,** on the final coordinates and before anything is written. If a check fails, that's a bug, and the command stops with 101.
+**Checked on every run,** on the final coordinates and before anything is written. With `--decimals`, a first failure builds the network again with room for rounding. Any other is a bug, and the command stops with 101.
 - Each route has no gap, and follows its drawn hike from start to end, in order, within the tolerance and the height gap. Inside a rest that the report lists, this check and the next use the evened heights.
 - All the passes through a junction are within the height gap of each other, each at some place within the tolerance of it. Both checks of heights allow a centimeter for rounding. On a slope this one can't tell a bridge from the path beside it.
 
@@ -97,6 +104,7 @@ The proofs are about *samples*: a hike's drawn points, and more that are put bet
 - Switchbacks keep their arms apart, even if an earlier hike drew only part of them.
 - The stretches that hikes share, the median and the choice of offsets are those that plain searches give. A rest adds no length, and switchbacks are compared arm by arm.
 - With `--level`, the network and the routes are those that adding the reported offsets by hand gives. slow/leveling_time.py checks that it at most doubles the time.
+- With `--decimals`, every position is the nearest with that many decimals, no segment repeats one, and lengths and `moved_m` go by them. Rounded tangles keep both limits, down to a tolerance of 1 m.
 - The written notes are where a plain search of the written network puts them.
 - The geometry, the checks above, and all reading and writing.
 
