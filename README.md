@@ -80,17 +80,18 @@ The proofs are about *samples*: a hike's drawn points, and more that are put bet
 - Every hike gets an unbroken route, which passes all its samples in the order that they were drawn.
 - Every segment is on some route.
 - No sample moves farther than the tolerance on the map, or the height gap (plus 2 mm) up or down.
-- Evening out moves no drawn point on the map, and changes the height of none outside the rests that are kept for the report. Finding those rests and printing them is only tested.
+- Evening out a noisy rest moves no drawn point on the map, and changes heights only inside that rest. Finding the rests and printing them in the report are only tested.
 - Samples that share a junction, or any other point of a trail, are within the height gap of each other, to the millimeter.
-- Once a bridge has been found, its samples near the crossing never share a point with those of the path below. Finding bridges is only tested.
-- Every note of a hike goes to the nearest segment of that hike's route, and in a tie to the one that's walked first. Its elevation counts only among places within the tolerance, so it moves farther than that only if it has to. With `--decimals`, that's on the rounded segments, and before the note itself is rounded.
+- Samples that are marked as a bridge never share a point with those marked as the path below it. Finding bridges and marking their samples are only tested.
+- Every note of a hike goes to the nearest segment of that hike's route, and in a tie to the one that's walked first. Among places within the tolerance, its elevation counts toward which is nearest. It moves beyond the tolerance only if it has to. With `--decimals`, it's placed like this on the rounded segments, and then rounded itself.
 - Leveling adds one offset to all of a hike's elevations and its notes', to the nanometer, and moves nothing on the map. The network is built from those hikes, and the notes are placed by them.
 - The offset that's found for a hike is never more than the limit, and is 0 if the hike is fixed. Offsets that were all 0 would meet this. Finding the right ones, passing them on and printing them are only tested.
 
 **Where the proofs stop.**
 - They don't say that trails are shared or joined, or that switchbacks keep their arms. Any map within the two limits would meet them.
+- They don't rule out a turn from a bridge to the path below. The two never share a junction once they're marked, but a line at a height in between can still link them by a very short segment, and the checks below don't catch that. [REVIEWS.md](REVIEWS.md) has examples.
 - Samples in a row may move to one point, so a short step back can vanish from a route.
-- They take distances and the other geometry as given. They don't cover reading the input, or simplifying, rounding and writing the segments. So that a rounded route keeps within the tolerance is checked, and not proved.
+- They take distances and the other geometry as given. They don't cover reading the input, or simplifying, rounding and writing the segments. So for the routes as they're written, the tolerance and the height gap are checked on every run, and not proved.
 
 **Checked on every run,** on the final coordinates and before anything is written. With `--decimals`, a first failure builds the network again with room for rounding. Any other is a bug, and the command stops with 101.
 - Each route has no gap, and follows its drawn hike from start to end, in order, within the tolerance and the height gap. Inside a rest that the report lists, this check and the next use the evened heights.
