@@ -55,3 +55,66 @@ These follow the rules in README.md or NOTES.md, but could hurt a user. I saw ea
 - 4000 random tangles with rests, ladders and notes, at tolerances of 1 to 50 m, with and without `--level` and `--decimals`. A separate script checked that routes are unbroken, in order and within the tolerance, that every segment is used, that notes go to the nearest place, and the decimals. None panicked.
 - 300 sets of three noisy recordings with known offsets, which `--level` found to within 1 m. 2000 trails given twice in the same direction. Up to 50 laps, slopes up to 80%, switchbacks with side trips, and moving jitter of up to 8 hours.
 - A file that's cut short, given twice, piped in or begins with a byte order mark, the output as input, links to and from the output folder, control characters in names, huge numbers in properties, notes with no properties, and wrong options.
+
+## 2027-01-07, second review, of 4262458
+The code is the same as in the review above, and this one looks where that didn't. Five more bugs, numbered on from its four, with positions written in the same way. None of them loses a hike or a note.
+
+### Bugs, worst first
+**5. With a large height gap, a crossing gets no junction if the hikes share a trailhead 300 m back.** Give these with `--height-gap 25`, as for two devices that read 20 m apart:
+
+    (0, 0, 500) (150, 60, 500)  (400, -60, 500)
+    (0, 0, 520) (150, -60, 520) (400, 60, 520)
+
+- *Right:* a junction at (275, 0), where they cross within the gap. NOTES.md excuses only trails that are "already connected a short way round". These are 120 m apart in between, and the way round is 600 m.
+- *Seen:* exit 0, and two segments that meet only at the trailhead. Start the first hike at (0, 40, 500), and the same crossing does get its junction.
+
+**6. A level rest whose position flickers by under a centimeter takes minutes, and doesn't become one point.** It's like bug 2, but here the heights never change and the position does, so try both after a fix. This is 40 minutes, logged each second:
+
+    rest = [[8.004 + i % 2 / 1e7, 47, 500] for i in range(2400)]
+    line = [[8, 47, 500]] + rest + [[8.008, 47, 500]]
+
+- *Right:* a plain 608 m segment, at once, by NOTES.md's rule on jitter in one place. That's what a longer rest, of 2700 positions, gets.
+- *Seen:* 98 s, and a segment of 627 m. With 1200 and 1800 positions it takes 11 and 43 s, and the written segment keeps the flicker.
+
+**7. A straight hike can get a route that turns back.** Give these three straight, level hikes:
+
+    A (179, -114, 500) (-161, 97, 500)
+    B (163, -92, 500)  (-193, 90, 500)
+    C (-156, 104, 500) (185, -106, 500)
+
+- *Right:* C goes one way throughout. SPEC.md has each hike "in its original direction", and C walks nothing twice.
+- *Seen:* C's steps include S4 backward and then S4 forward. That's a 13 m dead end to B's start and back, which nobody drew. C is listed among S4's hikes, and its 400 m become 430 m, though it keeps within the tolerance.
+- It's rare. A route turned back in 3 of 3000 scenes of straight lines, and in 11 of 3000 with several wavering drawings of one trail.
+
+**8. The report's mean shift can be twice too large, or far too small.** Give `(0, 0, 500) (400, 0, 500)`, and then a hike that weaves across it, `(5 * i, 3 * (-1) ** i, 500)` for `i` from 0 to 80.
+
+- *Right:* 1.5 m. NOTES.md takes the mean "along the drawn line", whose distance from the route runs evenly between 0 and 3 m.
+- *Seen:* 3.0 m, the same as the largest shift.
+- The other way round, give `(5 * i, [0, 3, 0, -3][i % 4], 500)` and then `(0, 0, 500) (399, 0, 500)`. The second hike's mean is about 1.3 m, and the report says 0.3 m. For a recording with 2.5 m of random noise, it said 2.0 m in place of 1.6 m.
+
+**9. Two hikes that meet on the 180th meridian get a segment that's drawn round the world.** Give these, in degrees:
+
+    [179.99, -16.8, 100]  [180, -16.8, 110]
+    [-180, -16.8, 110]    [-179.99, -16.8, 120]
+
+- *Right:* the first segment ends at 180, as it was drawn, and as it does when that hike is given alone. GeoJSON joins positions by straight lines in longitude and latitude, which is why lines are cut there.
+- *Seen:* S1 is `[[179.99,-16.8,100],[-180,-16.8,110]]`, which spans 359.99 degrees, with a `length_m` of 1065.98 and a reported shift of 0.0 m. Only a club on that meridian would meet this.
+
+### For the owner to decide
+I saw each of these too. They follow README.md or NOTES.md, or neither rules them out.
+- **Adding a hike can remove a real junction, with no warning.** Two trails that cross at 500 and 498 m are joined. Add a second drawing of the first, at 503 m, and it shares that segment, but the crossing becomes a bridge and the map falls into two parts. Trails that cross at the very same height part too, if later drawings of them read 2.5 m high and 2 m low. `--level 20` mended that one.
+- **A note at elevation 0 goes to the lowest trail in reach.** Some editors write 0 for unknown, and a hike like that is refused, but a note is believed. One that lay exactly on a bridge moved 8 m to the path below, and one on a slope went past a junction to the wrong segment. The report lists neither.
+- **Many recordings of one trail are slow, and aren't stored once.** README.md's 8 s for 200 hikes of 10 km doesn't hold for recordings of the same 10 km with a position every 1.2 m. With 2 m of noise on the map and 0.3 m in height, 200 took 69 s. With 3 m in height and `--height-gap 15`, they took 152 s and gave 33 km of trail. With 4 m and the default gap, 50 took 129 s and gave 291 km.
+- **A rest with poor reception becomes a knot of trails.** An hour that wanders by 5 m (σ), and by 8 m in height, turned a 600 m walk into 125 segments and 2 km of trail. At 10 and 15 m, wandering faster, it was 1649 segments and 20 km, in 71 s.
+- **A recorded climb loses part of its switchbacks.** With eight arms of 60 m at 8%, heights that wander by 2.5 m and `--height-gap 15`, all 200 recordings got false junctions. Typically about 100 m of trail was merged away.
+- **A failed write takes the last good routes and report with it.** When the new network was too large to write, the command exited with 3, and left only the old network. A run that succeeds also resets those two files' permissions, from 600 to 644, while the network keeps its own.
+- **A feature's `id` is dropped,** for hikes and notes alike, so a map that refers to them by it loses the link.
+- **A very long leg isn't where a GeoJSON viewer draws it.** It's taken as the shortest way over the earth. A hike that ended on the middle of a 30 km leg from west to east got no junction with it.
+
+### What I tried without finding a bug
+- 6000 random tangles, spread over the pole, the equator, the 180th meridian and ordinary places, with coarsely rounded positions and heights, limits from 1 to 1000 m, `--level` and `--decimals`. None panicked or took 5 s.
+- 4500 clubs of 2 to 20 hikes over a known grid of trails, drawn exactly, by hand and by GPS, comparing the lengths with the true ones. Junctions moved by a few meters, and the worst maps had about 300 m too much in 5 km.
+- 3000 hikes that end on or beside another, on slopes up to 50%: all were joined. 5000 scenes of bent lines that cross: none offered a turn at a bridge. 200 trails drawn twice, up to exactly the height gap apart: all were stored once.
+- 1600 cleanly drawn switchbacks at gaps of 4 and 15 m, in loops, out and back, and shared with a shifted or a partial drawing. `--level` across an hour's rest with drifting heights.
+- A hike of 2000 km, legs of 99 km, 3000 short hikes with `--level`, and 1000 notes on one hike.
+- Four runs at once into one folder, a folder in place of an output file, null geometry, duplicate keys, text that isn't UTF-8, properties nested 1000 deep, a fourth coordinate, and a note on the far side of the earth.
