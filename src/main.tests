@@ -528,3 +528,35 @@ test "a wrong --decimals exits with 2, and names the option" with scenarios {
     expect run_command("--help").stdout.contains("--decimals N")
   })
 }
+
+test "hikes that begin at 0 until they have a height are refused, and nothing is written"
+    with scenarios {
+  recorded = List.filled_by(50, i => {
+    (east, north) = (8.0 + F64(i % 8) / 1e5, 47.0 + F64(i / 8) / 1e5)
+    end = "[8.01,{47.0 + F64(i) / 1000.0},1550]"
+    hike_at("H{i}", "[[{east},{north},0],[{east + 5e-5},{north},1500],{end}]")
+  })
+
+  with_tool(() => {
+    for count in [1, 50] {
+      features = recorded[..count].join(",")
+      write_file("in", "\{\"type\":\"FeatureCollection\",\"features\":[{features}]}")
+      expect run_command("in --out map {each("", "--level 20")}") == CommandResult {
+        exit_code: 1,
+        stderr: `trailnet: in: "features[0].geometry.coordinates[0]": has an elevation of 0, `
+          + "which means unknown, since the hike \"H0\" jumps there\n",
+      }
+
+      expect read_file("map/network.geojson") is none
+    }
+  })
+}
+
+test "real climbs from sea level are accepted" with scenarios {
+  ladder = hike_at("H0", "[[8,47,0],[8,47,20],[8.0039445,47,20]]")
+  slope = hike_at("H1", "[[8,47.0044976,0],[8.0039445,47.0044976,150]]")
+  lift = hike_at("H2", "[[8,47.0089952,0.1],[8,47.0089952,72],[8.0039445,47.0089952,72]]")
+  with_tool(() => {
+    expect report_for([ladder, slope, lift]).contains(" 3 segments")
+  })
+}
