@@ -108,6 +108,53 @@ test "a hike is refused just if all its elevations are 0, however they're writte
     }
 }
 
+// These are on both sides of each limit: 20 m, and a leg of 30.4 m. A stride of 0 may repeat a
+// position.
+table Height | written: Str | meters: F64 {
+  zero       | "0"          | 0.0
+  minus_zero | "-0.0"       | 0.0
+  shore      | "0.1"        | 0.1
+  ladder     | "20"         | 20.0
+  tower      | "20.01"      | 20.01
+  slope      | "30"         | 30.0
+  cliff      | "31"         | 31.0
+  pit        | "-31"        | -31.0
+  summit     | "1500"       | 1500.0
+}
+
+data Stride { height: Height, legs: Int where 0 <= it <= 2 }
+
+test "a hike is refused just if it jumps to or from 0, and the first such 0 is named" (
+  strides: List<Stride>,
+  is_leveled: Bool,
+) {
+  var positions: List<Text> = ["[7.9,47,5]"], legs = 0, jumps = List<Int>()
+  for i, stride in strides {
+    legs += stride.legs
+    positions.push("[{8.0 + 0.0004 * F64(legs)},47,{stride.height.written}]")
+    before = strides.get(i - 1) else continue
+    rise = (stride.height.meters - before.height.meters).abs()
+    if rise <= 20.0 or rise <= 30.4 * F64(stride.legs) { continue }
+    if before.height.meters == 0.0 { jumps.push(i) }
+    if stride.height.meters == 0.0 { jumps.push(i + 1) }
+  }
+
+  line = "[{positions.join(",")},[8.5,47,5]]"
+  (hike, path) = each(
+    (hike_at(line), "coordinates"),
+    (feature("MultiLineString", "[{line}]", `{"name":"a"}`), "coordinates[0]"),
+  )
+  input = file([hike, feature("Point", "[8,47,0]", `{"hike":"a"}`)])
+  if jumps.min() is some(first) {
+    expect read_all([input], is_leveled) fails BadInput {
+      message: "in: \"features[0].geometry.{path}[{first}]\": has an elevation of 0, "
+        + `which means unknown, since the hike "a" jumps there`,
+    }
+  } else {
+    expect read_all([input], is_leveled)[0].notes.size == 1
+  }
+}
+
 fn hike_fixed_by(value: Str) -> Text {
   feature("LineString", "[[8,47,1],[8,47,2]]", "\{\"name\":\"a\",\"fixed_heights\":{value}}")
 }
