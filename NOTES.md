@@ -18,7 +18,7 @@
 ## Other rules
 - The tolerance is measured on the map. Heights are "clearly different" if they're more than the height gap apart.
 - A line that's within the height gap of both a bridge and the path below joins only the first that's tried, and crosses the other with no junction. That holds within a tolerance along the line. Steps that climb more than the gap may join both.
-- A hike with no elevation is refused, since its bridges couldn't be told from junctions. So is one whose elevations are all exactly 0. A note may be at 0.
+- A hike with no elevation is refused, since its bridges couldn't be told from junctions. So is one whose elevations are all exactly 0. A note may be at 0. If a stray 0 is repeated at one position, the message names the repeat that's next to the jump.
 - A step back of under two tolerances along an earlier hike's trail may be left out of the route.
 - A junction is wherever trails fork, cross or stop, and wherever a hike starts, ends or turns back. A turn back of less than about one and a half tolerances may stay inside its segment.
 - Lines that cross at clearly different heights stay apart for twice the tolerance along each, even if a slope brings their heights together. Where one soon bends back to the other's side, as in a spiral, it's a third of the way round.

@@ -25,6 +25,8 @@ Give one or more GeoJSON files, like [example/club.geojson](example/club.geojson
 
 Some editors write 0 for an elevation that they don't know, so a hike whose elevations are all exactly 0 is refused. For a real walk at sea level, give at least one position another elevation, such as 0.1.
 
+Some devices write 0 until they have a height. So a hike is also refused if it steps to or from an elevation of exactly 0, and that step rises or falls more than 20 m and more than its length on the map. That goes by the elevations as given, before any leveling. The message names the hike and the first such 0, counting its positions from 0. A real climb from sea level can start at 0.1, and a note may be at 0.
+
 Other properties are passed on. Where hikes share a trail, the one that comes first supplies its shape, so put the best-drawn first.
 
 ## Output

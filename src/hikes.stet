@@ -7,6 +7,9 @@ const max_leg_length = 100_000.0
 pub const min_height = -1000.0
 pub const max_height = 10_000.0
 
+// A step to or from exactly 0 may always rise or fall this much, as on a ladder from the shore.
+const max_step_at_zero = 20.0
+
 // `properties` are passed on as the member wrote them, but on one line.
 pub data Note { point: Point, has_height: Bool, properties: json.RawJson }
 
@@ -52,7 +55,7 @@ fn Collection.add_features(edit self, file: Str, root: json.Node) {
   var names = List<Text>()
   for feature in features {
     if is_note(feature) { continue }
-    var hike = read_hike(feature)
+    var hike = read_hike(file, feature)
     if @is_leveled {
       hike.is_fixed = feature.at("properties").at("fixed_heights").opt_bool() == true
     }
@@ -98,21 +101,39 @@ pub fn Collection.finish(take self) -> List<Hike> {
 
 fn is_note(feature: json.Node) -> Bool { feature.at("geometry").at("type").text() == "Point" }
 
-fn read_hike(feature: json.Node) -> Hike {
+fn read_hike(file: Str, feature: json.Node) -> Hike {
   kind = feature.at("geometry").at("type")
   coordinates = feature.at("geometry").at("coordinates")
-  line = match kind.text() {
-    "LineString" => read_line(coordinates)
+  positions = match kind.text() {
+    "LineString" => coordinates
     // Converters from GPX write a track this way, even if it has only one part.
     "MultiLineString" => {
       if coordinates.item(1).has_value() { fail coordinates.error("must be one unbroken line") }
-      read_line(coordinates.item(0))
+      coordinates.item(0)
     }
     else => fail kind.error("must be LineString for a hike, or Point for a note")
   }
 
+  line = read_line(positions)
   properties = feature.at("properties")
-  Hike { name: properties.at("name").text(min: 1), line, properties: compact(properties) }
+  name = properties.at("name").text(min: 1)
+  if find_stray_zero(positions.list(f: read_point)) is some(stray) {
+    zero = positions.item(stray).error("has an elevation of 0, which means unknown")
+    fail BadInput { message: "{file}: {zero}, since the hike {json.quote(name)} jumps there" }
+  }
+
+  Hike { name, line, properties: compact(properties) }
+}
+
+// Some devices write 0 until they have a height. Returns the first 0 that's next to a jump.
+fn find_stray_zero(points: [Point]) -> Int? {
+  for i, leg in geo.legs(points) {
+    if leg.start.rise(leg.end) <= max(max_step_at_zero, leg.length()) { continue }
+    if leg.start.height == 0.0 { return i }
+    if leg.end.height == 0.0 { return i + 1 }
+  }
+
+  none
 }
 
 fn read_line(positions: json.Node) -> List<Point> {
