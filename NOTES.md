@@ -1,8 +1,7 @@
 # Notes
 
 ## Open questions
-- **Should the default be 7 decimals?** The ticket on `--decimals` says that we write seven, and that the default of 7 gives today's files. We write eight. So that both of its "must hold" rules do hold, a run without the option still writes eight, and `--decimals 7` writes seven.
-- **Is there a better way to write a segment that rounds to one position?** That can happen to one of about a meter or less, whose heights are all the same. A line needs two positions and mustn't repeat one, and dropping it could leave a hike with no route, or join different heights. So it gets a position 1 mm higher between its ends, and its `length_m` is 0.
+None.
 
 ## Rules that must always hold
 1. My hike is still one unbroken walk, in the direction that I drew it, with every stretch that I walk twice.
