@@ -560,3 +560,12 @@ test "real climbs from sea level are accepted" with scenarios {
     expect report_for([ladder, slope, lift]).contains(" 3 segments")
   })
 }
+
+test "hikes from one trailhead get a junction where they cross within a large gap" with scenarios {
+  low = hike_at("H0", "[[8,47,500],[8.0019722,47.0005397,500],[8.0052593,46.9994603,500]]")
+  high = hike_at("H1", "[[8,47,520],[8.0019722,46.9994603,520],[8.0052593,47.0005397,520]]")
+  with_tool(() => {
+    expect report_for([low, high], "--height-gap 25").contains(" 4 segments, 4 junctions")
+    expect written_places("junction").any(place => place.starts_with("[8.003615"))
+  })
+}
