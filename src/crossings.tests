@@ -1,8 +1,12 @@
 // Trails that cross within the height gap are joined, so that the map offers the turn.
 import math { pi }
+import random
 import ./canvas { Canvas, Place, polar }
+import ./geo { Point }
 import ./guarantees { build_checked, junctions_on }
 import ./network { Network }
+import ./sketch { at }
+import ./spot { Limits }
 
 // Returns a straight trail that passes the middle of the scene at height `z`. It climbs or falls by
 // up to `max_climb` gaps in each tolerance.
@@ -63,4 +67,30 @@ test "a hike that crosses itself within the gap gets a junction there" (seed: u3
   passed = junctions_on(built, built.routes[0])
   expect passed.size == 4 and passed[1] == passed[2]
   expect built.junctions[passed[1]].distance(canvas.middle()) <= canvas.limits.tolerance / 2.0
+}
+
+// The scene is in meters, since so is the part of a short way round that depends on the heights.
+// The ways round are from 320 to 1,000 m. Each trail may climb, and the second may read high.
+test "trails that meet again a long way round are joined, whatever their heights" (seed: u32) {
+  var rng = random.new(seed)
+  limits = Limits { tolerance: 10.0, height_gap: each(15.0, 25.0, 100.0) }
+  (length, width) = (160.0 + 320.0 * rng.float(), 30.0 + 40.0 * rng.float())
+  rise = limits.height_gap * (0.5 + 0.45 * rng.float())
+  (below, above) = (rise * rng.float(), rise * rng.float())
+  low: List<Point> = [at(0.0, 0.0, below), at(length - 90.0, width, below / 2.0), at(length, 0.0)]
+  high: List<Point> = [at(0.0, 0.0, above), at(length - 90.0, -width, rise), at(length, 0.0, rise)]
+  (past_low, past_high) = (at(length + 90.0, -width), at(length + 90.0, width, rise))
+  loop_up = [past_low] + low.reversed() + high[1..]
+
+  // They cross, or one ends on the other, as two hikes or as one.
+  scene: (List<List<Point>>, Int) = each(
+    ([low + [past_low], high + [past_high]], 4),
+    ([low + [past_low], high], 3),
+    ([loop_up + [past_high]], 3),
+    ([loop_up], 2),
+  )
+  (lines, segments) = scene
+  built = build_checked(if rng.chance(0.5) { lines } else { lines.reversed() }, limits)
+  expect built.junctions.any(junction => junction.distance(at(length, 0.0)) <= limits.tolerance)
+  expect built.segments.size == segments
 }

@@ -1,9 +1,10 @@
 // The arms of a switchback are close on the map, but the map offers no shortcut between them.
+import random
 import ./canvas { Canvas, Place }
-import ./geo
+import ./geo { Point }
 import ./guarantees { build_checked }
 import ./network
-import ./sketch { line }
+import ./sketch { at, line }
 import ./spot { Limits }
 
 // Returns a trail whose arms are within the tolerance of each other at every bend. It climbs or
@@ -117,4 +118,20 @@ test "an arm that's kept off one arm's trail doesn't move to the next one's" {
   built = build_checked([copy whole[1..9], whole], Limits { tolerance: 10.0, height_gap: 15.0 })
   steps = built.routes[1].steps
   expect Set.of(steps.map(step => step.segment)).size == steps.size
+}
+
+// The arms are up to 380 m long, and they're side by side, cross each other, or bulge and touch.
+test "switchbacks keep their arms at a large gap, however long the way round" (seed: u32) {
+  var rng = random.new(seed)
+  length = 100.0 + 280.0 * rng.float()
+  climb = length * (0.036 + 0.01 * rng.float())
+  asides = each([6.0, 6.0, 6.0], [5.0, -4.0, 5.0], [8.0, 12.0, -3.0], [50.0, 7.0, 30.0])
+  var trail: List<Point> = [at(0.0, 0.0), at(length, 0.0, climb)]
+  for i, aside in asides {
+    part = F64(i + 1) / 3.0
+    trail.push(at(length * (1.0 - part), aside, climb * (1.0 + part)))
+  }
+
+  limits = Limits { tolerance: 10.0, height_gap: each(15.0, 25.0, 100.0) }
+  expect build_checked([trail, trail.reversed()], limits).segments.size == 1
 }
