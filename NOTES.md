@@ -26,7 +26,7 @@ None.
 - A walk that comes back past itself after climbing at 1 in 30 or more is a switchback, and its arms stay apart. If it's flatter, it's the same trail walked twice. If a hike turns back at the end of an arm that's hardly longer than the tolerance, that arm may be merged with the one before. So may an arm that's shorter than about two and a half tolerances, if an earlier hike drew only part of the switchbacks.
 - Two arms of a switchback that are within both limits of each other are merged if different hikes drew them, or if the hike made a side trip between them.
 - Lines share a segment only if they run together for more than about the tolerance, and longer if they're far apart. Lines that approach at more than about 9 degrees share from where they meet, not from where they come within the tolerance.
-- Trails that cross within the height gap, or touch or end within the tolerance of each other at one height, get a junction, unless they're already connected a short way round, or joining them would move some hike too far.
+- Trails that cross within the height gap, or touch or end within the tolerance of each other at one height, get a junction, unless they're already connected a short way round, or joining them would move some hike too far. README.md says what's short.
 - A segment of up to three tolerances, whose ends are within the tolerance of each other, shrinks to one junction if all its hikes can move there. A whole hike never shrinks to a point, though `--decimals` may round a tiny one to a single place on the map.
 - Jitter in one place, as when a recording runs during a rest, becomes one point, if it keeps within about 0.6 tolerances of its middle and within the height gap.
 - Such jitter is a rest even if its heights span more than the gap, so long as they turn from rising to falling, or back, at least ten times. A repeated height is no turn. The span is from the lowest turn to the highest, so a steady climb to a quiet rest doesn't count.

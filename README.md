@@ -34,6 +34,14 @@ Other properties are passed on. Where hikes share a trail, the one that comes fi
 - **routes.json** lists each hike's `steps` in order, each a `segment` and a `direction` of `forward` or `backward`. With `--level`, it also has the hike's `height_offset_m`.
 - **report.txt** gives each hike's largest and mean shift and its length before and after, then any offsets from leveling, and lists the notes that moved farther than the tolerance. It ends with any rests whose heights were evened out, in the order of the hikes and then of the walk: the hike, the longitude, the latitude and the span of the heights.
 
+## Junctions
+Trails that cross within the height gap get a junction, and so do those that touch or end within the tolerance of each other, unless they're already connected a short way round. **A short way round is at most 284 m** at the default tolerance, whatever the heights and the height gap. It's the sum of:
+- three tolerances, for a bend
+- 30 m for each meter between their heights, up to 120 m
+- 13.3 times the distance between them, for a narrow fork, unless one ends there. At a crossing, that adds about two tolerances at most.
+
+A switchback keeps its arms apart however long they are, if one hike walks both and climbs at 1 in 30 or more. But if they're more than three tolerances apart on the way round, and then cross or one ends at the other, they count as a loop and get their junction.
+
 ## Fewer decimals
 `--decimals 5` makes a smaller download. It rounds the longitude and latitude of every junction, segment position and note to the nearest, which moves them by at most 0.79 m, or 8 cm at 6 decimals. Lengths, shifts and `moved_m` are those of the rounded network. Elevations, a note's `original`, members' properties and the report's positions of rests aren't rounded any further.
 - **The tolerance still holds.** If rounding would take some hike beyond it, the whole network is built again with that much less room to move, which can double the time. Lines that are nearly a tolerance apart may then be stored separately. That matters at a tolerance of a few meters, and at 1 m only lines within 0.2 m are joined, so use 6 decimals there.
@@ -101,7 +109,7 @@ The proofs are about *samples*: a hike's drawn points, and more that are put bet
 
 **Only tested,** mostly on random scenes:
 - Bridges get no junction, unless both lines use the same ladder there. The scenes have bent lines, hikes over themselves, spirals, bridges that several hikes share, hikes with a ladder each, and lines at a height in between. Tangles of hikes are tried at limits from 1 to 1000 m, and the other scenes at six likely pairs of limits.
-- Trails that cross within the height gap are joined, on slopes and at angles down to about a degree.
+- Trails that cross within the height gap are joined, on slopes and at angles down to about a degree, and also if they're connected a long way round.
 - Shared trails are stored once, even at a lift, or a ladder whose drawings don't cross each other.
 - A noisy rest adds no junction: alone, at a hike's end, on a shared trail or lift, or under a bridge. An hour of it takes under 3 seconds.
 - Switchbacks keep their arms apart, even if an earlier hike drew only part of them.

@@ -82,15 +82,16 @@ test "trails that meet again a long way round are joined, whatever their heights
   (past_low, past_high) = (at(length + 90.0, -width), at(length + 90.0, width, rise))
   loop_up = [past_low] + low.reversed() + high[1..]
 
-  // They cross, or one ends on the other, as two hikes or as one.
+  // They cross, or one ends on the other, as two hikes or as one. That many ways meet there.
   scene: (List<List<Point>>, Int) = each(
     ([low + [past_low], high + [past_high]], 4),
     ([low + [past_low], high], 3),
-    ([loop_up + [past_high]], 3),
-    ([loop_up], 2),
+    ([loop_up + [past_high]], 4),
+    ([loop_up], 3),
   )
-  (lines, segments) = scene
+  (lines, ways) = scene
   built = build_checked(if rng.chance(0.5) { lines } else { lines.reversed() }, limits)
-  expect built.junctions.any(junction => junction.distance(at(length, 0.0)) <= limits.tolerance)
-  expect built.segments.size == segments
+  ends = built.segments.flat_map(segment => [segment.start, segment.end])
+  met = ends.filter(end => built.junctions[end].distance(at(length, 0.0)) <= limits.tolerance)
+  expect met.size == ways and met.all(end => end == met[0])
 }

@@ -8,6 +8,9 @@ import ./mesh { Mesh }
 import ./returns
 import ./spot { Limits }
 
+// A difference in height lengthens a short way round by at most this many meters.
+const max_climbing_way = 120.0
+
 // Two spots where trails are closest to each other, or beside a crossing. `crossing_rise` is how
 // far apart in height the trails are where they cross, and is none for a closest pair.
 data Contact { earlier: Int, later: Int, distance: F64, crossing_rise: F64? = none }
@@ -18,6 +21,7 @@ pub fn join_contacts(edit mesh: Mesh, limits: Limits) {
   // On a slope the closest spots can be too far apart in height, though the trails cross within
   // the gap. So the other spots beside each crossing are tried afterward.
   contacts = find_contacts(mesh, limits)
+  hikes = hikes_at_spots(mesh)
   for contact in contacts.sorted_by(
     contact => (contact.crossing_rise is not none, contact.distance)
   ) {
@@ -25,8 +29,8 @@ pub fn join_contacts(edit mesh: Mesh, limits: Limits) {
     later = mesh.current(contact.later)
     if mesh.spots[earlier].is_on_other_ground(mesh.spots[later]) { continue }
     rise = max(mesh.point(earlier).rise(mesh.point(later)), contact.crossing_rise else 0.0)
-    way_round = fair_way_round(mesh, earlier, later, rise, limits)
-    if mesh.leads_to(earlier, way_round, spot => spot == later) { continue }
+    is_one_hike = hikes[contact.earlier].any(hike => hikes[contact.later].has(hike))
+    if needs_no_junction(mesh, earlier, later, rise, is_one_hike, limits) { continue }
     if shortcuts_overpass(mesh, earlier, later, limits) { continue }
     if shortcuts_overpass(mesh, later, earlier, limits) { continue }
 
@@ -81,23 +85,61 @@ fn crossing_rise(mesh: Mesh, a: Int, b: Int) -> F64? {
   none
 }
 
-// Spots that the trails already connect within this distance need no junction. They're on the two
-// sides of one bend, one switchback or one narrow fork.
-fn fair_way_round(mesh: Mesh, a: Int, b: Int, rise: F64, limits: Limits) -> F64 {
-  bend = returns.longest_bend(limits)
-  switchback = min(rise, limits.height_gap) / returns.switchback_grade
-  if is_dead_end(mesh, a) or is_dead_end(mesh, b) { return bend + switchback }
-  bend + switchback + 2.0 * mesh.point(a).distance(mesh.point(b)) / forks.parting_rate
+fn hikes_at_spots(mesh: Mesh) -> List<List<Int>> {
+  var hikes = List.filled(mesh.spots.size, List<Int>())
+  for hike, walk in mesh.walks {
+    for spot in walk { hikes[spot].push_unique(hike) }
+  }
+
+  hikes
+}
+
+// Whether the spots are on the two sides of one bend, one narrow fork or one switchback. A long
+// way round is a switchback only if one hike passes both spots.
+fn needs_no_junction(
+  mesh: Mesh,
+  a: Int,
+  b: Int,
+  rise: F64,
+  is_one_hike: Bool,
+  limits: Limits,
+) -> Bool {
+  is_end = is_dead_end(mesh, a) or is_dead_end(mesh, b)
+  fork = if is_end {
+    0.0
+  } else {
+    2.0 * mesh.point(a).distance(mesh.point(b)) / forks.parting_rate
+  }
+
+  level_way = returns.longest_bend(limits) + fork
+  climbing_way = min(rise, limits.height_gap) / returns.switchback_grade
+
+  way = mesh.way_to(a, level_way + climbing_way, spot => spot == b) else return false
+  if length(mesh, way) <= level_way + max_climbing_way { return true }
+
+  // Arms may bulge and come close again, but a wide loop that's closed is no switchback.
+  is_closed = is_end or crossing_rise(mesh, a, b) is not none
+  is_one_hike and (not is_closed or is_narrow(way.map(spot => mesh.point(spot)), limits))
+}
+
+// Whether a way round goes out and back side by side. Its longer side may have more arms.
+fn is_narrow(way: [Point], limits: Limits) -> Bool {
+  turn = way.find_max_by(point => point.distance(way[0])) else panic("a way has a spot")
+  (out, back) = (way[..turn + 1], way[turn..])
+  (shorter, longer) = if geo.length(out) <= geo.length(back) { (out, back) } else { (back, out) }
+  shorter.all(point => longer.any(other => point.distance(other) <= returns.longest_bend(limits)))
 }
 
 // A line at a height in between can be within the gap of both a bridge and the path below. If it
 // has just met one of them, joining `other` would offer a turn between the two. Steps that really
 // climb from one to the other are on different ground at each end, so they may join both.
 fn shortcuts_overpass(mesh: Mesh, spot: Int, other: Int, limits: Limits) -> Bool {
-  mesh.leads_to(spot, limits.tolerance, near => {
+  way = mesh.way_to(spot, limits.tolerance, near => {
     mesh.spots[near].is_across_overpass(mesh.spots[other])
       and not mesh.spots[near].is_on_other_ground(mesh.spots[spot])
   })
+
+  way is not none
 }
 
 fn is_dead_end(mesh: Mesh, spot: Int) -> Bool { mesh.links[spot].size == 1 }

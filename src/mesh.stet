@@ -190,21 +190,31 @@ fn Mesh.renumbered(self, hike: Int) -> List<Int> {
   walk
 }
 
-// Whether the trails lead to a wanted spot within this distance.
-pub fn Mesh.leads_to(self, from: Int, max_distance: F64, is_wanted: fn(Int) -> Bool) -> Bool {
-  var seen = Set<Int>(), open = Heap<(F64, Int)>()
-  open.push((0.0, @current(from)), is_nearer)
-  while open.pop(is_nearer) is some((distance, spot)) and distance <= max_distance {
-    if seen.has(spot) { continue }
-    if is_wanted(spot) { return true }
-    seen.add(spot)
+// Returns the spots on the shortest way to a wanted one, if the trails lead there within this
+// distance. The way is given backward.
+pub fn Mesh.way_to(self, from: Int, max_distance: F64, is_wanted: fn(Int) -> Bool) -> List<Int>? {
+  var came_from = Map<Int, Int?>(), open = Heap<Arrival>()
+  open.push(Arrival { spot: @current(from), previous: none, distance: 0.0 }, is_nearer)
+  while open.pop(is_nearer) is some(Arrival { spot, previous, distance })
+      and distance <= max_distance {
+    if came_from.has(spot) { continue }
+    came_from[spot] = previous
+    if is_wanted(spot) {
+      var way: List<Int> = [spot]
+      while came_from[way[way.size - 1]] is some(before) { way.push(before) }
+      return way
+    }
+
     for link in @links[spot] {
       next = @current(link)
-      open.push((distance + @point(spot).distance(@point(next)), next), is_nearer)
+      farther = distance + @point(spot).distance(@point(next))
+      open.push(Arrival { spot: next, previous: spot, distance: farther }, is_nearer)
     }
   }
 
-  false
+  none
 }
 
-fn is_nearer(a: (F64, Int), b: (F64, Int)) -> Bool { a.0 < b.0 }
+data Arrival { spot: Int, previous: Int?, distance: F64 }
+
+fn is_nearer(a: Arrival, b: Arrival) -> Bool { a.distance < b.distance }
