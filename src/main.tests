@@ -569,3 +569,17 @@ test "hikes from one trailhead get a junction where they cross within a large ga
     expect written_places("junction").any(place => place.starts_with("[8.003615"))
   })
 }
+
+test "a rest at one position becomes one point, whether its height or its position flickers"
+    with scenarios {
+  seconds = each(60, 2400, 3600)
+  bobs = List.filled_by(seconds, i => "[8.004,47,500.{2 * (i % 2)}]")
+  sways = List.filled_by(seconds, i => "[8.004000{i % 2},47.01,500]")
+  first = hike_at("H0", "[[8,47,500],{bobs.join(",")},[8.008,47,500]]")
+  second = hike_at("H1", "[[8,47.01,500],{sways.join(",")},[8.008,47.01,500]]")
+  with_tool(() => {
+    expect report_for([first, second]).contains(" 2 segments, 4 junctions, 1.22 km")
+    expect written_places("segment").all(line => line.count("],") < 5)
+    expect first_length().is_near(608.0, 1.0)
+  })
+}
