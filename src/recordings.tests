@@ -93,3 +93,51 @@ test "any huddle of stops keeps the guarantees, at any limits" (seed: u32) {
 
   _ = build_checked(lines, canvas.limits)
 }
+
+// Returns a rest in the middle of the scene, whose heights keep within the gap. Its position is
+// held or flickers, and its heights are level, flicker, or slowly drift.
+fn quiet_rest(edit canvas: Canvas) -> List<Place> {
+  count = canvas.count(4, [12, 80][canvas.count(0, 1)])
+  sway = canvas.between(0.0, [0.0, 0.001, 0.03][canvas.count(0, 2)])
+  flicker = max(canvas.between(-0.5, 0.95), 0.0)
+  drift = if flicker == 0.0 { max(canvas.between(-0.0003, 0.0003), 0.0) } else { 0.0 }
+  List.filled_by(count, i => {
+    odd = F64(i % 2)
+    Place { x: sway * odd, y: 0.0, z: flicker * odd + drift * F64(i) }
+  })
+}
+
+test "a quiet rest is one point, however little it moves and however long it lasts" (seed: u32) {
+  var canvas = Canvas.new(seed)
+  trail = [polar(-6.0, 0.0, 0.0)] + quiet_rest(edit canvas) + [polar(6.0, 0.3, 0.0)]
+  [segment] = build_checked([canvas.line(trail)], canvas.limits).segments else panic("it's split")
+  expect segment.line.size <= 5
+  expect segment.line.count(
+    point => point.distance(canvas.middle()) < canvas.limits.tolerance / 10.0
+  ) <= 1
+}
+
+test "a quiet rest adds no junction on a shared trail, at a hike's end or under a bridge" (
+  seed: u32,
+) {
+  var canvas = Canvas.new(seed)
+  rest = quiet_rest(edit canvas)
+  (west, east) = (polar(-6.0, 0.0, 0.0), polar(6.0, 0.0, 0.0))
+  resting = canvas.line([west] + rest + [east])
+  bridge = canvas.line([polar(-6.0, 1.5, 2.0), polar(6.0, 1.5, 2.0)])
+  var lines: List<List<Point>> = [resting, resting.reversed(), canvas.line([west, east]), bridge]
+  lines.swap(0, canvas.count(0, 3))
+  expect build_checked(lines, canvas.limits).segments.size == 2
+  expect build_checked([canvas.line(rest + [east])], canvas.limits).segments.size == 1
+  expect build_checked([canvas.line([west] + rest)], canvas.limits).segments.size == 1
+}
+
+test "a ladder that's climbed once, or up and down, is no rest" (seed: u32) {
+  var canvas = Canvas.new(seed)
+  top = canvas.between(0.5, 3.0)
+  rungs = canvas.count(1, 2 + (3.0 * top * canvas.limits.height_gap).to_int_clamped(0, 40) / 2)
+  up = List.filled_by(rungs + 1, i => polar(0.0, 0.0, top * F64(i) / F64(rungs)))
+  trail = [polar(-6.0, 0.0, 0.0)] + up + up.reversed()[1..] + [polar(6.0, 0.0, 0.0)]
+  built = build_checked([canvas.line(trail)], canvas.limits)
+  expect climbed(built.segments[0].line).is_near(2.0 * top * canvas.limits.height_gap, 0.01)
+}
