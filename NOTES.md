@@ -28,7 +28,8 @@ None.
 - Lines share a segment only if they run together for more than about the tolerance, and longer if they're far apart. Lines that approach at more than about 9 degrees share from where they meet, not from where they come within the tolerance.
 - Trails that cross within the height gap, or touch or end within the tolerance of each other at one height, get a junction, unless they're already connected a short way round, or joining them would move some hike too far. README.md says what's short.
 - A segment of up to three tolerances, whose ends are within the tolerance of each other, shrinks to one junction if all its hikes can move there. A whole hike never shrinks to a point, though `--decimals` may round a tiny one to a single place on the map.
-- Jitter in one place, as when a recording runs during a rest, becomes one point, if it keeps within about 0.6 tolerances of its middle and within the height gap.
+- Jitter in one place, as when a recording runs during a rest, becomes one point, if it keeps within about 0.6 tolerances of its middle and within the height gap. It has to go three tolerances in all, unless it's a flicker.
+- A flicker keeps within a twentieth of the tolerance, as when a device holds its position. It has at least three steps, and with its heights counted in, it goes two and a half times as far as it gets. A step counts as at least 10 cm, so a drift of under 4 cm a position is a flicker, but a ladder that's climbed once, or up and down, isn't. The report doesn't list flickers.
 - Such jitter is a rest even if its heights span more than the gap, so long as they turn from rising to falling, or back, at least ten times. A repeated height is no turn. The span is from the lowest turn to the highest, so a steady climb to a quiet rest doesn't count.
 - The positions at which the hike arrives at that rest and leaves it keep their heights. The heights between them are ignored, also for finding bridges and joining trails. If the two are within the gap, the rest becomes one point, halfway between their heights. Otherwise it becomes one climb on the spot. It adds no junction of its own.
 - The largest shift keeps the order of the walk (it's the Fréchet distance). The mean shift is from the drawn line to the route, along the drawn line. Lengths ignore climbing.

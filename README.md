@@ -81,7 +81,7 @@ A recording jitters while the hiker rests. If it keeps within about 0.6 toleranc
 ## How it works
 Any leveling comes first (src/leveling.stet). It finds the shared stretches (src/courses.stet), compares their heights arm by arm (src/pairing.stet and src/differences.stet) and settles the hikes (src/offsets.stet).
 
-Noisy rests are found and evened out next (src/stays.stet and src/jitter.stet). Hikes are then sampled closely (src/tracks.stet) and laid one at a time, each along the trails already there where it can (src/weave.stet). Crossings and near misses become junctions (src/junctions.stet), and the result is cut into segments (src/layout.stet).
+Noisy rests are found and evened out next (src/stays.stet and src/jitter.stet). Hikes are then sampled closely (src/tracks.stet), their other rests are gathered (src/rests.stet), and they're laid one at a time, each along the trails already there where it can (src/weave.stet). Crossings and near misses become junctions (src/junctions.stet), and the result is cut into segments (src/layout.stet).
 
 ## What's proved, checked and tested
 The proofs are about *samples*: a hike's drawn points, and more that are put between them. Inside a rest that was evened out, they're about the new heights. With `--level`, the proofs and checks of the network and the notes are about the leveled hikes.
@@ -112,6 +112,7 @@ The proofs are about *samples*: a hike's drawn points, and more that are put bet
 - Trails that cross within the height gap are joined, on slopes and at angles down to about a degree, and also if they're connected a long way round.
 - Shared trails are stored once, even at a lift, or a ladder whose drawings don't cross each other.
 - A noisy rest adds no junction: alone, at a hike's end, on a shared trail or lift, or under a bridge. An hour of it takes under 3 seconds.
+- A rest at one position becomes one point, whether its height or its position flickers. An hour of that takes under 3 seconds too.
 - Switchbacks keep their arms apart, even if an earlier hike drew only part of them.
 - The stretches that hikes share, the median and the choice of offsets are those that plain searches give. A rest adds no length, and switchbacks are compared arm by arm.
 - With `--level`, the network and the routes are those that adding the reported offsets by hand gives. slow/leveling_time.py checks that it at most doubles the time.
