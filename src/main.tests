@@ -3,6 +3,7 @@ import json
 import random
 import system { FakeDisk }
 import server/scenarios { CommandResult, check_concurrent, read_file, run_command, write_file }
+import ./geo
 import ./written_notes
 
 const lake = `{"type":"Feature","properties":{"name":"Lake","by":"Ann"},"geometry":{"type":"LineString","coordinates":[[8,47,900],[8.001,47,910],[8.002,47,910]]}}`
@@ -581,5 +582,60 @@ test "a rest at one position becomes one point, whether its height or its positi
     expect report_for([first, second]).contains(" 2 segments, 4 junctions, 1.22 km")
     expect written_places("segment").all(line => line.count("],") < 5)
     expect first_length().is_near(608.0, 1.0)
+  })
+}
+
+// Returns the junctions that a hike passes within this many meters of 8°E 47°N, by their ids.
+fn junctions_near_middle(hike: Str, meters: F64) -> List<Text> {
+  middle = geo.Point.from_degrees(8.0, 47.0, 0.0)
+  document = json.parse(written("network.geojson"))
+  var found = List<Text>()
+  for feature in document.root().at("features").items() {
+    properties = feature.at("properties")
+    if properties.at("kind").text() != "segment" { continue }
+    if not properties.at("hikes").list(f: name => name.text()).has(hike) { continue }
+    line = feature.at("geometry").at("coordinates").list(f: position => {
+      geo.Point.from_degrees(position.item(0).float(), position.item(1).float(), 0.0)
+    })
+
+    for (end, point) in [("from", line[0]), ("to", line[line.size - 1])] {
+      if point.distance(middle) <= meters { found.push_unique(properties.at(end).text()) }
+    }
+  }
+
+  found
+}
+
+test "two lines in between make no ladder from a path to the bridge above" with scenarios {
+  path = hike_at("H0", "[[7.9973704,47,500],[8.0026296,47,500]]")
+  bridge = hike_at("H1", "[[8,46.998201,506],[8,47.001799,506]]")
+  low = hike_at("H2", "[[7.9978305,46.9989835,502],[8.0021695,47.0010165,502]]")
+  high = hike_at("H3", "[[8.0017487,46.9986597,504],[7.9982513,47.0013403,504]]")
+  with_tool(() => {
+    _ = report_for([path, bridge, low, high])
+    passed = ["H0", "H1", "H2", "H3"].map(hike => junctions_near_middle(hike, 20.0))
+    expect passed.all(junctions => junctions.size == 1) and passed[0] != passed[1]
+  })
+}
+
+test "a line in between doesn't share a stretch with both a bridge and the path below"
+    with scenarios {
+  between = hike_at("H0", "[[7.9974098,46.9996672,503],[8.0025902,47.0002968,503]]")
+  bridge = hike_at("H1", "[[7.9977254,46.9991005,506],[8.0022746,47.0008995,506]]")
+  path = hike_at("H2", "[[7.9973704,47,500],[8.0026296,47,500]]")
+  with_tool(() => {
+    _ = report_for([between, bridge, path])
+    expect ["H1", "H2"].any(hike => junctions_near_middle(hike, 20.0).is_empty())
+  })
+}
+
+test "steep hikes that cross at different heights stay apart for twice the tolerance"
+    with scenarios {
+  under = hike_at("H0", "[[7.99998537,46.99913694,223.04],[8.00002365,47.00139554,162.75]]")
+  over = hike_at("H1", "[[8.00019623,46.99855703,253.36],[7.99982377,47.00129587,165.24]]")
+  with_tool(() => {
+    _ = report_for([under, over])
+    expect ["H0", "H1"].all(hike => junctions_near_middle(hike, 20.0).is_empty())
+    expect written("network.geojson").contains(`"hikes":["H0","H1"]`)
   })
 }
