@@ -6,7 +6,7 @@ None.
 ## Rules that must always hold
 1. My hike is still one unbroken walk, in the direction that I drew it, with every stretch that I walk twice.
 2. No point of my hike has moved farther than the tolerance, or up or down by more than the height gap outside a rest that the report lists.
-3. The map never offers a turn between lines at clearly different heights, such as a bridge and the path below it, unless they use the same ladder.
+3. The map never offers a turn between lines at clearly different heights, such as a bridge and the path below it, whatever other hikes pass there, unless they use the same ladder or some hike really climbs between them there.
 4. Every segment on the map belongs to some hike.
 5. A trail that several of us drew is on the map once, with a junction where we part.
 6. My notes are all kept, each on the nearest segment of my own hike.
@@ -16,11 +16,12 @@ None.
 
 ## Other rules
 - The tolerance is measured on the map. Heights are "clearly different" if they're more than the height gap apart.
-- A line that's within the height gap of both a bridge and the path below joins only the first that's tried, and crosses the other with no junction. That holds within a tolerance along the line. Steps that climb more than the gap may join both.
+- A line that's within the height gap of both a bridge and the path below joins only one of them, and crosses the other with no junction. That's the one that it shares more with, or else the first that's tried. The same goes for a chain of such lines. It holds within twice the tolerance of the crossing for lines that come within the tolerance of it, and elsewhere near it within a tolerance along the line.
+- A hike really climbs between the two if it meets both, climbs more than the gap in between, and leaves no more than the gap unclimbed, as on steps. It may join both. One of the two that only goes straight on along a slope doesn't count.
 - A hike with no elevation is refused, since its bridges couldn't be told from junctions. So is one whose elevations are all exactly 0. A note may be at 0. If a stray 0 is repeated at one position, the message names the repeat that's next to the jump.
 - A step back of under two tolerances along an earlier hike's trail may be left out of the route.
 - A junction is wherever trails fork, cross or stop, and wherever a hike starts, ends or turns back. A turn back of less than about one and a half tolerances may stay inside its segment.
-- Lines that cross at clearly different heights stay apart for twice the tolerance along each, even if a slope brings their heights together. Where one soon bends back to the other's side, as in a spiral, it's a third of the way round.
+- Lines that cross at clearly different heights stay apart for twice the tolerance along each, even if a slope brings their heights together. Nor do they share a junction within twice the tolerance of the crossing on the map, unless one has bent back and really climbed to the other. Where one soon bends back to the other's side, as in a spiral, it's a third of the way round.
 - Two lines aren't a bridge and a path if both climb from the one's level to the other's within the tolerance of their crossing, almost on the spot, as on a ladder or in a lift. That means more than the height gap, as steeply as one gap in a quarter of the tolerance. It has to be the same ladder, so halfway between the levels the two are within the tolerance of each other. If the ladders themselves cross at clearly different heights, they're kept apart, and the trail there may be stored twice.
 - A trail that passes over one line and drops below another within about a tolerance may be stored there once for each hike. Keeping bridges apart comes before sharing.
 - A walk that comes back past itself after climbing at 1 in 30 or more is a switchback, and its arms stay apart. If it's flatter, it's the same trail walked twice. If a hike turns back at the end of an arm that's hardly longer than the tolerance, that arm may be merged with the one before. So may an arm that's shorter than about two and a half tolerances, if an earlier hike drew only part of the switchbacks.

@@ -81,7 +81,7 @@ A recording jitters while the hiker rests. If it keeps within about 0.6 toleranc
 ## How it works
 Any leveling comes first (src/leveling.stet). It finds the shared stretches (src/courses.stet), compares their heights arm by arm (src/pairing.stet and src/differences.stet) and settles the hikes (src/offsets.stet).
 
-Noisy rests are found and evened out next (src/stays.stet and src/jitter.stet). Hikes are then sampled closely (src/tracks.stet), their other rests are gathered (src/rests.stet), and they're laid one at a time, each along the trails already there where it can (src/weave.stet). Crossings and near misses become junctions (src/junctions.stet), and the result is cut into segments (src/layout.stet).
+Noisy rests are found and evened out next (src/stays.stet and src/jitter.stet). Hikes are then sampled closely (src/tracks.stet), their other rests are gathered (src/rests.stet), and they're laid one at a time, each along the trails already there where it can (src/weave.stet). Crossings and near misses become junctions (src/junctions.stet). If that links a bridge to the path below, the lines there are each given one side, and the hikes are laid again (src/turns.stet). The result is cut into segments (src/layout.stet).
 
 ## What's proved, checked and tested
 The proofs are about *samples*: a hike's drawn points, and more that are put between them. Inside a rest that was evened out, they're about the new heights. With `--level`, the proofs and checks of the network and the notes are about the leveled hikes.
@@ -99,7 +99,7 @@ The proofs are about *samples*: a hike's drawn points, and more that are put bet
 
 **Where the proofs stop.**
 - They don't say that trails are shared or joined, or that switchbacks keep their arms. Any map within the two limits would meet them.
-- They don't rule out a turn from a bridge to the path below. The two never share a junction once they're marked, but a line at a height in between can still link them by a very short segment, and the checks below don't catch that. [REVIEWS.md](REVIEWS.md) has examples.
+- They don't rule out a turn from a bridge to the path below by way of other lines. Every run searches for such turns, and parts the lines until it finds none, but that search is only tested.
 - Samples in a row may move to one point, so a short step back can vanish from a route.
 - They take distances and the other geometry as given. They don't cover reading the input, or simplifying, rounding and writing the segments. So for the routes as they're written, the tolerance and the height gap are checked on every run, and not proved.
 
@@ -109,6 +109,7 @@ The proofs are about *samples*: a hike's drawn points, and more that are put bet
 
 **Only tested,** mostly on random scenes:
 - Bridges get no junction, unless both lines use the same ladder there. The scenes have bent lines, hikes over themselves, spirals, bridges that several hikes share, hikes with a ladder each, and lines at a height in between. Tangles of hikes are tried at limits from 1 to 1000 m, and the other scenes at six likely pairs of limits.
+- On the finished map, no chain of segments within the tolerance of such a crossing leads from the one line to the other, and they share no junction within twice the tolerance. Steps that really climb, and lines that keep clear of the crossing, still join both.
 - Trails that cross within the height gap are joined, on slopes and at angles down to about a degree, and also if they're connected a long way round.
 - Shared trails are stored once, even at a lift, or a ladder whose drawings don't cross each other.
 - A noisy rest adds no junction: alone, at a hike's end, on a shared trail or lift, or under a bridge. An hour of it takes under 3 seconds.

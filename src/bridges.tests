@@ -117,7 +117,7 @@ fn tangle(edit canvas: Canvas) -> List<List<Point>> {
 fn expect_overpasses_apart(lines: [List<Point>], limits: Limits) {
   _ = build_checked(lines, limits)
 
-  sampled = tracks.sample_all(lines, limits)
+  sampled = tracks.sample_all(lines, limits).tracks
   woven = weave.weave(lines, limits)
   for (a, b) in overpasses(lines, limits) {
     if share_ladder(lines, a, b, limits) { continue }

@@ -1,6 +1,7 @@
 // The network while hikes are being added to it: closely spaced spots, and the links between them.
 import ./geo { Leg, Point }
 import ./grid { Grid }
+import ./level { Level }
 import ./order
 import ./spot { Limits, Sample, Spot }
 import ./tracks { Track }
@@ -17,13 +18,17 @@ pub fn Draft.new(limits: Limits) -> Draft {
   Draft { limits, grid: Grid.new<Int>(limits.tolerance) }
 }
 
-// Visits the number of each spot that the sample and its companions could move to.
-pub fn Draft.each_accepting(self, sample: Sample, companions: [Sample], visit: fn(Int)) {
-  @grid.each_near(sample.point, spot => if @accepts(spot, sample, companions) { visit(spot) })
+// Visits the number of each spot that a sample of the track and its companions could move to.
+pub fn Draft.each_accepting(self, track: Track, index: Int, visit: fn(Int)) {
+  (sample, companions) = (track.samples[index], track.companions(index))
+  side: read Level? = track.sides.get(index)
+  @grid.each_near(sample.point, spot => if @accepts(spot, sample, companions, side) { visit(spot) })
 }
 
-fn Draft.accepts(self, spot: Int, sample: Sample, companions: [Sample]) -> Bool {
-  @spots[spot].accepts(sample) and companions.all(other => @spots[spot].accepts(other))
+fn Draft.accepts(self, spot: Int, sample: Sample, companions: [Sample], side: read Level?) -> Bool {
+  @spots[spot].accepts(sample)
+    and companions.all(other => @spots[spot].accepts(other))
+    and not (side is some(taken) and @spots[spot].is_across(taken))
 }
 
 // Follows the trail from a spot for as long as that leads closer to `target`, and returns the
@@ -53,7 +58,7 @@ pub fn Draft.extend(edit self, edit walk: List<Int>, track: Track, index: Int, w
   claim if wanted is none { walk.size == (old walk).size + 1 }
   claim walk.size > 0 and walk == order.stepped(old walk, walk[walk.size - 1])
 
-  spot = @settle(track.samples[index], track.companions(index), wanted)
+  spot = @settle(track.samples[index], track.companions(index), track.sides.get(index), wanted)
 
   spec laid = tracks.with_rests(track.samples[..index], track.rests)
   spec stay = tracks.stay(track.samples[index], track.rests.get(index))
@@ -72,13 +77,19 @@ pub fn Draft.extend(edit self, edit walk: List<Int>, track: Track, index: Int, w
 }
 
 // Returns the spot that the sample and its companions have moved to.
-fn Draft.settle(edit self, sample: Sample, companions: [Sample], wanted: Int?) -> Int {
+fn Draft.settle(
+  edit self,
+  sample: Sample,
+  companions: [Sample],
+  side: read Level?,
+  wanted: Int?,
+) -> Int {
   claim 0 <= result < @spots.size and (wanted is not none or result == (old @spots).size)
   claim @spots[result].holds(sample) and @spots[result].holds_all(companions)
   claim order.grows(old @spots, @spots) and identical(@limits, old @limits)
 
   spot = if wanted is some(known)
-      and @accepts(known, sample, companions)
+      and @accepts(known, sample, companions, side)
       and @spots[known].add(sample) {
     known
   } else {
@@ -87,6 +98,10 @@ fn Draft.settle(edit self, sample: Sample, companions: [Sample], wanted: Int?) -
 
   for other in companions {
     if not @spots[spot].add(other) { panic("the samples of a rest fit in one spot") }
+  }
+
+  if side is some(taken) {
+    for mark in taken.marks { @spots[spot].mark(mark) }
   }
 
   spot

@@ -13,7 +13,7 @@ pub fn millimeters(meters: F64) -> Millimeters {
 // pass over one line and then drop below another.
 pub data Mark { place: Int, divide: Millimeters, is_upper: Bool }
 
-fn Mark.is_above(self, other: Mark) -> Bool {
+pub fn Mark.is_above(self, other: Mark) -> Bool {
   @place == other.place and @is_upper and not other.is_upper and @divide >= other.divide
 }
 
@@ -38,6 +38,10 @@ fn Level.is_above(self, other: Level, gap: Millimeters) -> Bool {
 // Whether this is on the upper line of a crossing, and the other on the lower.
 pub fn Level.passes_over(self, other: Level) -> Bool {
   @marks.any(upper => other.marks.any(lower => upper.is_above(lower)))
+}
+
+pub fn Level.is_across(self, other: Level) -> Bool {
+  @passes_over(other) or other.passes_over(self)
 }
 
 pub fn Level.is_apart(self, other: Level, gap: Millimeters) -> Bool {
@@ -94,5 +98,12 @@ pub fn Level.mark(edit self, mark: Mark) {
     @marks[weaker] = mark
   } else {
     @marks.push(mark)
+  }
+}
+
+// Adds those of the other's marks that are for this place.
+pub fn Level.add_marks(edit self, other: Level, place: Int) {
+  for mark in other.marks {
+    if mark.place == place { @mark(mark) }
   }
 }

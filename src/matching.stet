@@ -98,7 +98,7 @@ pub fn plan(
 fn Search.rate_spots(edit self, allows: fn(Int) -> Bool) {
   sample = @track.samples[@sample]
   limits = @draft.limits
-  @draft.each_accepting(sample, @track.companions(@sample), spot => {
+  @draft.each_accepting(@track, @sample, spot => {
     if not allows(spot) { return }
     point = @draft.spots[spot].point
     @rates[spot] = 0.3 * point.distance(sample.point) / limits.tolerance

@@ -73,7 +73,7 @@ fn with_rounding_room(limits: Limits, decimals: Decimals) -> Limits {
 fn try_build(drawn: [Hike], limits: Limits, decimals: Decimals?) -> Network? {
   claim if result is some(built) { built.is_sound(drawn, limits) }
 
-  woven = weave.weave(drawn.map(hike => hike.line), limits)
+  woven = weave.weave(drawn.map(hike => hike.line), limits, decimals)
   cut = layout.cut(woven.walks, woven.spots.size)
 
   var users = List.filled(cut.segments.size, List<Int>())

@@ -98,8 +98,15 @@ pub fn Spot.add(edit self, sample: Sample) -> Bool {
 
 pub fn Spot.is_on_other_ground(self, other: Spot) -> Bool { @level.is_apart(other.level, @gap) }
 
-pub fn Spot.is_across_overpass(self, other: Spot) -> Bool {
-  @level.passes_over(other.level) or other.level.passes_over(@level)
+pub fn Spot.is_across_overpass(self, other: Spot) -> Bool { @level.is_across(other.level) }
+
+pub fn Spot.is_across(self, side: Level) -> Bool { @level.is_across(side) }
+
+// Keeps the other side of a crossing away, as a sample with this mark would.
+pub fn Spot.mark(edit self, mark: Mark) {
+  claim identical(@samples, old @samples) and identical(@limits, old @limits)
+
+  @level.mark(mark)
 }
 
 // Returns one spot at `place` with the samples of both, or none if they can't all go there. It's

@@ -1,8 +1,9 @@
 // Turns drawn lines into closely spaced samples, and marks where one line passes over another.
+import vectors { Vec3 }
 import ./geo { Leg, Point }
 import ./grid { Grid }
 import ./jitter
-import ./level { Mark, Millimeters }
+import ./level { Level, Mark, Millimeters }
 import ./order
 import ./spot { Limits, Sample, Spot }
 
@@ -10,8 +11,28 @@ import ./spot { Limits, Sample, Spot }
 pub data Companions { samples: List<Sample>, earlier: Size } where earlier <= samples.size
 
 // `along` has each sample's distance from the start of the hike. A sample where the hiker rested
-// stands for others too, which are in `rests` and have to move to the same spot.
-pub data Track { samples: List<Sample>, along: List<F64>, rests: Map<Int, Companions> = Map() }
+// stands for others too, which are in `rests` and have to move to the same spot. `sides` has
+// the further marks of samples that would otherwise link a bridge to the path below.
+pub data Track {
+  samples: List<Sample>,
+  along: List<F64>,
+  rests: Map<Int, Companions> = Map(),
+  sides: Map<Int, Level> = Map(),
+}
+
+// A box around the crossings whose marks have one place.
+pub type Overpass { low: Vec3<F64>, high: Vec3<F64> }
+
+pub fn Overpass.corner(self) -> Point { Point { ground: @low, height: 0.0 } }
+
+pub fn Overpass.width(self) -> F64 { (@high - @low).length() }
+
+pub fn Overpass.distance(self, point: Point) -> F64 {
+  (point.ground.max(@low).min(@high) - point.ground).length()
+}
+
+// `overpasses` has one for each place in the tracks' marks.
+pub data Sampled { tracks: List<Track>, overpasses: List<Overpass> }
 
 // The samples `first..=last`, which all fit in a spot at the sample `center`.
 pub data Rest { first: Int, center: Int, last: Int } where first <= center <= last
@@ -35,6 +56,21 @@ pub fn Track.new(take samples: List<Sample>) -> Track {
 pub fn Track.companions(self, sample: Int) -> [Sample] {
   rest = @rests.get(sample) else return []
   rest.samples
+}
+
+pub fn Track.take_side(edit self, sample: Int, mark: Mark) {
+  claim identical(@samples, old @samples) and identical(@rests, old @rests)
+
+  @sides.get_or_insert(sample, Level.at(@samples[sample].point.height)).mark(mark)
+}
+
+// Returns a sample's height, with all the marks for one place that its spot gets from it.
+pub fn Track.level_for(self, sample: Int, place: Int) -> Level {
+  var found = Level.at(@samples[sample].point.height)
+  found.add_marks(@samples[sample].level, place)
+  for other in @companions(sample) { found.add_marks(other.level, place) }
+  if @sides.get(sample) is some(side) { found.add_marks(side, place) }
+  found
 }
 
 // Returns a sample among its companions, in the order that they were drawn.
@@ -125,25 +161,25 @@ pub fn sample_spacing(limits: Limits) -> F64 { limits.tolerance / 4.0 }
 
 fn sample_rise(limits: Limits) -> F64 { limits.height_gap / 4.0 }
 
-pub fn sample_all(lines: [List<Point>], limits: Limits) -> List<Track> {
+pub fn sample_all(lines: [List<Point>], limits: Limits) -> Sampled {
   // Each track has all the points of its evened line, in order, and the same ends.
-  claim result.size == lines.size
-  claim every i, track in result {
+  claim result.tracks.size == lines.size
+  claim every i, track in result.tracks {
     geo.refines(points_of(track.all_samples()), evened(lines[i], limits).line)
   }
 
-  claim every i, track in result { track.samples.size >= min(lines[i].size, 2) }
+  claim every i, track in result.tracks { track.samples.size >= min(lines[i].size, 2) }
 
   var tracks = lines.map(line => sample(line, limits))
   spec unmarked = tracks
-  mark_overpasses(edit tracks, limits)
+  overpasses = mark_overpasses(edit tracks, limits)
   prove every i, track in tracks {
     identical(points_of(track.all_samples()), points_of(unmarked[i].all_samples()))
   } by {
     same_points(track.samples, unmarked[i].samples, track.rests)
   }
 
-  tracks
+  Sampled { tracks, overpasses }
 }
 
 proof fn same_points(a: [Sample], b: [Sample], rests: Map<Int, Companions>) {
@@ -217,12 +253,13 @@ spec fn Track.has_shape_of(self, other: Track) -> Bool {
   identical(points_of(@samples), points_of(other.samples)) and identical(@rests, other.rests)
 }
 
-fn mark_overpasses(edit tracks: List<Track>, limits: Limits) {
+fn mark_overpasses(edit tracks: List<Track>, limits: Limits) -> List<Overpass> {
   claim tracks.size == (old tracks).size
   claim every i, track in tracks { track.has_shape_of((old tracks)[i]) }
 
   spacing = sample_spacing(limits)
   var earlier = Grid.new<LegEntry>(1.01 * spacing), places = Map<(Int, Int, Int), Int>()
+  var overpasses = List<Overpass>()
   for track in 0..tracks.size {
     for entry in leg_entries(tracks[track], track, limits) {
       start = entry.start
@@ -246,6 +283,13 @@ fn mark_overpasses(edit tracks: List<Track>, limits: Limits) {
         }
 
         place = places.get_or_insert(earlier.cell_of(here), places.size)
+        if place == overpasses.size {
+          overpasses.push(Overpass { low: here.ground, high: here.ground })
+        }
+
+        edit box = overpasses[place]
+        box = Overpass { low: box.low.min(here.ground), high: box.high.max(here.ground) }
+
         mark = Mark { place, divide, is_upper: here.height > there.height }
         tracks[track].mark_crossing(start, here, mark, limits)
         opposite = Mark { ..mark, is_upper: not mark.is_upper }
@@ -255,6 +299,8 @@ fn mark_overpasses(edit tracks: List<Track>, limits: Limits) {
       earlier.add(entry.middle, entry)
     }
   }
+
+  overpasses
 }
 
 // Returns where the track climbs past the divide on a ladder or in a lift. That's a climb of more

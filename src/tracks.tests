@@ -3,7 +3,7 @@ import ./sketch { drawing, line }
 const limits = Limits { tolerance: 10.0, height_gap: 4.0 }
 
 fn tracks_of(drawings: [Str]) -> List<Track> {
-  sample_all(drawings.map(text => line(text)), limits)
+  sample_all(drawings.map(text => line(text)), limits).tracks
 }
 
 // Returns the first and last samples that have such a mark.

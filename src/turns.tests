@@ -88,6 +88,25 @@ test "steep lines that cross at different heights stay apart for twice the toler
   expect_no_turns([canvas.member_line(under, 0.0), canvas.member_line(over, 0.0)], edit canvas)
 }
 
+test "lines in between make no shortcut across a loop that passes over itself" (seed: u32) {
+  var canvas = Canvas.new(seed)
+  (size, deck) = (canvas.between(1.8, 3.0), canvas.between(1.3, 1.6))
+  corners = [(-5.0, 0.0, 0.0), (size, 0.0, 0.0), (size, size, deck), (0.0, size, deck)]
+  trail = corners.map(((x, y, z)) => Place { x, y, z }) + [Place { x: 0.0, y: -5.0, z: deck }]
+  var lines: List<List<Point>> = [canvas.line(trail)]
+  for (part, angle) in [(0.35, -0.55), (0.65, -1.0)] {
+    middle = polar(canvas.between(0.0, 0.2), 0.8, part * deck)
+    lines.push(canvas.line(straight(middle, angle, 0.0)))
+  }
+
+  built = build_checked(lines, canvas.limits)
+  passed = built.passed_within(0, canvas.middle(), canvas.limits.tolerance)
+  for segment in built.segments {
+    is_shortcut = passed.has(segment.start) and passed.has(segment.end)
+    expect segment.hikes.has(0) or not is_shortcut
+  }
+}
+
 // Returns a level path along x, and a level bridge along y.
 fn path_and_bridge(deck: F64) -> List<List<Place>> {
   [straight(polar(0.0, 0.0, 0.0), 0.0, 0.0), straight(polar(0.0, 0.0, deck), pi / 2.0, 0.0)]

@@ -2,7 +2,7 @@
 import ./arms { Arms }
 import ./draft { Draft }
 import ./forks
-import ./geo { Point }
+import ./geo { Decimals, Point }
 import ./junctions
 import ./matching { Stop }
 import ./mesh { Mesh }
@@ -11,45 +11,77 @@ import ./rests
 import ./returns
 import ./spot { Limits }
 import ./tracks { Track }
+import ./turns { Visit }
 
 // A piece is planned with this many tolerances of what follows, so that its end suits the next.
 const look_ahead = 12.0
 
-pub fn weave(lines: [List<Point>], limits: Limits) -> Mesh {
+pub fn weave(lines: [List<Point>], limits: Limits, decimals: Decimals? = none) -> Mesh {
   proved require every line in lines { line.size >= 2 }
 
   // Each walk keeps every sample of its hike, in order, at spots that have the user's limits.
   claim result.walks.size == lines.size
-  claim every i, track in tracks.sample_all(lines, limits) {
+  claim every i, track in tracks.sample_all(lines, limits).tracks {
     order.carries(result.spots, result.walks[i], track.all_samples())
   }
 
   claim every spot in result.spots { identical(spot.limits, limits) }
 
   sampled = tracks.sample_all(lines, limits)
+  var gathered = sampled.tracks.map(track => rests.gather(track, limits))
+
+  // This ends, since it only goes round again if a sample has got another of the marks.
+  loop {
+    invariant gathered.size == lines.size
+    invariant every i, track in gathered {
+      track.samples.size >= 2 and identical(track.all_samples(), sampled.tracks[i].all_samples())
+    }
+
+    var visits = List<List<Visit>>()
+    woven = weave_once(gathered, limits, edit visits)
+    sides = turns.find_sides(woven, gathered, visits, sampled.overpasses, decimals)
+    if sides.is_empty() { return woven }
+    for side in sides { gathered[side.hike].take_side(side.sample, side.mark) }
+  }
+}
+
+// Adds each track's visits to `visits`.
+fn weave_once(gathered: [Track], limits: Limits, edit visits: List<List<Visit>>) -> Mesh {
+  proved require every track in gathered { track.samples.size >= 2 }
+  claim result.walks.size == gathered.size
+  claim every i, track in gathered {
+    order.carries(result.spots, result.walks[i], track.all_samples())
+  }
+
+  claim every spot in result.spots { identical(spot.limits, limits) }
+
   var draft = Draft.new(limits), walks = List<List<Int>>()
-  for done, track in sampled {
+  for done, track in gathered {
     invariant walks.size == done and identical(draft.limits, limits)
-    invariant every i, walk in walks { order.carries(draft.spots, walk, sampled[i].all_samples()) }
+    invariant every i, walk in walks { order.carries(draft.spots, walk, gathered[i].all_samples()) }
     invariant every walk in walks { walk.size >= 2 and walk[0] != walk[1] }
 
     spec before = draft.spots
-    laid = lay(edit draft, rests.gather(track, limits))
-    prove every i, walk in walks { order.carries(draft.spots, walk, sampled[i].all_samples()) } by {
-      order.growing(before, draft.spots, walk, sampled[i].all_samples())
+    var visited = List<Visit>()
+    laid = lay(edit draft, track, edit visited)
+    prove every i, walk in walks {
+      order.carries(draft.spots, walk, gathered[i].all_samples())
+    } by {
+      order.growing(before, draft.spots, walk, gathered[i].all_samples())
     }
 
     walks.push(laid)
+    visits.push(visited)
   }
 
   var woven =
-    Mesh.new(limits, draft.spots, walks, proof_only(sampled.map(track => track.all_samples())))
+    Mesh.new(limits, draft.spots, walks, proof_only(gathered.map(track => track.all_samples())))
   junctions.join_contacts(edit woven, limits)
   junctions.collapse_short_segments(edit woven, limits)
   woven
 }
 
-fn lay(edit draft: Draft, track: Track) -> List<Int> {
+fn lay(edit draft: Draft, track: Track, edit visits: List<Visit>) -> List<Int> {
   // The walk keeps every sample in order, and no earlier hike loses any.
   claim track.is_laid(draft.spots, result, track.samples.size)
   claim order.grows(old draft.spots, draft.spots) and identical(draft.limits, old draft.limits)
@@ -76,6 +108,7 @@ fn lay(edit draft: Draft, track: Track) -> List<Int> {
 
       if stop.sample > last { break }
       draft.extend(edit walk, track, stop.sample, stop.spot)
+      visits.push(Visit { sample: stop.sample, spot: walk[walk.size - 1] })
     }
 
     first = last + 1
@@ -84,10 +117,12 @@ fn lay(edit draft: Draft, track: Track) -> List<Int> {
   // A tiny hike can fit in one spot, but a route needs a segment.
   if walk.size == 1 {
     walk.clear()
+    visits.clear()
     for i in 0..track.samples.size {
       invariant track.is_laid(draft.spots, walk, i) and walk.size == i
 
       draft.extend(edit walk, track, i, none)
+      visits.push(Visit { sample: i, spot: walk[i] })
     }
   }
 
