@@ -81,7 +81,7 @@ A recording jitters while the hiker rests. If it keeps within about 0.6 toleranc
 ## How it works
 Any leveling comes first (src/leveling.stet). It finds the shared stretches (src/courses.stet), compares their heights arm by arm (src/pairing.stet and src/differences.stet) and settles the hikes (src/offsets.stet).
 
-Noisy rests are found and evened out next (src/stays.stet and src/jitter.stet). Hikes are then sampled closely (src/tracks.stet), their other rests are gathered (src/rests.stet), and they're laid one at a time, each along the trails already there where it can (src/weave.stet). Crossings and near misses become junctions (src/junctions.stet). If that links a bridge to the path below, the lines there are each given one side, and the hikes are laid again (src/turns.stet). The result is cut into segments (src/layout.stet).
+Noisy rests are found and evened out next (src/stays.stet and src/jitter.stet). Hikes are then sampled closely (src/tracks.stet), their other rests are gathered (src/rests.stet), and they're laid one at a time, each along the trails already there where it can (src/weave.stet). Crossings and near misses become junctions (src/junctions.stet). If that links a bridge to the path below, the lines there are each given one side, and the hikes are laid again (src/turns.stet), keeping to their first ways elsewhere (src/journal.stet). The result is cut into segments (src/layout.stet).
 
 ## What's proved, checked and tested
 The proofs are about *samples*: a hike's drawn points, and more that are put between them. Inside a rest that was evened out, they're about the new heights. With `--level`, the proofs and checks of the network and the notes are about the leveled hikes.

@@ -22,10 +22,14 @@ pub fn Draft.new(limits: Limits) -> Draft {
 pub fn Draft.each_accepting(self, track: Track, index: Int, visit: fn(Int)) {
   (sample, companions) = (track.samples[index], track.companions(index))
   side: read Level? = track.sides.get(index)
-  @grid.each_near(sample.point, spot => if @accepts(spot, sample, companions, side) { visit(spot) })
+  @grid.each_near(sample.point, spot => if @takes(spot, sample, companions, side) { visit(spot) })
 }
 
-fn Draft.accepts(self, spot: Int, sample: Sample, companions: [Sample], side: read Level?) -> Bool {
+pub fn Draft.accepts(self, spot: Int, track: Track, index: Int) -> Bool {
+  @takes(spot, track.samples[index], track.companions(index), track.sides.get(index))
+}
+
+fn Draft.takes(self, spot: Int, sample: Sample, companions: [Sample], side: read Level?) -> Bool {
   @spots[spot].accepts(sample)
     and companions.all(other => @spots[spot].accepts(other))
     and not (side is some(taken) and @spots[spot].is_across(taken))
@@ -89,7 +93,7 @@ fn Draft.settle(
   claim order.grows(old @spots, @spots) and identical(@limits, old @limits)
 
   spot = if wanted is some(known)
-      and @accepts(known, sample, companions, side)
+      and @takes(known, sample, companions, side)
       and @spots[known].add(sample) {
     known
   } else {

@@ -18,6 +18,9 @@ const min_step = 0.001
 // the trail's spots are closer together than the hike's samples.
 pub data Stop { sample: Int, spot: Int? }
 
+// The spots that some samples have to go to, in order, with none for new trail.
+pub type Pins = Map<Int, List<Int?>>
+
 // Whether the stops go through the samples `first..end` in order, and skip none.
 pub spec fn covers(stops: [Stop], first: Int, end: Int) -> Bool {
   stops.size > 0
@@ -60,13 +63,14 @@ spec fn ends_at(settled: [State], start: Int, sample: Int) -> Bool {
 }
 
 // Returns the stops for the samples `first..end`, carrying on from the end of `walk`. A sample
-// goes to a known spot only if `allows(sample, spot)`.
+// that isn't pinned goes to a known spot only if `allows(sample, spot)`.
 pub fn plan(
   draft: Draft,
   track: Track,
   walk: [Int],
   first: Int,
   end: Int,
+  pins: Pins,
   allows: fn(Int, Int) -> Bool,
 ) -> List<Stop> {
   require first < end
@@ -86,24 +90,48 @@ pub fn plan(
     start = search.settled.size
     search.sample = sample
     search.rates.clear()
-    search.rate_spots(spot => allows(sample, spot))
+    if pins.get(sample) is some(spots) {
+      for spot in spots { search.rate(spot else continue) }
+    } else {
+      draft.each_accepting(track, sample, spot => if allows(sample, spot) { search.rate(spot) })
+    }
+
     if start == 0 { search.begin() } else { search.advance(previous_start) }
     search.settle()
     previous_start = start
   }
 
-  search.cheapest_stops(previous_start)
+  pinned(search.cheapest_stops(previous_start), pins, first, end)
 }
 
-fn Search.rate_spots(edit self, allows: fn(Int) -> Bool) {
-  sample = @track.samples[@sample]
-  limits = @draft.limits
-  @draft.each_accepting(@track, @sample, spot => {
-    if not allows(spot) { return }
-    point = @draft.spots[spot].point
-    @rates[spot] = 0.3 * point.distance(sample.point) / limits.tolerance
-      + 0.1 * point.rise(sample.point) / limits.height_gap
-  })
+// The search may pass over a pin where two ways cost the same, so this puts them all back.
+fn pinned(stops: [Stop], pins: Pins, first: Int, end: Int) -> List<Stop> {
+  proved require covers(stops, first, end)
+  claim covers(result, first, end)
+
+  var kept = List<Stop>()
+  for done, stop in stops {
+    invariant if done == 0 {
+      kept.is_empty()
+    } else {
+      covers(kept, first, stops[done - 1].sample + 1)
+    }
+
+    if pins.get(stop.sample) is some(spots) and not spots.is_empty() {
+      if kept.last()?.sample == stop.sample { continue }
+      kept.append(spots.map(spot => Stop { ..stop, spot }))
+    } else {
+      kept.push(stop)
+    }
+  }
+
+  kept
+}
+
+fn Search.rate(edit self, spot: Int) {
+  (point, sample) = (@draft.spots[spot].point, @track.samples[@sample].point)
+  @rates[spot] = 0.3 * point.distance(sample) / @draft.limits.tolerance
+    + 0.1 * point.rise(sample) / @draft.limits.height_gap
 }
 
 // The cost of joining, leaving, stopping or turning back at a spot.

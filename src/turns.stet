@@ -5,6 +5,7 @@ import graph { UnionFind }
 import ./forks
 import ./geo { Decimals, Point }
 import ./grid { Grid }
+import ./journal { Visit }
 import ./level { Level, Mark }
 import ./mesh { Mesh }
 import ./spot { Limits }
@@ -12,9 +13,6 @@ import ./tracks { Overpass, Track }
 
 // A line has bent back once it has gone this many times as far as it has got.
 const bent_detour = 1.5
-
-// A sample of a track, and a spot that it was laid at.
-pub data Visit { sample: Int, spot: Int }
 
 // A mark that a hike's sample has to keep to.
 pub data Side { hike: Int, sample: Int, mark: Mark }

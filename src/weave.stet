@@ -3,15 +3,16 @@ import ./arms { Arms }
 import ./draft { Draft }
 import ./forks
 import ./geo { Decimals, Point }
+import ./journal { Journal }
 import ./junctions
-import ./matching { Stop }
+import ./matching { Pins, Stop }
 import ./mesh { Mesh }
 import ./order
 import ./rests
 import ./returns
 import ./spot { Limits }
 import ./tracks { Track }
-import ./turns { Visit }
+import ./turns
 
 // A piece is planned with this many tolerances of what follows, so that its end suits the next.
 const look_ahead = 12.0
@@ -29,6 +30,7 @@ pub fn weave(lines: [List<Point>], limits: Limits, decimals: Decimals? = none) -
 
   sampled = tracks.sample_all(lines, limits)
   var gathered = sampled.tracks.map(track => rests.gather(track, limits))
+  var journal = Journal.new()
 
   // This ends, since it only goes round again if a sample has got another of the marks.
   loop {
@@ -37,16 +39,15 @@ pub fn weave(lines: [List<Point>], limits: Limits, decimals: Decimals? = none) -
       track.samples.size >= 2 and identical(track.all_samples(), sampled.tracks[i].all_samples())
     }
 
-    var visits = List<List<Visit>>()
-    woven = weave_once(gathered, limits, edit visits)
-    sides = turns.find_sides(woven, gathered, visits, sampled.overpasses, decimals)
+    woven = weave_once(gathered, limits, edit journal)
+    sides = turns.find_sides(woven, gathered, journal.visits, sampled.overpasses, decimals)
     if sides.is_empty() { return woven }
     for side in sides { gathered[side.hike].take_side(side.sample, side.mark) }
   }
 }
 
-// Adds each track's visits to `visits`.
-fn weave_once(gathered: [Track], limits: Limits, edit visits: List<List<Visit>>) -> Mesh {
+// Keeps to the journal where it can, and then replaces it.
+fn weave_once(gathered: [Track], limits: Limits, edit journal: Journal) -> Mesh {
   proved require every track in gathered { track.samples.size >= 2 }
   claim result.walks.size == gathered.size
   claim every i, track in gathered {
@@ -55,6 +56,7 @@ fn weave_once(gathered: [Track], limits: Limits, edit visits: List<List<Visit>>)
 
   claim every spot in result.spots { identical(spot.limits, limits) }
 
+  earlier = replace(edit journal, Journal.new())
   var draft = Draft.new(limits), walks = List<List<Int>>()
   for done, track in gathered {
     invariant walks.size == done and identical(draft.limits, limits)
@@ -62,8 +64,7 @@ fn weave_once(gathered: [Track], limits: Limits, edit visits: List<List<Visit>>)
     invariant every walk in walks { walk.size >= 2 and walk[0] != walk[1] }
 
     spec before = draft.spots
-    var visited = List<Visit>()
-    laid = lay(edit draft, track, edit visited)
+    laid = lay(edit draft, track, earlier, edit journal)
     prove every i, walk in walks {
       order.carries(draft.spots, walk, gathered[i].all_samples())
     } by {
@@ -71,7 +72,6 @@ fn weave_once(gathered: [Track], limits: Limits, edit visits: List<List<Visit>>)
     }
 
     walks.push(laid)
-    visits.push(visited)
   }
 
   var woven =
@@ -81,12 +81,13 @@ fn weave_once(gathered: [Track], limits: Limits, edit visits: List<List<Visit>>)
   woven
 }
 
-fn lay(edit draft: Draft, track: Track, edit visits: List<Visit>) -> List<Int> {
+fn lay(edit draft: Draft, track: Track, earlier: Journal, edit journal: Journal) -> List<Int> {
   // The walk keeps every sample in order, and no earlier hike loses any.
   claim track.is_laid(draft.spots, result, track.samples.size)
   claim order.grows(old draft.spots, draft.spots) and identical(draft.limits, old draft.limits)
   claim if track.samples.size >= 2 { result.size >= 2 and result[0] != result[1] }
 
+  journal.begin_hike()
   var walk = List<Int>(), first = 0
   while first < track.samples.size {
     // Each piece carries on from the sample after the last one's.
@@ -96,7 +97,8 @@ fn lay(edit draft: Draft, track: Track, edit visits: List<Visit>) -> List<Int> {
     last = returns.piece_end(track, first, draft.limits)
     ahead = track.along[last] + look_ahead * draft.limits.tolerance
     end = last + 1 + track.along[last + 1..].partition_point(along => along <= ahead)
-    stops = plan(draft, track, walk, first, last, end)
+    pins = journal.pins(earlier, draft, track, first, last)
+    stops = plan(draft, track, walk, first, last, end, pins)
     for done, stop in stops {
       invariant done == 0 or stops[done - 1].sample <= last
       invariant track.is_laid(
@@ -108,7 +110,7 @@ fn lay(edit draft: Draft, track: Track, edit visits: List<Visit>) -> List<Int> {
 
       if stop.sample > last { break }
       draft.extend(edit walk, track, stop.sample, stop.spot)
-      visits.push(Visit { sample: stop.sample, spot: walk[walk.size - 1] })
+      journal.add(stop.sample, walk[walk.size - 1])
     }
 
     first = last + 1
@@ -117,12 +119,12 @@ fn lay(edit draft: Draft, track: Track, edit visits: List<Visit>) -> List<Int> {
   // A tiny hike can fit in one spot, but a route needs a segment.
   if walk.size == 1 {
     walk.clear()
-    visits.clear()
+    journal.clear_hike()
     for i in 0..track.samples.size {
       invariant track.is_laid(draft.spots, walk, i) and walk.size == i
 
       draft.extend(edit walk, track, i, none)
-      visits.push(Visit { sample: i, spot: walk[i] })
+      journal.add(i, walk[i])
     }
   }
 
@@ -132,35 +134,46 @@ fn lay(edit draft: Draft, track: Track, edit visits: List<Visit>) -> List<Int> {
 // Plans the piece `first..=last`, and what follows it up to `end`. The first search finds which
 // trails the hike follows, and the second fits it to them between the places where it really joins
 // and leaves them.
-fn plan(draft: Draft, track: Track, walk: [Int], first: Int, last: Int, end: Int) -> List<Stop> {
+fn plan(
+  draft: Draft,
+  track: Track,
+  walk: [Int],
+  first: Int,
+  last: Int,
+  end: Int,
+  pins: Pins,
+) -> List<Stop> {
   claim matching.covers(result, first, end)
 
   var arms = Arms.new(draft, track, last)
-  rough = search(draft, track, walk, first, end, edit arms, Set())
+  rough = search(draft, track, walk, first, end, pins, edit arms, Set())
   passing = forks.passing_samples(draft, track, rough)
-  if passing.is_empty() { return rough }
-  search(draft, track, walk, first, end, edit arms, passing)
+  if passing.all(sample => pins.has(sample)) { return rough }
+  search(draft, track, walk, first, end, pins, edit arms, passing)
 }
 
 // Searches until no spot has two arms of a switchback. That ends, since it only goes round again
-// if another spot has got its owner. The samples in `kept_off` always get new trail.
+// if another spot has got its owner. The samples in `kept_off` get new trail, unless
+// they're pinned.
 fn search(
   draft: Draft,
   track: Track,
   walk: [Int],
   first: Int,
   end: Int,
+  pins: Pins,
   edit arms: Arms,
   kept_off: Set<Int>,
 ) -> List<Stop> {
   claim matching.covers(result, first, end)
 
   loop {
-    stops = matching.plan(draft, track, walk, first, end, (sample, spot) => {
+    stops = matching.plan(draft, track, walk, first, end, pins, (sample, spot) => {
       not kept_off.has(sample) and arms.allows(sample, spot)
     })
 
     arms.assign(stops)
-    if stops.all(stop => arms.allows(stop.sample, stop.spot else return true)) { return stops }
+    planned = stops.filter(stop => not pins.has(stop.sample))
+    if planned.all(stop => arms.allows(stop.sample, stop.spot else return true)) { return stops }
   }
 }

@@ -1,3 +1,4 @@
+import ./canvas { Canvas, Place }
 import ./layout
 import ./sketch { drawing, line }
 
@@ -221,4 +222,22 @@ test "hikes that cross between lifts of their own get no junction" {
 test "a lift that two hikes drew a meter apart is shared" {
   lift = "-100,0 0,0 0,0,30 0,100,30"
   expect routes([lift, "-100,1 1,1 1,1,30 1,100,30"]) == [lift, "+0"]
+}
+
+test "hikes that are woven again by their journal take the same ways" (seed: u32) {
+  var canvas = Canvas.new(seed), trails = List<List<Place>>(), journal = Journal.new()
+  corners = List.filled_by(5, _ => {
+    Place {
+      x: canvas.between(0.0, 12.0),
+      y: canvas.between(0.0, 12.0),
+      z: canvas.between(0.0, 2.0),
+    }
+  })
+
+  for _ in 0..2 { trails.push(corners[..2] + [corners[canvas.count(2, 4)]]) }
+  laid = tracks.sample_all(canvas.member_lines(trails), canvas.limits).tracks
+  first = weave_once(laid, canvas.limits, edit journal)
+  again = weave_once(laid, canvas.limits, edit journal)
+  expect again.walks.map(walk => walk.map(spot => again.point(spot)))
+    == first.walks.map(walk => walk.map(spot => first.point(spot)))
 }
