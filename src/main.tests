@@ -639,3 +639,16 @@ test "steep hikes that cross at different heights stay apart for twice the toler
     expect written("network.geojson").contains(`"hikes":["H0","H1"]`)
   })
 }
+
+test "--decimals doesn't split a shared trail because of hikes a kilometer away" with scenarios {
+  hikes = List.filled_by(4, i => {
+    north = ["47", "47.000085", "47.010004", "47.010093"][i]
+    hike_at("H{i}", "[[8,{north},100],[8.008,{north},100]]")
+  })
+
+  with_tool(() => {
+    _ = report_for(hikes.map(hike => hike[..]), "--decimals 5")
+    expect written("network.geojson").count(`"hikes":["H0"`) == 1
+    expect written("network.geojson").contains(`"hikes":["H0","H1"]`)
+  })
+}
