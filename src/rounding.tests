@@ -2,7 +2,8 @@
 import random
 import ./geo { Decimals, Point }
 import ./guarantees { build_checked }
-import ./sketch { line }
+import ./network { Network }
+import ./sketch { at, line }
 import ./spot { Limits }
 
 const limits = Limits { tolerance: 10.0, height_gap: 4.0 }
@@ -70,4 +71,42 @@ test "tangles keep the guarantees when they're rounded, down to the least tolera
   tolerance = rng.choice([1.0, 1.0, 1.5, 3.0, 10.0, 50.0]) else panic("there's a choice")
   decimals: Decimals = if rng.chance(0.7) { 5 } else { rng.between(6, 7) }
   _ = build_checked(tangle(edit rng, tolerance), Limits { ..limits, tolerance }, decimals)
+}
+
+// Returns the segments that begin south of 1 km, with their hikes.
+fn southern_segments(built: Network) -> List<(List<Point>, List<Int>)> {
+  southern = built.segments.filter(segment => segment.line[0].coordinates()[1] < 47.009)
+  southern.map(segment => (segment.line, segment.hikes))
+}
+
+test "what rounding does to some hikes doesn't depend on others far away" (seed: u32) {
+  var rng = random.new(seed)
+  tolerance = rng.choice([1.0, 3.0, 10.0, 10.0]) else panic("there's a choice")
+
+  // These wander up to a tolerance from the first.
+  near = List.filled_by(3, number => List.filled_by(5, i => {
+    aside = if number == 0 { 0.0 } else { 1.05 - 0.3 * rng.float() }
+    at(4.0 * tolerance * F64(i), 0.3 * F64(i) + aside * tolerance)
+  }))
+
+  // Rounding takes the first of these half a meter away from the second.
+  far = [0.5, 0.5 + 0.97 * tolerance].map(
+    north => [0.0, 90.0].map(east => at(east, 2223.416 + north))
+  )
+  alone = build_checked(near, Limits { ..limits, tolerance }, 5)
+  together = build_checked(near + far, Limits { ..limits, tolerance }, 5)
+  expect together.routes[3].steps[0].segment != together.routes[4].steps[0].segment
+  expect southern_segments(together) == southern_segments(alone)
+}
+
+test "a trail is split only around the place where rounding would break the tolerance" (seed: u32) {
+  var rng = random.new(seed)
+  (bulge, aside) = (200.0 + 600.0 * rng.float(), 8.0 + 1.9 * rng.float())
+  first = line("0,0 {bulge - 9.0},0 {bulge},0.5 {bulge + 9.0},0 1000,0")
+  second = line("0,{aside} {bulge - 9.0},{aside} {bulge},10.3 {bulge + 9.0},{aside} 1000,{aside}")
+  expect build_checked([first, second], limits).segments.size == 1
+  for segment in build_checked([first, second], limits, 5).segments {
+    is_around = segment.line.all(point => point.distance(at(bulge, 0.0)) < 7.0 * limits.tolerance)
+    expect segment.hikes.size == 2 or is_around
+  }
 }
