@@ -13,6 +13,7 @@ None.
 7. Leveling moves my whole hike up or down by the one amount that the report gives, never by more than `--level`, and never if it's fixed.
 8. With `--level`, the junctions, segments and routes are those that I'd get by adding the offsets myself. So every other rule here is about the leveled heights.
 9. No junction, segment or note is placed with more decimals of longitude or latitude than `--decimals` asks for. Rules 1 to 4 and 6 are about the rounded network.
+10. Rounding changes what's shared or joined only around the places where it would otherwise break a limit, so it never splits my trail because of hikes elsewhere.
 
 ## Other rules
 - The tolerance is measured on the map. Heights are "clearly different" if they're more than the height gap apart.
@@ -44,6 +45,6 @@ None.
 - Where the settled hike passes a place more than once, as on switchbacks, heights are compared with the pass that can be followed with no jump or turn back, and that climbs the same way. If that leaves a choice, it's the nearest on the map. Arms that only the unsettled hike walks still count while they're within the tolerance, so they can make a pair unsteady.
 - Pairs that run together equally long, to the meter, are a tie. It goes to the unsettled hike that comes first in the input, and then to the settled one that does.
 - An offset is rounded, with halves away from 0, before it's compared with `--level` or used to settle another hike. The report writes no offset as +0.0 m.
-- Rounding counts toward the tolerance. `--decimals` rounds the network that a run without it gives, unless the result would break rule 2 or 3. Then the whole network is built again, with points moving less than the tolerance by the most that rounding can add: 0.79 m at 5 decimals, and a tenth of that for each further one. That can keep apart lines that are nearly a tolerance from each other, and at a tolerance under about 2 m it can leave a rest's jitter as it is. Leveling isn't affected.
+- Rounding counts toward the tolerance. `--decimals` rounds the network that a run without it gives, unless the result would break rule 2 or 3. Then it's built again, and around those places points move less than the tolerance by the most that rounding can add: 0.79 m at 5 decimals, and a tenth of that for each further one. That's within one and a half tolerances, or half as far again for each further try that's needed. It can keep apart lines that are nearly a tolerance from each other, and move their forks by a few tolerances. At a tolerance under about 2 m it can leave a rest's jitter as it is. Leveling isn't affected.
 - With `--decimals`, a position is a repeat only if its elevation is the same too, so a climb on the spot is kept. Junctions that round to the same place stay separate.
 - A note goes to its place on the rounded network, and is then rounded itself. If that takes it beyond the tolerance, the report lists it.

@@ -44,7 +44,7 @@ A switchback keeps its arms apart however long they are, if one hike walks both 
 
 ## Fewer decimals
 `--decimals 5` makes a smaller download. It rounds the longitude and latitude of every junction, segment position and note to the nearest, which moves them by at most 0.79 m, or 8 cm at 6 decimals. Lengths, shifts and `moved_m` are those of the rounded network. Elevations, a note's `original`, members' properties and the report's positions of rests aren't rounded any further.
-- **The tolerance still holds.** If rounding would take some hike beyond it, the whole network is built again with that much less room to move, which can double the time. Lines that are nearly a tolerance apart may then be stored separately. That matters at a tolerance of a few meters, and at 1 m only lines within 0.2 m are joined, so use 6 decimals there.
+- **The tolerance still holds.** Where rounding would take some hike beyond it, points get that much less room to move, so lines that are nearly a tolerance apart may be stored separately around that place. The rest of the map is shared and joined as it is without the option. Each such place adds about two segments. They're common at a tolerance of a few meters or less, so use 6 decimals there.
 - A segment never has the same position, with the same elevation, twice in a row. One that rounds to a single position gets another between its ends, 1 mm higher, and has a length of 0.
 - A note may sit a little beside its segment's line.
 
@@ -103,7 +103,7 @@ The proofs are about *samples*: a hike's drawn points, and more that are put bet
 - Samples in a row may move to one point, so a short step back can vanish from a route.
 - They take distances and the other geometry as given. They don't cover reading the input, or simplifying, rounding and writing the segments. So for the routes as they're written, the tolerance and the height gap are checked on every run, and not proved.
 
-**Checked on every run,** on the final coordinates and before anything is written. With `--decimals`, a first failure builds the network again with room for rounding. Any other is a bug, and the command stops with 101.
+**Checked on every run,** on the final coordinates and before anything is written. With `--decimals`, a failure that rounding can explain builds the network again, with room for rounding around each such place. Any other is a bug, and the command stops with 101.
 - Each route has no gap, and follows its drawn hike from start to end, in order, within the tolerance and the height gap. Inside a rest that the report lists, this check and the next use the evened heights.
 - All the passes through a junction are within the height gap of each other, each at some place within the tolerance of it. Both checks of heights allow a centimeter for rounding. On a slope this one can't tell a bridge from the path beside it.
 
@@ -117,7 +117,7 @@ The proofs are about *samples*: a hike's drawn points, and more that are put bet
 - Switchbacks keep their arms apart, even if an earlier hike drew only part of them.
 - The stretches that hikes share, the median and the choice of offsets are those that plain searches give. A rest adds no length, and switchbacks are compared arm by arm.
 - With `--level`, the network and the routes are those that adding the reported offsets by hand gives. slow/leveling_time.py checks that it at most doubles the time.
-- With `--decimals`, every position is the nearest with that many decimals, no segment repeats one, and lengths and `moved_m` go by them. Rounded tangles keep both limits, down to a tolerance of 1 m.
+- With `--decimals`, every position is the nearest with that many decimals, no segment repeats one, and lengths and `moved_m` go by them. Rounded tangles keep both limits, down to a tolerance of 1 m. Hikes are written the same whatever rounding does to others far away, and a trail is split only around the place that needs it.
 - The written notes are where a plain search of the written network puts them.
 - The geometry, the checks above, and all reading and writing.
 

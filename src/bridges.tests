@@ -118,7 +118,8 @@ fn expect_overpasses_apart(lines: [List<Point>], limits: Limits) {
   _ = build_checked(lines, limits)
 
   sampled = tracks.sample_all(lines, limits).tracks
-  woven = weave.weave(lines, limits)
+  var memory = weave.Memory.new()
+  woven = weave.weave(lines, limits, none, edit memory)
   for (a, b) in overpasses(lines, limits) {
     if share_ladder(lines, a, b, limits) { continue }
     ours = kept_apart(lines[a.hike], sampled[a.hike], a, b, limits)

@@ -16,7 +16,7 @@ data Founder { hike: Int, sample: Int }
 // `visits` has those of each hike, in order.
 pub type Journal {
   pub readonly visits: List<List<Visit>> = [],
-  founders: List<Founder> = [],
+  founders: List<Founder?> = [],
   spots: Map<Founder, Int> = Map(),
 }
 
@@ -25,6 +25,14 @@ pub fn Journal.new() -> Journal { Journal {} }
 pub fn Journal.begin_hike(edit self) { @visits.push([]) }
 
 pub fn Journal.clear_hike(edit self) { @visits[@visits.size - 1].clear() }
+
+// Its samples are numbered differently now, so neither its visits nor its spots can be found again.
+pub fn Journal.forget(edit self, hike: Int) {
+  @visits[hike].clear()
+  for edit founder in @founders {
+    if founder?.hike == hike { founder = none }
+  }
+}
 
 pub fn Journal.add(edit self, sample: Int, spot: Int) {
   hike = @visits.size - 1
@@ -53,7 +61,9 @@ pub fn Journal.pins(
     founder = before.founders[spot]
     if founder == Founder { hike, sample } {
       pinned.push(none)
-    } else if @spots.get(founder) is some(same) and draft.accepts(same, track, sample) {
+    } else if founder is some(known)
+        and @spots.get(known) is some(same)
+        and draft.accepts(same, track, sample) {
       pinned.push(same)
     } else {
       lost.push(sample)

@@ -3,9 +3,16 @@ import ./geo { Decimals, Point }
 import ./hikes { Hike }
 import ./jitter { NoisyRest }
 import ./layout { Step }
+import ./room { Room }
 import ./shift { Band, Leash, Shift }
 import ./spot { Limits }
-import ./weave
+import ./weave { Memory }
+
+// Room for rounding is first left within this many tolerances of a fault. By `max_radius`, in
+// meters, it would cover the earth.
+const first_radius = 1.5
+const radius_growth = 1.5
+const max_radius = 2e7
 
 // `start` and `end` are the numbers of junctions. `hikes` has the numbers of those that use it.
 pub data Segment { start: Int, end: Int, line: List<Point>, hikes: List<Int> }
@@ -50,30 +57,39 @@ spec fn Network.is_sound(self, drawn: [Hike], limits: Limits) -> Bool {
 }
 
 pub fn build(drawn: [Hike], limits: Limits, decimals: Decimals? = none) -> Network {
-  claim result.is_sound(drawn, limits)
-    or (decimals is some(places) and result.is_sound(drawn, with_rounding_room(limits, places)))
+  claim any room: Frozen<Room>? { result.is_sound(drawn, Limits { ..limits, room }) }
 
-  if try_build(drawn, limits, decimals) is some(built) { return built }
+  var faults = List<Point>(), memory = Memory.new()
+  if try_build(drawn, limits, decimals, edit memory, edit faults) is some(built) { return built }
 
   // Rounding can take a point that was nearly a tolerance away beyond it. Leaving room for that
-  // keeps some lines apart that could have been joined, so it's only done when it's needed.
-  if decimals is some(places)
-      and try_build(drawn, with_rounding_room(limits, places), decimals) is some(built) {
-    return built
+  // keeps some lines apart that could have been joined, so it's only done around those points.
+  // The new junctions may be rounded too far in turn, so each try leaves room over a wider area.
+  if decimals is some(places) {
+    var room = Room.new(geo.max_rounding_shift(places)), radius = first_radius * limits.tolerance
+    while not faults.is_empty() and radius < max_radius {
+      room.add_around(replace(edit faults, []), radius)
+      roomy = Limits { ..limits, room: Frozen.of(copy room) }
+      if try_build(drawn, roomy, decimals, edit memory, edit faults) is some(built) { return built }
+      radius *= radius_growth
+    }
   }
 
   panic("a route strayed from its hike, or lines at different heights were joined")
 }
 
-fn with_rounding_room(limits: Limits, decimals: Decimals) -> Limits {
-  Limits { ..limits, rounding_room: geo.max_rounding_shift(decimals) }
-}
-
-// Returns none if the network, as it would be written, breaks the tolerance or the height gap.
-fn try_build(drawn: [Hike], limits: Limits, decimals: Decimals?) -> Network? {
+// Returns none if the network, as it would be written, breaks the tolerance or the height gap. If
+// it's rounded, the places where it does so are added to `faults`.
+fn try_build(
+  drawn: [Hike],
+  limits: Limits,
+  decimals: Decimals?,
+  edit memory: Memory,
+  edit faults: List<Point>,
+) -> Network? {
   claim if result is some(built) { built.is_sound(drawn, limits) }
 
-  woven = weave.weave(drawn.map(hike => hike.line), limits, decimals)
+  woven = weave.weave(drawn.map(hike => hike.line), limits, decimals, edit memory)
   cut = layout.cut(woven.walks, woven.spots.size)
 
   var users = List.filled(cut.segments.size, List<Int>())
@@ -98,6 +114,14 @@ fn try_build(drawn: [Hike], limits: Limits, decimals: Decimals?) -> Network? {
 
   prove every steps in cut.routes { is_unbroken(steps, segments) }
 
+  if decimals is some(places) {
+    for number, steps in cut.routes {
+      faults.append(strays(drawn[number].line, trace_route(segments, steps), limits, places))
+    }
+
+    if not faults.is_empty() { return none }
+  }
+
   var routes = List<Route>()
   for number, steps in cut.routes {
     invariant routes.size == number
@@ -121,20 +145,40 @@ fn try_build(drawn: [Hike], limits: Limits, decimals: Decimals?) -> Network? {
 
   junctions = junction_numbers.keys().map(spot => woven.point(spot).rounded(decimals))
   built = Network { junctions, segments, routes }
-  if built.keeps_heights(drawn, limits) { built } else { none }
+  if built.keeps_heights(drawn, limits) { return built }
+
+  faults.append(try built.uneven_junctions(drawn, limits))
+  none
+}
+
+// Returns the places where a rounded route can't follow its hike, on the map or in height.
+fn strays(drawn: [Point], route: [Point], limits: Limits, decimals: Decimals) -> List<Point> {
+  slack = geo.max_rounding_shift(decimals)
+  evened = jitter.even_out(drawn, jitter.noisy_rests(drawn, limits), limits).line
+  shift.strays(drawn, route, Leash { length: limits.tolerance }, slack)
+    + shift.strays(evened, route, height_leash(limits), slack)
+}
+
+// The centimeter allows for rounding the output.
+fn height_leash(limits: Limits) -> Leash {
+  Leash { length: limits.tolerance, rise: limits.height_gap + 0.01 }
 }
 
 // Whether each route stays within the height gap of its hike, and the hikes that pass a junction
 // all do so within the gap of each other. That includes a hike that passes it twice. Only the
 // rests that the route lists count as evened out.
 fn Network.keeps_heights(self, drawn: [Hike], limits: Limits) -> Bool {
-  // The centimeter allows for rounding the output.
-  leash = Leash { length: limits.tolerance, rise: limits.height_gap + 0.01 }
+  @uneven_junctions(drawn, limits) is some(uneven) and uneven.is_empty()
+}
+
+// Returns the junctions that are passed at different heights, or none if a route leaves its hike.
+fn Network.uneven_junctions(self, drawn: [Hike], limits: Limits) -> List<Point>? {
+  leash = height_leash(limits)
   var passes = List.filled(@junctions.size, List<Band>())
   for number, route in @routes {
     parts = route.steps.map(step => @segments[step.segment].line_for(step))
     line = jitter.even_out(drawn[number].line, route.rests, limits).line
-    bands = shift.heights_passed(line, parts, leash) else return false
+    bands = try shift.heights_passed(line, parts, leash)
     for i, step in route.steps {
       segment = @segments[step.segment]
       passes[segment.start].push(bands[if step.is_reversed { i + 1 } else { i }])
@@ -142,10 +186,14 @@ fn Network.keeps_heights(self, drawn: [Hike], limits: Limits) -> Bool {
     }
   }
 
-  passes.all(bands => {
+  var uneven = List<Point>()
+  for junction, bands in passes {
     highest = bands.max_by(band => band.low) else panic("a junction is on a route")
-    bands.all(band => highest.low - band.high <= leash.rise)
-  })
+    is_level = bands.all(band => highest.low - band.high <= leash.rise)
+    if not is_level { uneven.push(@junctions[junction]) }
+  }
+
+  uneven
 }
 
 fn Segment.line_for(self, step: Step) -> List<Point> {

@@ -74,6 +74,36 @@ pub fn heights_passed(drawn: [Point], parts: [List<Point>], leash: Leash) -> Lis
   [Band {}.including(drawn[0].height)] + last_legs.map(leg => bands[leg])
 }
 
+// Returns the places on the drawn line where the leash is too short to follow the route. After
+// each, the walkers carry on from wherever a leash that's longer by `slack` would have let them be.
+pub fn strays(drawn: [Point], route: [Point], leash: Leash, slack: F64) -> List<Point> {
+  points = straightened(drawn, leash.length)
+  trail = geo.legs(straightened(route, 4.0 * leash.length))
+  longer = Leash { ..leash, length: leash.length + slack }
+
+  var found = List<Point>(), previous = points[0]
+  if not leash.reaches(previous, trail[0].start) { found.push(previous) }
+  var tight: List<Reach> = [Reach { leg: 0, from: 0.0 }], loose = copy tight
+  for point in points {
+    stride = Leg { start: previous, end: point }
+    loose = advance(loose, stride, trail, longer, (_, _) => {})
+    if loose.is_empty() {
+      panic("a route strayed from its hike by more than rounding can explain")
+    }
+
+    tight = advance(tight, stride, trail, leash, (_, _) => {})
+    if tight.is_empty() {
+      found.push(stride.at(0.5))
+      tight = loose
+    }
+
+    previous = point
+  }
+
+  if not has_arrived(tight, previous, trail, leash) { found.push(previous) }
+  found
+}
+
 // The test takes legs to be straight. At 100 m, they're within a millimeter of the earth's curve.
 fn straightened(line: [Point], max_length: F64) -> List<Point> {
   geo.subdivide(line, min(max_length, 100.0))
@@ -110,8 +140,13 @@ fn can_keep_within(
     previous = point
   }
 
+  has_arrived(reached, previous, trail, leash)
+}
+
+// Whether the route's walker can get to its end, now that the other is at `end`.
+fn has_arrived(reached: [Reach], end: Point, trail: [Leg], leash: Leash) -> Bool {
   last = trail.size - 1
-  reached.last()?.leg == last and leash.reaches(previous, trail[last].end)
+  reached.last()?.leg == last and leash.reaches(end, trail[last].end)
 }
 
 fn Leash.reaches(self, from: Point, to: Point) -> Bool {

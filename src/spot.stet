@@ -2,20 +2,27 @@
 // Its claims hold however those points were chosen, so the code that chooses needs no proof.
 import ./geo { Point }
 import ./level { Level, Mark, Millimeters }
+import ./room { Room }
 
 // `tolerance` is how far a point may move on the map. Points whose heights differ by more than
-// `height_gap` are on different ground. `rounding_room` is the part of the tolerance that's kept
-// for rounding the output to fewer decimals.
-pub data Limits { tolerance: F64, height_gap: F64, rounding_room: F64 = 0.0 }
+// `height_gap` are on different ground. `room` says where part of the tolerance is kept for
+// rounding the output to fewer decimals.
+pub data Limits { tolerance: F64, height_gap: F64, room: Frozen<Room>? = none }
 
 // How far a point may move to a spot. This always leaves a centimeter for rounding the output.
-pub fn Limits.reach(self) -> F64 { @tolerance - 0.01 - @rounding_room }
+pub fn Limits.reach(self) -> F64 { @tolerance - 0.01 }
+
+// Whether a point may move this far to that place.
+pub fn Limits.reaches(self, distance: F64, to: Point) -> Bool {
+  distance <= @reach()
+    and not (@room is some(kept) and distance > @reach() - kept.meters and kept.covers(to))
+}
 
 // How far a point may move up or down. This allows for comparing heights in whole millimeters.
 pub fn Limits.height_reach(self) -> F64 { @height_gap + 0.002 }
 
 fn Limits.allow_move(self, from: Point, to: Point) -> Bool {
-  from.distance(to) <= @reach() and from.rise(to) <= @height_reach()
+  @reaches(from.distance(to), to) and from.rise(to) <= @height_reach()
 }
 
 // A point of a drawn hike.

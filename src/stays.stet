@@ -85,7 +85,8 @@ fn stay_in(line: [Point], run: Run, limits: Limits) -> Stay? {
   while arrival > run.first and extent.has(line[arrival]) { arrival -= 1 }
   while leaving < run.last and extent.has(line[leaving]) { leaving += 1 }
 
-  is_in_reach = line[arrival..leaving + 1].all(point => point.distance(center) < limits.reach())
+  positions = line[arrival..leaving + 1]
+  is_in_reach = positions.all(point => limits.reaches(point.distance(center), center))
   if is_in_reach { Stay { arrival, central_leg, leaving, center } } else { none }
 }
 

@@ -12,12 +12,34 @@ import ./rests
 import ./returns
 import ./spot { Limits }
 import ./tracks { Track }
-import ./turns
+import ./turns { Side }
 
 // A piece is planned with this many tolerances of what follows, so that its end suits the next.
 const look_ahead = 12.0
 
-pub fn weave(lines: [List<Point>], limits: Limits, decimals: Decimals? = none) -> Mesh {
+// What's kept from weaving some hikes, for weaving them again with room for rounding. `sizes` has
+// each track's number of samples.
+pub type Memory { journal: Journal = Journal.new(), sides: List<Side> = [], sizes: List<Int> = [] }
+
+pub fn Memory.new() -> Memory { Memory {} }
+
+// Forgets the hikes whose samples have changed, as they do if a rest no longer fits in one spot.
+fn Memory.fit_to(edit self, gathered: [Track]) {
+  for hike, size in @sizes {
+    if gathered[hike].samples.size == size { continue }
+    @journal.forget(hike)
+    @sides.retain(side => side.hike != hike)
+  }
+
+  @sizes = gathered.map(track => track.samples.size)
+}
+
+pub fn weave(
+  lines: [List<Point>],
+  limits: Limits,
+  decimals: Decimals?,
+  edit memory: Memory,
+) -> Mesh {
   proved require every line in lines { line.size >= 2 }
 
   // Each walk keeps every sample of its hike, in order, at spots that have the user's limits.
@@ -30,7 +52,8 @@ pub fn weave(lines: [List<Point>], limits: Limits, decimals: Decimals? = none) -
 
   sampled = tracks.sample_all(lines, limits)
   var gathered = sampled.tracks.map(track => rests.gather(track, limits))
-  var journal = Journal.new()
+  memory.fit_to(gathered)
+  var sides = copy memory.sides
 
   // This ends, since it only goes round again if a sample has got another of the marks.
   loop {
@@ -39,10 +62,11 @@ pub fn weave(lines: [List<Point>], limits: Limits, decimals: Decimals? = none) -
       track.samples.size >= 2 and identical(track.all_samples(), sampled.tracks[i].all_samples())
     }
 
-    woven = weave_once(gathered, limits, edit journal)
-    sides = turns.find_sides(woven, gathered, journal.visits, sampled.overpasses, decimals)
-    if sides.is_empty() { return woven }
     for side in sides { gathered[side.hike].take_side(side.sample, side.mark) }
+    woven = weave_once(gathered, limits, edit memory.journal)
+    sides = turns.find_sides(woven, gathered, memory.journal.visits, sampled.overpasses, decimals)
+    if sides.is_empty() { return woven }
+    memory.sides.extend(sides)
   }
 }
 

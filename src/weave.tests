@@ -7,7 +7,8 @@ const limits = Limits { tolerance: 10.0, height_gap: 4.0 }
 // Draws each hike's route, with a bar between segments. A segment that has been seen before is
 // shown as its number, with a minus sign if it's walked backward.
 fn routes(drawings: [Str]) -> List<Text> {
-  woven = weave(drawings.map(text => line(text)), limits)
+  var memory = Memory.new()
+  woven = weave(drawings.map(text => line(text)), limits, none, edit memory)
   cut = layout.cut(woven.walks, woven.spots.size)
   var seen = 0
   cut.routes.map(route => {
