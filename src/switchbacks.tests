@@ -135,3 +135,18 @@ test "switchbacks keep their arms at a large gap, however long the way round" (s
   limits = Limits { tolerance: 10.0, height_gap: each(15.0, 25.0, 100.0) }
   expect build_checked([trail, trail.reversed()], limits).segments.size == 1
 }
+
+// One drawing's lower arm may cross another's upper arm, which is then a bridge beside their bend.
+test "drawings of steep switchbacks share one segment, even if their arms cross" (seed: u32) {
+  var rng = random.new(seed)
+  (length, grade, aside) =
+    (100.0 + 200.0 * rng.float(), 0.06 + 0.04 * rng.float(), 4.0 * rng.float())
+  lines = List.filled_by(3, _ => List.filled_by(13, i => {
+    along = length * F64(6 - (i - 6).abs()) / 6.0
+    north = aside * F64(i) / 6.0 + 3.0 * rng.float()
+    at(along, north, grade * length * F64(i) / 6.0)
+  }))
+
+  limits = Limits { tolerance: 10.0, height_gap: 4.0 }
+  expect build_checked(lines, limits).segments.size == 1
+}

@@ -24,16 +24,18 @@ data Pass { hike: Int, first: Int, end: Int }
 // from there to the spot.
 data Stop { hike: Int, sample: Int, point: Point, level: Level, spot: Int, distance: F64 }
 
-// A stop, and the point of another at its spot. The lowest `rank` is the best contact.
-data Contact { stop: Stop, other: Point, rank: (Bool, F64, F64) }
+// The points of two samples at one spot. The lowest `rank` is the best contact.
+data Contact { own: Point, other: Point, rank: (Bool, F64) }
 
-// The surroundings of one overpass. `stops_at` has the stops at each spot in the outer radius.
+// The surroundings of one overpass. `stops_at` has the stops at each spot in the outer radius,
+// and `levels_at` stands for all their levels.
 type Scene {
   limits: Limits,
   tracks: read List<Track>,
   overpass: Overpass,
   passes: List<List<Stop>> = [],
   stops_at: Map<Int, List<Stop>> = Map(),
+  levels_at: Map<Int, Level> = Map(),
 }
 
 // A line that comes within the inner radius may not link the two sides within the outer one.
@@ -108,7 +110,10 @@ fn find_passes(
 
 fn Scene.add(edit self, take stops: List<Stop>) {
   for stop in stops {
-    if stop.distance <= outer_radius(@limits) { @stops_at.get_or_insert(stop.spot, []).push(stop) }
+    if stop.distance <= outer_radius(@limits) {
+      @stops_at.get_or_insert(stop.spot, []).push(stop)
+      @levels_at.get_or_insert(stop.spot, stop.level).join(stop.level)
+    }
   }
 
   @passes.push(stops)
@@ -186,17 +191,13 @@ fn Scene.meetings(self, strands: [List<Stop>]) -> List<(Int, Int)> {
 // Returns the links by which hikes really climb from one side to the other. That leaves out the
 // links along a side, where the marks stay the same.
 fn Scene.climbing_links(self, passes: [List<Stop>], is_climb: [Bool]) -> Set<(Int, Int)> {
-  var links = Set<(Int, Int)>(), marks = Map<Int, Set<Mark>>()
-  for spot, stops in @stops_at {
-    here = level_of(stops).marks
-    if not here.is_empty() { marks[spot] = Set.of(here) }
-  }
-
+  var links = Set<(Int, Int)>()
   for number, stops in passes {
     if not is_climb[number] { continue }
     for i in 1..stops.size {
       (from, to) = (stops[i - 1].spot, stops[i].spot)
-      is_along_side = marks.has(from) and marks.has(to) and marks[from] == marks[to]
+      marks = @marks_at(from)
+      is_along_side = not marks.is_empty() and marks == @marks_at(to)
       if from != to and not is_along_side { links.extend([(from, to), (to, from)]) }
     }
   }
@@ -204,24 +205,39 @@ fn Scene.climbing_links(self, passes: [List<Stop>], is_climb: [Bool]) -> Set<(In
   links
 }
 
-// Whether the hike really goes from one side to the other, as on steps or round a spiral. Between
-// meeting them it has to climb more than the gap, and leave no more than the gap unclimbed. So a
-// line that only follows their slope doesn't count.
+fn Scene.marks_at(self, spot: Int) -> Set<Mark> {
+  if @levels_at.get(spot) is some(here) { Set.of(here.marks) } else { Set() }
+}
+
+// Whether the hike really goes from one side to the other, as on steps or round a spiral.
 fn Scene.climbs_between(self, stops: [Stop]) -> Bool {
   if is_on_both_sides(stops) { return true }
 
-  (own, gap) = (level_of(stops), @limits.height_gap)
-  if own.high - own.low <= level.millimeters(gap) { return false }
+  own = level_of(stops)
+  if own.high - own.low <= level.millimeters(@limits.height_gap) { return false }
+  if own.marks.is_empty() { @is_steps(stops) } else { @bends_to_other_side(stops) }
+}
 
+// A line of the crossing that only goes on along a slope has to stay apart from the other.
+fn Scene.bends_to_other_side(self, stops: [Stop]) -> Bool {
+  stops.any(top => stops.any(foot => {
+    top.point.height - foot.point.height > @limits.height_gap
+      and @tracks[top.hike].walked(top.sample, foot.sample)
+        > bent_detour * top.point.distance(foot.point)
+      and @levels_at.get(top.spot) is some(upper)
+      and @levels_at.get(foot.spot) is some(lower)
+      and upper.passes_over(lower)
+  }))
+}
+
+// Between meeting the two sides, steps climb more than the gap, and leave no more than the gap
+// unclimbed. So a line that only follows their slope doesn't count.
+fn Scene.is_steps(self, stops: [Stop]) -> Bool {
   met = @nearest_contacts(stops)
   met.any((upper, top) => met.any((lower, foot) => {
-    climb = top.stop.point.height - foot.stop.point.height
-    has_bent = @tracks[top.stop.hike].walked(top.stop.sample, foot.stop.sample)
-      > bent_detour * top.stop.point.distance(foot.stop.point)
-    upper.is_above(lower)
-      and climb > gap
-      and top.other.height - foot.other.height - climb <= gap
-      and (own.marks.is_empty() or has_bent)
+    climb = top.own.height - foot.own.height
+    unclimbed = top.other.height - foot.other.height - climb
+    upper.is_above(lower) and climb > @limits.height_gap and unclimbed <= @limits.height_gap
   }))
 }
 
@@ -233,10 +249,10 @@ fn Scene.nearest_contacts(self, stops: [Stop]) -> Map<Mark, Contact> {
     others = @stops_at.get(stop.spot) else continue
     is_far = stop.distance > inner_radius(@limits)
     for other in others {
-      rank = (is_far, forks.separation(stop.point, other.point), stop.distance)
+      rank = (is_far, forks.separation(stop.point, other.point))
       for mark in other.level.marks {
         if met.get(mark) is some(best) and best.rank <= rank { continue }
-        met[mark] = Contact { stop, other: other.point, rank }
+        met[mark] = Contact { own: stop.point, other: other.point, rank }
       }
     }
   }
