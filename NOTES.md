@@ -18,11 +18,11 @@ None.
 ## Other rules
 - The tolerance is measured on the map. Heights are "clearly different" if they're more than the height gap apart.
 - A line that's within the height gap of both a bridge and the path below joins only one of them, and crosses the other with no junction. That's the one that it shares more with, or else the first that's tried. The same goes for a chain of such lines. It holds within twice the tolerance of the crossing for lines that come within the tolerance of it, and elsewhere near it within a tolerance along the line.
-- A hike really climbs between the two if it meets both, climbs more than the gap in between, and leaves no more than the gap unclimbed, as on steps. It may join both. One of the two that only goes straight on along a slope doesn't count.
+- A hike really climbs between the two if it meets both, climbs more than the gap in between, and leaves no more than the gap unclimbed, as on steps. It may join both. One of the two lines themselves really climbs only if it bends back to meet the other, and not if it goes straight on along a slope.
 - A hike with no elevation is refused, since its bridges couldn't be told from junctions. So is one whose elevations are all exactly 0. A note may be at 0. If a stray 0 is repeated at one position, the message names the repeat that's next to the jump.
 - A step back of under two tolerances along an earlier hike's trail may be left out of the route.
 - A junction is wherever trails fork, cross or stop, and wherever a hike starts, ends or turns back. A turn back of less than about one and a half tolerances may stay inside its segment.
-- Lines that cross at clearly different heights stay apart for twice the tolerance along each, even if a slope brings their heights together. Nor do they share a junction within twice the tolerance of the crossing on the map, unless one has bent back and really climbed to the other. Where one soon bends back to the other's side, as in a spiral, it's a third of the way round.
+- Lines that cross at clearly different heights stay apart for twice the tolerance along each, even if a slope brings their heights together. Where one soon bends back to the other's side, as in a spiral, it's a third of the way round. Nor do they share a junction within twice the tolerance of the crossing on the map, unless one really climbs to the other.
 - Two lines aren't a bridge and a path if both climb from the one's level to the other's within the tolerance of their crossing, almost on the spot, as on a ladder or in a lift. That means more than the height gap, as steeply as one gap in a quarter of the tolerance. It has to be the same ladder, so halfway between the levels the two are within the tolerance of each other. If the ladders themselves cross at clearly different heights, they're kept apart, and the trail there may be stored twice.
 - A trail that passes over one line and drops below another within about a tolerance may be stored there once for each hike. Keeping bridges apart comes before sharing.
 - A walk that comes back past itself after climbing at 1 in 30 or more is a switchback, and its arms stay apart. If it's flatter, it's the same trail walked twice. If a hike turns back at the end of an arm that's hardly longer than the tolerance, that arm may be merged with the one before. So may an arm that's shorter than about two and a half tolerances, if an earlier hike drew only part of the switchbacks.
@@ -31,9 +31,9 @@ None.
 - Trails that cross within the height gap, or touch or end within the tolerance of each other at one height, get a junction, unless they're already connected a short way round, or joining them would move some hike too far. README.md says what's short.
 - A segment of up to three tolerances, whose ends are within the tolerance of each other, shrinks to one junction if all its hikes can move there. A whole hike never shrinks to a point, though `--decimals` may round a tiny one to a single place on the map.
 - Jitter in one place, as when a recording runs during a rest, becomes one point, if it keeps within about 0.6 tolerances of its middle and within the height gap. It has to go three tolerances in all, unless it's a flicker.
-- A flicker keeps within a twentieth of the tolerance, as when a device holds its position. It has at least three steps, and with its heights counted in, it goes two and a half times as far as it gets. A step counts as at least 10 cm, so a drift of under 4 cm a position is a flicker, but a ladder that's climbed once, or up and down, isn't. The report doesn't list flickers.
-- Such jitter is a rest even if its heights span more than the gap, so long as they turn from rising to falling, or back, at least ten times. A repeated height is no turn. The span is from the lowest turn to the highest, so a steady climb to a quiet rest doesn't count.
+- Jitter in one place is a rest even if its heights span more than the gap, so long as they turn from rising to falling, or back, at least ten times. A repeated height is no turn. The span is from the lowest turn to the highest, so a steady climb to a quiet rest doesn't count.
 - The positions at which the hike arrives at that rest and leaves it keep their heights. The heights between them are ignored, also for finding bridges and joining trails. If the two are within the gap, the rest becomes one point, halfway between their heights. Otherwise it becomes one climb on the spot. It adds no junction of its own.
+- A flicker keeps within a twentieth of the tolerance, as when a device holds its position. It has at least three steps, and with its heights counted in, it goes two and a half times as far as it gets. A step counts as at least 10 cm, so a drift of under 4 cm a position is a flicker, but a ladder that's climbed once, or up and down, isn't. The report doesn't list flickers.
 - The largest shift keeps the order of the walk (it's the Fréchet distance). The mean shift is from the drawn line to the route, along the drawn line. Lengths ignore climbing.
 - The tolerance doesn't hold for notes. One that's farther from its hike still goes to its segment, keeps its original position beside the new one, and is listed in the report.
 - A note's elevation, if it has one, chooses among the places within the tolerance of it, such as a bridge and the path below. If there are none, the note goes to the nearest place on the map. In a tie, the segment that's walked first wins.

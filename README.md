@@ -42,6 +42,8 @@ Trails that cross within the height gap get a junction, and so do those that tou
 
 A switchback keeps its arms apart however long they are, if one hike walks both and climbs at 1 in 30 or more. But if they're more than three tolerances apart on the way round, and then cross or one ends at the other, they count as a loop and get their junction.
 
+Lines that cross farther apart in height than the gap are a bridge and a path. They stay apart for twice the tolerance, and no chain of segments within the tolerance of their crossing leads from the one to the other, unless some hike really climbs between them there. A line at a height in between joins only one of them. If the hikes' heights disagree by more than the gap, the map is full of such crossings, and parting them can take up to three times as long.
+
 ## Fewer decimals
 `--decimals 5` makes a smaller download. It rounds the longitude and latitude of every junction, segment position and note to the nearest, which moves them by at most 0.79 m, or 8 cm at 6 decimals. Lengths, shifts and `moved_m` are those of the rounded network. Elevations, a note's `original`, members' properties and the report's positions of rests aren't rounded any further.
 - **The tolerance still holds.** Where rounding would take some hike beyond it, points get that much less room to move, so lines that are nearly a tolerance apart may be stored separately around that place. The rest of the map is shared and joined as it is without the option. Each such place adds about two segments. They're common at a tolerance of a few meters or less, so use 6 decimals there.

@@ -1,6 +1,9 @@
 // Finds where the woven trails would lead from a bridge to the path below. The two never share a
 // spot near their crossing, but lines at a height in between can link them. Each of those is then
 // given one side of the crossing, for the next time that the hikes are woven.
+//
+// A strand is a pass by the crossing, or a part of one between two real climbs. Strands that share
+// a spot form a group, and no group may have marks from both sides.
 import graph { UnionFind }
 import ./forks
 import ./geo { Decimals, Point }
