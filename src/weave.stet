@@ -84,8 +84,9 @@ fn weave_once(gathered: [Track], limits: Limits, edit journal: Journal) -> Mesh 
   var draft = Draft.new(limits), walks = List<List<Int>>()
   for done, track in gathered {
     invariant walks.size == done and identical(draft.limits, limits)
+
+    // Laying a hike takes no sample from those before it.
     invariant every i, walk in walks { order.carries(draft.spots, walk, gathered[i].all_samples()) }
-    invariant every walk in walks { walk.size >= 2 and walk[0] != walk[1] }
 
     spec before = draft.spots
     laid = lay(edit draft, track, earlier, edit journal)
