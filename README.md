@@ -16,7 +16,7 @@ Remodels separately drawn hikes as one network of junctions and shared trail seg
 
 Set the tolerance and the height gap a little above the disagreement between members' lines. Heights that a GPS device recorded often need a gap of 15 m or more. If the report shows far more segments than you expect, one of the two is too small, or the heights need [leveling](#leveling-heights). But a large height gap can merge a switchback's arms if the hike makes a side trip between them.
 
-It exits with 1 for input that it can't use, 2 for a wrong command line, and 3 if it can't write. 200 hikes of 10 km take about 8 seconds and 250 MB. A tolerance far from the lines' real accuracy, such as 1 m or 1000 m, can take minutes.
+It exits with 1 for input that it can't use, 2 for a wrong command line, and 3 if it can't write. 200 hikes of 10 km take about 8 seconds and 350 MB. A tolerance far from the lines' real accuracy, such as 1 m or 1000 m, can take minutes.
 
 ## Input
 Give one or more GeoJSON files, like [example/club.geojson](example/club.geojson).

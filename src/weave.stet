@@ -50,8 +50,11 @@ pub fn weave(
 
   claim every spot in result.spots { identical(spot.limits, limits) }
 
-  sampled = tracks.sample_all(lines, limits)
-  var gathered = sampled.tracks.map(track => rests.gather(track, limits))
+  var sampled = tracks.sample_all(lines, limits)
+  spec ungathered = sampled.tracks
+  var gathered = take sampled.tracks
+  for edit track in gathered { track = rests.gather(track, limits) }
+
   memory.fit_to(gathered)
   var sides = copy memory.sides
 
@@ -59,7 +62,7 @@ pub fn weave(
   loop {
     invariant gathered.size == lines.size
     invariant every i, track in gathered {
-      track.samples.size >= 2 and identical(track.all_samples(), sampled.tracks[i].all_samples())
+      track.samples.size >= 2 and identical(track.all_samples(), ungathered[i].all_samples())
     }
 
     for side in sides { gathered[side.hike].take_side(side.sample, side.mark) }
