@@ -4,7 +4,6 @@ import ./geo { Leg, Point }
 import ./grid { Grid }
 import ./rests
 import ./spot { Limits }
-import ./stays
 import ./tracks
 
 // A stretch has two points that are this many tolerances apart.
@@ -66,19 +65,19 @@ pub fn Course.new(line: [Point], limits: Limits) -> Course {
 // Goes straight to the center of each rest, and straight on from there.
 fn without_rests(line: [Point], limits: Limits) -> List<Point> {
   var kept = List<Point>(), copied = 0
-  for stay in stays.find(line, limits) {
-    if stay.leaving <= copied or is_bend(line[stay.arrival + 1..stay.leaving]) { continue }
-    arrival = farthest_visit(line, max(stay.arrival, copied), copied, stay.center, limits)
-    leaving = farthest_visit(line, stay.leaving, line.size - 1, stay.center, limits)
+  for rest in rests.find_drawn(line, limits) {
+    if rest.leaving <= copied or is_bend(line[rest.arrival + 1..rest.leaving]) { continue }
+    arrival = farthest_visit(line, max(rest.arrival, copied), copied, rest.center, limits)
+    leaving = farthest_visit(line, rest.leaving, line.size - 1, rest.center, limits)
     kept.extend(line[copied..arrival + 1])
-    kept.push(Point { ..stay.center, height: (line[arrival].height + line[leaving].height) / 2.0 })
+    kept.push(Point { ..rest.center, height: (line[arrival].height + line[leaving].height) / 2.0 })
     copied = leaving
   }
 
   kept + line[copied..]
 }
 
-// A tight bend that's closely drawn can pass for a stay, but it only goes in and out once.
+// A tight bend that's closely drawn can pass for a rest, but it only goes in and out once.
 fn is_bend(positions: [Point]) -> Bool {
   positions.is_empty() or geo.length(positions) < min_detour * radius_of(positions)
 }
@@ -89,7 +88,7 @@ fn radius_of(points: [Point]) -> F64 {
   points.map(point => point.distance(middle)).max() else panic("there's a point")
 }
 
-// A stray position cuts a stay short, though the hiker hasn't walked on. This goes from the
+// A stray position cuts a rest short, though the hiker hasn't walked on. This goes from the
 // position `start` toward `end` while the line keeps in reach, and returns its last visit to the
 // rest.
 fn farthest_visit(line: [Point], start: Int, end: Int, center: Point, limits: Limits) -> Int {

@@ -19,7 +19,7 @@ pub fn build_checked(lines: [List<Point>], limits: Limits, decimals: Decimals? =
     expect drawn[0].distance(walked[0]) <= limits.tolerance
     expect drawn[drawn.size - 1].distance(walked[walked.size - 1]) <= limits.tolerance
     for i, point in drawn {
-      if route.rests.any(rest => rest.stay.arrival < i < rest.stay.leaving) {
+      if route.rests.any(rest => rest.arrival < i < rest.leaving) {
         expect passes_between(walked, point, limits.tolerance, -F64.infinity(), F64.infinity())
       } else {
         expect passes_near(walked, point, limits)
@@ -55,12 +55,12 @@ fn expect_rounded(line: [Point], decimals: Decimals) {
 fn outline(drawn: [Point], route: Route) -> List<Point> {
   var line = List<Point>(), copied = 0
   for rest in route.rests {
-    line.extend(drawn[copied..rest.stay.arrival + 1])
-    for end in [rest.stay.arrival, rest.stay.leaving] {
-      line.push(Point { ..rest.stay.center, height: drawn[end].height })
+    line.extend(drawn[copied..rest.arrival + 1])
+    for end in [rest.arrival, rest.leaving] {
+      line.push(Point { ..rest.center, height: drawn[end].height })
     }
 
-    copied = rest.stay.leaving
+    copied = rest.leaving
   }
 
   line + drawn[copied..]

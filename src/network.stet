@@ -1,8 +1,8 @@
 // The finished network: junctions, the segments between them, and each hike's route.
 import ./geo { Decimals, Point }
 import ./hikes { Hike }
-import ./jitter { NoisyRest }
 import ./layout { Step }
+import ./rests { DrawnRest }
 import ./room { Room }
 import ./shift { Band, Leash, Shift }
 import ./spot { Limits }
@@ -18,7 +18,7 @@ const max_radius = 2e7
 pub data Segment { start: Int, end: Int, line: List<Point>, hikes: List<Int> }
 
 // `rests` are those of the hike whose heights were evened out.
-pub data Route { steps: List<Step>, shift: Shift, rests: List<NoisyRest> }
+pub data Route { steps: List<Step>, shift: Shift, rests: List<DrawnRest> }
 
 // The routes are in the order of their hikes.
 pub data Network { junctions: List<Point>, segments: List<Segment>, routes: List<Route> }
@@ -44,7 +44,7 @@ spec fn Network.is_sound(self, drawn: [Hike], limits: Limits) -> Bool {
     })
     // Each route lists just the rests that were evened out when its hike was sampled.
     and (every i, route in @routes {
-      identical(route.rests, jitter.noisy_rests(drawn[i].line, limits))
+      identical(route.rests, rests.find_noisy(drawn[i].line, limits))
     })
     // These two hold because they're checked.
     and (every i, route in @routes {
@@ -127,7 +127,7 @@ fn try_build(
     invariant routes.size == number
     invariant every i, route in routes { route.steps == cut.routes[i] }
     invariant every i, route in routes {
-      identical(route.rests, jitter.noisy_rests(drawn[i].line, limits))
+      identical(route.rests, rests.find_noisy(drawn[i].line, limits))
     }
 
     invariant every i, route in routes {
@@ -139,8 +139,8 @@ fn try_build(
 
     // This checks the very coordinates that will be written.
     measured = shift.measure(drawn[number].line, trace_route(segments, steps), limits.tolerance)
-    rests = jitter.noisy_rests(drawn[number].line, limits)
-    routes.push(Route { steps, shift: try measured, rests })
+    noisy = rests.find_noisy(drawn[number].line, limits)
+    routes.push(Route { steps, shift: try measured, rests: noisy })
   }
 
   junctions = junction_numbers.keys().map(spot => woven.point(spot).rounded(decimals))
@@ -154,7 +154,7 @@ fn try_build(
 // Returns the places where a rounded route can't follow its hike, on the map or in height.
 fn strays(drawn: [Point], route: [Point], limits: Limits, decimals: Decimals) -> List<Point> {
   slack = geo.max_rounding_shift(decimals)
-  evened = jitter.even_out(drawn, jitter.noisy_rests(drawn, limits), limits).line
+  evened = rests.even_out(drawn, rests.find_noisy(drawn, limits), limits).line
   shift.strays(drawn, route, Leash { length: limits.tolerance }, slack)
     + shift.strays(evened, route, height_leash(limits), slack)
 }
@@ -177,7 +177,7 @@ fn Network.uneven_junctions(self, drawn: [Hike], limits: Limits) -> List<Point>?
   var passes = List.filled(@junctions.size, List<Band>())
   for number, route in @routes {
     parts = route.steps.map(step => @segments[step.segment].line_for(step))
-    line = jitter.even_out(drawn[number].line, route.rests, limits).line
+    line = rests.even_out(drawn[number].line, route.rests, limits).line
     bands = try shift.heights_passed(line, parts, leash)
     for i, step in route.steps {
       segment = @segments[step.segment]

@@ -96,7 +96,7 @@ fn evened_rests(drawn: [Hike], built: Network) -> Text {
   var rows = List<List<Text>>()
   for number, hike in drawn {
     for rest in built.routes[number].rests {
-      [longitude, latitude, _] = rest.stay.center.coordinates()
+      [longitude, latitude, _] = rest.center.coordinates()
       rows.push([hike.name, longitude.to_fixed(6), latitude.to_fixed(6), meters(rest.span)])
     }
   }

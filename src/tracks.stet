@@ -2,9 +2,9 @@
 import vectors { Vec3 }
 import ./geo { Leg, Point }
 import ./grid { Grid }
-import ./jitter
 import ./level { Level, Mark, Millimeters }
 import ./order
+import ./rests
 import ./spot { Limits, Sample, Spot }
 
 // The samples that one sample stands for. The first `earlier` came before it, and the others after.
@@ -189,8 +189,8 @@ proof fn same_points(a: [Sample], b: [Sample], rests: Map<Int, Companions>) {
   if a.size > 0 { same_points(a[..a.size - 1], b[..b.size - 1], rests) }
 }
 
-fn evened(drawn: [Point], limits: Limits) -> jitter.Evened {
-  jitter.even_out(drawn, jitter.noisy_rests(drawn, limits), limits)
+fn evened(drawn: [Point], limits: Limits) -> rests.Evened {
+  rests.even_out(drawn, rests.find_noisy(drawn, limits), limits)
 }
 
 // A noisy rest is gathered at once, so that its jitter crosses nothing.
@@ -198,7 +198,7 @@ fn sample(drawn: [Point], limits: Limits) -> Track {
   claim geo.refines(points_of(result.all_samples()), evened(drawn, limits).line)
   claim result.samples.size >= min(drawn.size, 2)
 
-  jitter.Evened { line, halts } = evened(drawn, limits)
+  rests.Evened { line, halts } = evened(drawn, limits)
   points = geo.subdivide(line, sample_spacing(limits), sample_rise(limits))
   track = Track.new(points.map(point => Sample.new(point)))
   if halts.is_empty() { return track }
@@ -209,19 +209,19 @@ fn sample(drawn: [Point], limits: Limits) -> Track {
     numbers.push(numbers[i] + leg.parts(sample_spacing(limits), sample_rise(limits)))
   }
 
-  var rests = List<Rest>()
+  var found = List<Rest>()
   for halt in halts {
     (first, last) = (numbers[halt.arrival] + 1, numbers[halt.leaving] - 1)
     (foot, top) = (numbers[halt.foot], numbers[halt.top])
     if foot == top {
-      rests.push(Rest { first, center: foot, last })
+      found.push(Rest { first, center: foot, last })
     } else {
-      rests.push(Rest { first, center: foot, last: foot })
-      rests.push(Rest { first: top, center: top, last })
+      found.push(Rest { first, center: foot, last: foot })
+      found.push(Rest { first: top, center: top, last })
     }
   }
 
-  track.gathered(rests)
+  track.gathered(found)
 }
 
 // Returns the distance walked between two samples, in either order.

@@ -1,27 +1,18 @@
 // Finds where a drawn line jitters in one place on the map, however far apart its heights are.
-import ./geo { Point }
-import ./rests
-import ./returns
-import ./spot { Limits }
-import ./tracks
+part of rests
 
 // Jitter that's too fine to add up to a bend still has this many positions, and goes this many
 // times as far as it gets.
 const fine_positions = 10
 const fine_detour = 6.0
 
-// The hiker arrives at one place at the position `arrival`, and leaves it at `leaving`. Those and
-// all between them are in reach of `center`, which is on the leg from the position `central_leg`.
-pub data Stay { arrival: Size, central_leg: Size, leaving: Size, center: Point }
-  where arrival <= central_leg < leaving
-
 // The positions `first..=last` of a line.
 data Run { first: Size, last: Size }
 
 fn Run.of(self, line: [Point]) -> [Point] { line[@first..@last + 1] }
 
-// Returns the stays in the order of the walk.
-pub fn find(line: [Point], limits: Limits) -> List<Stay> {
+// Returns the rests in the order of the walk.
+pub fn find_drawn(line: [Point], limits: Limits) -> List<DrawnRest> {
   var runs = List<Run>(), start = 0
   while start < line.size {
     if lingering(line, start, limits) is some(part) {
@@ -37,7 +28,7 @@ pub fn find(line: [Point], limits: Limits) -> List<Stay> {
     start += 1
   }
 
-  runs.filter_map(run => stay_in(line, run, limits))
+  runs.filter_map(run => rest_in(line, run, limits))
 }
 
 // If the line goes to and fro from `start` on, returns as much of it as shows that.
@@ -59,7 +50,7 @@ fn lingering(line: [Point], start: Int, limits: Limits) -> Run? {
 // Takes in all that keeps near the middle of `part`. That gives a better middle, so it's repeated
 // for as long as the run grows.
 fn whole_run(line: [Point], part: Run, limits: Limits) -> Run {
-  stray = rests.max_stray * limits.tolerance
+  stray = max_stray * limits.tolerance
   seed = part.first + geo.most_central(part.of(line))
   var run = Run { first: seed, last: seed }, middle = geo.middle(part.of(line))
   loop {
@@ -72,9 +63,9 @@ fn whole_run(line: [Point], part: Run, limits: Limits) -> Run {
   }
 }
 
-// A run may take in the way there and the way on, or a tower beside it. So the stay ends at the
+// A run may take in the way there and the way on, or a tower beside it. So the rest ends at the
 // first position on each side that's well beyond the jitter.
-fn stay_in(line: [Point], run: Run, limits: Limits) -> Stay? {
+fn rest_in(line: [Point], run: Run, limits: Limits) -> DrawnRest? {
   middle = geo.middle(run.of(line))
   feet = geo.legs(run.of(line)).map(leg => leg.nearest(middle))
   nearest = try feet.find_min_by(foot => foot.distance(middle))
@@ -86,8 +77,22 @@ fn stay_in(line: [Point], run: Run, limits: Limits) -> Stay? {
   while leaving < run.last and extent.has(line[leaving]) { leaving += 1 }
 
   positions = line[arrival..leaving + 1]
-  is_in_reach = positions.all(point => limits.reaches(point.distance(center), center))
-  if is_in_reach { Stay { arrival, central_leg, leaving, center } } else { none }
+  if not positions.all(point => limits.reaches(point.distance(center), center)) { return none }
+
+  turns = turning_heights(positions)
+  span = if turns.min() is some(low) and turns.max() is some(high) { high - low } else { 0.0 }
+  DrawnRest { arrival, central_leg, leaving, center, turns: turns.size, span }
+}
+
+// Returns the heights at which the line turns from rising to falling, or back.
+fn turning_heights(line: [Point]) -> List<F64> {
+  var heights = line.map(point => point.height), turns = List<F64>()
+  heights.dedup()
+  for i in 1..heights.size - 1 {
+    if (heights[i - 1] < heights[i]) != (heights[i] < heights[i + 1]) { turns.push(heights[i]) }
+  }
+
+  turns
 }
 
 // How far jitter goes from its center, on the map and in height.

@@ -1,0 +1,107 @@
+// Finds the quiet rests and the flickers among a track's samples.
+part of rests
+
+// A device that holds its position keeps within this part of the tolerance.
+const max_flicker = 0.05
+
+// A flicker has this many steps, and goes this many times as far as it gets. Going somewhere and
+// back, as up a tower, is only twice as far.
+const flicker_steps = 3
+const flicker_detour = 2.5
+
+// A step counts as at least this many meters, so a drift that's slower than any walk is a flicker.
+const min_step = 0.1
+
+// The first and last samples are never part of a rest, so a track keeps at least two.
+pub fn gather(track: Track, limits: Limits) -> Track {
+  // No sample is lost, added or put out of order.
+  claim identical(result.all_samples(), track.all_samples())
+  claim result.samples.size >= min(track.samples.size, 2)
+
+  // A flicker may be part of a wider rest, so those are gathered first.
+  gathered = track.gathered(find_quiet(track, limits))
+  gathered.gathered(find_flickers(gathered, limits))
+}
+
+// Samples that already stand for a rest are left as they are.
+fn find_quiet(track: Track, limits: Limits) -> List<Rest> {
+  var found = List<Rest>(), earliest = 1, arrival = 1, now = 1
+  while now < track.samples.size - 1 {
+    if track.rests.has(now) {
+      arrival = now + 1
+    } else if track.samples[now].point.distance(track.samples[arrival].point) > limits.tolerance {
+      arrival = now
+    } else if returns.is_retracing(track, arrival, now, limits) {
+      points = track.samples[arrival..now + 1].map(sample => sample.point)
+      rest = rest_around(track, arrival + geo.most_central(points), earliest, limits)
+      found.push(rest)
+      earliest = rest.last + 1
+      now = max(now, rest.last)
+      arrival = now + 1
+    }
+
+    now += 1
+  }
+
+  found
+}
+
+// A rest lasts from the hiker's first visit to its center until the last, which leaves out the way
+// there and the way on.
+fn rest_around(track: Track, center: Int, earliest: Int, limits: Limits) -> Rest {
+  require earliest <= center < track.samples.size - 1
+  claim earliest <= result.first <= result.center <= result.last < track.samples.size - 1
+
+  var spot = Spot.new(track.samples[center], limits)
+  var rest = Rest { first: center, center, last: center }
+  for direction in [-1, 1] {
+    var i = center + direction
+    while earliest <= i < track.samples.size - 1 and not track.rests.has(i) {
+      distance = track.samples[i].point.distance(spot.point)
+      if distance > max_stray * limits.tolerance or not spot.add(track.samples[i]) { break }
+      if distance <= tracks.sample_spacing(limits) {
+        rest = Rest { first: min(rest.first, i), center, last: max(rest.last, i) }
+      }
+
+      i += direction
+    }
+  }
+
+  rest
+}
+
+// Finds the rests whose jitter is too fine, or too brief, to add up to a bend on the map.
+fn find_flickers(track: Track, limits: Limits) -> List<Rest> {
+  var found = List<Rest>(), first = 1
+  while first < track.samples.size - 1 {
+    if flicker_end(track, first, limits) is some(last) {
+      found.push(Rest { first, center: (first + last) / 2, last })
+      first = last
+    }
+
+    first += 1
+  }
+
+  found
+}
+
+// Returns the last sample of the longest flicker that starts at `first` and fits in one spot.
+fn flicker_end(track: Track, first: Int, limits: Limits) -> Int? {
+  if track.rests.has(first) { return none }
+
+  start = track.samples[first].point
+  var heights = track.samples[first].level, walked = 0.0, farthest = 0.0, last: Int? = none
+  for i in first + 1..track.samples.size - 1 {
+    (previous, sample) = (track.samples[i - 1].point, track.samples[i])
+    farthest = max(farthest, start.distance(sample.point))
+    if farthest > max_flicker * limits.tolerance or track.rests.has(i) { break }
+    if heights.is_apart(sample.level, millimeters(limits.height_gap)) { break }
+
+    heights.join(sample.level)
+    walked += max(previous.distance(sample.point).hypot(previous.rise(sample.point)), min_step)
+    extent = farthest.hypot(F64(heights.high - heights.low) / 1000.0)
+    if i - first >= flicker_steps and walked >= flicker_detour * extent { last = i }
+  }
+
+  last
+}
