@@ -3,6 +3,7 @@ import ./geo { Leg, Point }
 import ./grid { Grid }
 import ./level { Level }
 import ./order
+import ./rests
 import ./spot { Limits, Sample, Spot }
 import ./tracks { Track }
 
@@ -64,11 +65,11 @@ pub fn Draft.extend(edit self, edit walk: List<Int>, track: Track, index: Int, w
 
   spot = @settle(track.samples[index], track.companions(index), track.sides.get(index), wanted)
 
-  spec laid = tracks.with_rests(track.samples[..index], track.rests)
-  spec stay = tracks.stay(track.samples[index], track.rests.get(index))
+  spec laid = rests.with_rests(track.samples[..index], track.rests)
+  spec added = rests.with_rest(track.samples[index], track.rests.get(index))
   proof order.growing(old @spots, @spots, walk, laid)
-  prove order.carries(@spots, order.stepped(walk, spot), laid + stay) by {
-    if order.carries(@spots, walk, laid) { order.advancing(@spots, walk, laid, spot, stay) }
+  prove order.carries(@spots, order.stepped(walk, spot), laid + added) by {
+    if order.carries(@spots, walk, laid) { order.advancing(@spots, walk, laid, spot, added) }
   }
 
   if walk.last() is some(previous) {

@@ -154,9 +154,8 @@ fn try_build(
 // Returns the places where a rounded route can't follow its hike, on the map or in height.
 fn strays(drawn: [Point], route: [Point], limits: Limits, decimals: Decimals) -> List<Point> {
   slack = geo.max_rounding_shift(decimals)
-  evened = rests.even_out(drawn, rests.find_noisy(drawn, limits), limits).line
   shift.strays(drawn, route, Leash { length: limits.tolerance }, slack)
-    + shift.strays(evened, route, height_leash(limits), slack)
+    + shift.strays(rests.evened(drawn, limits), route, height_leash(limits), slack)
 }
 
 // The centimeter allows for rounding the output.
@@ -177,7 +176,7 @@ fn Network.uneven_junctions(self, drawn: [Hike], limits: Limits) -> List<Point>?
   var passes = List.filled(@junctions.size, List<Band>())
   for number, route in @routes {
     parts = route.steps.map(step => @segments[step.segment].line_for(step))
-    line = rests.even_out(drawn[number].line, route.rests, limits).line
+    line = rests.even_out(drawn[number].line, route.rests, limits)
     bands = try shift.heights_passed(line, parts, leash)
     for i, step in route.steps {
       segment = @segments[step.segment]

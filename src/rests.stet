@@ -1,12 +1,12 @@
 // A recording jitters while the hiker rests, which can add up to kilometers in one place. This
 // module finds the rests, so that they aren't taken for walking to and fro.
-part rests/drawn, rests/noisy, rests/quiet
+part rests/drawn, rests/noisy, rests/quiet, rests/gathering
 
 import ./geo { Point }
 import ./level { millimeters }
 import ./returns
-import ./spot { Limits, Spot }
-import ./tracks { Rest, Track }
+import ./spot { Limits, Sample, Spot }
+import ./tracks { Track }
 
 // A hiker who goes more than this part of the tolerance from where they rested has walked on.
 pub const max_stray = 0.6
@@ -23,3 +23,33 @@ pub data DrawnRest {
   turns: Size,
   span: F64,
 } where arrival <= central_leg < leaving
+
+// A rest on a track: the samples `first..=last`, which all fit in a spot at the sample `center`.
+data SampledRest { first: Int, center: Int, last: Int } where first <= center <= last
+
+// Once a rest is gathered, only its center is left on the track, and stands for these companions.
+// The first `earlier` of them came before it, and the others after.
+pub data GatheredRest { companions: List<Sample>, earlier: Size } where earlier <= companions.size
+
+// Samples a drawn line, with its noisy rests evened out and gathered.
+pub fn sample(drawn: [Point], limits: Limits) -> Track {
+  claim geo.refines(tracks.points_of(result.all_samples()), evened(drawn, limits))
+  claim result.samples.size >= min(drawn.size, 2)
+
+  noisy = find_noisy(drawn, limits)
+  line = even_out(drawn, noisy, limits)
+  points = geo.subdivide(line, tracks.sample_spacing(limits), tracks.sample_rise(limits))
+  track = Track.new(points.map(point => Sample.new(point)))
+  if noisy.is_empty() { track } else { gather(track, noisy_samples(drawn, noisy, line, limits)) }
+}
+
+// Gathers the quiet rests, and then the flickers. The first and last samples are never part of a
+// rest, so a track keeps at least two.
+pub fn gather_quiet(track: Track, limits: Limits) -> Track {
+  // No sample is lost, added or put out of order.
+  claim identical(result.all_samples(), track.all_samples())
+  claim result.samples.size >= min(track.samples.size, 2)
+
+  gathered = gather(track, find_quiet(track, limits))
+  gather(gathered, find_flickers(gathered, limits))
+}

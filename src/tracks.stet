@@ -4,11 +4,8 @@ import ./geo { Leg, Point }
 import ./grid { Grid }
 import ./level { Level, Mark, Millimeters }
 import ./order
-import ./rests
+import ./rests { GatheredRest }
 import ./spot { Limits, Sample, Spot }
-
-// The samples that one sample stands for. The first `earlier` came before it, and the others after.
-pub data Companions { samples: List<Sample>, earlier: Size } where earlier <= samples.size
 
 // `along` has each sample's distance from the start of the hike. A sample where the hiker rested
 // stands for others too, which are in `rests` and have to move to the same spot. `sides` has
@@ -16,7 +13,7 @@ pub data Companions { samples: List<Sample>, earlier: Size } where earlier <= sa
 pub data Track {
   samples: List<Sample>,
   along: List<F64>,
-  rests: Map<Int, Companions> = Map(),
+  rests: Map<Int, GatheredRest> = Map(),
   sides: Map<Int, Level> = Map(),
 }
 
@@ -34,15 +31,12 @@ pub fn Overpass.distance(self, point: Point) -> F64 {
 // `overpasses` has one for each place in the tracks' marks.
 pub data Sampled { tracks: List<Track>, overpasses: List<Overpass> }
 
-// The samples `first..=last`, which all fit in a spot at the sample `center`.
-pub data Rest { first: Int, center: Int, last: Int } where first <= center <= last
-
-spec fn points_of(samples: [Sample]) -> [Point] { samples.map(sample => sample.point) }
+pub spec fn points_of(samples: [Sample]) -> [Point] { samples.map(sample => sample.point) }
 
 pub fn Track.new(take samples: List<Sample>) -> Track {
   claim identical(result.samples, old samples) and result.rests.is_empty()
   claim identical(result.all_samples(), old samples) by {
-    walking_on(result.samples, 0, result.samples.size, result.rests)
+    rests.walking_on(result.samples, 0, result.samples.size, result.rests)
   }
 
   var along: List<F64> = [0.0]
@@ -55,7 +49,7 @@ pub fn Track.new(take samples: List<Sample>) -> Track {
 
 pub fn Track.companions(self, sample: Int) -> [Sample] {
   rest = @rests.get(sample) else return []
-  rest.samples
+  rest.companions
 }
 
 pub fn Track.take_side(edit self, sample: Int, mark: Mark) {
@@ -73,155 +67,38 @@ pub fn Track.level_for(self, sample: Int, place: Int) -> Level {
   found
 }
 
-// Returns a sample among its companions, in the order that they were drawn.
-pub spec fn stay(sample: Sample, rest: Companions?) -> [Sample] {
-  around = rest else return [sample]
-  around.samples[..around.earlier] + [sample] + around.samples[around.earlier..]
-}
-
-// Returns the samples with all their companions put back.
-pub spec fn with_rests(samples: [Sample], rests: Map<Int, Companions>) -> [Sample] {
-  if samples.size == 0 { return [] }
-  last = samples.size - 1
-  with_rests(samples[..last], rests) + stay(samples[last], rests.get(last))
-}
-
-pub spec fn Track.all_samples(self) -> [Sample] { with_rests(@samples, @rests) }
-
-// Returns the track with each of these rests gathered around its center.
-pub fn Track.gathered(self, found: [Rest]) -> Track {
-  // No sample is lost, added or put out of order.
-  claim identical(result.all_samples(), @all_samples())
-  claim result.samples.size >= min(@samples.size, 2)
-
-  var samples = List<Sample>(), rests = Map<Int, Companions>(), copied = 0, next = 0
-  while copied < @samples.size {
-    invariant 0 <= copied <= @samples.size and samples.size >= min(copied, 2)
-    invariant every number, _ in rests { number < samples.size }
-    invariant identical(with_rests(samples, rests), with_rests(@samples[..copied], @rests))
-
-    spec before = rests
-    if found.get(next) is some(rest) and rest.first == copied {
-      if copied == 0 { panic("a rest doesn't take the first sample") }
-      for i in rest.first..rest.last + 1 {
-        invariant every earlier in rest.first..i { not @rests.has(earlier) }
-
-        if @rests.has(i) { panic("rests don't overlap") }
-      }
-
-      rests[samples.size] = Companions {
-        samples: @samples[rest.first..rest.center] + @samples[rest.center + 1..rest.last + 1],
-        earlier: rest.center - rest.first,
-      }
-
-      proof later_rests_ignored(samples, before, rests)
-      proof walking_on(@samples, rest.first, rest.last + 1, @rests)
-      prove identical(
-        stay(@samples[rest.center], rests.get(samples.size)),
-        @samples[rest.first..rest.last + 1],
-      )
-      samples.push(@samples[rest.center])
-      copied = rest.last + 1
-      next += 1
-    } else {
-      if @rests.get(copied) is some(companions) { rests[samples.size] = companions }
-      proof later_rests_ignored(samples, before, rests)
-      samples.push(@samples[copied])
-      copied += 1
-    }
-  }
-
-  Track { ..Track.new(samples), rests }
-}
-
-proof fn walking_on(samples: [Sample], start: Int, end: Int, rests: Map<Int, Companions>) {
-  require 0 <= start <= end <= samples.size, every i in start..end { not rests.has(i) }
-  claim identical(
-    with_rests(samples[..end], rests),
-    with_rests(samples[..start], rests) + samples[start..end],
-  )
-
-  if start < end { walking_on(samples, start, end - 1, rests) }
-}
-
-proof fn later_rests_ignored(samples: [Sample], a: Map<Int, Companions>, b: Map<Int, Companions>) {
-  require every i in 0..samples.size { identical(a.get(i), b.get(i)) }
-  claim identical(with_rests(samples, a), with_rests(samples, b))
-
-  if samples.size > 0 { later_rests_ignored(samples[..samples.size - 1], a, b) }
-}
+pub spec fn Track.all_samples(self) -> [Sample] { rests.with_rests(@samples, @rests) }
 
 // Whether the walk carries the first `count` samples and their companions.
 pub spec fn Track.is_laid(self, spots: [Spot], walk: [Int], count: Int) -> Bool {
-  0 <= count <= @samples.size and order.carries(spots, walk, with_rests(@samples[..count], @rests))
+  0 <= count <= @samples.size
+    and order.carries(spots, walk, rests.with_rests(@samples[..count], @rests))
 }
 
 // At this spacing, parallel lines find each other's samples up to 99% of the tolerance apart.
 pub fn sample_spacing(limits: Limits) -> F64 { limits.tolerance / 4.0 }
 
-fn sample_rise(limits: Limits) -> F64 { limits.height_gap / 4.0 }
+pub fn sample_rise(limits: Limits) -> F64 { limits.height_gap / 4.0 }
 
 pub fn sample_all(lines: [List<Point>], limits: Limits) -> Sampled {
   // Each track has all the points of its evened line, in order, and the same ends.
   claim result.tracks.size == lines.size
   claim every i, track in result.tracks {
-    geo.refines(points_of(track.all_samples()), evened(lines[i], limits).line)
+    geo.refines(points_of(track.all_samples()), rests.evened(lines[i], limits))
   }
 
   claim every i, track in result.tracks { track.samples.size >= min(lines[i].size, 2) }
 
-  var tracks = lines.map(line => sample(line, limits))
+  var tracks = lines.map(line => rests.sample(line, limits))
   spec unmarked = tracks
   overpasses = mark_overpasses(edit tracks, limits)
   prove every i, track in tracks {
     identical(points_of(track.all_samples()), points_of(unmarked[i].all_samples()))
   } by {
-    same_points(track.samples, unmarked[i].samples, track.rests)
+    rests.same_points(track.samples, unmarked[i].samples, track.rests)
   }
 
   Sampled { tracks, overpasses }
-}
-
-proof fn same_points(a: [Sample], b: [Sample], rests: Map<Int, Companions>) {
-  require identical(points_of(a), points_of(b))
-  claim identical(points_of(with_rests(a, rests)), points_of(with_rests(b, rests)))
-
-  if a.size > 0 { same_points(a[..a.size - 1], b[..b.size - 1], rests) }
-}
-
-fn evened(drawn: [Point], limits: Limits) -> rests.Evened {
-  rests.even_out(drawn, rests.find_noisy(drawn, limits), limits)
-}
-
-// A noisy rest is gathered at once, so that its jitter crosses nothing.
-fn sample(drawn: [Point], limits: Limits) -> Track {
-  claim geo.refines(points_of(result.all_samples()), evened(drawn, limits).line)
-  claim result.samples.size >= min(drawn.size, 2)
-
-  rests.Evened { line, halts } = evened(drawn, limits)
-  points = geo.subdivide(line, sample_spacing(limits), sample_rise(limits))
-  track = Track.new(points.map(point => Sample.new(point)))
-  if halts.is_empty() { return track }
-
-  // This has the number of each position's sample.
-  var numbers: List<Int> = [0]
-  for i, leg in geo.legs(line) {
-    numbers.push(numbers[i] + leg.parts(sample_spacing(limits), sample_rise(limits)))
-  }
-
-  var found = List<Rest>()
-  for halt in halts {
-    (first, last) = (numbers[halt.arrival] + 1, numbers[halt.leaving] - 1)
-    (foot, top) = (numbers[halt.foot], numbers[halt.top])
-    if foot == top {
-      found.push(Rest { first, center: foot, last })
-    } else {
-      found.push(Rest { first, center: foot, last: foot })
-      found.push(Rest { first: top, center: top, last })
-    }
-  }
-
-  track.gathered(found)
 }
 
 // Returns the distance walked between two samples, in either order.

@@ -53,7 +53,7 @@ pub fn weave(
   var sampled = tracks.sample_all(lines, limits)
   spec ungathered = sampled.tracks
   var gathered = take sampled.tracks
-  for edit track in gathered { track = rests.gather(track, limits) }
+  for edit track in gathered { track = rests.gather_quiet(track, limits) }
 
   memory.fit_to(gathered)
   var sides = copy memory.sides

@@ -12,20 +12,9 @@ const flicker_detour = 2.5
 // A step counts as at least this many meters, so a drift that's slower than any walk is a flicker.
 const min_step = 0.1
 
-// The first and last samples are never part of a rest, so a track keeps at least two.
-pub fn gather(track: Track, limits: Limits) -> Track {
-  // No sample is lost, added or put out of order.
-  claim identical(result.all_samples(), track.all_samples())
-  claim result.samples.size >= min(track.samples.size, 2)
-
-  // A flicker may be part of a wider rest, so those are gathered first.
-  gathered = track.gathered(find_quiet(track, limits))
-  gathered.gathered(find_flickers(gathered, limits))
-}
-
 // Samples that already stand for a rest are left as they are.
-fn find_quiet(track: Track, limits: Limits) -> List<Rest> {
-  var found = List<Rest>(), earliest = 1, arrival = 1, now = 1
+fn find_quiet(track: Track, limits: Limits) -> List<SampledRest> {
+  var found = List<SampledRest>(), earliest = 1, arrival = 1, now = 1
   while now < track.samples.size - 1 {
     if track.rests.has(now) {
       arrival = now + 1
@@ -48,19 +37,19 @@ fn find_quiet(track: Track, limits: Limits) -> List<Rest> {
 
 // A rest lasts from the hiker's first visit to its center until the last, which leaves out the way
 // there and the way on.
-fn rest_around(track: Track, center: Int, earliest: Int, limits: Limits) -> Rest {
+fn rest_around(track: Track, center: Int, earliest: Int, limits: Limits) -> SampledRest {
   require earliest <= center < track.samples.size - 1
   claim earliest <= result.first <= result.center <= result.last < track.samples.size - 1
 
   var spot = Spot.new(track.samples[center], limits)
-  var rest = Rest { first: center, center, last: center }
+  var rest = SampledRest { first: center, center, last: center }
   for direction in [-1, 1] {
     var i = center + direction
     while earliest <= i < track.samples.size - 1 and not track.rests.has(i) {
       distance = track.samples[i].point.distance(spot.point)
       if distance > max_stray * limits.tolerance or not spot.add(track.samples[i]) { break }
       if distance <= tracks.sample_spacing(limits) {
-        rest = Rest { first: min(rest.first, i), center, last: max(rest.last, i) }
+        rest = SampledRest { first: min(rest.first, i), center, last: max(rest.last, i) }
       }
 
       i += direction
@@ -71,11 +60,11 @@ fn rest_around(track: Track, center: Int, earliest: Int, limits: Limits) -> Rest
 }
 
 // Finds the rests whose jitter is too fine, or too brief, to add up to a bend on the map.
-fn find_flickers(track: Track, limits: Limits) -> List<Rest> {
-  var found = List<Rest>(), first = 1
+fn find_flickers(track: Track, limits: Limits) -> List<SampledRest> {
+  var found = List<SampledRest>(), first = 1
   while first < track.samples.size - 1 {
     if flicker_end(track, first, limits) is some(last) {
-      found.push(Rest { first, center: (first + last) / 2, last })
+      found.push(SampledRest { first, center: (first + last) / 2, last })
       first = last
     }
 
