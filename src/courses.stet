@@ -9,9 +9,6 @@ import ./tracks
 // A stretch has two points that are this many tolerances apart.
 const min_width = 20.0
 
-// The jitter of a rest is at least this many times as long as its radius.
-const min_detour = 6.0
-
 // A grade is measured over this many tolerances each way, so that noisy heights hardly change it.
 const grade_reach = 2.0
 
@@ -47,7 +44,7 @@ fn search_radius(limits: Limits) -> F64 { limits.tolerance + 1.1 * tracks.sample
 
 pub fn Course.new(line: [Point], limits: Limits) -> Course {
   spacing = tracks.sample_spacing(limits)
-  points = geo.subdivide(without_rests(line, limits), spacing)
+  points = geo.subdivide(rests.skip_all(line, limits), spacing)
   var along: List<F64> = [0.0], grid = Grid.new<Int>(search_radius(limits))
   for i, leg in geo.legs(points) { along.push(along[i] + leg.length()) }
   for i, point in points { grid.add(point, i) }
@@ -60,45 +57,6 @@ pub fn Course.new(line: [Point], limits: Limits) -> Course {
   })
 
   Course { points, along, grades, grid, limits }
-}
-
-// Goes straight to the center of each rest, and straight on from there.
-fn without_rests(line: [Point], limits: Limits) -> List<Point> {
-  var kept = List<Point>(), copied = 0
-  for rest in rests.find_drawn(line, limits) {
-    if rest.leaving <= copied or is_bend(line[rest.arrival + 1..rest.leaving]) { continue }
-    arrival = farthest_visit(line, max(rest.arrival, copied), copied, rest.center, limits)
-    leaving = farthest_visit(line, rest.leaving, line.size - 1, rest.center, limits)
-    kept.extend(line[copied..arrival + 1])
-    kept.push(Point { ..rest.center, height: (line[arrival].height + line[leaving].height) / 2.0 })
-    copied = leaving
-  }
-
-  kept + line[copied..]
-}
-
-// A tight bend that's closely drawn can pass for a rest, but it only goes in and out once.
-fn is_bend(positions: [Point]) -> Bool {
-  positions.is_empty() or geo.length(positions) < min_detour * radius_of(positions)
-}
-
-// Returns how far the points go from their middle.
-fn radius_of(points: [Point]) -> F64 {
-  middle = geo.middle(points)
-  points.map(point => point.distance(middle)).max() else panic("there's a point")
-}
-
-// A stray position cuts a rest short, though the hiker hasn't walked on. This goes from the
-// position `start` toward `end` while the line keeps in reach, and returns its last visit to the
-// rest.
-fn farthest_visit(line: [Point], start: Int, end: Int, center: Point, limits: Limits) -> Int {
-  var visit = start, i = start
-  while i != end and line[i].distance(center) <= limits.tolerance {
-    i += (end - start).sign()
-    if line[i].distance(center) <= rests.max_stray * limits.tolerance { visit = i }
-  }
-
-  visit
 }
 
 fn Course.leg(self, start: Int) -> Leg { Leg { start: @points[start], end: @points[start + 1] } }
@@ -188,7 +146,7 @@ fn Course.edge(self, inside: Int, outside: Int, edit follower: Follower) -> (Poi
 // the farthest are tried first.
 fn is_as_wide(points: [Point], width: F64) -> Bool {
   middle = geo.middle(points)
-  radius = radius_of(points)
+  radius = geo.radius(points)
   outer = points
     .filter(point => point.distance(middle) + radius >= width)
     .sorted_by(point => { -point.distance(middle) })

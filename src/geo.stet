@@ -156,6 +156,12 @@ pub fn middle(points: [Point]) -> Point {
   Point { ground: total.scale(1.0 / F64(points.size)), height: 0.0 }
 }
 
+// Returns how far the points go from their middle.
+pub fn radius(points: [Point]) -> F64 {
+  mean = middle(points)
+  points.map(point => point.distance(mean)).max() else panic("there's a point")
+}
+
 // Returns the number of the point that's nearest to the middle of them all.
 pub fn most_central(points: [Point]) -> Int {
   claim 0 <= result < points.size

@@ -1,6 +1,23 @@
 // A recording jitters while the hiker rests, which can add up to kilometers in one place. This
-// module finds the rests, so that they aren't taken for walking to and fro.
-part rests/drawn, rests/noisy, rests/quiet, rests/gathering
+// module finds each rest and gathers it around one sample, so that it isn't taken for walking.
+//
+// There are three kinds of rest, and they're gathered in this order.
+// 1. A noisy rest has heights that jitter by more than the gap. It's evened out and gathered as the
+//    line is sampled, before overpasses are looked for, or it would be a knot of bridges.
+// 2. A quiet rest keeps within the gap, and goes far enough on the map to look like walking.
+// 3. A flicker is a position that's held, or nearly. It's last, as it may be part of a quiet rest.
+//
+// Leveling comes before all that, and skips every rest that it finds in the drawn line.
+//
+// Four functions test for going to and fro, and none can stand in for another.
+// - `lingering` reads the drawn line on the map alone, since a noisy rest's heights mean nothing.
+//   So it also passes a tower or a tight bend, which `find_noisy` weeds out by their heights.
+// - `is_bend` weeds out the bends for leveling, which skips rests whatever their heights.
+// - `find_quiet` reads the samples, whose heights can now be trusted. It uses the test by which a
+//   hike retraces its steps, which leaves climbs alone, and needs three tolerances of walking.
+// - `flicker_end` catches what never walks that far. It counts a change in height as distance, and
+//   can only afford to within a tiny radius.
+part rests/drawn, rests/noisy, rests/quiet, rests/skipping, rests/gathering
 
 import ./geo { Point }
 import ./level { millimeters }
@@ -9,7 +26,9 @@ import ./spot { Limits, Sample, Spot }
 import ./tracks { Track }
 
 // A hiker who goes more than this part of the tolerance from where they rested has walked on.
-pub const max_stray = 0.6
+const max_stray = 0.6
+
+// A rest has a type for each stage of its line: drawn, sampled and gathered.
 
 // A rest in a drawn line. The hiker arrives at the position `arrival`, and leaves at `leaving`.
 // Those and all between them are in reach of `center`, which is on the leg from the position
