@@ -3,6 +3,7 @@ import math { pi, tau }
 import ./canvas { Canvas, Place, polar }
 import ./geo { Leg, Point }
 import ./guarantees { build_checked }
+import ./rests
 import ./spot { Limits }
 import ./tracks { Track }
 import ./weave
@@ -117,7 +118,7 @@ fn tangle(edit canvas: Canvas) -> List<List<Point>> {
 fn expect_overpasses_apart(lines: [List<Point>], limits: Limits) {
   _ = build_checked(lines, limits)
 
-  sampled = tracks.sample_all(lines, limits).tracks
+  sampled = lines.map(line => rests.sample(line, limits))
   var memory = weave.Memory.new()
   woven = weave.weave(lines, limits, none, edit memory)
   for (a, b) in overpasses(lines, limits) {

@@ -7,7 +7,8 @@
 // 2. A quiet rest keeps within the gap, and goes far enough on the map to look like walking.
 // 3. A flicker is a position that's held, or nearly. It's last, as it may be part of a quiet rest.
 //
-// Leveling comes before all that, and skips every rest that it finds in the drawn line.
+// `sampling.sample_all` takes those steps. Leveling comes before them, and skips every rest that
+// it finds in the drawn line.
 //
 // Four functions test for going to and fro, and none can stand in for another.
 // - `lingering` reads the drawn line on the map alone, since a noisy rest's heights mean nothing.

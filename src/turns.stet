@@ -11,8 +11,9 @@ import ./grid { Grid }
 import ./journal { Visit }
 import ./level { Level, Mark }
 import ./mesh { Mesh }
+import ./overpasses { Overpass }
 import ./spot { Limits }
-import ./tracks { Overpass, Track }
+import ./tracks { Track }
 
 // A line has bent back once it has gone this many times as far as it has got.
 const bent_detour = 1.5

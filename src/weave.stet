@@ -8,8 +8,8 @@ import ./junctions
 import ./matching { Pins, Stop }
 import ./mesh { Mesh }
 import ./order
-import ./rests
 import ./returns
+import ./sampling
 import ./spot { Limits }
 import ./tracks { Track }
 import ./turns { Side }
@@ -44,17 +44,15 @@ pub fn weave(
 
   // Each walk keeps every sample of its hike, in order, at spots that have the user's limits.
   claim result.walks.size == lines.size
-  claim every i, track in tracks.sample_all(lines, limits).tracks {
+  claim every i, track in sampling.sample_all(lines, limits).tracks {
     order.carries(result.spots, result.walks[i], track.all_samples())
   }
 
   claim every spot in result.spots { identical(spot.limits, limits) }
 
-  var sampled = tracks.sample_all(lines, limits)
-  spec ungathered = sampled.tracks
+  var sampled = sampling.sample_all(lines, limits)
+  spec given = sampled.tracks
   var gathered = take sampled.tracks
-  for edit track in gathered { track = rests.gather_quiet(track, limits) }
-
   memory.fit_to(gathered)
   var sides = copy memory.sides
 
@@ -62,7 +60,7 @@ pub fn weave(
   loop {
     invariant gathered.size == lines.size
     invariant every i, track in gathered {
-      track.samples.size >= 2 and identical(track.all_samples(), ungathered[i].all_samples())
+      track.samples.size >= 2 and identical(track.all_samples(), given[i].all_samples())
     }
 
     for side in sides { gathered[side.hike].take_side(side.sample, side.mark) }

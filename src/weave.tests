@@ -236,7 +236,7 @@ test "hikes that are woven again by their journal take the same ways" (seed: u32
   })
 
   for _ in 0..2 { trails.push(corners[..2] + [corners[canvas.count(2, 4)]]) }
-  laid = tracks.sample_all(canvas.member_lines(trails), canvas.limits).tracks
+  laid = sampling.sample_all(canvas.member_lines(trails), canvas.limits).tracks
   first = weave_once(laid, canvas.limits, edit journal)
   again = weave_once(laid, canvas.limits, edit journal)
   expect again.walks.map(walk => walk.map(spot => again.point(spot)))

@@ -1,30 +1,35 @@
+import ./rests
 import ./sketch { drawing, line }
 
 const limits = Limits { tolerance: 10.0, height_gap: 4.0 }
 
 fn tracks_of(drawings: [Str]) -> List<Track> {
-  sample_all(drawings.map(text => line(text)), limits).tracks
+  var all = drawings.map(text => rests.sample(line(text), limits))
+  _ = mark_all(edit all, limits)
+  all
 }
 
 // Returns the first and last samples that have such a mark.
-fn Track.marked(self, has_mark: fn(level.Level) -> Bool) -> Text {
-  points = @samples.filter(sample => has_mark(sample.level)).map(sample => sample.point)
+fn marked(track: Track, has_mark: fn(level.Level) -> Bool) -> Text {
+  points = track.samples.filter(sample => has_mark(sample.level)).map(sample => sample.point)
   drawing(points.first_items(1) + points.last_items(1))
 }
 
 test "a bridge marks both lines for twice the tolerance" {
   tracks = tracks_of(["-49,0,6 49,0,6", "1,-48 1,50"])
-  expect tracks[0].marked(
-    level => level.marks == [Mark { place: 0, divide: 1_003_000, is_upper: true }]
+  expect marked(
+    tracks[0],
+    level => level.marks == [Mark { place: 0, divide: 1_003_000, is_upper: true }],
   ) == "-20,0,6 22,0,6"
-  expect tracks[1].marked(
-    level => level.marks == [Mark { place: 0, divide: 1_003_000, is_upper: false }]
+  expect marked(
+    tracks[1],
+    level => level.marks == [Mark { place: 0, divide: 1_003_000, is_upper: false }],
   ) == "1,-21 1,21"
 }
 
 test "lines that cross within the height gap, or don't cross, aren't marked" {
   tracks = tracks_of(["-50,0 50,0", each("0,-50,4 0,50,4", "0,1,9 0,50,9")])
-  expect tracks.all(track => track.marked(level => not level.marks.is_empty()) == "")
+  expect tracks.all(track => marked(track, level => not level.marks.is_empty()) == "")
 }
 
 test "a tight spiral is marked, but no sample is on both sides" {
@@ -41,5 +46,5 @@ test "a bridge is found wherever it crosses the way through a noisy rest" {
   east = F64(each(-10..11)) / 2.0 + 0.1
   tracks = tracks_of(["-50,0 -5.8,0 {rest} 5.8,0 50,0", "{east},-50,6 {east},50,6"])
   expect tracks[0].rests.size == 1
-  expect tracks.all(track => track.marked(level => not level.marks.is_empty()) != "")
+  expect tracks.all(track => marked(track, level => not level.marks.is_empty()) != "")
 }
