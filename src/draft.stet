@@ -33,7 +33,7 @@ pub fn Draft.accepts(self, spot: Int, track: Track, index: Int) -> Bool {
 fn Draft.takes(self, spot: Int, sample: Sample, companions: [Sample], side: read Level?) -> Bool {
   @spots[spot].accepts(sample)
     and companions.all(other => @spots[spot].accepts(other))
-    and not (side is some(taken) and @spots[spot].is_across(taken))
+    and not (side is some(taken) and @spots[spot].level.is_across(taken))
 }
 
 // Follows the trail from a spot for as long as that leads closer to `target`, and returns the

@@ -7,6 +7,7 @@ import ./layout
 import ./mesh { Mesh }
 import ./returns
 import ./spot { Limits }
+import ./turns
 
 // A difference in height lengthens a short way round by at most this many meters.
 const max_climbing_way = 120.0
@@ -31,8 +32,7 @@ pub fn join_contacts(edit mesh: Mesh, limits: Limits) {
     rise = max(mesh.point(earlier).rise(mesh.point(later)), contact.crossing_rise else 0.0)
     is_one_hike = hikes[contact.earlier].any(hike => hikes[contact.later].has(hike))
     if needs_no_junction(mesh, earlier, later, rise, is_one_hike, limits) { continue }
-    if shortcuts_overpass(mesh, earlier, later, limits) { continue }
-    if shortcuts_overpass(mesh, later, earlier, limits) { continue }
+    if turns.would_link_sides(mesh, earlier, later) { continue }
 
     // If every place would take some hike beyond the tolerance, the trails stay apart.
     _ = mesh.merge([earlier, later], meeting_places(mesh, earlier, later))
@@ -128,18 +128,6 @@ fn is_narrow(way: [Point], limits: Limits) -> Bool {
   (out, back) = (way[..turn + 1], way[turn..])
   (shorter, longer) = if geo.length(out) <= geo.length(back) { (out, back) } else { (back, out) }
   shorter.all(point => longer.any(other => point.distance(other) <= returns.longest_bend(limits)))
-}
-
-// A line at a height in between can be within the gap of both a bridge and the path below. If it
-// has just met one of them, joining `other` would offer a turn between the two. Steps that really
-// climb from one to the other are on different ground at each end, so they may join both.
-fn shortcuts_overpass(mesh: Mesh, spot: Int, other: Int, limits: Limits) -> Bool {
-  way = mesh.way_to(spot, limits.tolerance, near => {
-    mesh.spots[near].is_across_overpass(mesh.spots[other])
-      and not mesh.spots[near].is_on_other_ground(mesh.spots[spot])
-  })
-
-  way is not none
 }
 
 fn is_dead_end(mesh: Mesh, spot: Int) -> Bool { mesh.links[spot].size == 1 }

@@ -1,4 +1,14 @@
-// Finds where one line passes over another, and marks the samples on each side of that crossing.
+// The map never offers a turn from a bridge to the path below. That rule takes four steps.
+// 1. This module finds each overpass, and marks the samples of both lines with their side of it.
+// 2. A spot never takes samples from both sides (spot.stet), so the two lines can't meet. But a
+//    line at a height in between is within the gap of both, and could link them.
+// 3. Before a junction is made, `turns.would_link_sides` looks a tolerance along both trails, and
+//    refuses it if one has just met the opposite side. So the side that's tried first wins. This is
+//    cheap, and is all that holds for a line that keeps more than a tolerance from the crossing.
+// 4. That can't see a longer chain of lines, or one that shares a stretch with each side, since
+//    sharing is settled before any junction is made. So `turns.find_sides` searches the finished
+//    mesh around each overpass, and gives each line of such a chain one side. The hikes then have
+//    to be woven again, which is slow.
 import vectors { Vec3 }
 import ./geo { Leg, Point }
 import ./grid { Grid }

@@ -41,8 +41,8 @@ pub type Spot {
   pub readonly point: Point,
   pub readonly samples: List<Sample>,
   pub readonly limits: Limits,
+  pub readonly level: Level,
   gap: Millimeters,
-  level: Level,
 }
   // No point has moved out of reach, on the map or in height.
   claim every sample in @samples {
@@ -104,10 +104,6 @@ pub fn Spot.add(edit self, sample: Sample) -> Bool {
 }
 
 pub fn Spot.is_on_other_ground(self, other: Spot) -> Bool { @level.is_apart(other.level, @gap) }
-
-pub fn Spot.is_across_overpass(self, other: Spot) -> Bool { @level.is_across(other.level) }
-
-pub fn Spot.is_across(self, side: Level) -> Bool { @level.is_across(side) }
 
 // Keeps the other side of a crossing away, as a sample with this mark would.
 pub fn Spot.mark(edit self, mark: Mark) {
