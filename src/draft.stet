@@ -1,11 +1,10 @@
 // The network while hikes are being added to it: closely spaced spots, and the links between them.
 import ./geo { Leg, Point }
 import ./grid { Grid }
-import ./level { Level }
 import ./order
 import ./rests
 import ./spot { Limits, Sample, Spot }
-import ./tracks { Track }
+import ./tracks { Bundle, Track }
 
 pub type Draft {
   pub readonly limits: Limits,
@@ -19,22 +18,12 @@ pub fn Draft.new(limits: Limits) -> Draft {
   Draft { limits, grid: Grid.new<Int>(limits.tolerance) }
 }
 
-// Visits the number of each spot that a sample of the track and its companions could move to.
-pub fn Draft.each_accepting(self, track: Track, index: Int, visit: fn(Int)) {
-  (sample, companions) = (track.samples[index], track.companions(index))
-  side: read Level? = track.sides.get(index)
-  @grid.each_near(sample.point, spot => if @takes(spot, sample, companions, side) { visit(spot) })
+// Visits the number of each spot that the bundle could move to.
+pub fn Draft.each_accepting(self, bundle: Bundle, visit: fn(Int)) {
+  @grid.each_near(bundle.sample.point, spot => if @accepts(spot, bundle) { visit(spot) })
 }
 
-pub fn Draft.accepts(self, spot: Int, track: Track, index: Int) -> Bool {
-  @takes(spot, track.samples[index], track.companions(index), track.sides.get(index))
-}
-
-fn Draft.takes(self, spot: Int, sample: Sample, companions: [Sample], side: read Level?) -> Bool {
-  @spots[spot].accepts(sample)
-    and companions.all(other => @spots[spot].accepts(other))
-    and not (side is some(taken) and @spots[spot].level.is_across(taken))
-}
+pub fn Draft.accepts(self, spot: Int, bundle: Bundle) -> Bool { bundle.fits(@spots[spot]) }
 
 // Follows the trail from a spot for as long as that leads closer to `target`, and returns the
 // closest point that it finds.
@@ -63,7 +52,7 @@ pub fn Draft.extend(edit self, edit walk: List<Int>, track: Track, index: Int, w
   claim if wanted is none { walk.size == (old walk).size + 1 }
   claim walk.size > 0 and walk == order.stepped(old walk, walk[walk.size - 1])
 
-  spot = @settle(track.samples[index], track.companions(index), track.sides.get(index), wanted)
+  spot = @settle(track.bundle(index), wanted)
 
   spec laid = rests.with_rests(track.samples[..index], track.rests)
   spec added = rests.with_rest(track.samples[index], track.rests.get(index))
@@ -81,31 +70,23 @@ pub fn Draft.extend(edit self, edit walk: List<Int>, track: Track, index: Int, w
   walk.push(spot)
 }
 
-// Returns the spot that the sample and its companions have moved to.
-fn Draft.settle(
-  edit self,
-  sample: Sample,
-  companions: [Sample],
-  side: read Level?,
-  wanted: Int?,
-) -> Int {
+// Returns the spot that the bundle has moved to.
+fn Draft.settle(edit self, bundle: Bundle, wanted: Int?) -> Int {
   claim 0 <= result < @spots.size and (wanted is not none or result == (old @spots).size)
-  claim @spots[result].holds(sample) and @spots[result].holds_all(companions)
+  claim @spots[result].holds(bundle.sample) and @spots[result].holds_all(bundle.companions)
   claim order.grows(old @spots, @spots) and identical(@limits, old @limits)
 
-  spot = if wanted is some(known)
-      and @takes(known, sample, companions, side)
-      and @spots[known].add(sample) {
+  spot = if wanted is some(known) and @accepts(known, bundle) and @spots[known].add(bundle.sample) {
     known
   } else {
-    @add_spot(sample)
+    @add_spot(bundle.sample)
   }
 
-  for other in companions {
+  for other in bundle.companions {
     if not @spots[spot].add(other) { panic("the samples of a rest fit in one spot") }
   }
 
-  if side is some(taken) {
+  if bundle.side is some(taken) {
     for mark in taken.marks { @spots[spot].mark(mark) }
   }
 

@@ -63,7 +63,7 @@ pub fn Journal.pins(
       pinned.push(none)
     } else if founder is some(known)
         and @spots.get(known) is some(same)
-        and draft.accepts(same, track, sample) {
+        and draft.accepts(same, track.bundle(sample)) {
       pinned.push(same)
     } else {
       lost.push(sample)

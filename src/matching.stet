@@ -93,7 +93,9 @@ pub fn plan(
     if pins.get(sample) is some(spots) {
       for spot in spots { search.rate(spot else continue) }
     } else {
-      draft.each_accepting(track, sample, spot => if allows(sample, spot) { search.rate(spot) })
+      draft.each_accepting(track.bundle(sample), spot => if allows(sample, spot) {
+        search.rate(spot)
+      })
     }
 
     if start == 0 { search.begin() } else { search.advance(previous_start) }

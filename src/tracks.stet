@@ -31,24 +31,10 @@ pub fn Track.new(take samples: List<Sample>) -> Track {
   Track { samples, along }
 }
 
-pub fn Track.companions(self, sample: Int) -> [Sample] {
-  rest = @rests.get(sample) else return []
-  rest.companions
-}
-
 pub fn Track.take_side(edit self, sample: Int, mark: Mark) {
   claim identical(@samples, old @samples) and identical(@rests, old @rests)
 
   @sides.get_or_insert(sample, Level.at(@samples[sample].point.height)).mark(mark)
-}
-
-// Returns a sample's height, with all the marks for one place that its spot gets from it.
-pub fn Track.level_for(self, sample: Int, place: Int) -> Level {
-  var found = Level.at(@samples[sample].point.height)
-  found.add_marks(@samples[sample].level, place)
-  for other in @companions(sample) { found.add_marks(other.level, place) }
-  if @sides.get(sample) is some(side) { found.add_marks(side, place) }
-  found
 }
 
 pub spec fn Track.all_samples(self) -> [Sample] { rests.with_rests(@samples, @rests) }
@@ -73,4 +59,28 @@ pub fn Track.leg(self, start: Int) -> Leg {
 
 pub spec fn Track.has_shape_of(self, other: Track) -> Bool {
   identical(points_of(@samples), points_of(other.samples)) and identical(@rests, other.rests)
+}
+
+// All that goes to a spot with one sample: its companions if it's a rest, and any side that it
+// took.
+pub data Bundle { sample: read Sample, companions: [Sample], side: read Level? }
+
+pub fn Track.bundle(self, index: Int) -> Bundle {
+  companions = if @rests.get(index) is some(rest) { rest.companions[..] } else { [] }
+  Bundle { sample: @samples[index], companions, side: @sides.get(index) }
+}
+
+pub fn Bundle.fits(self, spot: Spot) -> Bool {
+  spot.accepts(@sample)
+    and @companions.all(other => spot.accepts(other))
+    and not (@side is some(taken) and spot.level.is_across(taken))
+}
+
+// Returns the sample's height, with all the marks for one place that its spot gets from it.
+pub fn Bundle.level_for(self, place: Int) -> Level {
+  var found = Level.at(@sample.point.height)
+  found.add_marks(@sample.level, place)
+  for other in @companions { found.add_marks(other.level, place) }
+  if @side is some(taken) { found.add_marks(taken, place) }
+  found
 }

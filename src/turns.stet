@@ -83,7 +83,7 @@ pub fn find_sides(
           hike,
           sample: visit.sample,
           point: laid[hike].samples[visit.sample].point,
-          level: laid[hike].level_for(visit.sample, place),
+          level: laid[hike].bundle(visit.sample).level_for(place),
           spot,
           distance: min(overpass.distance(mesh.point(spot)), overpass.distance(written[spot])),
         }
