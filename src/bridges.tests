@@ -4,6 +4,7 @@ import ./canvas { Canvas, Place, polar }
 import ./geo { Leg, Point }
 import ./guarantees { build_checked }
 import ./rests
+import ./room { Room }
 import ./spot { Limits }
 import ./tracks { Track }
 import ./weave
@@ -118,9 +119,9 @@ fn tangle(edit canvas: Canvas) -> List<List<Point>> {
 fn expect_overpasses_apart(lines: [List<Point>], limits: Limits) {
   _ = build_checked(lines, limits)
 
-  sampled = lines.map(line => rests.sample(line, limits))
+  sampled = lines.map(line => rests.sample(line, limits, Room.empty()))
   var memory = weave.Memory.new()
-  woven = weave.weave(lines, limits, none, edit memory)
+  woven = weave.weave(lines, limits, Room.empty(), none, edit memory)
   for (a, b) in overpasses(lines, limits) {
     if share_ladder(lines, a, b, limits) { continue }
     ours = kept_apart(lines[a.hike], sampled[a.hike], a, b, limits)

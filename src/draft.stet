@@ -3,19 +3,21 @@ import ./geo { Leg, Point }
 import ./grid { Grid }
 import ./order
 import ./rests
+import ./room { Room }
 import ./spot { Limits, Sample, Spot }
 import ./tracks { Bundle, Track }
 
 pub type Draft {
   pub readonly limits: Limits,
+  room: Room,
   pub readonly spots: List<Spot> = [],
   pub readonly links: List<List<Int>> = [],
   grid: Grid<Int>,
 }
   claim every spot in @spots { identical(spot.limits, @limits) }
 
-pub fn Draft.new(limits: Limits) -> Draft {
-  Draft { limits, grid: Grid.new<Int>(limits.tolerance) }
+pub fn Draft.new(limits: Limits, room: Room) -> Draft {
+  Draft { limits, room, grid: Grid.new<Int>(limits.tolerance) }
 }
 
 // Visits the number of each spot that the bundle could move to.
@@ -23,7 +25,7 @@ pub fn Draft.each_accepting(self, bundle: Bundle, visit: fn(Int)) {
   @grid.each_near(bundle.sample.point, spot => if @accepts(spot, bundle) { visit(spot) })
 }
 
-pub fn Draft.accepts(self, spot: Int, bundle: Bundle) -> Bool { bundle.fits(@spots[spot]) }
+pub fn Draft.accepts(self, spot: Int, bundle: Bundle) -> Bool { bundle.fits(@spots[spot], @room) }
 
 // Follows the trail from a spot for as long as that leads closer to `target`, and returns the
 // closest point that it finds.
@@ -76,14 +78,16 @@ fn Draft.settle(edit self, bundle: Bundle, wanted: Int?) -> Int {
   claim @spots[result].holds(bundle.sample) and @spots[result].holds_all(bundle.companions)
   claim order.grows(old @spots, @spots) and identical(@limits, old @limits)
 
-  spot = if wanted is some(known) and @accepts(known, bundle) and @spots[known].add(bundle.sample) {
+  spot = if wanted is some(known)
+      and @accepts(known, bundle)
+      and @spots[known].add(bundle.sample, @room) {
     known
   } else {
     @add_spot(bundle.sample)
   }
 
   for other in bundle.companions {
-    if not @spots[spot].add(other) { panic("the samples of a rest fit in one spot") }
+    if not @spots[spot].add(other, @room) { panic("the samples of a rest fit in one spot") }
   }
 
   if bundle.side is some(taken) {

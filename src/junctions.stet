@@ -47,7 +47,7 @@ fn find_contacts(mesh: Mesh, limits: Limits) -> List<Contact> {
     passed.each_near(spot.point, earlier => {
       distance = mesh.point(earlier).distance(spot.point)
       contact = Contact { earlier, later, distance }
-      if not limits.reaches(distance, spot.point) { return }
+      if not limits.reaches(distance, spot.point, mesh.room) { return }
       if is_closest(mesh, contact) {
         contacts.push(contact)
       } else if crossing_rise(mesh, earlier, later) is some(rise) and rise <= limits.height_gap {

@@ -2,12 +2,14 @@
 import ./geo { Leg, Point }
 import ./layout
 import ./order
+import ./room { Room }
 import ./spot { Limits, Sample, Spot }
 
 // Each walk has the numbers of the spots that one hike passes. After a merge, `walks` and `links`
 // may name a spot that has become part of another, until `renumber` is called.
 pub type Mesh {
   pub readonly limits: Limits,
+  pub readonly room: Room,
   pub readonly spots: List<Spot>,
   pub readonly walks: List<List<Int>>,
   pub readonly links: List<List<Int>>,
@@ -44,6 +46,7 @@ spec fn is_spread(merged_into: [Size], walk: [Int]) -> Bool {
 
 pub fn Mesh.new(
   limits: Limits,
+  room: Room,
   take spots: List<Spot>,
   take walks: List<List<Int>>,
   sampled: ProofOnly<List<List<Sample>>>,
@@ -56,7 +59,7 @@ pub fn Mesh.new(
 
   links = layout.neighbors(walks, spots.size)
   merged_into: List<Size> = List.filled_by(spots.size, spot => spot)
-  Mesh { limits, spots, walks, links, sampled, merged_into }
+  Mesh { limits, room, spots, walks, links, sampled, merged_into }
 }
 
 pub fn Mesh.point(self, spot: Int) -> Point { @spots[spot].point }
@@ -151,7 +154,9 @@ fn Mesh.combine(self, group: [Int], place: Point) -> Spot? {
   claim if result is some(combined) { @is_union(combined, group) }
 
   var combined = @spots[group[0]]
-  for i in 1..group.size { combined = try combined.merge(@spots[group[i]], place) }
+  for i in 1..group.size {
+    combined = try combined.merge(@spots[group[i]], place, @room)
+  }
 
   combined
 }

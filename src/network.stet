@@ -35,7 +35,8 @@ spec fn is_unbroken(steps: [Step], segments: [Segment]) -> Bool {
     }
 }
 
-spec fn Network.is_sound(self, drawn: [Hike], limits: Limits) -> Bool {
+// `room` decides only which rests are listed. The routes are held to the user's own limits.
+spec fn Network.is_sound(self, drawn: [Hike], limits: Limits, room: Room) -> Bool {
   // Every hike has an unbroken route, and every segment is on some route.
   @routes.size == drawn.size
     and (every route in @routes { is_unbroken(route.steps, @segments) })
@@ -44,7 +45,7 @@ spec fn Network.is_sound(self, drawn: [Hike], limits: Limits) -> Bool {
     })
     // Each route lists just the rests that were evened out when its hike was sampled.
     and (every i, route in @routes {
-      identical(route.rests, rests.find_noisy(drawn[i].line, limits))
+      identical(route.rests, rests.find_noisy(drawn[i].line, limits, room))
     })
     // These two hold because they're checked.
     and (every i, route in @routes {
@@ -57,20 +58,25 @@ spec fn Network.is_sound(self, drawn: [Hike], limits: Limits) -> Bool {
 }
 
 pub fn build(drawn: [Hike], limits: Limits, decimals: Decimals? = none) -> Network {
-  claim any room: Frozen<Room>? { result.is_sound(drawn, Limits { ..limits, room }) }
+  claim if decimals is none { result.is_sound(drawn, limits, Room.empty()) }
+  claim any room: Room { result.is_sound(drawn, limits, room) }
 
-  var faults = List<Point>(), memory = Memory.new()
-  if try_build(drawn, limits, decimals, edit memory, edit faults) is some(built) { return built }
+  var faults = List<Point>(), memory = Memory.new(), room = Room.empty()
+  if try_build(drawn, limits, room, decimals, edit memory, edit faults) is some(built) {
+    return built
+  }
 
   // Rounding can take a point that was nearly a tolerance away beyond it. Leaving room for that
   // keeps some lines apart that could have been joined, so it's only done around those points.
   // The new junctions may be rounded too far in turn, so each try leaves room over a wider area.
   if decimals is some(places) {
-    var room = Room.new(geo.max_rounding_shift(places)), radius = first_radius * limits.tolerance
+    var radius = first_radius * limits.tolerance
     while not faults.is_empty() and radius < max_radius {
-      room.add_around(replace(edit faults, []), radius)
-      roomy = Limits { ..limits, room: Frozen.of(copy room) }
-      if try_build(drawn, roomy, decimals, edit memory, edit faults) is some(built) { return built }
+      room.add_around(replace(edit faults, []), radius, places)
+      if try_build(drawn, limits, room, decimals, edit memory, edit faults) is some(built) {
+        return built
+      }
+
       radius *= radius_growth
     }
   }
@@ -83,13 +89,14 @@ pub fn build(drawn: [Hike], limits: Limits, decimals: Decimals? = none) -> Netwo
 fn try_build(
   drawn: [Hike],
   limits: Limits,
+  room: Room,
   decimals: Decimals?,
   edit memory: Memory,
   edit faults: List<Point>,
 ) -> Network? {
-  claim if result is some(built) { built.is_sound(drawn, limits) }
+  claim if result is some(built) { built.is_sound(drawn, limits, room) }
 
-  woven = weave.weave(drawn.map(hike => hike.line), limits, decimals, edit memory)
+  woven = weave.weave(drawn.map(hike => hike.line), limits, room, decimals, edit memory)
   cut = layout.cut(woven.walks, woven.spots.size)
 
   var users = List.filled(cut.segments.size, List<Int>())
@@ -116,7 +123,7 @@ fn try_build(
 
   if decimals is some(places) {
     for number, steps in cut.routes {
-      faults.append(strays(drawn[number].line, trace_route(segments, steps), limits, places))
+      faults.append(strays(drawn[number].line, trace_route(segments, steps), limits, room, places))
     }
 
     if not faults.is_empty() { return none }
@@ -127,7 +134,7 @@ fn try_build(
     invariant routes.size == number
     invariant every i, route in routes { route.steps == cut.routes[i] }
     invariant every i, route in routes {
-      identical(route.rests, rests.find_noisy(drawn[i].line, limits))
+      identical(route.rests, rests.find_noisy(drawn[i].line, limits, room))
     }
 
     invariant every i, route in routes {
@@ -139,7 +146,7 @@ fn try_build(
 
     // This checks the very coordinates that will be written.
     measured = shift.measure(drawn[number].line, trace_route(segments, steps), limits.tolerance)
-    noisy = rests.find_noisy(drawn[number].line, limits)
+    noisy = rests.find_noisy(drawn[number].line, limits, room)
     routes.push(Route { steps, shift: try measured, rests: noisy })
   }
 
@@ -152,10 +159,16 @@ fn try_build(
 }
 
 // Returns the places where a rounded route can't follow its hike, on the map or in height.
-fn strays(drawn: [Point], route: [Point], limits: Limits, decimals: Decimals) -> List<Point> {
+fn strays(
+  drawn: [Point],
+  route: [Point],
+  limits: Limits,
+  room: Room,
+  decimals: Decimals,
+) -> List<Point> {
   slack = geo.max_rounding_shift(decimals)
   shift.strays(drawn, route, Leash { length: limits.tolerance }, slack)
-    + shift.strays(rests.evened(drawn, limits), route, height_leash(limits), slack)
+    + shift.strays(rests.evened(drawn, limits, room), route, height_leash(limits), slack)
 }
 
 // The centimeter allows for rounding the output.

@@ -1,10 +1,11 @@
 import ./rests
+import ./room { Room }
 import ./sketch { drawing, line }
 
 const limits = Limits { tolerance: 10.0, height_gap: 4.0 }
 
 fn tracks_of(drawings: [Str]) -> List<Track> {
-  var all = drawings.map(text => rests.sample(line(text), limits))
+  var all = drawings.map(text => rests.sample(line(text), limits, Room.empty()))
   _ = mark_all(edit all, limits)
   all
 }

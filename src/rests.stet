@@ -23,6 +23,7 @@ part rests/drawn, rests/noisy, rests/quiet, rests/skipping, rests/gathering
 import ./geo { Point }
 import ./level { millimeters }
 import ./returns
+import ./room { Room }
 import ./spot { Limits, Sample, Spot }
 import ./tracks { Track }
 
@@ -52,11 +53,11 @@ data SampledRest { first: Int, center: Int, last: Int } where first <= center <=
 pub data GatheredRest { companions: List<Sample>, earlier: Size } where earlier <= companions.size
 
 // Samples a drawn line, with its noisy rests evened out and gathered.
-pub fn sample(drawn: [Point], limits: Limits) -> Track {
-  claim geo.refines(tracks.points_of(result.all_samples()), evened(drawn, limits))
+pub fn sample(drawn: [Point], limits: Limits, room: Room) -> Track {
+  claim geo.refines(tracks.points_of(result.all_samples()), evened(drawn, limits, room))
   claim result.samples.size >= min(drawn.size, 2)
 
-  noisy = find_noisy(drawn, limits)
+  noisy = find_noisy(drawn, limits, room)
   line = even_out(drawn, noisy, limits)
   points = geo.subdivide(line, tracks.sample_spacing(limits), tracks.sample_rise(limits))
   track = Track.new(points.map(point => Sample.new(point)))
@@ -65,11 +66,11 @@ pub fn sample(drawn: [Point], limits: Limits) -> Track {
 
 // Gathers the quiet rests, and then the flickers. The first and last samples are never part of a
 // rest, so a track keeps at least two.
-pub fn gather_quiet(track: Track, limits: Limits) -> Track {
+pub fn gather_quiet(track: Track, limits: Limits, room: Room) -> Track {
   // No sample is lost, added or put out of order.
   claim identical(result.all_samples(), track.all_samples())
   claim result.samples.size >= min(track.samples.size, 2)
 
-  gathered = gather(track, find_quiet(track, limits))
+  gathered = gather(track, find_quiet(track, limits, room))
   gather(gathered, find_flickers(gathered, limits))
 }

@@ -4,7 +4,7 @@ import ./sketch { at, drawing, line }
 const limits = Limits { tolerance: 10.0, height_gap: 4.0 }
 
 fn spans(drawn: [Point]) -> List<F64> {
-  find_noisy(drawn, limits).map(rest => rest.span.round_to(2))
+  find_noisy(drawn, limits, Room.empty()).map(rest => rest.span.round_to(2))
 }
 
 // Returns a level walk with a stop, which goes this far to and fro at these heights.

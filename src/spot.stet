@@ -4,25 +4,23 @@ import ./geo { Point }
 import ./level { Level, Mark, Millimeters }
 import ./room { Room }
 
-// `tolerance` is how far a point may move on the map. Points whose heights differ by more than
-// `height_gap` are on different ground. `room` says where part of the tolerance is kept for
-// rounding the output to fewer decimals.
-pub data Limits { tolerance: F64, height_gap: F64, room: Frozen<Room>? = none }
+// The user's limits. `tolerance` is how far a point may move on the map. Points whose heights
+// differ by more than `height_gap` are on different ground.
+pub data Limits { tolerance: F64, height_gap: F64 }
 
 // How far a point may move to a spot. This always leaves a centimeter for rounding the output.
 pub fn Limits.reach(self) -> F64 { @tolerance - 0.01 }
 
 // Whether a point may move this far to that place.
-pub fn Limits.reaches(self, distance: F64, to: Point) -> Bool {
-  distance <= @reach()
-    and not (@room is some(kept) and distance > @reach() - kept.meters and kept.covers(to))
+pub fn Limits.reaches(self, distance: F64, to: Point, room: Room) -> Bool {
+  distance <= @reach() and not (distance > @reach() - room.meters and room.covers(to))
 }
 
 // How far a point may move up or down. This allows for comparing heights in whole millimeters.
 pub fn Limits.height_reach(self) -> F64 { @height_gap + 0.002 }
 
-fn Limits.allow_move(self, from: Point, to: Point) -> Bool {
-  @reaches(from.distance(to), to) and from.rise(to) <= @height_reach()
+fn Limits.allow_move(self, from: Point, to: Point, room: Room) -> Bool {
+  @reaches(from.distance(to), to, room) and from.rise(to) <= @height_reach()
 }
 
 // A point of a drawn hike.
@@ -87,17 +85,17 @@ pub fn Spot.new(sample: Sample, limits: Limits) -> Spot {
   }
 }
 
-pub fn Spot.accepts(self, sample: Sample) -> Bool {
-  @limits.allow_move(sample.point, @point) and not @level.is_apart(sample.level, @gap)
+pub fn Spot.accepts(self, sample: Sample, room: Room) -> Bool {
+  @limits.allow_move(sample.point, @point, room) and not @level.is_apart(sample.level, @gap)
 }
 
 // Returns false, and changes nothing, if the sample is too far away or on different ground.
-pub fn Spot.add(edit self, sample: Sample) -> Bool {
-  claim result == (old self).accepts(sample)
+pub fn Spot.add(edit self, sample: Sample, room: Room) -> Bool {
+  claim result == (old self).accepts(sample, room)
   claim identical(@samples, if result { old @samples + [sample] } else { old @samples })
   claim identical(@limits, old @limits) and @gap == old @gap
 
-  if not @accepts(sample) { return false }
+  if not @accepts(sample, room) { return false }
   @samples.push(sample)
   @level.join(sample.level)
   true
@@ -114,7 +112,7 @@ pub fn Spot.mark(edit self, mark: Mark) {
 
 // Returns one spot at `place` with the samples of both, or none if they can't all go there. It's
 // above or below `place` if that's too low or too high for some of them.
-pub fn Spot.merge(take self, other: Spot, place: Point) -> Spot? {
+pub fn Spot.merge(take self, other: Spot, place: Point, room: Room) -> Spot? {
   claim if result is some(merged) { identical(merged.samples, old @samples + other.samples) }
   claim if result is some(merged) {
     identical(merged.limits, old @limits) and merged.gap == old @gap
@@ -126,6 +124,6 @@ pub fn Spot.merge(take self, other: Spot, place: Point) -> Spot? {
   point = Point { ..place, height: joined.nearest_height(place.height, @gap) }
   var samples = take @samples
   samples.extend(other.samples)
-  if not samples.all(sample => @limits.allow_move(sample.point, point)) { return none }
+  if not samples.all(sample => @limits.allow_move(sample.point, point, room)) { return none }
   Spot { point, samples, limits: @limits, gap: @gap, level: joined }
 }

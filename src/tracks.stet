@@ -3,6 +3,7 @@ import ./geo { Leg, Point }
 import ./level { Level, Mark }
 import ./order
 import ./rests { GatheredRest }
+import ./room { Room }
 import ./spot { Limits, Sample, Spot }
 
 // `along` has each sample's distance from the start of the hike. A sample where the hiker rested
@@ -70,9 +71,9 @@ pub fn Track.bundle(self, index: Int) -> Bundle {
   Bundle { sample: @samples[index], companions, side: @sides.get(index) }
 }
 
-pub fn Bundle.fits(self, spot: Spot) -> Bool {
-  spot.accepts(@sample)
-    and @companions.all(other => spot.accepts(other))
+pub fn Bundle.fits(self, spot: Spot, room: Room) -> Bool {
+  spot.accepts(@sample, room)
+    and @companions.all(other => spot.accepts(other, room))
     and not (@side is some(taken) and spot.level.is_across(taken))
 }
 

@@ -9,6 +9,7 @@ import ./matching { Pins, Stop }
 import ./mesh { Mesh }
 import ./order
 import ./returns
+import ./room { Room }
 import ./sampling
 import ./spot { Limits }
 import ./tracks { Track }
@@ -37,6 +38,7 @@ fn Memory.fit_to(edit self, gathered: [Track]) {
 pub fn weave(
   lines: [List<Point>],
   limits: Limits,
+  room: Room,
   decimals: Decimals?,
   edit memory: Memory,
 ) -> Mesh {
@@ -44,13 +46,13 @@ pub fn weave(
 
   // Each walk keeps every sample of its hike, in order, at spots that have the user's limits.
   claim result.walks.size == lines.size
-  claim every i, track in sampling.sample_all(lines, limits).tracks {
+  claim every i, track in sampling.sample_all(lines, limits, room).tracks {
     order.carries(result.spots, result.walks[i], track.all_samples())
   }
 
   claim every spot in result.spots { identical(spot.limits, limits) }
 
-  var sampled = sampling.sample_all(lines, limits)
+  var sampled = sampling.sample_all(lines, limits, room)
   spec given = sampled.tracks
   var gathered = take sampled.tracks
   memory.fit_to(gathered)
@@ -64,7 +66,7 @@ pub fn weave(
     }
 
     for side in sides { gathered[side.hike].take_side(side.sample, side.mark) }
-    woven = weave_once(gathered, limits, edit memory.journal)
+    woven = weave_once(gathered, limits, room, edit memory.journal)
     sides = turns.find_sides(woven, gathered, memory.journal.visits, sampled.overpasses, decimals)
     if sides.is_empty() { return woven }
     memory.sides.extend(sides)
@@ -72,7 +74,7 @@ pub fn weave(
 }
 
 // Keeps to the journal where it can, and then replaces it.
-fn weave_once(gathered: [Track], limits: Limits, edit journal: Journal) -> Mesh {
+fn weave_once(gathered: [Track], limits: Limits, room: Room, edit journal: Journal) -> Mesh {
   proved require every track in gathered { track.samples.size >= 2 }
   claim result.walks.size == gathered.size
   claim every i, track in gathered {
@@ -82,7 +84,7 @@ fn weave_once(gathered: [Track], limits: Limits, edit journal: Journal) -> Mesh 
   claim every spot in result.spots { identical(spot.limits, limits) }
 
   earlier = replace(edit journal, Journal.new())
-  var draft = Draft.new(limits), walks = List<List<Int>>()
+  var draft = Draft.new(limits, room), walks = List<List<Int>>()
   for done, track in gathered {
     invariant walks.size == done and identical(draft.limits, limits)
 
@@ -100,8 +102,13 @@ fn weave_once(gathered: [Track], limits: Limits, edit journal: Journal) -> Mesh 
     walks.push(laid)
   }
 
-  var woven =
-    Mesh.new(limits, draft.spots, walks, proof_only(gathered.map(track => track.all_samples())))
+  var woven = Mesh.new(
+    limits,
+    room,
+    draft.spots,
+    walks,
+    proof_only(gathered.map(track => track.all_samples())),
+  )
   junctions.join_contacts(edit woven, limits)
   junctions.collapse_short_segments(edit woven, limits)
   woven

@@ -8,7 +8,7 @@ const limits = Limits { tolerance: 10.0, height_gap: 4.0 }
 // shown as its number, with a minus sign if it's walked backward.
 fn routes(drawings: [Str]) -> List<Text> {
   var memory = Memory.new()
-  woven = weave(drawings.map(text => line(text)), limits, none, edit memory)
+  woven = weave(drawings.map(text => line(text)), limits, Room.empty(), none, edit memory)
   cut = layout.cut(woven.walks, woven.spots.size)
   var seen = 0
   cut.routes.map(route => {
@@ -236,9 +236,9 @@ test "hikes that are woven again by their journal take the same ways" (seed: u32
   })
 
   for _ in 0..2 { trails.push(corners[..2] + [corners[canvas.count(2, 4)]]) }
-  laid = sampling.sample_all(canvas.member_lines(trails), canvas.limits).tracks
-  first = weave_once(laid, canvas.limits, edit journal)
-  again = weave_once(laid, canvas.limits, edit journal)
+  laid = sampling.sample_all(canvas.member_lines(trails), canvas.limits, Room.empty()).tracks
+  first = weave_once(laid, canvas.limits, Room.empty(), edit journal)
+  again = weave_once(laid, canvas.limits, Room.empty(), edit journal)
   expect again.walks.map(walk => walk.map(spot => again.point(spot)))
     == first.walks.map(walk => walk.map(spot => first.point(spot)))
 }

@@ -12,7 +12,7 @@ data Run { first: Size, last: Size }
 fn Run.of(self, line: [Point]) -> [Point] { line[@first..@last + 1] }
 
 // Returns the rests in the order of the walk.
-pub fn find_drawn(line: [Point], limits: Limits) -> List<DrawnRest> {
+pub fn find_drawn(line: [Point], limits: Limits, room: Room) -> List<DrawnRest> {
   var runs = List<Run>(), start = 0
   while start < line.size {
     if lingering(line, start, limits) is some(part) {
@@ -28,7 +28,7 @@ pub fn find_drawn(line: [Point], limits: Limits) -> List<DrawnRest> {
     start += 1
   }
 
-  runs.filter_map(run => rest_in(line, run, limits))
+  runs.filter_map(run => rest_in(line, run, limits, room))
 }
 
 // If the line goes to and fro from `start` on, returns as much of it as shows that.
@@ -65,7 +65,7 @@ fn whole_run(line: [Point], part: Run, limits: Limits) -> Run {
 
 // A run may take in the way there and the way on, or a tower beside it. So the rest ends at the
 // first position on each side that's well beyond the jitter.
-fn rest_in(line: [Point], run: Run, limits: Limits) -> DrawnRest? {
+fn rest_in(line: [Point], run: Run, limits: Limits, room: Room) -> DrawnRest? {
   middle = geo.middle(run.of(line))
   feet = geo.legs(run.of(line)).map(leg => leg.nearest(middle))
   nearest = try feet.find_min_by(foot => foot.distance(middle))
@@ -77,7 +77,9 @@ fn rest_in(line: [Point], run: Run, limits: Limits) -> DrawnRest? {
   while leaving < run.last and extent.has(line[leaving]) { leaving += 1 }
 
   positions = line[arrival..leaving + 1]
-  if not positions.all(point => limits.reaches(point.distance(center), center)) { return none }
+  if not positions.all(point => limits.reaches(point.distance(center), center, room)) {
+    return none
+  }
 
   turns = turning_heights(positions)
   span = if turns.min() is some(low) and turns.max() is some(high) { high - low } else { 0.0 }

@@ -6,15 +6,15 @@ part of rests
 const min_turns = 10
 
 // Returns the rests whose heights are to be evened out, in the order of the walk.
-pub fn find_noisy(line: [Point], limits: Limits) -> List<DrawnRest> {
-  find_drawn(line, limits).filter(rest => {
+pub fn find_noisy(line: [Point], limits: Limits, room: Room) -> List<DrawnRest> {
+  find_drawn(line, limits, room).filter(rest => {
     rest.turns >= min_turns and millimeters(rest.span) > millimeters(limits.height_gap)
   })
 }
 
 // Returns the line with the heights of its noisy rests evened out.
-pub fn evened(drawn: [Point], limits: Limits) -> List<Point> {
-  even_out(drawn, find_noisy(drawn, limits), limits)
+pub fn evened(drawn: [Point], limits: Limits, room: Room) -> List<Point> {
+  even_out(drawn, find_noisy(drawn, limits, room), limits)
 }
 
 // Makes each rest flat, or else flat on each side of a climb, and adds its center.

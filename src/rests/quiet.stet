@@ -13,7 +13,7 @@ const flicker_detour = 2.5
 const min_step = 0.1
 
 // Samples that already stand for a rest are left as they are.
-fn find_quiet(track: Track, limits: Limits) -> List<SampledRest> {
+fn find_quiet(track: Track, limits: Limits, room: Room) -> List<SampledRest> {
   var found = List<SampledRest>(), earliest = 1, arrival = 1, now = 1
   while now < track.samples.size - 1 {
     if track.rests.has(now) {
@@ -22,7 +22,7 @@ fn find_quiet(track: Track, limits: Limits) -> List<SampledRest> {
       arrival = now
     } else if returns.is_retracing(track, arrival, now, limits) {
       points = track.samples[arrival..now + 1].map(sample => sample.point)
-      rest = rest_around(track, arrival + geo.most_central(points), earliest, limits)
+      rest = rest_around(track, arrival + geo.most_central(points), earliest, limits, room)
       found.push(rest)
       earliest = rest.last + 1
       now = max(now, rest.last)
@@ -37,7 +37,13 @@ fn find_quiet(track: Track, limits: Limits) -> List<SampledRest> {
 
 // A rest lasts from the hiker's first visit to its center until the last, which leaves out the way
 // there and the way on.
-fn rest_around(track: Track, center: Int, earliest: Int, limits: Limits) -> SampledRest {
+fn rest_around(
+  track: Track,
+  center: Int,
+  earliest: Int,
+  limits: Limits,
+  room: Room,
+) -> SampledRest {
   require earliest <= center < track.samples.size - 1
   claim earliest <= result.first <= result.center <= result.last < track.samples.size - 1
 
@@ -47,7 +53,7 @@ fn rest_around(track: Track, center: Int, earliest: Int, limits: Limits) -> Samp
     var i = center + direction
     while earliest <= i < track.samples.size - 1 and not track.rests.has(i) {
       distance = track.samples[i].point.distance(spot.point)
-      if distance > max_stray * limits.tolerance or not spot.add(track.samples[i]) { break }
+      if distance > max_stray * limits.tolerance or not spot.add(track.samples[i], room) { break }
       if distance <= tracks.sample_spacing(limits) {
         rest = SampledRest { first: min(rest.first, i), center, last: max(rest.last, i) }
       }

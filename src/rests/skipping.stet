@@ -7,7 +7,7 @@ const min_detour = 6.0
 // Goes straight to the center of each rest, and straight on from there.
 pub fn skip_all(line: [Point], limits: Limits) -> List<Point> {
   var kept = List<Point>(), copied = 0
-  for rest in find_drawn(line, limits) {
+  for rest in find_drawn(line, limits, Room.empty()) {
     if rest.leaving <= copied or is_bend(line[rest.arrival + 1..rest.leaving]) { continue }
     arrival = farthest_visit(line, max(rest.arrival, copied), copied, rest.center, limits)
     leaving = farthest_visit(line, rest.leaving, line.size - 1, rest.center, limits)
