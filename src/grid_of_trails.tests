@@ -1,6 +1,7 @@
 // Members walk a known grid of trails, and the network should be that grid. It has 4 by 4
 // crossroads, 150 m apart on a hillside.
 import random
+import ./building
 import ./geo { Leg, Point }
 import ./network { Network }
 import ./sketch { at, hike }
@@ -34,7 +35,7 @@ fn survey(seed: Int) -> Survey {
   }
 
   limits = Limits { tolerance: 10.0, height_gap: 4.0 }
-  Survey { network: network.build(lines.map(line => hike(line)), limits), trails }
+  Survey { network: building.build(lines.map(line => hike(line)), limits), trails }
 }
 
 // Members are up to 3 m off in each direction, and up to 1 m in height.

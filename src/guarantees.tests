@@ -1,4 +1,5 @@
 // Checks the spec's guarantees in the slow and obvious way, for the tests that draw hikes.
+import ./building
 import ./geo { Decimals, Leg, Point }
 import ./network { Network, Route }
 import ./sketch { hike }
@@ -9,7 +10,7 @@ const rounding = 0.003
 
 // Builds the network, and expects it to keep the guarantees.
 pub fn build_checked(lines: [List<Point>], limits: Limits, decimals: Decimals? = none) -> Network {
-  built = network.build(lines.map(points => hike(points)), limits, decimals)
+  built = building.build(lines.map(points => hike(points)), limits, decimals)
   expect built.routes.size == lines.size
   outlines = List.filled_by(lines.size, i => outline(lines[i], built.routes[i]))
   for number, route in built.routes {

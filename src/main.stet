@@ -2,11 +2,11 @@
 import cli
 import io
 import system
+import ./building
 import ./documents
 import ./geo { Decimals }
 import ./hikes { BadInput, Hike }
 import ./leveling
-import ./network
 import ./notes
 import ./offsets { Offset }
 import ./report
@@ -56,7 +56,7 @@ fn remodel(
   decimals: Decimals?,
 ) -> List<OutputFile> {
   // The network and the notes go by the leveled heights, so what's proved of them holds for those.
-  claim before network.build(used, _, _) {
+  claim before building.build(used, _, _) {
     if chosen.is_empty() {
       identical(used, drawn)
     } else {
@@ -73,7 +73,7 @@ fn remodel(
   }
 
   leveled = if chosen.is_empty() { drawn } else { leveling.apply(drawn, chosen)[..] }
-  built = network.build(leveled, limits, decimals)
+  built = building.build(leveled, limits, decimals)
   placements = notes.place_all(leveled, built, limits, decimals)
 
   // The only drawn heights that are written are the notes' originals, which stay as given.

@@ -1,18 +1,13 @@
 // The finished network: junctions, the segments between them, and each hike's route.
+import ./checks
 import ./geo { Decimals, Point }
 import ./hikes { Hike }
 import ./layout { Step }
+import ./mesh { Mesh }
 import ./rests { DrawnRest }
 import ./room { Room }
-import ./shift { Band, Leash, Shift }
+import ./shift { Shift }
 import ./spot { Limits }
-import ./weave { Memory }
-
-// Room for rounding is first left within this many tolerances of a fault. By `max_radius`, in
-// meters, it would cover the earth.
-const first_radius = 1.5
-const radius_growth = 1.5
-const max_radius = 2e7
 
 // `start` and `end` are the numbers of junctions. `hikes` has the numbers of those that use it.
 pub data Segment { start: Int, end: Int, line: List<Point>, hikes: List<Int> }
@@ -36,7 +31,7 @@ spec fn is_unbroken(steps: [Step], segments: [Segment]) -> Bool {
 }
 
 // `room` decides only which rests are listed. The routes are held to the user's own limits.
-spec fn Network.is_sound(self, drawn: [Hike], limits: Limits, room: Room) -> Bool {
+pub spec fn Network.is_sound(self, drawn: [Hike], limits: Limits, room: Room) -> Bool {
   // Every hike has an unbroken route, and every segment is on some route.
   @routes.size == drawn.size
     and (every route in @routes { is_unbroken(route.steps, @segments) })
@@ -54,49 +49,22 @@ spec fn Network.is_sound(self, drawn: [Hike], limits: Limits, room: Room) -> Boo
         route.shift,
       )
     })
-    and @keeps_heights(drawn, limits)
+    and checks.keeps_heights(self, drawn, limits)
 }
 
-pub fn build(drawn: [Hike], limits: Limits, decimals: Decimals? = none) -> Network {
-  claim if decimals is none { result.is_sound(drawn, limits, Room.empty()) }
-  claim any room: Room { result.is_sound(drawn, limits, room) }
+// A network whose routes haven't been measured or checked yet. `steps` has those of each hike.
+pub data Assembly { junctions: List<Point>, segments: List<Segment>, steps: List<List<Step>> }
 
-  var faults = List<Point>(), memory = Memory.new(), room = Room.empty()
-  if try_build(drawn, limits, room, decimals, edit memory, edit faults) is some(built) {
-    return built
+pub spec fn Assembly.is_whole(self) -> Bool {
+  (every steps in @steps { is_unbroken(steps, @segments) }) and every segment in 0..@segments.size {
+    any steps in @steps { layout.is_on(steps, segment) }
   }
-
-  // Rounding can take a point that was nearly a tolerance away beyond it. Leaving room for that
-  // keeps some lines apart that could have been joined, so it's only done around those points.
-  // The new junctions may be rounded too far in turn, so each try leaves room over a wider area.
-  if decimals is some(places) {
-    var radius = first_radius * limits.tolerance
-    while not faults.is_empty() and radius < max_radius {
-      room.add_around(replace(edit faults, []), radius, places)
-      if try_build(drawn, limits, room, decimals, edit memory, edit faults) is some(built) {
-        return built
-      }
-
-      radius *= radius_growth
-    }
-  }
-
-  panic("a route strayed from its hike, or lines at different heights were joined")
 }
 
-// Returns none if the network, as it would be written, breaks the tolerance or the height gap. If
-// it's rounded, the places where it does so are added to `faults`.
-fn try_build(
-  drawn: [Hike],
-  limits: Limits,
-  room: Room,
-  decimals: Decimals?,
-  edit memory: Memory,
-  edit faults: List<Point>,
-) -> Network? {
-  claim if result is some(built) { built.is_sound(drawn, limits, room) }
+// Cuts the woven hikes into segments, numbers the junctions, and rounds both as they'll be written.
+pub fn assemble(woven: Mesh, decimals: Decimals?) -> Assembly {
+  claim result.steps.size == woven.walks.size and result.is_whole()
 
-  woven = weave.weave(drawn.map(hike => hike.line), limits, room, decimals, edit memory)
   cut = layout.cut(woven.walks, woven.spots.size)
 
   var users = List.filled(cut.segments.size, List<Int>())
@@ -121,94 +89,11 @@ fn try_build(
 
   prove every steps in cut.routes { is_unbroken(steps, segments) }
 
-  if decimals is some(places) {
-    for number, steps in cut.routes {
-      faults.append(strays(drawn[number].line, trace_route(segments, steps), limits, room, places))
-    }
-
-    if not faults.is_empty() { return none }
-  }
-
-  var routes = List<Route>()
-  for number, steps in cut.routes {
-    invariant routes.size == number
-    invariant every i, route in routes { route.steps == cut.routes[i] }
-    invariant every i, route in routes {
-      identical(route.rests, rests.find_noisy(drawn[i].line, limits, room))
-    }
-
-    invariant every i, route in routes {
-      identical(
-        shift.measure(drawn[i].line, trace_route(segments, route.steps), limits.tolerance),
-        route.shift,
-      )
-    }
-
-    // This checks the very coordinates that will be written.
-    measured = shift.measure(drawn[number].line, trace_route(segments, steps), limits.tolerance)
-    noisy = rests.find_noisy(drawn[number].line, limits, room)
-    routes.push(Route { steps, shift: try measured, rests: noisy })
-  }
-
   junctions = junction_numbers.keys().map(spot => woven.point(spot).rounded(decimals))
-  built = Network { junctions, segments, routes }
-  if built.keeps_heights(drawn, limits) { return built }
-
-  faults.append(try built.uneven_junctions(drawn, limits))
-  none
+  Assembly { junctions, segments, steps: cut.routes }
 }
 
-// Returns the places where a rounded route can't follow its hike, on the map or in height.
-fn strays(
-  drawn: [Point],
-  route: [Point],
-  limits: Limits,
-  room: Room,
-  decimals: Decimals,
-) -> List<Point> {
-  slack = geo.max_rounding_shift(decimals)
-  shift.strays(drawn, route, Leash { length: limits.tolerance }, slack)
-    + shift.strays(rests.evened(drawn, limits, room), route, height_leash(limits), slack)
-}
-
-// The centimeter allows for rounding the output.
-fn height_leash(limits: Limits) -> Leash {
-  Leash { length: limits.tolerance, rise: limits.height_gap + 0.01 }
-}
-
-// Whether each route stays within the height gap of its hike, and the hikes that pass a junction
-// all do so within the gap of each other. That includes a hike that passes it twice. Only the
-// rests that the route lists count as evened out.
-fn Network.keeps_heights(self, drawn: [Hike], limits: Limits) -> Bool {
-  @uneven_junctions(drawn, limits) is some(uneven) and uneven.is_empty()
-}
-
-// Returns the junctions that are passed at different heights, or none if a route leaves its hike.
-fn Network.uneven_junctions(self, drawn: [Hike], limits: Limits) -> List<Point>? {
-  leash = height_leash(limits)
-  var passes = List.filled(@junctions.size, List<Band>())
-  for number, route in @routes {
-    parts = route.steps.map(step => @segments[step.segment].line_for(step))
-    line = rests.even_out(drawn[number].line, route.rests, limits)
-    bands = try shift.heights_passed(line, parts, leash)
-    for i, step in route.steps {
-      segment = @segments[step.segment]
-      passes[segment.start].push(bands[if step.is_reversed { i + 1 } else { i }])
-      passes[segment.end].push(bands[if step.is_reversed { i } else { i + 1 }])
-    }
-  }
-
-  var uneven = List<Point>()
-  for junction, bands in passes {
-    highest = bands.max_by(band => band.low) else panic("a junction is on a route")
-    is_level = bands.all(band => highest.low - band.high <= leash.rise)
-    if not is_level { uneven.push(@junctions[junction]) }
-  }
-
-  uneven
-}
-
-fn Segment.line_for(self, step: Step) -> List<Point> {
+pub fn Segment.line_for(self, step: Step) -> List<Point> {
   if step.is_reversed { @line.reversed() } else { copy @line }
 }
 

@@ -1,4 +1,5 @@
 import random
+import ./building { build }
 import ./canvas { Canvas, Place }
 import ./guarantees { build_checked, junctions_on }
 import ./sketch { at, drawing, hike, line }
@@ -36,33 +37,6 @@ test "junctions and segments are rounded, and shifts are measured from the round
 
 test "a trailhead that's led on to a steep trail keeps within the height gap" {
   _ = build_checked([line("15,16,14 5,23,3"), line("2,26,12 32,1,1")], limits)
-}
-
-// Builds the network with a gap of 6 m, and checks it against one of 4 m.
-fn passes_narrower_check(drawings: [Str]) -> Bool {
-  drawn = drawings.map(text => hike(line(text)))
-  build(drawn, Limits { ..limits, height_gap: 6.0 }).keeps_heights(drawn, limits)
-}
-
-test "the check on every run refuses a route that has moved up or down too far" {
-  expect passes_narrower_check(["0,0 100,0", "0,0 50,0,4 100,0"])
-  expect not passes_narrower_check(["0,0 100,0", "0,0 50,0,5 100,0"])
-}
-
-test "the check on every run refuses a junction halfway between a bridge and the path below" {
-  between = "-50,-50,3 50,50,3"
-  expect passes_narrower_check([between, "-50,0,1 50,0,1", "0,-50,5 0,50,5"])
-  expect not passes_narrower_check([between, "-50,0 50,0", "0,-50,5 0,50,5"])
-  expect not passes_narrower_check([between, "-50,0 90,0 90,90 0,90,5 0,-50,5"])
-  expect not passes_narrower_check([between, "0,0 50,0", "0,-50,5 0,0,5"])
-}
-
-test "the check on every run lets heights go only in a rest that the route lists" {
-  drawn = [hike(line("0,0 49,0 {"50,2,9 50,-2,-9 ".repeat(10)} 51,0 100,0"))]
-  var built = build(drawn, limits)
-  expect built.keeps_heights(drawn, limits)
-  built.routes[0].rests.clear()
-  expect not built.keeps_heights(drawn, limits)
 }
 
 data Corner {

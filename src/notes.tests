@@ -1,10 +1,11 @@
+import ./building
 import ./sketch { drawing, hike, line }
 
 // Returns the segment and the point that a note on the first hike goes to.
 fn placed(drawings: [Str], position: Str) -> Text {
   drawn = drawings.map(text => hike(line(text)))
   limits = Limits { tolerance: 10.0, height_gap: 4.0 }
-  built = network.build(drawn, limits)
+  built = building.build(drawn, limits)
   has_height = position.count(",") == 2
   note = Note { point: line(position)[0], has_height, properties: drawn[0].properties }
   placement = place(note, built.routes[0].steps, built.segments, limits)
