@@ -1,5 +1,6 @@
 // Lines that cross at clearly different heights never get a junction.
 import math { pi, tau }
+import ./building
 import ./canvas { Canvas, Place, polar }
 import ./geo { Leg, Point }
 import ./guarantees { build_checked }
@@ -7,7 +8,6 @@ import ./rests
 import ./room { Room }
 import ./spot { Limits }
 import ./tracks { Track }
-import ./weave
 
 // One line's way through a crossing, which is at `point` on the leg with this number.
 data Pass { hike: Int, leg: Int, point: Point }
@@ -120,8 +120,8 @@ fn expect_overpasses_apart(lines: [List<Point>], limits: Limits) {
   _ = build_checked(lines, limits)
 
   sampled = lines.map(line => rests.sample(line, limits, Room.empty()))
-  var memory = weave.Memory.new()
-  woven = weave.weave(lines, limits, Room.empty(), none, edit memory)
+  var memory = building.Memory.new()
+  woven = building.weave_without_turns(lines, limits, Room.empty(), none, edit memory)
   for (a, b) in overpasses(lines, limits) {
     if share_ladder(lines, a, b, limits) { continue }
     ours = kept_apart(lines[a.hike], sampled[a.hike], a, b, limits)

@@ -12,7 +12,7 @@ import ./spot { Limits }
 pub type Verdict = sound(Network) | faulty(List<Point>)
 
 pub fn check(
-  assembly: Assembly,
+  take assembly: Assembly,
   drawn: [Hike],
   limits: Limits,
   room: Room,
@@ -21,10 +21,10 @@ pub fn check(
   proved require assembly.steps.size == drawn.size and assembly.is_whole()
   claim if result is :sound(built) { built.is_sound(drawn, limits, room) }
 
-  segments = assembly.segments
+  Assembly { junctions, segments, steps: all_steps } = take assembly
   if decimals is some(places) {
     var faults = List<Point>()
-    for number, steps in assembly.steps {
+    for number, steps in all_steps {
       faults.append(strays(drawn[number].line, trace_route(segments, steps), limits, room, places))
     }
 
@@ -32,9 +32,9 @@ pub fn check(
   }
 
   var routes = List<Route>()
-  for number, steps in assembly.steps {
+  for number, steps in all_steps {
     invariant routes.size == number
-    invariant every i, route in routes { route.steps == assembly.steps[i] }
+    invariant every i, route in routes { route.steps == all_steps[i] }
     invariant every i, route in routes {
       identical(route.rests, rests.find_noisy(drawn[i].line, limits, room))
     }
@@ -52,7 +52,7 @@ pub fn check(
     routes.push(Route { steps, shift: measured, rests: rests.find_noisy(line, limits, room) })
   }
 
-  built = Network { junctions: assembly.junctions, segments, routes }
+  built = Network { junctions, segments, routes }
   if keeps_heights(built, drawn, limits) { return :sound(built) }
   :faulty(uneven_junctions(built, drawn, limits) else [])
 }

@@ -1,7 +1,7 @@
 // Records where each sample was laid. When the hikes are woven again, they keep to that wherever
 // they still can. That's much quicker than searching, and changes nothing far from the cause.
+// building.stet says when that happens.
 import ./draft { Draft }
-import ./matching { Pins }
 import ./tracks { Track }
 
 // Samples are planned afresh for this many tolerances each way from one that has lost its spot.
@@ -9,6 +9,9 @@ const slack = 3.0
 
 // A sample of a track, and a spot that it was laid at.
 pub data Visit { sample: Int, spot: Int }
+
+// The spots that some samples have to go to, in order, with none for new trail.
+pub type Pins = Map<Int, List<Int?>>
 
 // Spots are numbered anew each time, so they're known by the sample that they were made for.
 data Founder { hike: Int, sample: Int }

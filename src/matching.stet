@@ -4,6 +4,7 @@
 // trail. Following a known trail costs less than half as much, and a new junction costs as much as
 // half the tolerance, so lines that merely brush past each other don't share a segment.
 import ./draft { Draft }
+import ./journal { Pins }
 import ./tracks { Track }
 
 // The cost of each meter of known trail, which makes the shorter of two similar ways win. Any less,
@@ -17,9 +18,6 @@ const min_step = 0.001
 // A sample and the spot that it goes to, which is none on new trail. A sample has several stops if
 // the trail's spots are closer together than the hike's samples.
 pub data Stop { sample: Int, spot: Int? }
-
-// The spots that some samples have to go to, in order, with none for new trail.
-pub type Pins = Map<Int, List<Int?>>
 
 // Whether the stops go through the samples `first..end` in order, and skip none.
 pub spec fn covers(stops: [Stop], first: Int, end: Int) -> Bool {

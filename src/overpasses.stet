@@ -8,7 +8,7 @@
 // 4. That can't see a longer chain of lines, or one that shares a stretch with each side, since
 //    sharing is settled before any junction is made. So `turns.find_sides` searches the finished
 //    mesh around each overpass, and gives each line of such a chain one side. The hikes then have
-//    to be woven again, which is slow.
+//    to be woven again, which is slow (building.stet).
 import vectors { Vec3 }
 import ./geo { Leg, Point }
 import ./grid { Grid }

@@ -2,79 +2,21 @@
 import ./arms { Arms }
 import ./draft { Draft }
 import ./forks
-import ./geo { Decimals, Point }
-import ./journal { Journal }
+import ./journal { Journal, Pins }
 import ./junctions
-import ./matching { Pins, Stop }
+import ./matching { Stop }
 import ./mesh { Mesh }
 import ./order
 import ./returns
 import ./room { Room }
-import ./sampling
 import ./spot { Limits }
 import ./tracks { Track }
-import ./turns { Side }
 
 // A piece is planned with this many tolerances of what follows, so that its end suits the next.
 const look_ahead = 12.0
 
-// What's kept from weaving some hikes, for weaving them again with room for rounding. `sizes` has
-// each track's number of samples.
-pub type Memory { journal: Journal = Journal.new(), sides: List<Side> = [], sizes: List<Int> = [] }
-
-pub fn Memory.new() -> Memory { Memory {} }
-
-// Forgets the hikes whose samples have changed, as they do if a rest no longer fits in one spot.
-fn Memory.fit_to(edit self, gathered: [Track]) {
-  for hike, size in @sizes {
-    if gathered[hike].samples.size == size { continue }
-    @journal.forget(hike)
-    @sides.retain(side => side.hike != hike)
-  }
-
-  @sizes = gathered.map(track => track.samples.size)
-}
-
-pub fn weave(
-  lines: [List<Point>],
-  limits: Limits,
-  room: Room,
-  decimals: Decimals?,
-  edit memory: Memory,
-) -> Mesh {
-  proved require every line in lines { line.size >= 2 }
-
-  // Each walk keeps every sample of its hike, in order, at spots that have the user's limits.
-  claim result.walks.size == lines.size
-  claim every i, track in sampling.sample_all(lines, limits, room).tracks {
-    order.carries(result.spots, result.walks[i], track.all_samples())
-  }
-
-  claim every spot in result.spots { identical(spot.limits, limits) }
-
-  var sampled = sampling.sample_all(lines, limits, room)
-  spec given = sampled.tracks
-  var gathered = take sampled.tracks
-  memory.fit_to(gathered)
-  var sides = copy memory.sides
-
-  // This ends, since it only goes round again if a sample has got another of the marks.
-  loop {
-    invariant gathered.size == lines.size
-    invariant every i, track in gathered {
-      track.samples.size >= 2 and identical(track.all_samples(), given[i].all_samples())
-    }
-
-    for side in sides { gathered[side.hike].take_side(side.sample, side.mark) }
-    woven = weave_once(gathered, limits, room, edit memory.journal)
-    sides = turns.find_sides(woven, gathered, memory.journal.visits, sampled.overpasses, decimals)
-    if sides.is_empty() { return woven }
-    memory.sides.extend(sides)
-  }
-}
-
 // Keeps to the journal where it can, and then replaces it.
-fn weave_once(gathered: [Track], limits: Limits, room: Room, edit journal: Journal) -> Mesh {
+pub fn weave(gathered: [Track], limits: Limits, room: Room, edit journal: Journal) -> Mesh {
   proved require every track in gathered { track.samples.size >= 2 }
   claim result.walks.size == gathered.size
   claim every i, track in gathered {

@@ -1,5 +1,8 @@
+import ./building
 import ./canvas { Canvas, Place }
+import ./geo
 import ./layout
+import ./sampling
 import ./sketch { drawing, line }
 
 const limits = Limits { tolerance: 10.0, height_gap: 4.0 }
@@ -7,8 +10,14 @@ const limits = Limits { tolerance: 10.0, height_gap: 4.0 }
 // Draws each hike's route, with a bar between segments. A segment that has been seen before is
 // shown as its number, with a minus sign if it's walked backward.
 fn routes(drawings: [Str]) -> List<Text> {
-  var memory = Memory.new()
-  woven = weave(drawings.map(text => line(text)), limits, Room.empty(), none, edit memory)
+  var memory = building.Memory.new()
+  woven = building.weave_without_turns(
+    drawings.map(text => line(text)),
+    limits,
+    Room.empty(),
+    none,
+    edit memory,
+  )
   cut = layout.cut(woven.walks, woven.spots.size)
   var seen = 0
   cut.routes.map(route => {
@@ -237,8 +246,8 @@ test "hikes that are woven again by their journal take the same ways" (seed: u32
 
   for _ in 0..2 { trails.push(corners[..2] + [corners[canvas.count(2, 4)]]) }
   laid = sampling.sample_all(canvas.member_lines(trails), canvas.limits, Room.empty()).tracks
-  first = weave_once(laid, canvas.limits, Room.empty(), edit journal)
-  again = weave_once(laid, canvas.limits, Room.empty(), edit journal)
+  first = weave(laid, canvas.limits, Room.empty(), edit journal)
+  again = weave(laid, canvas.limits, Room.empty(), edit journal)
   expect again.walks.map(walk => walk.map(spot => again.point(spot)))
     == first.walks.map(walk => walk.map(spot => first.point(spot)))
 }
