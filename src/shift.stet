@@ -23,24 +23,14 @@ pub fn measure(drawn: [Point], route: [Point], tolerance: F64) -> Shift? {
   points = straightened(drawn, tolerance)
   trail = geo.legs(straightened(route, 4.0 * tolerance))
 
-  var distances = List<F64>()
-  is_close = can_keep_within(
-    points,
-    trail,
-    Leash { length: tolerance },
-    (_, _) => {},
-    (point, legs) => {
-      nearest = legs.map(leg => leg.nearest(point).distance(point)).min()
-      distances.push(nearest else panic("a point that was reached is near a leg"))
-    },
-  )
-
-  if not is_close { return none }
+  var walkers = Walkers.new(points, trail, Leash { length: tolerance }), distances = List<F64>()
+  while walkers.advance() { distances.push(walkers.distance_to_route()) }
+  if not (walkers.can_start() and walkers.can_finish()) { return none }
 
   var too_short = 0.0, enough = tolerance
   while enough - too_short > 0.004 {
     length = (too_short + enough) / 2.0
-    if can_keep_within(points, trail, Leash { length }, (_, _) => {}, (_, _) => {}) {
+    if can_keep_within(points, trail, Leash { length }) {
       enough = length
     } else {
       too_short = length
@@ -60,16 +50,16 @@ pub fn heights_passed(drawn: [Point], parts: [List<Point>], leash: Leash) -> Lis
     last_legs.push(trail.size - 1)
   }
 
-  var bands = List.filled(trail.size, Band {})
-  is_close = can_keep_within(
-    straightened(drawn, leash.length),
-    trail,
-    leash,
-    (leg, height) => { bands[leg] = bands[leg].including(height) },
-    (_, _) => {},
-  )
+  points = straightened(drawn, leash.length)
+  var walkers = Walkers.new(points, trail, leash), bands = List.filled(trail.size, Band {})
+  while walkers.advance() {
+    for Exit { leg, first, last } in walkers.exits {
+      stride = walkers.stride
+      bands[leg] = bands[leg].including(stride.height_at(first)).including(stride.height_at(last))
+    }
+  }
 
-  if not is_close { return none }
+  if not (walkers.can_start() and walkers.can_finish()) { return none }
   bands[trail.size - 1] = Band {}.including(drawn[drawn.size - 1].height)
   [Band {}.including(drawn[0].height)] + last_legs.map(leg => bands[leg])
 }
@@ -79,29 +69,29 @@ pub fn heights_passed(drawn: [Point], parts: [List<Point>], leash: Leash) -> Lis
 pub fn strays(drawn: [Point], route: [Point], leash: Leash, slack: F64) -> List<Point> {
   points = straightened(drawn, leash.length)
   trail = geo.legs(straightened(route, 4.0 * leash.length))
-  longer = Leash { ..leash, length: leash.length + slack }
+  var tight = Walkers.new(points, trail, leash), found = List<Point>()
+  var loose = Walkers.new(points, trail, Leash { ..leash, length: leash.length + slack })
 
-  var found = List<Point>(), previous = points[0]
-  if not leash.reaches(previous, trail[0].start) { found.push(previous) }
-  var tight: List<Reach> = [Reach { leg: 0, from: 0.0 }], loose = copy tight
-  for point in points {
-    stride = Leg { start: previous, end: point }
-    loose = advance(loose, stride, trail, longer, (_, _) => {})
-    if loose.is_empty() {
-      panic("a route strayed from its hike by more than rounding can explain")
-    }
-
-    tight = advance(tight, stride, trail, leash, (_, _) => {})
-    if tight.is_empty() {
-      found.push(stride.at(0.5))
-      tight = loose
-    }
-
-    previous = point
+  if not tight.can_start() { found.push(points[0]) }
+  while loose.advance() {
+    if tight.advance() { continue }
+    found.push(tight.stride.at(0.5))
+    tight.reached = loose.reached
   }
 
-  if not has_arrived(tight, previous, trail, leash) { found.push(previous) }
+  if loose.is_stuck() {
+    panic("a route strayed from its hike by more than rounding can explain")
+  }
+
+  if not tight.can_finish() { found.push(points[points.size - 1]) }
   found
+}
+
+fn can_keep_within(points: [Point], trail: [Leg], leash: Leash) -> Bool {
+  var walkers = Walkers.new(points, trail, leash)
+  if not walkers.can_start() { return false }
+  while walkers.advance() {}
+  walkers.can_finish()
 }
 
 // The test takes legs to be straight. At 100 m, they're within a millimeter of the earth's curve.
@@ -120,33 +110,55 @@ fn mean_along(line: [Point], values: [F64]) -> F64 {
 // The earliest fraction of one of the route's legs that its walker can be at.
 data Reach { leg: Int, from: F64 }
 
-// This is Alt and Godau's test, which here visits only the legs that are in reach. It calls `visit`
-// with each drawn point, and the legs that the route's walker can be on at that point. It calls
-// `pass` with a leg's number, and the extreme heights that the other walker can have at its end.
-fn can_keep_within(
+// The route's walker can come to the end of a leg while the other is between these fractions of a
+// stride.
+data Exit { leg: Int, first: F64, last: F64 }
+
+// One walker goes along the drawn `points`, and the other along the route's `trail`. This is Alt
+// and Godau's test, which here visits only the legs that are in reach.
+//
+// `stride` is the first walker's latest, and leads to the last of the points that are `passed`.
+// `reached` is where the other can be after it, and `exits` has the legs that it could finish.
+type Walkers {
   points: [Point],
   trail: [Leg],
   leash: Leash,
-  pass: fn(Int, F64),
-  visit: fn(Point, [Leg]),
-) -> Bool {
-  if not leash.reaches(points[0], trail[0].start) { return false }
-
-  var reached: List<Reach> = [Reach { leg: 0, from: 0.0 }], previous = points[0]
-  for point in points {
-    reached = advance(reached, Leg { start: previous, end: point }, trail, leash, pass)
-    if reached.is_empty() { return false }
-    visit(point, reached.map(reach => trail[reach.leg]))
-    previous = point
-  }
-
-  has_arrived(reached, previous, trail, leash)
+  stride: Leg,
+  passed: Size = 0,
+  reached: List<Reach> = [Reach { leg: 0, from: 0.0 }],
+  exits: List<Exit> = [],
 }
 
-// Whether the route's walker can get to its end, now that the other is at `end`.
-fn has_arrived(reached: [Reach], end: Point, trail: [Leg], leash: Leash) -> Bool {
-  last = trail.size - 1
-  reached.last()?.leg == last and leash.reaches(end, trail[last].end)
+fn Walkers.new(points: [Point], trail: [Leg], leash: Leash) -> Walkers {
+  Walkers { points, trail, leash, stride: Leg { start: points[0], end: points[0] } }
+}
+
+fn Walkers.can_start(self) -> Bool { @leash.reaches(@points[0], @trail[0].start) }
+
+fn Walkers.is_stuck(self) -> Bool { @reached.is_empty() }
+
+// Whether the route's walker can get to its end, once the other has gone as far as it can.
+fn Walkers.can_finish(self) -> Bool {
+  last = @trail.size - 1
+  @reached.last()?.leg == last and @leash.reaches(@stride.end, @trail[last].end)
+}
+
+// Returns how far the first walker is from the legs that the other can be on.
+fn Walkers.distance_to_route(self) -> F64 {
+  point = @stride.end
+  nearest = @reached.map(reach => @trail[reach.leg].nearest(point).distance(point)).min()
+  nearest else panic("a point that was reached is near a leg")
+}
+
+// Goes on to the next drawn point. Returns false if there's none, or if the leash is too short.
+fn Walkers.advance(edit self) -> Bool {
+  if @is_stuck() or @passed == @points.size { return false }
+  stride = Leg { start: @stride.end, end: @points[@passed] }
+  @stride = stride
+  @passed += 1
+  @exits.clear()
+  @reached = follow(@reached, stride, @trail, @leash, edit @exits)
+  not @is_stuck()
 }
 
 fn Leash.reaches(self, from: Point, to: Point) -> Bool {
@@ -154,12 +166,12 @@ fn Leash.reaches(self, from: Point, to: Point) -> Bool {
 }
 
 // Returns where the route's walker can be once the other has walked `stride`.
-fn advance(
+fn follow(
   reached: [Reach],
   stride: Leg,
   trail: [Leg],
   leash: Leash,
-  pass: fn(Int, F64),
+  edit exits: List<Exit>,
 ) -> List<Reach> {
   var next = List<Reach>(), waiting = 0, leg = reached[0].leg
 
@@ -184,8 +196,7 @@ fn advance(
     entry = none
     if part is some((first, last)) {
       entry = first
-      pass(leg, stride.height_at(first))
-      pass(leg, stride.height_at(last))
+      exits.push(Exit { leg, first, last })
     }
 
     leg += 1
