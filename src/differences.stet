@@ -1,6 +1,6 @@
 // Measures how much higher one hike is than another, where they run together.
 import ./courses { Course, Stretch }
-import ./level
+import ./layer
 import ./pairing
 import ./tracks
 
@@ -29,12 +29,12 @@ pub fn measure(course: Course, other: Course, stretches: [Stretch]) -> Differenc
     step = length / F64(count)
     stations = List.filled_by(count, i => course.station(stretch.from + (F64(i) + 0.5) * step))
     for i, pass in pairing.pair(stations, step, other) {
-      rise = level.millimeters(stations[i].point.height - pass.point.height)
-      readings.push(Reading { rise, length: level.millimeters(step) })
+      rise = layer.millimeters(stations[i].point.height - pass.point.height)
+      readings.push(Reading { rise, length: layer.millimeters(step) })
     }
   }
 
-  summarize(readings, level.millimeters(limits.height_gap))
+  summarize(readings, layer.millimeters(limits.height_gap))
 }
 
 fn summarize(take readings: List<Reading>, gap: Int) -> Difference {

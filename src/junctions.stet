@@ -111,11 +111,11 @@ fn needs_no_junction(
     2.0 * mesh.point(a).distance(mesh.point(b)) / forks.parting_rate
   }
 
-  level_way = returns.longest_bend(limits) + fork
+  flat_way = returns.longest_bend(limits) + fork
   climbing_way = min(rise, limits.height_gap) / returns.switchback_grade
 
-  way = mesh.way_to(a, level_way + climbing_way, spot => spot == b) else return false
-  if length(mesh, way) <= level_way + max_climbing_way { return true }
+  way = mesh.way_to(a, flat_way + climbing_way, spot => spot == b) else return false
+  if length(mesh, way) <= flat_way + max_climbing_way { return true }
 
   // Arms may bulge and come close again, but a wide loop that's closed is no switchback.
   is_closed = is_end or crossing_rise(mesh, a, b) is not none

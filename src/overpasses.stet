@@ -12,7 +12,7 @@
 import vectors { Vec3 }
 import ./geo { Leg, Point }
 import ./grid { Grid }
-import ./level { Mark, Millimeters }
+import ./layer { Mark, Millimeters }
 import ./spot { Limits }
 import ./tracks { Track, sample_rise, sample_spacing }
 
@@ -97,7 +97,7 @@ fn find_crossing(all: [Track], later: LegEntry, earlier: LegEntry, limits: Limit
   Crossing {
     later: Crosser { track: later.track, start: later.start, point: here },
     earlier: Crosser { track: earlier.track, start: earlier.start, point: there },
-    divide: level.millimeters((here.height + there.height) / 2.0),
+    divide: layer.millimeters((here.height + there.height) / 2.0),
   }
 }
 
@@ -154,7 +154,7 @@ fn ladders(
 
 // Whether the two samples are on opposite sides of the divide.
 fn straddles(track: Track, a: Int, b: Int, divide: Millimeters) -> Bool {
-  (track.samples[a].level.low > divide) != (track.samples[b].level.low > divide)
+  (track.samples[a].layer.low > divide) != (track.samples[b].layer.low > divide)
 }
 
 // Whether the leg is steep enough to climb the height gap in a quarter of the tolerance.
@@ -206,7 +206,7 @@ fn way_round(
   while 0 <= i < track.samples.size and track.walked(first, i) <= 6.0 * limits.tolerance {
     distance = track.samples[i].point.distance(crossing)
     has_bent_back = distance <= limits.tolerance and track.walked(first, i) > 2.0 * distance
-    if has_bent_back and (track.samples[i].level.low > mark.divide) != mark.is_upper {
+    if has_bent_back and (track.samples[i].layer.low > mark.divide) != mark.is_upper {
       return track.walked(first, i)
     }
 

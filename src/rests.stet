@@ -21,7 +21,7 @@
 part rests/drawn, rests/noisy, rests/quiet, rests/skipping, rests/gathering
 
 import ./geo { Point }
-import ./level { millimeters }
+import ./layer { millimeters }
 import ./returns
 import ./room { Room }
 import ./spot { Limits, Sample, Spot }

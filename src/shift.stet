@@ -210,9 +210,9 @@ fn follow(
 fn part_within(leg: Leg, center: Point, leash: Leash, from: F64?) -> (F64, F64)? {
   earliest = try from
   near = try near_part(leg, center, leash.length)
-  level = try level_part(leg, center.height, leash.rise)
-  first = max(max(near.0, level.0), earliest)
-  last = min(min(near.1, level.1), 1.0)
+  in_height = try height_part(leg, center.height, leash.rise)
+  first = max(max(near.0, in_height.0), earliest)
+  last = min(min(near.1, in_height.1), 1.0)
   if first <= last { (first, last) } else { none }
 }
 
@@ -234,7 +234,7 @@ fn near_part(leg: Leg, center: Point, radius: F64) -> (F64, F64)? {
 }
 
 // Returns the fractions between which the leg, if it went on, would be within `rise` of `height`.
-fn level_part(leg: Leg, height: F64, rise: F64) -> (F64, F64)? {
+fn height_part(leg: Leg, height: F64, rise: F64) -> (F64, F64)? {
   above = height - leg.start.height
   climb = leg.end.height - leg.start.height
   if climb == 0.0 {

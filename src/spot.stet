@@ -1,7 +1,7 @@
 // A spot is one point of the network, with all the points of drawn hikes that have moved to it.
 // Its claims hold however those points were chosen, so the code that chooses needs no proof.
 import ./geo { Point }
-import ./level { Level, Mark, Millimeters }
+import ./layer { Layer, Mark, Millimeters }
 import ./room { Room }
 
 // The user's limits. `tolerance` is how far a point may move on the map. Points whose heights
@@ -24,22 +24,22 @@ fn Limits.allow_move(self, from: Point, to: Point, room: Room) -> Bool {
 }
 
 // A point of a drawn hike.
-pub type Sample { pub readonly point: Point, pub readonly level: Level }
-  claim @level.low == @level.high == level.millimeters(@point.height)
+pub type Sample { pub readonly point: Point, pub readonly layer: Layer }
+  claim @layer.low == @layer.high == layer.millimeters(@point.height)
 
-pub fn Sample.new(point: Point) -> Sample { Sample { point, level: Level.at(point.height) } }
+pub fn Sample.new(point: Point) -> Sample { Sample { point, layer: Layer.at(point.height) } }
 
 pub fn Sample.mark(edit self, mark: Mark) {
-  claim identical(@point, old @point) and @level.has(mark) and @level.covers(old @level)
+  claim identical(@point, old @point) and @layer.has(mark) and @layer.covers(old @layer)
 
-  @level.mark(mark)
+  @layer.mark(mark)
 }
 
 pub type Spot {
   pub readonly point: Point,
   pub readonly samples: List<Sample>,
   pub readonly limits: Limits,
-  pub readonly level: Level,
+  pub readonly layer: Layer,
   gap: Millimeters,
 }
   // No point has moved out of reach, on the map or in height.
@@ -50,11 +50,11 @@ pub type Spot {
   }
   // Points on different ground never meet.
   claim every i in 0..@samples.size {
-    every j in 0..i { not @samples[j].level.is_apart(@samples[i].level, @gap) }
+    every j in 0..i { not @samples[j].layer.is_apart(@samples[i].layer, @gap) }
   }
-  claim @gap == level.millimeters(@limits.height_gap)
-  // `level` stands for all the samples, so that a newcomer needs only one test.
-  claim every sample in @samples { @level.covers(sample.level) }
+  claim @gap == layer.millimeters(@limits.height_gap)
+  // `layer` stands for all the samples, so that a newcomer needs only one test.
+  claim every sample in @samples { @layer.covers(sample.layer) }
 
 pub spec fn Spot.holds(self, sample: Sample) -> Bool {
   any held in @samples { identical(held, sample) }
@@ -67,26 +67,26 @@ pub spec fn Spot.holds_all(self, samples: [Sample]) -> Bool {
 // The map offers no turn between clearly different heights, or from a bridge to the path below.
 pub proof fn one_ground(spot: Spot, a: Sample, b: Sample, mark: Mark) {
   require spot.holds(a), spot.holds(b), not identical(a, b)
-  claim level.millimeters(a.point.height) - level.millimeters(b.point.height)
-    <= level.millimeters(spot.limits.height_gap)
-  claim not (a.level.has(mark) and b.level.has(Mark { ..mark, is_upper: not mark.is_upper }))
+  claim layer.millimeters(a.point.height) - layer.millimeters(b.point.height)
+    <= layer.millimeters(spot.limits.height_gap)
+  claim not (a.layer.has(mark) and b.layer.has(Mark { ..mark, is_upper: not mark.is_upper }))
 }
 
 pub fn Spot.new(sample: Sample, limits: Limits) -> Spot {
-  claim identical(result.limits, limits) and result.gap == level.millimeters(limits.height_gap)
+  claim identical(result.limits, limits) and result.gap == layer.millimeters(limits.height_gap)
   claim identical(result.samples, [sample])
 
   Spot {
     point: sample.point,
     samples: [sample],
     limits,
-    gap: level.millimeters(limits.height_gap),
-    level: sample.level,
+    gap: layer.millimeters(limits.height_gap),
+    layer: sample.layer,
   }
 }
 
 pub fn Spot.accepts(self, sample: Sample, room: Room) -> Bool {
-  @limits.allow_move(sample.point, @point, room) and not @level.is_apart(sample.level, @gap)
+  @limits.allow_move(sample.point, @point, room) and not @layer.is_apart(sample.layer, @gap)
 }
 
 // Returns false, and changes nothing, if the sample is too far away or on different ground.
@@ -97,17 +97,17 @@ pub fn Spot.add(edit self, sample: Sample, room: Room) -> Bool {
 
   if not @accepts(sample, room) { return false }
   @samples.push(sample)
-  @level.join(sample.level)
+  @layer.join(sample.layer)
   true
 }
 
-pub fn Spot.is_on_other_ground(self, other: Spot) -> Bool { @level.is_apart(other.level, @gap) }
+pub fn Spot.is_on_other_ground(self, other: Spot) -> Bool { @layer.is_apart(other.layer, @gap) }
 
 // Keeps the other side of a crossing away, as a sample with this mark would.
 pub fn Spot.mark(edit self, mark: Mark) {
   claim identical(@samples, old @samples) and identical(@limits, old @limits)
 
-  @level.mark(mark)
+  @layer.mark(mark)
 }
 
 // Returns one spot at `place` with the samples of both, or none if they can't all go there. It's
@@ -119,11 +119,11 @@ pub fn Spot.merge(take self, other: Spot, place: Point, room: Room) -> Spot? {
   }
 
   if @is_on_other_ground(other) or @gap != other.gap { return none }
-  var joined = take @level
-  joined.join(other.level)
+  var joined = take @layer
+  joined.join(other.layer)
   point = Point { ..place, height: joined.nearest_height(place.height, @gap) }
   var samples = take @samples
   samples.extend(other.samples)
   if not samples.all(sample => @limits.allow_move(sample.point, point, room)) { return none }
-  Spot { point, samples, limits: @limits, gap: @gap, level: joined }
+  Spot { point, samples, limits: @limits, gap: @gap, layer: joined }
 }

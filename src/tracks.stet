@@ -1,6 +1,6 @@
 // A hike as closely spaced samples, which are what's laid into the network.
 import ./geo { Leg, Point }
-import ./level { Level, Mark }
+import ./layer { Layer, Mark }
 import ./order
 import ./rests { GatheredRest }
 import ./room { Room }
@@ -13,7 +13,7 @@ pub data Track {
   samples: List<Sample>,
   along: List<F64>,
   rests: Map<Int, GatheredRest> = Map(),
-  sides: Map<Int, Level> = Map(),
+  sides: Map<Int, Layer> = Map(),
 }
 
 pub spec fn points_of(samples: [Sample]) -> [Point] { samples.map(sample => sample.point) }
@@ -35,7 +35,7 @@ pub fn Track.new(take samples: List<Sample>) -> Track {
 pub fn Track.take_side(edit self, sample: Int, mark: Mark) {
   claim identical(@samples, old @samples) and identical(@rests, old @rests)
 
-  @sides.get_or_insert(sample, Level.at(@samples[sample].point.height)).mark(mark)
+  @sides.get_or_insert(sample, Layer.at(@samples[sample].point.height)).mark(mark)
 }
 
 pub spec fn Track.all_samples(self) -> [Sample] { rests.with_rests(@samples, @rests) }
@@ -64,7 +64,7 @@ pub spec fn Track.has_shape_of(self, other: Track) -> Bool {
 
 // All that goes to a spot with one sample: its companions if it's a rest, and any side that it
 // took.
-pub data Bundle { sample: read Sample, companions: [Sample], side: read Level? }
+pub data Bundle { sample: read Sample, companions: [Sample], side: read Layer? }
 
 pub fn Track.bundle(self, index: Int) -> Bundle {
   companions = if @rests.get(index) is some(rest) { rest.companions[..] } else { [] }
@@ -74,14 +74,14 @@ pub fn Track.bundle(self, index: Int) -> Bundle {
 pub fn Bundle.fits(self, spot: Spot, room: Room) -> Bool {
   spot.accepts(@sample, room)
     and @companions.all(other => spot.accepts(other, room))
-    and not (@side is some(taken) and spot.level.is_across(taken))
+    and not (@side is some(taken) and spot.layer.is_across(taken))
 }
 
 // Returns the sample's height, with all the marks for one place that its spot gets from it.
-pub fn Bundle.level_for(self, place: Int) -> Level {
-  var found = Level.at(@sample.point.height)
-  found.add_marks(@sample.level, place)
-  for other in @companions { found.add_marks(other.level, place) }
+pub fn Bundle.layer_for(self, place: Int) -> Layer {
+  var found = Layer.at(@sample.point.height)
+  found.add_marks(@sample.layer, place)
+  for other in @companions { found.add_marks(other.layer, place) }
   if @side is some(taken) { found.add_marks(taken, place) }
   found
 }

@@ -5,7 +5,7 @@ import ./forks
 import ./geo { Decimals, Point }
 import ./grid { Grid }
 import ./journal { Visit }
-import ./level { Level, Mark }
+import ./layer { Layer, Mark }
 import ./mesh { Mesh }
 import ./overpasses { Overpass }
 import ./spot { Limits }
@@ -20,22 +20,22 @@ pub data Side { hike: Int, sample: Int, mark: Mark }
 // The visits `first..end` of a hike, which are one of its approaches to an overpass.
 data Approach { hike: Int, first: Int, end: Int }
 
-// A visit, as it's seen from one overpass. `level` has only the marks for that, and `distance` is
+// A visit, as it's seen from one overpass. `layer` has only the marks for that, and `distance` is
 // from there to the spot.
-data Sighting { hike: Int, sample: Int, point: Point, level: Level, spot: Int, distance: F64 }
+data Sighting { hike: Int, sample: Int, point: Point, layer: Layer, spot: Int, distance: F64 }
 
 // The points of two samples at one spot. The lowest `rank` is the best encounter.
 data Encounter { own: Point, other: Point, rank: (Bool, F64) }
 
 // The surroundings of one overpass. `sightings_at` has the sightings at each spot in the outer
-// radius, and `levels_at` stands for all their levels.
+// radius, and `layers_at` stands for all their layers.
 type Scene {
   limits: Limits,
   tracks: read List<Track>,
   overpass: Overpass,
   approaches: List<List<Sighting>> = [],
   sightings_at: Map<Int, List<Sighting>> = Map(),
-  levels_at: Map<Int, Level> = Map(),
+  layers_at: Map<Int, Layer> = Map(),
 }
 
 // Whether a junction of these two spots would offer a turn, because the trail through one of them
@@ -44,7 +44,7 @@ type Scene {
 pub fn would_link_sides(mesh: Mesh, a: Int, b: Int) -> Bool {
   [(a, b), (b, a)].any(((spot, other)) => {
     way = mesh.way_to(spot, mesh.limits.tolerance, near => {
-      mesh.spots[near].level.is_across(mesh.spots[other].level)
+      mesh.spots[near].layer.is_across(mesh.spots[other].layer)
         and not mesh.spots[near].is_on_other_ground(mesh.spots[spot])
     })
 
@@ -83,7 +83,7 @@ pub fn find_sides(
           hike,
           sample: visit.sample,
           point: laid[hike].samples[visit.sample].point,
-          level: laid[hike].bundle(visit.sample).level_for(place),
+          layer: laid[hike].bundle(visit.sample).layer_for(place),
           spot,
           distance: min(overpass.distance(mesh.point(spot)), overpass.distance(written[spot])),
         }
@@ -131,7 +131,7 @@ fn Scene.add(edit self, take sightings: List<Sighting>) {
   for sighting in sightings {
     if sighting.distance <= outer_radius(@limits) {
       @sightings_at.get_or_insert(sighting.spot, []).push(sighting)
-      @levels_at.get_or_insert(sighting.spot, sighting.level).join(sighting.level)
+      @layers_at.get_or_insert(sighting.spot, sighting.layer).join(sighting.layer)
     }
   }
 
@@ -141,7 +141,7 @@ fn Scene.add(edit self, take sightings: List<Sighting>) {
 fn Scene.sides(self) -> List<Side> {
   near = @approaches.filter(sightings => {
     sightings.any(
-      sighting => sighting.distance <= inner_radius(@limits) or not sighting.level.marks.is_empty()
+      sighting => sighting.distance <= inner_radius(@limits) or not sighting.layer.marks.is_empty()
     )
   })
 
@@ -153,7 +153,7 @@ fn Scene.sides(self) -> List<Side> {
   links = @climbing_links(near, is_climb)
   var strands = List<List<Sighting>>()
   for i, sightings in near {
-    is_whole = not is_climb[i] and not level_of(sightings).marks.is_empty()
+    is_whole = not is_climb[i] and not layer_of(sightings).marks.is_empty()
     if is_whole { strands.push(sightings) } else { strands.append(split(sightings, links)) }
   }
 
@@ -163,17 +163,17 @@ fn Scene.sides(self) -> List<Side> {
 // Groups the strands that meet, starting with those that share most, but never across the overpass.
 // Returns the sides for the groups that had to be parted.
 fn Scene.part(self, strands: [List<Sighting>]) -> List<Side> {
-  var groups = UnionFind.new(), levels = strands.map(level_of), parted = List<Int>()
+  var groups = UnionFind.new(), layers = strands.map(layer_of), parted = List<Int>()
   for (a, b) in @meetings(strands) {
     (ours, theirs) = (groups.find(a), groups.find(b))
     if ours == theirs { continue }
-    if levels[ours].is_across(levels[theirs]) {
+    if layers[ours].is_across(layers[theirs]) {
       parted.extend([a, b])
     } else {
-      var joined = copy levels[ours]
-      joined.join(levels[theirs])
+      var joined = copy layers[ours]
+      joined.join(layers[theirs])
       _ = groups.union(a, b)
-      levels[groups.find(a)] = joined
+      layers[groups.find(a)] = joined
     }
   }
 
@@ -187,8 +187,8 @@ fn Scene.part(self, strands: [List<Sighting>]) -> List<Side> {
         continue
       }
 
-      for mark in levels[group].marks {
-        if not sighting.level.has(mark) {
+      for mark in layers[group].marks {
+        if not sighting.layer.has(mark) {
           sides.push(Side { hike: sighting.hike, sample: sighting.sample, mark })
         }
       }
@@ -230,15 +230,15 @@ fn Scene.climbing_links(self, approaches: [List<Sighting>], is_climb: [Bool]) ->
 }
 
 fn Scene.marks_at(self, spot: Int) -> Set<Mark> {
-  if @levels_at.get(spot) is some(here) { Set.of(here.marks) } else { Set() }
+  if @layers_at.get(spot) is some(here) { Set.of(here.marks) } else { Set() }
 }
 
 // Whether the hike really goes from one side to the other, as on steps or round a spiral.
 fn Scene.climbs_between(self, sightings: [Sighting]) -> Bool {
   if is_on_both_sides(sightings) { return true }
 
-  own = level_of(sightings)
-  if own.high - own.low <= level.millimeters(@limits.height_gap) { return false }
+  own = layer_of(sightings)
+  if own.high - own.low <= layer.millimeters(@limits.height_gap) { return false }
   if own.marks.is_empty() { @is_steps(sightings) } else { @bends_to_other_side(sightings) }
 }
 
@@ -248,8 +248,8 @@ fn Scene.bends_to_other_side(self, sightings: [Sighting]) -> Bool {
     top.point.height - foot.point.height > @limits.height_gap
       and @tracks[top.hike].walked(top.sample, foot.sample)
         > bent_detour * top.point.distance(foot.point)
-      and @levels_at.get(top.spot) is some(upper)
-      and @levels_at.get(foot.spot) is some(lower)
+      and @layers_at.get(top.spot) is some(upper)
+      and @layers_at.get(foot.spot) is some(lower)
       and upper.passes_over(lower)
   }))
 }
@@ -274,7 +274,7 @@ fn Scene.nearest_encounters(self, sightings: [Sighting]) -> Map<Mark, Encounter>
     is_far = sighting.distance > inner_radius(@limits)
     for other in others {
       rank = (is_far, forks.separation(sighting.point, other.point))
-      for mark in other.level.marks {
+      for mark in other.layer.marks {
         if met.get(mark) is some(best) and best.rank <= rank { continue }
         met[mark] = Encounter { own: sighting.point, other: other.point, rank }
       }
@@ -296,12 +296,12 @@ fn split(sightings: [Sighting], links: Set<(Int, Int)>) -> List<List<Sighting>> 
 }
 
 fn is_on_both_sides(sightings: [Sighting]) -> Bool {
-  own = level_of(sightings)
+  own = layer_of(sightings)
   own.passes_over(own)
 }
 
-fn level_of(sightings: [Sighting]) -> Level {
-  var joined = copy sightings[0].level
-  for sighting in sightings { joined.join(sighting.level) }
+fn layer_of(sightings: [Sighting]) -> Layer {
+  var joined = copy sightings[0].layer
+  for sighting in sightings { joined.join(sighting.layer) }
   joined
 }

@@ -85,14 +85,14 @@ fn flicker_end(track: Track, first: Int, limits: Limits) -> Int? {
   if track.rests.has(first) { return none }
 
   start = track.samples[first].point
-  var heights = track.samples[first].level, walked = 0.0, farthest = 0.0, last: Int? = none
+  var heights = track.samples[first].layer, walked = 0.0, farthest = 0.0, last: Int? = none
   for i in first + 1..track.samples.size - 1 {
     (previous, sample) = (track.samples[i - 1].point, track.samples[i])
     farthest = max(farthest, start.distance(sample.point))
     if farthest > max_flicker * limits.tolerance or track.rests.has(i) { break }
-    if heights.is_apart(sample.level, millimeters(limits.height_gap)) { break }
+    if heights.is_apart(sample.layer, millimeters(limits.height_gap)) { break }
 
-    heights.join(sample.level)
+    heights.join(sample.layer)
     walked += max(previous.distance(sample.point).hypot(previous.rise(sample.point)), min_step)
     extent = farthest.hypot(F64(heights.high - heights.low) / 1000.0)
     if i - first >= flicker_steps and walked >= flicker_detour * extent { last = i }

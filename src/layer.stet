@@ -25,26 +25,26 @@ pub fn Mark.implies(self, other: Mark) -> Bool {
 }
 
 // The heights of one or more points, from `low` to `high`, and their marks.
-pub data Level { low: Millimeters, high: Millimeters, marks: List<Mark> = [] }
+pub data Layer { low: Millimeters, high: Millimeters, marks: List<Mark> = [] }
 
-pub fn Level.at(height: F64) -> Level {
-  Level { low: millimeters(height), high: millimeters(height) }
+pub fn Layer.at(height: F64) -> Layer {
+  Layer { low: millimeters(height), high: millimeters(height) }
 }
 
-fn Level.is_above(self, other: Level, gap: Millimeters) -> Bool {
+fn Layer.is_above(self, other: Layer, gap: Millimeters) -> Bool {
   @high - other.low > gap or @passes_over(other)
 }
 
 // Whether this is on the upper line of a crossing, and the other on the lower.
-pub fn Level.passes_over(self, other: Level) -> Bool {
+pub fn Layer.passes_over(self, other: Layer) -> Bool {
   @marks.any(upper => other.marks.any(lower => upper.is_above(lower)))
 }
 
-pub fn Level.is_across(self, other: Level) -> Bool {
+pub fn Layer.is_across(self, other: Layer) -> Bool {
   @passes_over(other) or other.passes_over(self)
 }
 
-pub fn Level.is_apart(self, other: Level, gap: Millimeters) -> Bool {
+pub fn Layer.is_apart(self, other: Layer, gap: Millimeters) -> Bool {
   // Clearly different heights are always apart, and so are the two sides of a crossing.
   claim if @low - other.high > gap and @low <= @high and other.low <= other.high { result }
   claim if other.low - @high > gap and @low <= @high and other.low <= other.high { result }
@@ -58,17 +58,17 @@ pub fn Level.is_apart(self, other: Level, gap: Millimeters) -> Bool {
   @is_above(other, gap) or other.is_above(self, gap)
 }
 
-pub fn Level.has(self, mark: Mark) -> Bool { @marks.any(held => held.implies(mark)) }
+pub fn Layer.has(self, mark: Mark) -> Bool { @marks.any(held => held.implies(mark)) }
 
-// Whether this level stands for all the points that `part` does.
-pub spec fn Level.covers(self, part: Level) -> Bool {
+// Whether this layer stands for all the points that `part` does.
+pub spec fn Layer.covers(self, part: Layer) -> Bool {
   @low <= part.low and @high >= part.high and every mark in part.marks { @has(mark) }
 }
 
-// Makes this level stand for the other's points too.
-pub fn Level.join(edit self, other: Level) {
+// Makes this layer stand for the other's points too.
+pub fn Layer.join(edit self, other: Layer) {
   claim @covers(old self) and @covers(other)
-  claim every third: Level {
+  claim every third: Layer {
     every gap: Millimeters {
       @is_apart(third, gap) == ((old self).is_apart(third, gap) or other.is_apart(third, gap))
     }
@@ -83,13 +83,13 @@ pub fn Level.join(edit self, other: Level) {
   }
 }
 
-// Returns the height nearest to `wanted` that's within the gap of all the level's points.
-pub fn Level.nearest_height(self, wanted: F64, gap: Millimeters) -> F64 {
+// Returns the height nearest to `wanted` that's within the gap of all the layer's points.
+pub fn Layer.nearest_height(self, wanted: F64, gap: Millimeters) -> F64 {
   min(max(wanted, F64(@high - gap) / 1000.0), F64(@low + gap) / 1000.0)
 }
 
 // Only the strongest mark for each side of each place is kept, however many hikes cross there.
-pub fn Level.mark(edit self, mark: Mark) {
+pub fn Layer.mark(edit self, mark: Mark) {
   claim @has(mark) and @covers(old self) and @low == old @low and @high == old @high
   claim every held in @marks { held == mark or (old @marks).has(held) }
 
@@ -102,7 +102,7 @@ pub fn Level.mark(edit self, mark: Mark) {
 }
 
 // Adds those of the other's marks that are for this place.
-pub fn Level.add_marks(edit self, other: Level, place: Int) {
+pub fn Layer.add_marks(edit self, other: Layer, place: Int) {
   for mark in other.marks {
     if mark.place == place { @mark(mark) }
   }
