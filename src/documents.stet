@@ -87,8 +87,7 @@ fn note_feature(hike: Hike, note: Note, placement: Placement) -> Feature {
   point_feature(placement.point, :note(entry))
 }
 
-// `chosen` has each hike's offset, and is empty if they weren't leveled.
-pub fn routes_json(drawn: [Hike], chosen: [Offset], network: Network) -> Text {
+pub fn routes_json(drawn: [Hike], height_offsets: List<Offset>?, network: Network) -> Text {
   var records = List<Text>()
   for number, hike in drawn {
     steps = network.routes[number].steps.map(step => StepEntry {
@@ -96,7 +95,7 @@ pub fn routes_json(drawn: [Hike], chosen: [Offset], network: Network) -> Text {
       direction: if step.is_reversed { :backward } else { :forward },
     })
 
-    height_offset_m = chosen.get(number).map(offset => offsets.meters(offset.decimeters))
+    height_offset_m = height_offsets.map(all => offsets.meters(all[number].decimeters))
     entry = RouteEntry { name: hike.name, properties: hike.properties, height_offset_m, steps }
     records.push(json.encode(entry))
   }

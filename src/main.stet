@@ -48,31 +48,30 @@ fn read_hikes(files: [cli.File], is_leveled: Bool) -> List<Hike> {
   collection.finish()
 }
 
-// `chosen` has each hike's offset, and is empty if they aren't to be leveled.
 fn remodel(
   drawn: [Hike],
-  chosen: [Offset],
+  height_offsets: List<Offset>?,
   limits: Limits,
   decimals: Decimals?,
 ) -> List<OutputFile> {
   // The network and the notes go by the leveled heights, so what's proved of them holds for those.
   claim before building.build(used, _, _) {
-    if chosen.is_empty() {
-      identical(used, drawn)
-    } else {
+    if height_offsets is some(chosen) {
       identical(used, leveling.apply(drawn, chosen))
+    } else {
+      identical(used, drawn)
     }
   }
 
   claim before notes.place_all(used, _, _, _) {
-    if chosen.is_empty() {
-      identical(used, drawn)
-    } else {
+    if height_offsets is some(chosen) {
       identical(used, leveling.apply(drawn, chosen))
+    } else {
+      identical(used, drawn)
     }
   }
 
-  leveled = if chosen.is_empty() { drawn } else { leveling.apply(drawn, chosen)[..] }
+  leveled = if height_offsets is some(chosen) { leveling.apply(drawn, chosen)[..] } else { drawn }
   built = building.build(leveled, limits, decimals)
   placements = notes.place_all(leveled, built, limits, decimals)
 
@@ -82,10 +81,13 @@ fn remodel(
       name: "network.geojson",
       contents: documents.network_geojson(drawn, built, placements),
     },
-    OutputFile { name: "routes.json", contents: documents.routes_json(drawn, chosen, built) },
+    OutputFile {
+      name: "routes.json",
+      contents: documents.routes_json(drawn, height_offsets, built),
+    },
     OutputFile {
       name: "report.txt",
-      contents: report.text(drawn, chosen, built, placements, limits),
+      contents: report.text(drawn, height_offsets, built, placements, limits),
     },
   ]
 }
@@ -109,13 +111,8 @@ fn save(outputs: [OutputFile], folder: Path, inputs: [cli.File]) {
 fn run(options: Options) {
   limits = Limits { tolerance: options.tolerance, height_gap: options.height_gap }
   drawn = read_hikes(options.files, is_leveled: options.level is not none)
-  chosen = if options.level is some(limit) {
-    leveling.find_offsets(drawn, limit, limits)
-  } else {
-    []
-  }
-
-  save(remodel(drawn, chosen, limits, options.decimals), options.out.path(), options.files)
+  height_offsets = options.level.map(limit => leveling.find_offsets(drawn, limit, limits))
+  save(remodel(drawn, height_offsets, limits, options.decimals), options.out.path(), options.files)
 }
 
 fn report_error(exit_code: u8, message: Str) -> u8 {

@@ -8,11 +8,10 @@ import ./notes { Placement }
 import ./offsets { Offset }
 import ./spot { Limits }
 
-// `chosen` has each hike's offset, if they were leveled, and `placements` those of each hike's
-// notes.
+// `placements` has those of each hike's notes.
 pub fn text(
   drawn: [Hike],
-  chosen: [Offset],
+  height_offsets: List<Offset>?,
   network: Network,
   placements: [List<Placement>],
   limits: Limits,
@@ -20,7 +19,7 @@ pub fn text(
   summary(drawn, network, limits)
     + "\n"
     + shifts(drawn, network)
-    + leveled_heights(drawn, chosen)
+    + (height_offsets.map(chosen => leveled_heights(drawn, chosen)) else "")
     + far_notes(drawn, placements, limits)
     + evened_rests(drawn, network)
 }
@@ -69,7 +68,6 @@ fn leveled_heights(drawn: [Hike], chosen: [Offset]) -> Text {
     rows.push([drawn[number].name, signed(offset.decimeters), reason])
   }
 
-  if rows.is_empty() { return "" }
   "\nHeights leveled:\n" + unicode.format_table(rows, [:left, :right])
 }
 
