@@ -55,23 +55,7 @@ fn Collection.add_features(edit self, file: Str, root: json.Node) {
   var names = List<Text>()
   for feature in features {
     if is_note(feature) { continue }
-    var hike = read_hike(file, feature)
-    if @is_leveled {
-      hike.is_fixed = feature.at("properties").at("fixed_heights").opt_bool() == true
-    }
-
-    if @hikes.has(hike.name) {
-      fail feature.at("properties").at("name").error("is the name of an earlier hike")
-    }
-
-    // Some editors write 0 for every elevation, which would hide the hike's bridges.
-    if hike.line.all(point => point.height == 0.0) {
-      name = json.quote(hike.name)
-      fail BadInput {
-        message: "{file}: every elevation of the hike {name} is 0, which means unknown",
-      }
-    }
-
+    hike = @read_hike(file, feature)
     names.push(hike.name)
     @hikes[hike.name] = hike
   }
@@ -101,29 +85,54 @@ pub fn Collection.finish(take self) -> List<Hike> {
 
 fn is_note(feature: json.Node) -> Bool { feature.at("geometry").at("type").text() == "Point" }
 
-fn read_hike(file: Str, feature: json.Node) -> Hike {
-  kind = feature.at("geometry").at("type")
-  coordinates = feature.at("geometry").at("coordinates")
-  positions = match kind.text() {
+// A hike with several faults is refused for the first of them, in this order.
+fn Collection.read_hike(self, file: Str, feature: json.Node) -> Hike {
+  positions = find_positions(feature.at("geometry"))
+  var line = read_points(positions)
+
+  // The message counts positions as they're given, so this comes before the repeats are dropped.
+  stray_zero = find_stray_zero(line)
+  line.dedup()
+  if line.size < 2 {
+    fail positions.error("must have at least two different positions")
+  }
+
+  properties = feature.at("properties")
+  name = properties.at("name").text(min: 1)
+  if stray_zero is some(stray) {
+    zero = positions.item(stray).error("has an elevation of 0, which means unknown")
+    fail BadInput { message: "{file}: {zero}, since the hike {json.quote(name)} jumps there" }
+  }
+
+  is_fixed = @is_leveled and properties.at("fixed_heights").opt_bool() == true
+  if @hikes.has(name) {
+    fail properties.at("name").error("is the name of an earlier hike")
+  }
+
+  if is_all_zeros(line) {
+    fail BadInput {
+      message: "{file}: every elevation of the hike {json.quote(name)} is 0, which means unknown",
+    }
+  }
+
+  Hike { name, line, properties: compact(properties), is_fixed }
+}
+
+fn find_positions(geometry: json.Node) -> json.Node {
+  coordinates = geometry.at("coordinates")
+  match geometry.at("type").text() {
     "LineString" => coordinates
     // Converters from GPX write a track this way, even if it has only one part.
     "MultiLineString" => {
       if coordinates.item(1).has_value() { fail coordinates.error("must be one unbroken line") }
       coordinates.item(0)
     }
-    else => fail kind.error("must be LineString for a hike, or Point for a note")
+    else => fail geometry.at("type").error("must be LineString for a hike, or Point for a note")
   }
-
-  line = read_line(positions)
-  properties = feature.at("properties")
-  name = properties.at("name").text(min: 1)
-  if find_stray_zero(positions.list(f: read_point)) is some(stray) {
-    zero = positions.item(stray).error("has an elevation of 0, which means unknown")
-    fail BadInput { message: "{file}: {zero}, since the hike {json.quote(name)} jumps there" }
-  }
-
-  Hike { name, line, properties: compact(properties) }
 }
+
+// Some editors write 0 for every elevation, which would hide the hike's bridges.
+fn is_all_zeros(points: [Point]) -> Bool { points.all(point => point.height == 0.0) }
 
 // Some devices write 0 until they have a height. Returns the first 0 that's next to a jump.
 fn find_stray_zero(points: [Point]) -> Int? {
@@ -136,26 +145,19 @@ fn find_stray_zero(points: [Point]) -> Int? {
   none
 }
 
-fn read_line(positions: json.Node) -> List<Point> {
-  var line = List<Point>()
+fn read_points(positions: json.Node) -> List<Point> {
+  var points = List<Point>()
   for position in positions.items() {
     if not position.item(2).has_value() { fail position.error("has no elevation") }
     point = read_point(position)
-    if line.last() is some(previous) {
-      if previous == point { continue }
-      if previous.distance(point) > max_leg_length {
-        fail position.error("is more than 100 km from the position before it")
-      }
+    if points.last() is some(previous) and previous.distance(point) > max_leg_length {
+      fail position.error("is more than 100 km from the position before it")
     }
 
-    line.push(point)
+    points.push(point)
   }
 
-  if line.size < 2 {
-    fail positions.error("must have at least two different positions")
-  }
-
-  line
+  points
 }
 
 fn read_note(feature: json.Node) -> Note {

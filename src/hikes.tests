@@ -155,6 +155,11 @@ test "a hike is refused just if it jumps to or from 0, and the first such 0 is n
   }
 }
 
+test "a stray 0 is refused before a name that's taken, and a hike of all zeros after it" {
+  expect refusal(file([hike_named("a"), hike_at("[[8,47,0],[8,47,900]]")])).contains("jumps there")
+  expect refusal(file([hike_named("a"), hike_at("[[8,47,0],[8,47.1,0]]")])).contains("earlier hike")
+}
+
 fn hike_fixed_by(value: Str) -> Text {
   feature("LineString", "[[8,47,1],[8,47,2]]", "\{\"name\":\"a\",\"fixed_heights\":{value}}")
 }
