@@ -1,12 +1,10 @@
 import ./building { build }
-import ./sketch { hike, line }
-
-const limits = Limits { tolerance: 10.0, height_gap: 4.0 }
+import ./sketch { default_limits, hike, line }
 
 // Builds the network with a gap of 6 m, and checks it against one of 4 m.
 fn passes_narrower_check(drawings: [Str]) -> Bool {
   drawn = drawings.map(text => hike(line(text)))
-  keeps_heights(build(drawn, Limits { ..limits, height_gap: 6.0 }), drawn, limits)
+  keeps_heights(build(drawn, Limits { ..default_limits, height_gap: 6.0 }), drawn, default_limits)
 }
 
 test "the check on every run refuses a route that has moved up or down too far" {
@@ -24,8 +22,8 @@ test "the check on every run refuses a junction halfway between a bridge and the
 
 test "the check on every run lets heights go only in a rest that the route lists" {
   drawn = [hike(line("0,0 49,0 {"50,2,9 50,-2,-9 ".repeat(10)} 51,0 100,0"))]
-  var built = build(drawn, limits)
-  expect keeps_heights(built, drawn, limits)
+  var built = build(drawn, default_limits)
+  expect keeps_heights(built, drawn, default_limits)
   built.routes[0].rests.clear()
-  expect not keeps_heights(built, drawn, limits)
+  expect not keeps_heights(built, drawn, default_limits)
 }

@@ -1,12 +1,11 @@
 import math { tau }
 import ./canvas { Canvas, Place, polar }
-import ./sketch { line }
-
-const limits = Limits { tolerance: 10.0, height_gap: 4.0 }
+import ./sketch { default_limits, line }
 
 // Returns the ends of the first line's stretches, to the nearest meter.
 fn stretches(drawing: Str, other: Str) -> Text {
-  found = Course.new(line(drawing), limits).stretches_with(Course.new(line(other), limits))
+  found = Course.new(line(drawing), default_limits)
+    .stretches_with(Course.new(line(other), default_limits))
   found.map(stretch => "{stretch.from.round()}-{stretch.to.round()}").join(" ")
 }
 

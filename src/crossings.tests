@@ -5,7 +5,7 @@ import ./canvas { Canvas, Place, polar }
 import ./geo { Point }
 import ./guarantees { build_checked, junctions_on }
 import ./network { Network }
-import ./sketch { at }
+import ./sketch { at, default_limits }
 import ./spot { Limits }
 
 // Returns a straight trail that passes the middle of the scene at height `z`. It climbs or falls by
@@ -73,7 +73,7 @@ test "a hike that crosses itself within the gap gets a junction there" (seed: u3
 // The ways round are from 320 to 1,000 m. Each trail may climb, and the second may read high.
 test "trails that meet again a long way round are joined, whatever their heights" (seed: u32) {
   var rng = random.new(seed)
-  limits = Limits { tolerance: 10.0, height_gap: each(15.0, 25.0, 100.0) }
+  limits = Limits { ..default_limits, height_gap: each(15.0, 25.0, 100.0) }
   (length, width) = (160.0 + 320.0 * rng.float(), 30.0 + 40.0 * rng.float())
   rise = limits.height_gap * (0.5 + 0.45 * rng.float())
   (below, above) = (rise * rng.float(), rise * rng.float())

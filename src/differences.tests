@@ -1,6 +1,6 @@
 import ./canvas { Canvas, Place }
 import ./geo { Point }
-import ./sketch { line }
+import ./sketch { default_limits, line }
 import ./spot { Limits }
 
 fn difference(drawn: [Point], other: [Point], limits: Limits) -> Difference {
@@ -9,7 +9,7 @@ fn difference(drawn: [Point], other: [Point], limits: Limits) -> Difference {
 }
 
 fn described(drawing: Str, other: Str = "0,0 900,0") -> Text {
-  found = difference(line(drawing), line(other), Limits { tolerance: 10.0, height_gap: 4.0 })
+  found = difference(line(drawing), line(other), default_limits)
   "{(F64(found.millimeters) / 1000.0).to_fixed(1)} {if found.is_steady { "steady" } else { "unsteady" }}"
 }
 
@@ -146,7 +146,7 @@ test "a hike that goes up and down the switchbacks many times is compared arm by
   up = line(zigzag(12, 5, 7))
   var laps = copy up[..1]
   for _ in 0..each(1, 2, 10) { laps.extend(up[1..] + up.reversed()[1..]) }
-  expect difference(laps, line(zigzag(12, 0, 0)), Limits { tolerance: 10.0, height_gap: 4.0 })
+  expect difference(laps, line(zigzag(12, 0, 0)), default_limits)
     is Difference { millimeters: 6900..=7100, is_steady: true }
 }
 

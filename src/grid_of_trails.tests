@@ -4,8 +4,7 @@ import random
 import ./building
 import ./geo { Leg, Point }
 import ./network { Network }
-import ./sketch { at, hike }
-import ./spot { Limits }
+import ./sketch { at, default_limits, hike }
 
 // `trails` has the middle of each trail that somebody walked, in units of 75 m.
 data Survey { network: Network, trails: Set<(Int, Int)> }
@@ -34,8 +33,7 @@ fn survey(seed: Int) -> Survey {
     lines.push(line)
   }
 
-  limits = Limits { tolerance: 10.0, height_gap: 4.0 }
-  Survey { network: building.build(lines.map(line => hike(line)), limits), trails }
+  Survey { network: building.build(lines.map(line => hike(line)), default_limits), trails }
 }
 
 // Members are up to 3 m off in each direction, and up to 1 m in height.

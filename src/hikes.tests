@@ -1,22 +1,19 @@
-fn feature(kind: Str, coordinates: Str, properties: Str) -> Text {
-  geometry = "\{\"type\":\"{kind}\",\"coordinates\":{coordinates}}"
-  "\{\"type\":\"Feature\",\"geometry\":{geometry},\"properties\":{properties}}"
+import ./geojson { collection, feature, note }
+
+fn hike_at(positions: Str) -> Text { geojson.hike("a", positions) }
+
+fn hike_named(name: Str) -> Text { geojson.hike(name, "[[8,47,900],[8.001,47,910]]") }
+
+fn hike_fixed_by(value: Str) -> Text {
+  geojson.hike("a", "[[8,47,1],[8,47,2]]", "\"fixed_heights\":{value}")
 }
 
-fn hike_at(positions: Str) -> Text { feature("LineString", positions, `{"name":"a"}`) }
-
-fn hike_named(name: Str) -> Text {
-  feature("LineString", "[[8,47,900],[8.001,47,910]]", "\{\"name\":\"{name}\"}")
-}
-
-fn file(features: [Text]) -> Text {
-  "\{\"type\":\"FeatureCollection\",\"features\":[{features.join(",")}]}"
-}
+fn track_at(positions: Str) -> Text { feature("MultiLineString", "[{positions}]", `"name":"a"`) }
 
 fn read_all(files: [Text], is_leveled: Bool = false) -> List<Hike> {
-  var collection = Collection.new(is_leveled)
-  for contents in files { collection.add_file("in", contents) }
-  collection.finish()
+  var gathered = Collection.new(is_leveled)
+  for contents in files { gathered.add_file("in", contents) }
+  gathered.finish()
 }
 
 fn refusal(contents: Text) -> Text {
@@ -25,27 +22,27 @@ fn refusal(contents: Text) -> Text {
 }
 
 test "a note finds its hike in another file" {
-  note = feature("Point", "[8,47]", `{"hike":"b","text":"Mud"}`)
-  hikes = read_all([note, file([hike_named("a"), hike_named("b")])])
+  mud = note("b", "[8,47]", `"text":"Mud"`)
+  hikes = read_all([mud, collection([hike_named("a"), hike_named("b")])])
   expect hikes.map(hike => "{hike.name} {hike.notes.size}") == ["a 0", "b 1"]
   expect hikes[1].notes[0].properties.text() == `{"hike":"b","text":"Mud"}`
   expect not hikes[1].notes[0].has_height
 }
 
 test "a note needn't name the only hike in its file" {
-  note = feature("Point", "[8,47,900]", `{"text":"Mud"}`)
-  hikes = read_all([hike_named("a"), file([note, hike_named("b")])])
+  mud = feature("Point", "[8,47,900]", `"text":"Mud"`)
+  hikes = read_all([hike_named("a"), collection([mud, hike_named("b")])])
   expect hikes.map(hike => hike.notes.size) == [0, 1]
-  expect refusal(file([note, hike_named("a"), hike_named("b")])).contains("properties.hike")
+  expect refusal(collection([mud, hike_named("a"), hike_named("b")])).contains("properties.hike")
 }
 
 test "a track in one part is a line, and a repeated position counts once" {
-  track = feature("MultiLineString", "[[[8,47,1],[8,47,1],[8,47,2,99]]]", `{"name":"a"}`)
+  track = track_at("[[8,47,1],[8,47,1],[8,47,2,99]]")
   expect read_all([track])[0].line.map(point => point.height) == [1.0, 2.0]
 }
 
 test "a mistake is reported with its place" {
-  expect refusal(file([hike_at("[[8,47,1],[8,47.1]]")]))
+  expect refusal(collection([hike_at("[[8,47,1],[8,47.1]]")]))
     == `in: "features[0].geometry.coordinates[1]": has no elevation`
 }
 
@@ -55,27 +52,27 @@ test "bad input is refused" {
   expect refusal(hike_at("[[8,91,1],[8,47,1]]")).contains("latitude")
   expect refusal(hike_at("[[8,47,-9999],[8,47,1]]")).contains("elevation from")
   expect refusal(hike_at("[[8,47,1],[0,0,0]]")).contains("100 km")
-  expect refusal(feature("Polygon", "[]", "\{}")).contains("must be LineString")
-  expect refusal(feature("MultiLineString", "[[],[]]", "\{}")).contains("unbroken")
-  expect refusal(feature("Point", "[8,47]", `{"hike":"z"}`)).contains(`unknown hike "z"`)
-  expect refusal(file([hike_named("a"), hike_named("a")])).contains("earlier hike")
+  expect refusal(feature("Polygon", "[]")).contains("must be LineString")
+  expect refusal(feature("MultiLineString", "[[],[]]")).contains("unbroken")
+  expect refusal(note("z", "[8,47]")).contains(`unknown hike "z"`)
+  expect refusal(collection([hike_named("a"), hike_named("a")])).contains("earlier hike")
   expect refusal(hike_named("")).contains("properties.name")
-  expect refusal(file([])) == "there are no hikes in the input"
+  expect refusal(collection([])) == "there are no hikes in the input"
 }
 
 test "a damaged file is read or refused, with no panic" (position: u16, new_byte: u8?) {
-  var input = file([hike_named("a"), feature("Point", "[8,47]", `{"hike":"a"}`)]).into_bytes()
+  var input = collection([hike_named("a"), note("a", "[8,47]")]).into_bytes()
   index = Int(position) % input.size
   if new_byte is some(byte) { input[index] = byte } else { input.truncate(index) }
 
-  var collection = Collection.new()
-  collection.add_file("in", input) catch BadInput(_) { return }
-  hikes = collection.finish() catch BadInput(_) { return }
+  var gathered = Collection.new()
+  gathered.add_file("in", input) catch BadInput(_) { return }
+  hikes = gathered.finish() catch BadInput(_) { return }
   expect hikes.all(hike => hike.line.size >= 2)
 }
 
 test "properties are kept whole, on one line" {
-  properties = "\{\n  \"name\": \"a b\",\n  \"id\": 12345678901234567890\n}"
+  properties = "\n  \"name\": \"a b\",\n  \"id\": 12345678901234567890\n"
   hikes = read_all([feature("LineString", "[[8,47,1],[8,47,2]]", properties)])
   expect hikes[0].properties.text() == `{"name":"a b","id":12345678901234567890}`
 }
@@ -94,13 +91,9 @@ test "a hike is refused just if all its elevations are 0, however they're writte
 ) {
   [start, middle, end] = elevations
   positions = "[[8,47,{start.written}],[8.1,47,{middle.written}],[8.2,47,{end.written}]]"
-  hike = if is_track {
-    feature("MultiLineString", "[{positions}]", `{"name":"a"}`)
-  } else {
-    hike_at(positions)
-  }
+  hike = if is_track { track_at(positions) } else { hike_at(positions) }
 
-  expect refusal(file([hike_named("b"), hike]))
+  expect refusal(collection([hike_named("b"), hike]))
     == if elevations.all(height => height.is_zero) {
       `in: every elevation of the hike "a" is 0, which means unknown`
     } else {
@@ -140,11 +133,8 @@ test "a hike is refused just if it jumps to or from 0, and the first such 0 is n
   }
 
   line = "[{positions.join(",")},[8.5,47,5]]"
-  (hike, path) = each(
-    (hike_at(line), "coordinates"),
-    (feature("MultiLineString", "[{line}]", `{"name":"a"}`), "coordinates[0]"),
-  )
-  input = file([hike, feature("Point", "[8,47,0]", `{"hike":"a"}`)])
+  (hike, path) = each((hike_at(line), "coordinates"), (track_at(line), "coordinates[0]"))
+  input = collection([hike, note("a", "[8,47,0]")])
   if jumps.min() is some(first) {
     expect read_all([input], is_leveled) fails BadInput {
       message: "in: \"features[0].geometry.{path}[{first}]\": has an elevation of 0, "
@@ -156,12 +146,10 @@ test "a hike is refused just if it jumps to or from 0, and the first such 0 is n
 }
 
 test "a stray 0 is refused before a name that's taken, and a hike of all zeros after it" {
-  expect refusal(file([hike_named("a"), hike_at("[[8,47,0],[8,47,900]]")])).contains("jumps there")
-  expect refusal(file([hike_named("a"), hike_at("[[8,47,0],[8,47.1,0]]")])).contains("earlier hike")
-}
-
-fn hike_fixed_by(value: Str) -> Text {
-  feature("LineString", "[[8,47,1],[8,47,2]]", "\{\"name\":\"a\",\"fixed_heights\":{value}}")
+  expect refusal(collection([hike_named("a"), hike_at("[[8,47,0],[8,47,900]]")]))
+    .contains("jumps there")
+  expect refusal(collection([hike_named("a"), hike_at("[[8,47,0],[8,47.1,0]]")]))
+    .contains("earlier hike")
 }
 
 test "a hike is fixed just if fixed_heights is true" {

@@ -1,8 +1,6 @@
 import ./canvas { Canvas, Place }
 import ./guarantees { build_checked }
-import ./sketch { at, hike, line }
-
-const limits = Limits { tolerance: 10.0, height_gap: 4.0 }
+import ./sketch { at, default_limits, hike, line }
 
 test "a leveled height is the number that the sum would be read as" (millimeters: i16, offset: i8) {
   height = F64(millimeters) / 1000.0
@@ -27,7 +25,7 @@ test "hikes that run together equally long are taken in input order, wherever th
     ["0,{north} 600,{north}", "600,0,9 0,0,9", "0,1,5 600,1,5"].map(text => hike(line(text)))
   given[0].is_fixed = true
   given[1].is_fixed = true
-  expect find_offsets(given, 20.0, limits)[2]
+  expect find_offsets(given, 20.0, default_limits)[2]
     == Offset { decimeters: -50, reason: :against(0, 600) }
 }
 

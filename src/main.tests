@@ -4,18 +4,19 @@ import random
 import system { FakeDisk }
 import server/scenarios { CommandResult, check_concurrent, read_file, run_command, write_file }
 import ./geo
+import ./geojson { collection, hike, note }
 import ./written_notes
 
-const lake = `{"type":"Feature","properties":{"name":"Lake","by":"Ann"},"geometry":{"type":"LineString","coordinates":[[8,47,900],[8.001,47,910],[8.002,47,910]]}}`
-const peak = `{"type":"Feature","properties":{"name":"Peak"},"geometry":{"type":"LineString","coordinates":[[8.001,47.001,950],[8.001,47.00003,910],[8,47.00003,900]]}}`
-const note = `{"type":"Feature","properties":{"hike":"Peak","text":"View"},"geometry":{"type":"Point","coordinates":[8.0015,47.001]}}`
+const lake = hike("Lake", "[[8,47,900],[8.001,47,910],[8.002,47,910]]", `"by":"Ann"`)
+const peak = hike("Peak", "[[8.001,47.001,950],[8.001,47.00003,910],[8,47.00003,900]]")
+const view = note("Peak", "[8.0015,47.001]", `"text":"View"`)
 
 const expected_network: Str = embed "../test/golden/network.geojson"
 const expected_routes: Str = embed "../test/golden/routes.json"
 const expected_report: Str = embed "../test/golden/report.txt"
 
 fn with_tool(scene: fn()) {
-  files: List<(Str, [u8])> = [("lake", lake), ("peak", peak), ("note", note), ("bad", "[]")]
+  files: List<(Str, [u8])> = [("lake", lake), ("peak", peak), ("note", view), ("bad", "[]")]
   scenarios.run(main, autostart: false, files: files, scene)
 }
 
@@ -51,13 +52,7 @@ test "every note is written once, at the nearest place on its own route" (seed: 
 
 test "the tolerance and the height gap can be set" with scenarios {
   with_tool(() => {
-    write_file(
-      "high",
-      lake
-        .replace("Lake", "High")
-        .replace(",90", ",91")
-        .replace(",910],[8.002,47,910]", ",920],[8.002,47,920]"),
-    )
+    write_file("high", hike("High", "[[8,47,910],[8.001,47,920],[8.002,47,920]]"))
     for (arguments, is_shared) in [
       ("lake peak", true),
       ("lake peak --tolerance 2.5", false),
@@ -111,15 +106,10 @@ test "a power cut never leaves files from two runs"
   expect not io.exists("map/routes") or io.read("map/routes") == network
 }
 
-fn hike_at(name: Str, positions: Str) -> Text {
-  geometry = "\{\"type\":\"LineString\",\"coordinates\":{positions}}"
-  "\{\"type\":\"Feature\",\"properties\":\{\"name\":\"{name}\"},\"geometry\":{geometry}}"
-}
-
 test "a hike whose elevations are all 0 is refused, and nothing is written" with scenarios {
   with_tool(() => {
-    write_file("path", hike_at("H0", "[[8,47,0.0],[8.00262964,47,0.0]]"))
-    write_file("bridge", hike_at("H1", "[[8.00131482,46.99910048,0],[8.00131482,47.00089952,0]]"))
+    write_file("path", hike("H0", "[[8,47,0.0],[8.00262964,47,0.0]]"))
+    write_file("bridge", hike("H1", "[[8.00131482,46.99910048,0],[8.00131482,47.00089952,0]]"))
     expect run_command("lake path bridge --out map") == CommandResult {
       exit_code: 1,
       stderr: "trailnet: path: every elevation of the hike \"H0\" is 0, which means unknown\n",
@@ -133,11 +123,8 @@ test "a hike whose elevations are all 0 is refused, and nothing is written" with
 
 test "a hike with one elevation that isn't 0 is accepted, and so is a note at 0" with scenarios {
   with_tool(() => {
-    write_file("beach", hike_at("H0", "[[8,47,0],[8.00131482,47,0.5],[8.00262964,47,0]]"))
-    write_file(
-      "shell",
-      `{"type":"Feature","properties":{"hike":"H0"},"geometry":{"type":"Point","coordinates":[8.00065741,47.00001799,0]}}`,
-    )
+    write_file("beach", hike("H0", "[[8,47,0],[8.00131482,47,0.5],[8.00262964,47,0]]"))
+    write_file("shell", note("H0", "[8.00065741,47.00001799,0]"))
     expect run_command("beach shell --out map") == CommandResult {}
     expect read_file("map/network.geojson")?.contains(`"kind":"note"`) == true
   })
@@ -147,8 +134,8 @@ test "a hike with one elevation that isn't 0 is accepted, and so is a note at 0"
 const lunch: Str = embed "../test/lunch.geojson"
 const listed_lunch = "\n\nRests whose heights were evened out:\nH0  8.002629  47.000001  5.9 m\n"
 
-fn report_for(hikes: [Str], options: Str = "") -> Text {
-  write_file("in", "\{\"type\":\"FeatureCollection\",\"features\":[{hikes.join(",")}]}")
+fn report_for(features: [Text], options: Str = "") -> Text {
+  write_file("in", collection(features))
   expect run_command("in --out map {options}") == CommandResult {}
   read_file("map/report.txt") else panic("the report is missing")
 }
@@ -162,7 +149,7 @@ test "a lunch stop with noisy heights adds no junction" with scenarios {
 }
 
 test "a lunch stop with noisy heights stays off the bridge above it" with scenarios {
-  bridge = hike_at("H1", "[[8.00262964,46.99910048,106],[8.00262964,47.00089952,106]]")
+  bridge = hike("H1", "[[8.00262964,46.99910048,106],[8.00262964,47.00089952,106]]")
   with_tool(() => {
     report = report_for([lunch, bridge])
     expect report.contains(" 2 segments, 4 junctions")
@@ -174,7 +161,7 @@ test "a tower that's climbed once keeps its heights, and isn't a lunch stop" wit
   up = "[8,47,100],[8.00262964,47,100],[8.00265594,47,110],[8.00262964,47.00001799,120]"
   down = "[8.00265594,47,110],[8.00262964,47,100],[8.00525928,47,100]"
   with_tool(() => {
-    expect not report_for([hike_at("H0", "[{up},{down}]")]).contains("Rests")
+    expect not report_for([hike("H0", "[{up},{down}]")]).contains("Rests")
     expect read_file("map/network.geojson")?.contains("[8.00262964,47.00001799,120]") == true
   })
 }
@@ -186,8 +173,8 @@ fn bobbing(place: Str, height: Int) -> Text {
 
 test "the report ends with the rests, in the order of the hikes and then of the walk"
     with scenarios {
-  west = hike_at("West", "[{bobbing("8.02,47", 105)},{bobbing("8.01,47", 112)}]")
-  south = hike_at("South", "[[-70,-33,100],{bobbing("-70,-33.001", 107)}]")
+  west = hike("West", "[{bobbing("8.02,47", 105)},{bobbing("8.01,47", 112)}]")
+  south = hike("South", "[[-70,-33,100],{bobbing("-70,-33.001", 107)}]")
   expected = """
     "View"}
 
@@ -198,7 +185,7 @@ test "the report ends with the rests, in the order of the hikes and then of the 
 
     """
   with_tool(() => {
-    expect report_for([west, peak, note, south]).ends_with(expected)
+    expect report_for([west, peak, view, south]).ends_with(expected)
   })
 }
 
@@ -206,7 +193,7 @@ const rest_under_bridge: Str = embed "../test/under_bridge.geojson"
 
 // Levels the features by up to 20 m, and checks that the routes have the report's offsets. Returns
 // the number of segments, and the report's rows on leveling.
-fn leveled(features: [Str]) -> (Int, List<Text>) {
+fn leveled(features: [Text]) -> (Int, List<Text>) {
   report = report_for(features, "--level 20")
   (_, some(rest)) = report.cut_text("\n\nHeights leveled:\n") else panic("it isn't reported")
   rows = rest.cut_text("\n\n").0.lines().map(row => "{row}")
@@ -222,9 +209,9 @@ fn written_offsets() -> List<F64> {
 }
 
 test "a hike is leveled against one that comes later, once that one is settled" with scenarios {
-  west = hike_at("H0", "[[8,47,100],[8.00788892,47,100]]")
-  east = hike_at("H1", "[[8.01577785,47.00001799,95],[8.01051857,47.00001799,95]]")
-  whole = hike_at("H2", "[[8,47.000009,108],[8.01577785,47.000009,108]]")
+  west = hike("H0", "[[8,47,100],[8.00788892,47,100]]")
+  east = hike("H1", "[[8.01577785,47.00001799,95],[8.01051857,47.00001799,95]]")
+  whole = hike("H2", "[[8,47.000009,108],[8.01577785,47.000009,108]]")
   with_tool(() => {
     expect leveled([west, east, whole])
       == (
@@ -239,25 +226,24 @@ test "a hike is leveled against one that comes later, once that one is settled" 
 }
 
 test "a fixed hike stays where it is, even if it isn't first" with scenarios {
-  low = hike_at("H0", "[[8,47,100],[8.00788892,47,100]]")
-  high = hike_at("H1", "[[8,47.00001799,108],[8.00788892,47.00001799,108]]")
+  low = hike("H0", "[[8,47,100],[8.00788892,47,100]]")
+  high = hike("H1", "[[8,47.00001799,108],[8.00788892,47.00001799,108]]", `"fixed_heights":true`)
   with_tool(() => {
-    expect leveled([low, high.replace(`"H1"`, `"H1","fixed_heights":true`)])
-      == (1, ["H0  +8.0 m  against H1 for 0.60 km", "H1  +0.0 m  fixed"])
+    expect leveled([low, high]) == (1, ["H0  +8.0 m  against H1 for 0.60 km", "H1  +0.0 m  fixed"])
   })
 }
 
 test "bridges, crossings and notes go by the leveled heights" with scenarios {
-  path = hike_at("H0", "[[8,47,100],[8.00788892,47,100]]")
-  round = hike_at(
+  path = hike("H0", "[[8,47,100],[8.00788892,47,100]]")
+  round = hike(
     "H1",
     "[[8,47.000009,94],[8.00394446,47.000009,94],[8.00394446,47.00089952,94],"
       + "[8.00328705,47.00089952,100],[8.00328705,46.99910048,100],[8.0065741,46.99910048,94],"
       + "[8.0065741,47.00089952,94]]",
   )
-  view = `{"type":"Feature","properties":{"hike":"H1","n":0},"geometry":{"type":"Point","coordinates":[8.00328705,47.000009,100]}}`
+  deck = note("H1", "[8.00328705,47.000009,100]", `"n":0`)
   with_tool(() => {
-    expect leveled([path, round, view])
+    expect leveled([path, round, deck])
       == (5, ["H0  +0.0 m  base", "H1  +6.0 m  against H0 for 0.31 km"])
     lines = written("network.geojson").lines().map(line => "{line}")
     junctions = lines.filter(line => line.contains(`"kind":"junction"`))
@@ -270,16 +256,16 @@ test "bridges, crossings and notes go by the leveled heights" with scenarios {
 }
 
 test "a rest under a bridge doesn't run with it" with scenarios {
-  bridge = hike_at("H0", "[[8.00262964,46.99730145,106],[8.00262964,47.00269855,106]]")
+  bridge = hike("H0", "[[8.00262964,46.99730145,106],[8.00262964,47.00269855,106]]")
   with_tool(() => {
     expect leveled([bridge, rest_under_bridge]) == (2, ["H0  +0.0 m  base", "H1  +0.0 m  base"])
   })
 }
 
 test "a hike that drifts, or is too far off, isn't moved, and the report says why" with scenarios {
-  flat = hike_at("H0", "[[8,47,100],[8.00788892,47,100]]")
-  drifting = hike_at("H1", "[[8,47.00003598,105],[8.00788892,47.00003598,135]]")
-  low = hike_at("H2", "[[8,46.99992804,69],[8.00788892,46.99992804,69]]")
+  flat = hike("H0", "[[8,47,100],[8.00788892,47,100]]")
+  drifting = hike("H1", "[[8,47.00003598,105],[8.00788892,47.00003598,135]]")
+  low = hike("H2", "[[8,46.99992804,69],[8.00788892,46.99992804,69]]")
   with_tool(() => {
     expect leveled([flat, drifting, low])
       == (
@@ -294,7 +280,7 @@ test "a hike that drifts, or is too far off, isn't moved, and the report says wh
 }
 
 test "switchbacks are leveled arm by arm" with scenarios {
-  up = hike_at(
+  up = hike(
     "H0",
     "[[7.99737036,47,100],[8,47,100],[8.00105186,47.00003598,108],"
       + "[8,47.00007196,116],[8.00105186,47.00010794,124],[8,47.00014392,132],"
@@ -302,7 +288,7 @@ test "switchbacks are leveled arm by arm" with scenarios {
       + "[8,47.00028785,164],[8.00105186,47.00032383,172],[8,47.00035981,180],"
       + "[8.00105186,47.00039579,188],[8,47.00043177,196]]",
   )
-  down = hike_at(
+  down = hike(
     "H1",
     "[[8,47.00045875,203],[8.00105186,47.00042277,195],[8,47.00038679,187],"
       + "[8.00105186,47.00035081,179],[8,47.00031483,171],[8.00105186,47.00027885,163],"
@@ -338,7 +324,7 @@ test "a wrong fixed_heights exits with 1 if it's used, and a wrong --level with 
 test "the offsets come between the table of shifts and the notes" with scenarios {
   rows = "Heights leveled:\nLake  +0.0 m  base\nPeak  +0.0 m  base\n\n"
   with_tool(() => {
-    expect report_for([lake, peak, note], "--level 20")
+    expect report_for([lake, peak, view], "--level 20")
       == expected_report.replace("Notes that", rows + "Notes that")
   })
 }
@@ -357,11 +343,10 @@ fn recorded_club(seed: Int, decimeters: [Int]) -> List<Text> {
       places.push("[{place}]")
     }
 
-    name = "\"H{number}\""
-    hike = hike_at("H{number}", "[{positions.join(",")}]")
-    features.push(hike.replace(name, "{name},\"fixed_heights\":{rng.chance(0.2)}"))
+    name = "H{number}"
+    features.push(hike(name, "[{positions.join(",")}]", "\"fixed_heights\":{rng.chance(0.2)}"))
     for position in [positions[1], places[2]] {
-      features.push(note.replace(`"Peak"`, name).replace("[8.0015,47.001]", position))
+      features.push(note(name, position, `"text":"View"`))
     }
   }
 
@@ -381,14 +366,14 @@ fn without_member(document: Str, name: Str, end: Str) -> Text {
 test "leveling writes what adding the reported offsets by hand does" (seed: u32) with scenarios {
   with_tool(() => {
     given = recorded_club(seed, [0, 0, 0])
-    _ = leveled(given.map(feature => feature[..]))
+    _ = leveled(given)
     (network_text, routes) = (written("network.geojson"), written("routes.json"))
     decimeters = written_offsets().map(meters => (10.0 * meters).round().to_int_clamped(-999, 999))
     for number, added in decimeters {
       expect added.abs() <= if given[3 * number].contains(":true") { 0 } else { 200 }
     }
 
-    _ = report_for(recorded_club(seed, decimeters).map(feature => feature[..]))
+    _ = report_for(recorded_club(seed, decimeters))
     expect without_member(routes, "height_offset_m", ",") == written("routes.json")
     expect without_member(network_text, "original", "],")
       == without_member(written("network.geojson"), "original", "],")
@@ -402,12 +387,8 @@ test "a hike may be leveled to 0 everywhere, or beyond the range of the input" w
     ("[[8,47,9],[8.01,47,9]]", "[[8,47,1],[8,47,1.0000000001],[8.01,47,1]]", "+8.0"),
   )
   with_tool(() => {
-    expect leveled([hike_at("H0", surveyed), hike_at("H1", device)]).1[1].contains(expected)
+    expect leveled([hike("H0", surveyed), hike("H1", device)]).1[1].contains(expected)
   })
-}
-
-fn note_at(position: Str) -> Text {
-  note.replace("Peak", "H0").replace("[8.0015,47.001]", position)
 }
 
 // Returns the coordinates of the network's features of one kind, as they're written.
@@ -439,14 +420,14 @@ test "--decimals rounds a segment, and its length is that of the rounded line" w
     ),
   )
   with_tool(() => {
-    _ = report_for([hike_at("H0", bend)], "--decimals {decimals}")
+    _ = report_for([hike("H0", bend)], "--decimals {decimals}")
     expect written_places("segment") == [expected]
     expect first_length().is_near(length, 0.1)
   })
 }
 
 test "--decimals rounds west and south too, with no trailing zeros" with scenarios {
-  south = hike_at("H0", "[[-70.1234561,-33.4999982,900],[-70.1200039,-33.5012341,930]]")
+  south = hike("H0", "[[-70.1234561,-33.4999982,900],[-70.1200039,-33.5012341,930]]")
   with_tool(() => {
     _ = report_for([south], "--decimals 5")
     expect written_places("segment") == ["[[-70.12346,-33.5,900],[-70.12,-33.50123,930]]"]
@@ -457,7 +438,7 @@ test "--decimals rounds west and south too, with no trailing zeros" with scenari
 test "--decimals rounds a note but not its original, and moved_m is between the two"
     with scenarios {
   with_tool(() => {
-    _ = report_for([hike_at("H0", straight), note_at("[8.0031278,47.0000412]")], "--decimals 5")
+    _ = report_for([hike("H0", straight), note("H0", "[8.0031278,47.0000412]")], "--decimals 5")
     expect written_places("segment") == ["[[8,47,100],[8.008,47,100]]"]
     expect written_places("note") == ["[8.00313,47,100]"]
     expect written("network.geojson").contains(`"moved_m":4.58,"original":[8.0031278,47.0000412]`)
@@ -466,17 +447,17 @@ test "--decimals rounds a note but not its original, and moved_m is between the 
 
 test "the report lists a note that rounding takes beyond the tolerance" with scenarios {
   // The note is just under 10 m from the rounded trail, and then moves 0.37 m along it.
-  features = [hike_at("H0", straight), note_at("[8.0000049,47.00008992]")]
+  features = [hike("H0", straight), note("H0", "[8.0000049,47.00008992]")]
   with_tool(() => {
-    expect not report_for([features[0], features[1]]).contains("Notes that")
-    expect report_for([features[0], features[1]], "--decimals 5").contains("H0  10.0 m  to S1")
+    expect not report_for(features).contains("Notes that")
+    expect report_for(features, "--decimals 5").contains("H0  10.0 m  to S1")
   })
 }
 
 test "--decimals works with --level" with scenarios {
   fork = "[[8.0000012,47.0000123,108],[8.0040033,47.0000123,108],[8.0040033,47.0030021,108]]"
   with_tool(() => {
-    _ = report_for([hike_at("H0", straight), hike_at("H1", fork)], "--decimals 5 --level 20")
+    _ = report_for([hike("H0", straight), hike("H1", fork)], "--decimals 5 --level 20")
     expect written_places("segment").map(line => line.contains("[8.004,47,100]"))
       == [true, true, true]
     expect written_offsets() == [0.0, -8.0]
@@ -492,9 +473,9 @@ test "--decimals leaves the positions of rests as they were" with scenarios {
 test "there are eight decimals without the option, and seven with --decimals 7" with scenarios {
   given = "[[8.00000012,47.00000018,100],[8.00100036,47.00000018,100]]"
   with_tool(() => {
-    _ = report_for([hike_at("H0", given)])
+    _ = report_for([hike("H0", given)])
     expect written_places("segment") == [given]
-    _ = report_for([hike_at("H0", given)], "--decimals 7")
+    _ = report_for([hike("H0", given)], "--decimals 7")
     expect written_places("segment") == ["[[8.0000001,47.0000002,100],[8.0010004,47.0000002,100]]"]
   })
 }
@@ -535,13 +516,12 @@ test "hikes that begin at 0 until they have a height are refused, and nothing is
   recorded = List.filled_by(50, i => {
     (east, north) = (8.0 + F64(i % 8) / 1e5, 47.0 + F64(i / 8) / 1e5)
     end = "[8.01,{47.0 + F64(i) / 1000.0},1550]"
-    hike_at("H{i}", "[[{east},{north},0],[{east + 5e-5},{north},1500],{end}]")
+    hike("H{i}", "[[{east},{north},0],[{east + 5e-5},{north},1500],{end}]")
   })
 
   with_tool(() => {
     for count in [1, 50] {
-      features = recorded[..count].join(",")
-      write_file("in", "\{\"type\":\"FeatureCollection\",\"features\":[{features}]}")
+      write_file("in", collection(recorded[..count]))
       expect run_command("in --out map {each("", "--level 20")}") == CommandResult {
         exit_code: 1,
         stderr: `trailnet: in: "features[0].geometry.coordinates[0]": has an elevation of 0, `
@@ -554,17 +534,17 @@ test "hikes that begin at 0 until they have a height are refused, and nothing is
 }
 
 test "real climbs from sea level are accepted" with scenarios {
-  ladder = hike_at("H0", "[[8,47,0],[8,47,20],[8.0039445,47,20]]")
-  slope = hike_at("H1", "[[8,47.0044976,0],[8.0039445,47.0044976,150]]")
-  lift = hike_at("H2", "[[8,47.0089952,0.1],[8,47.0089952,72],[8.0039445,47.0089952,72]]")
+  ladder = hike("H0", "[[8,47,0],[8,47,20],[8.0039445,47,20]]")
+  slope = hike("H1", "[[8,47.0044976,0],[8.0039445,47.0044976,150]]")
+  lift = hike("H2", "[[8,47.0089952,0.1],[8,47.0089952,72],[8.0039445,47.0089952,72]]")
   with_tool(() => {
     expect report_for([ladder, slope, lift]).contains(" 3 segments")
   })
 }
 
 test "hikes from one trailhead get a junction where they cross within a large gap" with scenarios {
-  low = hike_at("H0", "[[8,47,500],[8.0019722,47.0005397,500],[8.0052593,46.9994603,500]]")
-  high = hike_at("H1", "[[8,47,520],[8.0019722,46.9994603,520],[8.0052593,47.0005397,520]]")
+  low = hike("H0", "[[8,47,500],[8.0019722,47.0005397,500],[8.0052593,46.9994603,500]]")
+  high = hike("H1", "[[8,47,520],[8.0019722,46.9994603,520],[8.0052593,47.0005397,520]]")
   with_tool(() => {
     expect report_for([low, high], "--height-gap 25").contains(" 4 segments, 4 junctions")
     expect written_places("junction").any(place => place.starts_with("[8.003615"))
@@ -576,8 +556,8 @@ test "a rest at one position becomes one point, whether its height or its positi
   seconds = each(60, 2400, 3600)
   bobs = List.filled_by(seconds, i => "[8.004,47,500.{2 * (i % 2)}]")
   sways = List.filled_by(seconds, i => "[8.004000{i % 2},47.01,500]")
-  first = hike_at("H0", "[[8,47,500],{bobs.join(",")},[8.008,47,500]]")
-  second = hike_at("H1", "[[8,47.01,500],{sways.join(",")},[8.008,47.01,500]]")
+  first = hike("H0", "[[8,47,500],{bobs.join(",")},[8.008,47,500]]")
+  second = hike("H1", "[[8,47.01,500],{sways.join(",")},[8.008,47.01,500]]")
   with_tool(() => {
     expect report_for([first, second]).contains(" 2 segments, 4 junctions, 1.22 km")
     expect written_places("segment").all(line => line.count("],") < 5)
@@ -586,14 +566,14 @@ test "a rest at one position becomes one point, whether its height or its positi
 }
 
 // Returns the junctions that a hike passes within this many meters of 8°E 47°N, by their ids.
-fn junctions_near_middle(hike: Str, meters: F64) -> List<Text> {
+fn junctions_near_middle(name: Str, meters: F64) -> List<Text> {
   middle = geo.Point.from_degrees(8.0, 47.0, 0.0)
   document = json.parse(written("network.geojson"))
   var found = List<Text>()
   for feature in document.root().at("features").items() {
     properties = feature.at("properties")
     if properties.at("kind").text() != "segment" { continue }
-    if not properties.at("hikes").list(f: name => name.text()).has(hike) { continue }
+    if not properties.at("hikes").list(f: user => user.text()).has(name) { continue }
     line = feature.at("geometry").at("coordinates").list(f: position => {
       geo.Point.from_degrees(position.item(0).float(), position.item(1).float(), 0.0)
     })
@@ -607,35 +587,35 @@ fn junctions_near_middle(hike: Str, meters: F64) -> List<Text> {
 }
 
 test "two lines in between make no ladder from a path to the bridge above" with scenarios {
-  path = hike_at("H0", "[[7.9973704,47,500],[8.0026296,47,500]]")
-  bridge = hike_at("H1", "[[8,46.998201,506],[8,47.001799,506]]")
-  low = hike_at("H2", "[[7.9978305,46.9989835,502],[8.0021695,47.0010165,502]]")
-  high = hike_at("H3", "[[8.0017487,46.9986597,504],[7.9982513,47.0013403,504]]")
+  path = hike("H0", "[[7.9973704,47,500],[8.0026296,47,500]]")
+  bridge = hike("H1", "[[8,46.998201,506],[8,47.001799,506]]")
+  low = hike("H2", "[[7.9978305,46.9989835,502],[8.0021695,47.0010165,502]]")
+  high = hike("H3", "[[8.0017487,46.9986597,504],[7.9982513,47.0013403,504]]")
   with_tool(() => {
     _ = report_for([path, bridge, low, high])
-    passed = ["H0", "H1", "H2", "H3"].map(hike => junctions_near_middle(hike, 20.0))
+    passed = ["H0", "H1", "H2", "H3"].map(name => junctions_near_middle(name, 20.0))
     expect passed.all(junctions => junctions.size == 1) and passed[0] != passed[1]
   })
 }
 
 test "a line in between doesn't share a stretch with both a bridge and the path below"
     with scenarios {
-  between = hike_at("H0", "[[7.9974098,46.9996672,503],[8.0025902,47.0002968,503]]")
-  bridge = hike_at("H1", "[[7.9977254,46.9991005,506],[8.0022746,47.0008995,506]]")
-  path = hike_at("H2", "[[7.9973704,47,500],[8.0026296,47,500]]")
+  between = hike("H0", "[[7.9974098,46.9996672,503],[8.0025902,47.0002968,503]]")
+  bridge = hike("H1", "[[7.9977254,46.9991005,506],[8.0022746,47.0008995,506]]")
+  path = hike("H2", "[[7.9973704,47,500],[8.0026296,47,500]]")
   with_tool(() => {
     _ = report_for([between, bridge, path])
-    expect ["H1", "H2"].any(hike => junctions_near_middle(hike, 20.0).is_empty())
+    expect ["H1", "H2"].any(name => junctions_near_middle(name, 20.0).is_empty())
   })
 }
 
 test "steep hikes that cross at different heights stay apart for twice the tolerance"
     with scenarios {
-  under = hike_at("H0", "[[7.99998537,46.99913694,223.04],[8.00002365,47.00139554,162.75]]")
-  over = hike_at("H1", "[[8.00019623,46.99855703,253.36],[7.99982377,47.00129587,165.24]]")
+  under = hike("H0", "[[7.99998537,46.99913694,223.04],[8.00002365,47.00139554,162.75]]")
+  over = hike("H1", "[[8.00019623,46.99855703,253.36],[7.99982377,47.00129587,165.24]]")
   with_tool(() => {
     _ = report_for([under, over])
-    expect ["H0", "H1"].all(hike => junctions_near_middle(hike, 20.0).is_empty())
+    expect ["H0", "H1"].all(name => junctions_near_middle(name, 20.0).is_empty())
     expect written("network.geojson").contains(`"hikes":["H0","H1"]`)
   })
 }
@@ -643,11 +623,11 @@ test "steep hikes that cross at different heights stay apart for twice the toler
 test "--decimals doesn't split a shared trail because of hikes a kilometer away" with scenarios {
   hikes = List.filled_by(4, i => {
     north = ["47", "47.000085", "47.010004", "47.010093"][i]
-    hike_at("H{i}", "[[8,{north},100],[8.008,{north},100]]")
+    hike("H{i}", "[[8,{north},100],[8.008,{north},100]]")
   })
 
   with_tool(() => {
-    _ = report_for(hikes.map(hike => hike[..]), "--decimals 5")
+    _ = report_for(hikes, "--decimals 5")
     expect written("network.geojson").count(`"hikes":["H0"`) == 1
     expect written("network.geojson").contains(`"hikes":["H0","H1"]`)
   })

@@ -2,12 +2,10 @@ import random
 import ./building { build }
 import ./canvas { Canvas, Place }
 import ./guarantees { build_checked, junctions_on }
-import ./sketch { at, drawing, hike, line }
-
-const limits = Limits { tolerance: 10.0, height_gap: 4.0 }
+import ./sketch { at, default_limits, drawing, hike, line }
 
 test "a fork has numbered junctions, and each segment knows its hikes" {
-  network = build([hike(line("0,0 100,0 200,0")), hike(line("100,90 100,3 0,3"))], limits)
+  network = build([hike(line("0,0 100,0 200,0")), hike(line("100,90 100,3 0,3"))], default_limits)
   expect drawing(network.junctions) == "0,0 100,0 200,0 100,90"
   expect network.segments.map(segment => "{segment.start}-{segment.end} {segment.hikes}")
     == ["0-1 [0, 1]", "1-2 [0]", "3-1 [1]"]
@@ -20,12 +18,13 @@ test "hikes are merged at a pole and across the 180th meridian" {
     Point.from_degrees(179.999, latitude - 0.001, 5.0),
     Point.from_degrees(-179.999, latitude, 5.0),
   ]
-  network = build([hike(across), hike(across.reversed())], limits)
+  network = build([hike(across), hike(across.reversed())], default_limits)
   expect network.segments.size == 1 and network.routes[1].steps[0].is_reversed
 }
 
 test "junctions and segments are rounded, and shifts are measured from the rounded lines" {
-  network = build([hike(line("0,0.5 100,0.5 200,0.5")), hike(line("100,90 100,0.5"))], limits, 5)
+  network =
+    build([hike(line("0,0.5 100,0.5 200,0.5")), hike(line("100,90 100,0.5"))], default_limits, 5)
   expect "{network.junctions.map(point => point.coordinates())}"
     == "[[8, 47, 1000], [8.00131, 47, 1000], [8.00263, 47, 1000], [8.00131, 47.00081, 1000]]"
   for segment in network.segments {
@@ -36,7 +35,7 @@ test "junctions and segments are rounded, and shifts are measured from the round
 }
 
 test "a trailhead that's led on to a steep trail keeps within the height gap" {
-  _ = build_checked([line("15,16,14 5,23,3"), line("2,26,12 32,1,1")], limits)
+  _ = build_checked([line("15,16,14 5,23,3"), line("2,26,12 32,1,1")], default_limits)
 }
 
 data Corner {
@@ -87,7 +86,7 @@ test "straight hikes that cross at different heights share no junction there" (s
     lines.push(corners)
   }
 
-  network = build_checked(lines, limits)
+  network = build_checked(lines, default_limits)
   for a in 0..5 {
     for b in 0..a {
       (here, there) = geo.legs(lines[a])[0].crossing(geo.legs(lines[b])[0]) else continue

@@ -1,14 +1,13 @@
 import ./building
-import ./sketch { drawing, hike, line }
+import ./sketch { default_limits, drawing, hike, line }
 
 // Returns the segment and the point that a note on the first hike goes to.
 fn placed(drawings: [Str], position: Str) -> Text {
   drawn = drawings.map(text => hike(line(text)))
-  limits = Limits { tolerance: 10.0, height_gap: 4.0 }
-  built = building.build(drawn, limits)
+  built = building.build(drawn, default_limits)
   has_height = position.count(",") == 2
   note = Note { point: line(position)[0], has_height, properties: drawn[0].properties }
-  placement = place(note, built.routes[0].steps, built.segments, limits)
+  placement = place(note, built.routes[0].steps, built.segments, default_limits)
   "{placement.segment}: {drawing([placement.point])}"
 }
 

@@ -1,12 +1,10 @@
 import ./rests
 import ./room { Room }
-import ./sketch { drawing, line }
-
-const limits = Limits { tolerance: 10.0, height_gap: 4.0 }
+import ./sketch { default_limits, drawing, line }
 
 fn tracks_of(drawings: [Str]) -> List<Track> {
-  var all = drawings.map(text => rests.sample(line(text), limits, Room.empty()))
-  _ = mark_all(edit all, limits)
+  var all = drawings.map(text => rests.sample(line(text), default_limits, Room.empty()))
+  _ = mark_all(edit all, default_limits)
   all
 }
 

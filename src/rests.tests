@@ -1,10 +1,8 @@
 import ./guarantees { build_checked }
-import ./sketch { at, drawing, line }
-
-const limits = Limits { tolerance: 10.0, height_gap: 4.0 }
+import ./sketch { at, default_limits, drawing, line }
 
 fn spans(drawn: [Point]) -> List<F64> {
-  find_noisy(drawn, limits, Room.empty()).map(rest => rest.span.round_to(2))
+  find_noisy(drawn, default_limits, Room.empty()).map(rest => rest.span.round_to(2))
 }
 
 // Returns a level walk with a stop, which goes this far to and fro at these heights.
@@ -47,7 +45,7 @@ test "a quiet rest at the top of a tower keeps its height" {
 
 test "a tower beside a noisy rest keeps its height" {
   rest = "50,2,3 50,-2,-3 ".repeat(20)
-  built = build_checked([line("0,0 50,0 {rest} 50,0 55,0 55,0,30 55,0 100,0")], limits)
+  built = build_checked([line("0,0 50,0 {rest} 50,0 55,0 55,0,30 55,0 100,0")], default_limits)
   expect built.segments.map(segment => drawing(segment.line)) == ["0,0 55,0 55,0,30 55,0 100,0"]
 }
 
@@ -57,5 +55,5 @@ test "two hikes that rest at the same short climb share all of it" {
     line("150,0 199,0 {rest.repeat(6)} 201,0,6 250,0,6")
   })
 
-  expect build_checked(lines, limits).segments.size == 1
+  expect build_checked(lines, default_limits).segments.size == 1
 }

@@ -2,6 +2,10 @@
 import json
 import ./geo { Point }
 import ./hikes { Hike }
+import ./spot { Limits }
+
+// These are the command's defaults.
+pub const default_limits = Limits { tolerance: 10.0, height_gap: 4.0 }
 
 pub fn at(east: F64, north: F64, up: F64 = 0.0) -> Point {
   Point.from_degrees(8.0 + east / 76_056.0, 47.0 + north / 111_170.8, 1000.0 + up)

@@ -4,7 +4,7 @@ import ./canvas { Canvas, Place }
 import ./geo { Point }
 import ./guarantees { build_checked }
 import ./network
-import ./sketch { at, line }
+import ./sketch { at, default_limits, line }
 import ./spot { Limits }
 
 // Returns a trail whose arms are within the tolerance of each other at every bend. It climbs or
@@ -95,7 +95,7 @@ test "99% of walks that turn back are one segment, in spite of noisy heights" {
 test "a hike doesn't run to the end of a tight switchback and back to fit the other arm" {
   first = line("0,0 23,0,-2.2 23,0.5,-2.2 8,0.5,-3.6")
   second = line("-1,-0.5,1 23,-0.5,-2 23,0,-4 9,-0.5,-4")
-  built = build_checked([first, second], Limits { tolerance: 10.0, height_gap: 15.0 })
+  built = build_checked([first, second], Limits { ..default_limits, height_gap: 15.0 })
   expect built.routes[1].steps.size == 1
 }
 
@@ -104,7 +104,7 @@ test "switchbacks keep their upper arms when an earlier hike drew only the lowes
     ("0,0 60,0,4", "0,0 60,0,4 60,7,4.4 35,7,6", 4.0),
     ("76,6,3 0,0", "0,0 76,6,3 7,10,5.8 97,16,9.4 31,24,12.1", 15.0),
   )
-  built = build_checked([line(lowest), line(whole)], Limits { tolerance: 10.0, height_gap })
+  built = build_checked([line(lowest), line(whole)], Limits { ..default_limits, height_gap })
   expect built.routes[1].steps.map(step => step.segment) == [0, 1]
   expect built.routes[1].shift.largest < 0.01
 }
@@ -115,7 +115,7 @@ test "an arm that's kept off one arm's trail doesn't move to the next one's" {
       + "59.805,7.083,-9.373 59.805,9.314,-9.523 -0.78,9.314,-13.604 -0.78,10.448,-13.68 "
       + "55.29,10.448,-17.457"
   )
-  built = build_checked([copy whole[1..9], whole], Limits { tolerance: 10.0, height_gap: 15.0 })
+  built = build_checked([copy whole[1..9], whole], Limits { ..default_limits, height_gap: 15.0 })
   steps = built.routes[1].steps
   expect Set.of(steps.map(step => step.segment)).size == steps.size
 }
@@ -132,7 +132,7 @@ test "switchbacks keep their arms at a large gap, however long the way round" (s
     trail.push(at(length * (1.0 - part), aside, climb * (1.0 + part)))
   }
 
-  limits = Limits { tolerance: 10.0, height_gap: each(15.0, 25.0, 100.0) }
+  limits = Limits { ..default_limits, height_gap: each(15.0, 25.0, 100.0) }
   expect build_checked([trail, trail.reversed()], limits).segments.size == 1
 }
 
@@ -147,6 +147,5 @@ test "drawings of steep switchbacks share one segment, even if their arms cross"
     at(along, north, grade * length * F64(i) / 6.0)
   }))
 
-  limits = Limits { tolerance: 10.0, height_gap: 4.0 }
-  expect build_checked(lines, limits).segments.size == 1
+  expect build_checked(lines, default_limits).segments.size == 1
 }

@@ -3,9 +3,7 @@ import ./canvas { Canvas, Place }
 import ./geo
 import ./layout
 import ./sampling
-import ./sketch { drawing, line }
-
-const limits = Limits { tolerance: 10.0, height_gap: 4.0 }
+import ./sketch { default_limits, drawing, line }
 
 // Draws each hike's route, with a bar between segments. A segment that has been seen before is
 // shown as its number, with a minus sign if it's walked backward.
@@ -13,7 +11,7 @@ fn routes(drawings: [Str]) -> List<Text> {
   var memory = building.Memory.new()
   woven = building.weave_without_turns(
     drawings.map(text => line(text)),
-    limits,
+    default_limits,
     Room.empty(),
     none,
     edit memory,

@@ -2,6 +2,7 @@
 // only the written files, and has its own geometry, so that it shares no mistake with the program.
 import json
 import random
+import ./geojson { collection }
 
 // Meters east, north and up from a place in the Alps. Nearby, distances are right to a centimeter.
 data Place { x: F64, y: F64, z: F64 }
@@ -66,15 +67,6 @@ fn anywhere(edit rng: random.Rng, margin: F64) -> Place {
   Place { x: width * rng.float() - margin, y: width * rng.float() - margin, z: 20.0 * rng.float() }
 }
 
-fn feature(kind: Str, coordinates: Str, properties: Str) -> Text {
-  geometry = `{"type":"` + kind + `","coordinates":` + coordinates + "}"
-  `{"type":"Feature","properties":{` + properties + `},"geometry":` + geometry + "}"
-}
-
-fn collection(features: [Text]) -> Text {
-  `{"type":"FeatureCollection","features":[` + features.join(",") + "]}"
-}
-
 // Draws three hikes between the same few corners, so that they share trails and pass over each
 // other. Some notes are at corners, some near the trails, and some well away.
 pub fn draw_club(seed: Int) -> Club {
@@ -82,7 +74,7 @@ pub fn draw_club(seed: Int) -> Club {
   for _ in 0..6 { corners.push(anywhere(edit rng, 0.0)) }
   for hike in 0..3 {
     line = rng.sample(corners, 4).map(corner => corner.position(true))
-    hikes.push(feature("LineString", "{line}", "\"name\":\"H{hike}\""))
+    hikes.push(geojson.hike("H{hike}", "{line}"))
   }
 
   var notes = List<Text>(), drawn_notes = List<DrawnNote>()
@@ -94,7 +86,7 @@ pub fn draw_club(seed: Int) -> Club {
     }
 
     note = DrawnNote { hike: rng.below(3), position: place.position(rng.chance(0.5)) }
-    notes.push(feature("Point", "{note.position}", "\"hike\":\"H{note.hike}\",\"number\":{number}"))
+    notes.push(geojson.note("H{note.hike}", "{note.position}", "\"number\":{number}"))
     drawn_notes.push(note)
   }
 
