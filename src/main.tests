@@ -1,10 +1,10 @@
 // These tests run the real main on a simulated machine.
-import json
 import random
 import system { FakeDisk }
 import server/scenarios { CommandResult, check_concurrent, read_file, run_command, write_file }
-import ./geo
+import ./geo { Point }
 import ./geojson { collection, hike, note }
+import ./written { Note, Route, Written, is_nothing_written, read_written }
 import ./written_notes
 
 const lake = hike("Lake", "[[8,47,900],[8.001,47,910],[8.002,47,910]]", `"by":"Ann"`)
@@ -42,11 +42,7 @@ test "every note is written once, at the nearest place on its own route" (seed: 
     write_file("hikes", club.hikes)
     write_file("notes", club.notes)
     expect run_command("notes hikes -o map") == CommandResult {}
-    [network, routes, report] = ["network.geojson", "routes.json", "report.txt"].map(name => {
-      read_file("map/{name}") else panic("a file is missing")
-    }) else panic("there are three")
-
-    club.expect_notes_placed(network, routes, report)
+    club.expect_notes_placed(read_written())
   })
 }
 
@@ -60,7 +56,7 @@ test "the tolerance and the height gap can be set" with scenarios {
       ("lake high --height-gap 12", true),
     ] {
       expect run_command("{arguments} -o map").exit_code == 0
-      expect read_file("map/network.geojson")?.contains(`"hikes":["Lake",`) == is_shared
+      expect read_written().segments.any(segment => segment.hikes is ["Lake", _, ..]) == is_shared
     }
   })
 }
@@ -71,7 +67,7 @@ test "bad input exits with 1, a wrong command line with 2, and a failed save wit
     expect run_command("x -o map")
       == CommandResult { exit_code: 1, stderr: "trailnet: \"x\": no such file or folder\n" }
     expect run_command("lake bad -o map").exit_code == 1
-    expect read_file("map/network.geojson") is none
+    expect is_nothing_written()
     for arguments in ["-o map", "lake", "lake -o map -t 0", "lake -o map -t nan"] {
       expect run_command(arguments).exit_code == 2
     }
@@ -115,9 +111,7 @@ test "a hike whose elevations are all 0 is refused, and nothing is written" with
       stderr: "trailnet: path: every elevation of the hike \"H0\" is 0, which means unknown\n",
     }
 
-    for name in ["network.geojson", "routes.json", "report.txt"] {
-      expect read_file("map/{name}") is none
-    }
+    expect is_nothing_written()
   })
 }
 
@@ -126,7 +120,7 @@ test "a hike with one elevation that isn't 0 is accepted, and so is a note at 0"
     write_file("beach", hike("H0", "[[8,47,0],[8.00131482,47,0.5],[8.00262964,47,0]]"))
     write_file("shell", note("H0", "[8.00065741,47.00001799,0]"))
     expect run_command("beach shell --out map") == CommandResult {}
-    expect read_file("map/network.geojson")?.contains(`"kind":"note"`) == true
+    expect read_written().notes.size == 1
   })
 }
 
@@ -134,15 +128,16 @@ test "a hike with one elevation that isn't 0 is accepted, and so is a note at 0"
 const lunch: Str = embed "../test/lunch.geojson"
 const listed_lunch = "\n\nRests whose heights were evened out:\nH0  8.002629  47.000001  5.9 m\n"
 
-fn report_for(features: [Text], options: Str = "") -> Text {
+// Runs the command on these features, and expects it to succeed in silence.
+fn map_for(features: [Text], options: Str = "") -> Written {
   write_file("in", collection(features))
   expect run_command("in --out map {options}") == CommandResult {}
-  read_file("map/report.txt") else panic("the report is missing")
+  read_written()
 }
 
 test "a lunch stop with noisy heights adds no junction" with scenarios {
   with_tool(() => {
-    report = report_for([lunch])
+    report = map_for([lunch]).report
     expect report.contains("1 segment, 2 junctions, 0.40 km")
     expect report.ends_with(listed_lunch)
   })
@@ -151,7 +146,7 @@ test "a lunch stop with noisy heights adds no junction" with scenarios {
 test "a lunch stop with noisy heights stays off the bridge above it" with scenarios {
   bridge = hike("H1", "[[8.00262964,46.99910048,106],[8.00262964,47.00089952,106]]")
   with_tool(() => {
-    report = report_for([lunch, bridge])
+    report = map_for([lunch, bridge]).report
     expect report.contains(" 2 segments, 4 junctions")
     expect report.ends_with(listed_lunch)
   })
@@ -161,8 +156,9 @@ test "a tower that's climbed once keeps its heights, and isn't a lunch stop" wit
   up = "[8,47,100],[8.00262964,47,100],[8.00265594,47,110],[8.00262964,47.00001799,120]"
   down = "[8.00265594,47,110],[8.00262964,47,100],[8.00525928,47,100]"
   with_tool(() => {
-    expect not report_for([hike("H0", "[{up},{down}]")]).contains("Rests")
-    expect read_file("map/network.geojson")?.contains("[8.00262964,47.00001799,120]") == true
+    map = map_for([hike("H0", "[{up},{down}]")])
+    expect not map.report.contains("Rests")
+    expect map.segments.any(segment => segment.line.has([8.00262964, 47.00001799, 120.0]))
   })
 }
 
@@ -185,7 +181,7 @@ test "the report ends with the rests, in the order of the hikes and then of the 
 
     """
   with_tool(() => {
-    expect report_for([west, peak, view, south]).ends_with(expected)
+    expect map_for([west, peak, view, south]).report.ends_with(expected)
   })
 }
 
@@ -194,18 +190,10 @@ const rest_under_bridge: Str = embed "../test/under_bridge.geojson"
 // Levels the features by up to 20 m, and checks that the routes have the report's offsets. Returns
 // the number of segments, and the report's rows on leveling.
 fn leveled(features: [Text]) -> (Int, List<Text>) {
-  report = report_for(features, "--level 20")
-  (_, some(rest)) = report.cut_text("\n\nHeights leveled:\n") else panic("it isn't reported")
-  rows = rest.cut_text("\n\n").0.lines().map(row => "{row}")
-  expect written_offsets()
-    == rows.map(row => row.words().get(1)?.to_float() else panic("no offset"))
-  (written("network.geojson").count(`"kind":"segment"`), rows)
-}
-
-fn written(name: Str) -> Text { read_file("map/{name}") else panic("a file is missing") }
-
-fn written_offsets() -> List<F64> {
-  json.parse(written("routes.json")).root().list(f: route => route.at("height_offset_m").float())
+  map = map_for(features, "--level 20")
+  rows = map.rows("Heights leveled")
+  expect map.offsets() == rows.map(row => row.words().get(1)?.to_float() else panic("no offset"))
+  (map.segments.size, rows)
 }
 
 test "a hike is leveled against one that comes later, once that one is settled" with scenarios {
@@ -245,13 +233,11 @@ test "bridges, crossings and notes go by the leveled heights" with scenarios {
   with_tool(() => {
     expect leveled([path, round, deck])
       == (5, ["H0  +0.0 m  base", "H1  +6.0 m  against H0 for 0.31 km"])
-    lines = written("network.geojson").lines().map(line => "{line}")
-    junctions = lines.filter(line => line.contains(`"kind":"junction"`))
-    expect not junctions.any(line => line.contains("[8.00328"))
-    expect junctions.any(line => line.contains("[8.0065741,47.00000004,100]"))
-    placed = lines.first_where(line => line.contains(`"kind":"note"`)) else panic("it's lost")
-    expect placed.contains(`"original":[8.00328705,47.000009,100]`)
-    expect placed.contains(`"coordinates":[8.00328705,47.000009,106]`)
+    map = read_written()
+    expect not map.junctions.any(junction => junction.coordinates.starts_with("[8.00328"))
+    expect map.junctions.any(junction => junction.coordinates == "[8.0065741,47.00000004,100]")
+    expect map.notes[0].original == [8.00328705, 47.000009, 100.0]
+    expect map.notes[0].coordinates == "[8.00328705,47.000009,106]"
   })
 }
 
@@ -314,7 +300,7 @@ test "a wrong fixed_heights exits with 1 if it's used, and a wrong --level with 
       expect refused.exit_code == 2 and refused.stderr.contains("--level")
     }
 
-    expect read_file("map/network.geojson") is none
+    expect is_nothing_written()
     for arguments in ["yes", "lake --level 1", "lake --level 1000"] {
       expect run_command("{arguments} --out map") == CommandResult {}
     }
@@ -324,7 +310,7 @@ test "a wrong fixed_heights exits with 1 if it's used, and a wrong --level with 
 test "the offsets come between the table of shifts and the notes" with scenarios {
   rows = "Heights leveled:\nLake  +0.0 m  base\nPeak  +0.0 m  base\n\n"
   with_tool(() => {
-    expect report_for([lake, peak, view], "--level 20")
+    expect map_for([lake, peak, view], "--level 20").report
       == expected_report.replace("Notes that", rows + "Notes that")
   })
 }
@@ -353,30 +339,21 @@ fn recorded_club(seed: Int, decimeters: [Int]) -> List<Text> {
   features
 }
 
-// Drops each member with this name, which ends at the first `end` after it.
-fn without_member(document: Str, name: Str, end: Str) -> Text {
-  lines = document.lines().map(line => {
-    (before, some(rest)) = line.cut_text("\"{name}\":") else return "{line}"
-    before + (rest.cut_text(end).1 else panic("a member has an end"))
-  })
-
-  lines.join("\n") + "\n"
-}
-
 test "leveling writes what adding the reported offsets by hand does" (seed: u32) with scenarios {
   with_tool(() => {
     given = recorded_club(seed, [0, 0, 0])
     _ = leveled(given)
-    (network_text, routes) = (written("network.geojson"), written("routes.json"))
-    decimeters = written_offsets().map(meters => (10.0 * meters).round().to_int_clamped(-999, 999))
+    map = read_written()
+    decimeters = map.offsets().map(meters => (10.0 * meters).round().to_int_clamped(-999, 999))
     for number, added in decimeters {
       expect added.abs() <= if given[3 * number].contains(":true") { 0 } else { 200 }
     }
 
-    _ = report_for(recorded_club(seed, decimeters))
-    expect without_member(routes, "height_offset_m", ",") == written("routes.json")
-    expect without_member(network_text, "original", "],")
-      == without_member(written("network.geojson"), "original", "],")
+    by_hand = map_for(recorded_club(seed, decimeters))
+    expect map.junctions == by_hand.junctions and map.segments == by_hand.segments
+    expect map.routes.map(route => Route { ..route, height_offset_m: none }) == by_hand.routes
+    expect map.notes.map(placed => Note { ..placed, original: [] })
+      == by_hand.notes.map(placed => Note { ..placed, original: [] })
   })
 }
 
@@ -391,19 +368,7 @@ test "a hike may be leveled to 0 everywhere, or beyond the range of the input" w
   })
 }
 
-// Returns the coordinates of the network's features of one kind, as they're written.
-fn written_places(kind: Str) -> List<Text> {
-  written("network.geojson").lines().filter_map(line => {
-    if not line.contains("\"kind\":\"{kind}\"") { return none }
-    coordinates = try line.cut_text(`"coordinates":`).1
-    "{coordinates.cut('}').0}"
-  })
-}
-
-fn first_length() -> F64 {
-  rest = written("network.geojson").cut_text(`"length_m":`).1 else panic("there's no segment")
-  rest.cut(',').0.to_float() else panic("it isn't a number")
-}
+fn lines_of(map: Written) -> List<Text> { map.segments.map(segment => segment.coordinates) }
 
 const bend =
   "[[8.0000123,47.0000371,100.25],[8.0040168,47.0000449,104.5],[8.0040232,47.0020083,110.125]]"
@@ -420,28 +385,29 @@ test "--decimals rounds a segment, and its length is that of the rounded line" w
     ),
   )
   with_tool(() => {
-    _ = report_for([hike("H0", bend)], "--decimals {decimals}")
-    expect written_places("segment") == [expected]
-    expect first_length().is_near(length, 0.1)
+    map = map_for([hike("H0", bend)], "--decimals {decimals}")
+    expect lines_of(map) == [expected]
+    expect map.segments[0].length_m.is_near(length, 0.1)
   })
 }
 
 test "--decimals rounds west and south too, with no trailing zeros" with scenarios {
   south = hike("H0", "[[-70.1234561,-33.4999982,900],[-70.1200039,-33.5012341,930]]")
   with_tool(() => {
-    _ = report_for([south], "--decimals 5")
-    expect written_places("segment") == ["[[-70.12346,-33.5,900],[-70.12,-33.50123,930]]"]
-    expect written_places("junction") == ["[-70.12346,-33.5,900]", "[-70.12,-33.50123,930]"]
+    map = map_for([south], "--decimals 5")
+    expect lines_of(map) == ["[[-70.12346,-33.5,900],[-70.12,-33.50123,930]]"]
+    expect map.junctions.map(junction => junction.coordinates)
+      == ["[-70.12346,-33.5,900]", "[-70.12,-33.50123,930]"]
   })
 }
 
 test "--decimals rounds a note but not its original, and moved_m is between the two"
     with scenarios {
   with_tool(() => {
-    _ = report_for([hike("H0", straight), note("H0", "[8.0031278,47.0000412]")], "--decimals 5")
-    expect written_places("segment") == ["[[8,47,100],[8.008,47,100]]"]
-    expect written_places("note") == ["[8.00313,47,100]"]
-    expect written("network.geojson").contains(`"moved_m":4.58,"original":[8.0031278,47.0000412]`)
+    map = map_for([hike("H0", straight), note("H0", "[8.0031278,47.0000412]")], "--decimals 5")
+    expect lines_of(map) == ["[[8,47,100],[8.008,47,100]]"]
+    expect map.notes.map(placed => placed.coordinates) == ["[8.00313,47,100]"]
+    expect map.notes[0].moved_m == 4.58 and map.notes[0].original == [8.0031278, 47.0000412]
   })
 }
 
@@ -449,34 +415,33 @@ test "the report lists a note that rounding takes beyond the tolerance" with sce
   // The note is just under 10 m from the rounded trail, and then moves 0.37 m along it.
   features = [hike("H0", straight), note("H0", "[8.0000049,47.00008992]")]
   with_tool(() => {
-    expect not report_for(features).contains("Notes that")
-    expect report_for(features, "--decimals 5").contains("H0  10.0 m  to S1")
+    expect not map_for(features).report.contains("Notes that")
+    expect map_for(features, "--decimals 5").report.contains("H0  10.0 m  to S1")
   })
 }
 
 test "--decimals works with --level" with scenarios {
   fork = "[[8.0000012,47.0000123,108],[8.0040033,47.0000123,108],[8.0040033,47.0030021,108]]"
   with_tool(() => {
-    _ = report_for([hike("H0", straight), hike("H1", fork)], "--decimals 5 --level 20")
-    expect written_places("segment").map(line => line.contains("[8.004,47,100]"))
+    map = map_for([hike("H0", straight), hike("H1", fork)], "--decimals 5 --level 20")
+    expect map.segments.map(segment => segment.coordinates.contains("[8.004,47,100]"))
       == [true, true, true]
-    expect written_offsets() == [0.0, -8.0]
+    expect map.offsets() == [0.0, -8.0]
   })
 }
 
 test "--decimals leaves the positions of rests as they were" with scenarios {
   with_tool(() => {
-    expect report_for([lunch], "--decimals 5").ends_with(listed_lunch)
+    expect map_for([lunch], "--decimals 5").report.ends_with(listed_lunch)
   })
 }
 
 test "there are eight decimals without the option, and seven with --decimals 7" with scenarios {
   given = "[[8.00000012,47.00000018,100],[8.00100036,47.00000018,100]]"
   with_tool(() => {
-    _ = report_for([hike("H0", given)])
-    expect written_places("segment") == [given]
-    _ = report_for([hike("H0", given)], "--decimals 7")
-    expect written_places("segment") == ["[[8.0000001,47.0000002,100],[8.0010004,47.0000002,100]]"]
+    expect lines_of(map_for([hike("H0", given)])) == [given]
+    expect lines_of(map_for([hike("H0", given)], "--decimals 7"))
+      == ["[[8.0000001,47.0000002,100],[8.0010004,47.0000002,100]]"]
   })
 }
 
@@ -489,8 +454,11 @@ test "no junction, segment or note has more decimals than were asked for" (
     write_file("hikes", club.hikes)
     write_file("notes", club.notes)
     expect run_command("notes hikes -o map --decimals {decimals}") == CommandResult {}
-    expect written_places("note").size == club.drawn_notes.size
-    for places in written_places("junction") + written_places("segment") + written_places("note") {
+    map = read_written()
+    expect map.notes.size == club.drawn_notes.size
+    points = map.junctions.map(junction => junction.coordinates)
+      + map.notes.map(placed => placed.coordinates)
+    for places in points + lines_of(map) {
       for i, number in places.split(',').list() {
         digits = number.trim_chars(ascii_set("[]")).cut('.').1 else continue
         expect digits.size <= (if i % 3 == 2 { 3 } else { decimals }) and not digits.ends_with("0")
@@ -506,7 +474,7 @@ test "a wrong --decimals exits with 2, and names the option" with scenarios {
       expect refused.exit_code == 2 and refused.stderr.contains("--decimals")
     }
 
-    expect read_file("map/network.geojson") is none
+    expect is_nothing_written()
     expect run_command("--help").stdout.contains("--decimals N")
   })
 }
@@ -528,7 +496,7 @@ test "hikes that begin at 0 until they have a height are refused, and nothing is
           + "which means unknown, since the hike \"H0\" jumps there\n",
       }
 
-      expect read_file("map/network.geojson") is none
+      expect is_nothing_written()
     }
   })
 }
@@ -538,7 +506,7 @@ test "real climbs from sea level are accepted" with scenarios {
   slope = hike("H1", "[[8,47.0044976,0],[8.0039445,47.0044976,150]]")
   lift = hike("H2", "[[8,47.0089952,0.1],[8,47.0089952,72],[8.0039445,47.0089952,72]]")
   with_tool(() => {
-    expect report_for([ladder, slope, lift]).contains(" 3 segments")
+    expect map_for([ladder, slope, lift]).report.contains(" 3 segments")
   })
 }
 
@@ -546,8 +514,9 @@ test "hikes from one trailhead get a junction where they cross within a large ga
   low = hike("H0", "[[8,47,500],[8.0019722,47.0005397,500],[8.0052593,46.9994603,500]]")
   high = hike("H1", "[[8,47,520],[8.0019722,46.9994603,520],[8.0052593,47.0005397,520]]")
   with_tool(() => {
-    expect report_for([low, high], "--height-gap 25").contains(" 4 segments, 4 junctions")
-    expect written_places("junction").any(place => place.starts_with("[8.003615"))
+    map = map_for([low, high], "--height-gap 25")
+    expect map.report.contains(" 4 segments, 4 junctions")
+    expect map.junctions.any(junction => junction.coordinates.starts_with("[8.003615"))
   })
 }
 
@@ -559,28 +528,21 @@ test "a rest at one position becomes one point, whether its height or its positi
   first = hike("H0", "[[8,47,500],{bobs.join(",")},[8.008,47,500]]")
   second = hike("H1", "[[8,47.01,500],{sways.join(",")},[8.008,47.01,500]]")
   with_tool(() => {
-    expect report_for([first, second]).contains(" 2 segments, 4 junctions, 1.22 km")
-    expect written_places("segment").all(line => line.count("],") < 5)
-    expect first_length().is_near(608.0, 1.0)
+    map = map_for([first, second])
+    expect map.report.contains(" 2 segments, 4 junctions, 1.22 km")
+    expect map.segments.all(segment => segment.line.size <= 5)
+    expect map.segments[0].length_m.is_near(608.0, 1.0)
   })
 }
 
 // Returns the junctions that a hike passes within this many meters of 8°E 47°N, by their ids.
-fn junctions_near_middle(name: Str, meters: F64) -> List<Text> {
-  middle = geo.Point.from_degrees(8.0, 47.0, 0.0)
-  document = json.parse(written("network.geojson"))
+fn junctions_near_middle(map: Written, name: Str, meters: F64) -> List<Text> {
+  middle = Point.from_degrees(8.0, 47.0, 0.0)
   var found = List<Text>()
-  for feature in document.root().at("features").items() {
-    properties = feature.at("properties")
-    if properties.at("kind").text() != "segment" { continue }
-    if not properties.at("hikes").list(f: user => user.text()).has(name) { continue }
-    line = feature.at("geometry").at("coordinates").list(f: position => {
-      geo.Point.from_degrees(position.item(0).float(), position.item(1).float(), 0.0)
-    })
-
-    for (end, point) in [("from", line[0]), ("to", line[line.size - 1])] {
-      if point.distance(middle) <= meters { found.push_unique(properties.at(end).text()) }
-    }
+  for segment in map.segments.filter(segment => segment.hikes.has(name)) {
+    line = segment.line.map(position => Point.from_degrees(position[0], position[1], 0.0))
+    if line[0].distance(middle) <= meters { found.push_unique(segment.from) }
+    if line[line.size - 1].distance(middle) <= meters { found.push_unique(segment.to) }
   }
 
   found
@@ -592,8 +554,8 @@ test "two lines in between make no ladder from a path to the bridge above" with 
   low = hike("H2", "[[7.9978305,46.9989835,502],[8.0021695,47.0010165,502]]")
   high = hike("H3", "[[8.0017487,46.9986597,504],[7.9982513,47.0013403,504]]")
   with_tool(() => {
-    _ = report_for([path, bridge, low, high])
-    passed = ["H0", "H1", "H2", "H3"].map(name => junctions_near_middle(name, 20.0))
+    map = map_for([path, bridge, low, high])
+    passed = ["H0", "H1", "H2", "H3"].map(name => junctions_near_middle(map, name, 20.0))
     expect passed.all(junctions => junctions.size == 1) and passed[0] != passed[1]
   })
 }
@@ -604,8 +566,8 @@ test "a line in between doesn't share a stretch with both a bridge and the path 
   bridge = hike("H1", "[[7.9977254,46.9991005,506],[8.0022746,47.0008995,506]]")
   path = hike("H2", "[[7.9973704,47,500],[8.0026296,47,500]]")
   with_tool(() => {
-    _ = report_for([between, bridge, path])
-    expect ["H1", "H2"].any(name => junctions_near_middle(name, 20.0).is_empty())
+    map = map_for([between, bridge, path])
+    expect ["H1", "H2"].any(name => junctions_near_middle(map, name, 20.0).is_empty())
   })
 }
 
@@ -614,9 +576,9 @@ test "steep hikes that cross at different heights stay apart for twice the toler
   under = hike("H0", "[[7.99998537,46.99913694,223.04],[8.00002365,47.00139554,162.75]]")
   over = hike("H1", "[[8.00019623,46.99855703,253.36],[7.99982377,47.00129587,165.24]]")
   with_tool(() => {
-    _ = report_for([under, over])
-    expect ["H0", "H1"].all(name => junctions_near_middle(name, 20.0).is_empty())
-    expect written("network.geojson").contains(`"hikes":["H0","H1"]`)
+    map = map_for([under, over])
+    expect ["H0", "H1"].all(name => junctions_near_middle(map, name, 20.0).is_empty())
+    expect map.segments.any(segment => segment.hikes == ["H0", "H1"])
   })
 }
 
@@ -627,8 +589,8 @@ test "--decimals doesn't split a shared trail because of hikes a kilometer away"
   })
 
   with_tool(() => {
-    _ = report_for(hikes, "--decimals 5")
-    expect written("network.geojson").count(`"hikes":["H0"`) == 1
-    expect written("network.geojson").contains(`"hikes":["H0","H1"]`)
+    map = map_for(hikes, "--decimals 5")
+    expect map.segments.count(segment => segment.hikes[0] == "H0") == 1
+    expect map.segments.any(segment => segment.hikes == ["H0", "H1"])
   })
 }

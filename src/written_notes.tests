@@ -1,8 +1,8 @@
 // Compares the notes that the command writes with a plain search for the nearest place. This reads
 // only the written files, and has its own geometry, so that it shares no mistake with the program.
-import json
 import random
 import ./geojson { collection }
+import ./written { Written }
 
 // Meters east, north and up from a place in the Alps. Nearby, distances are right to a centimeter.
 data Place { x: F64, y: F64, z: F64 }
@@ -93,37 +93,21 @@ pub fn draw_club(seed: Int) -> Club {
   Club { hikes: collection(hikes), notes: collection(notes), drawn_notes }
 }
 
-fn numbers(list: json.Node) -> List<F64> { list.list(f: number => number.float()) }
-
-pub fn Club.expect_notes_placed(self, network: Str, routes: Str, report: Str) {
-  written = json.parse(network)
-  var segments = Map<Text, List<Place>>(), notes = List<json.Node>()
-  for entry in written.root().at("features").items() {
-    kind = entry.at("properties").at("kind").text()
-    if kind == "note" { notes.push(entry) }
-    if kind == "segment" {
-      segments[entry.at("properties").at("id").text()] =
-        entry.at("geometry").at("coordinates").list(f: position => place_of(numbers(position)))
-    }
-  }
-
-  walks = json.parse(routes)
-    .root()
-    .list(f: route => route.at("steps").list(f: step => step.at("segment").text()))
-  expect notes.size == @drawn_notes.size
+pub fn Club.expect_notes_placed(self, map: Written) {
+  segments =
+    Map.of(map.segments, segment => (segment.id, segment.line.map(position => place_of(position))))
+  walks = map.routes.map(route => route.steps.map(step => step.segment))
+  expect map.notes.size == @drawn_notes.size
   for number, drawn in @drawn_notes {
-    note = notes.first_where(
-      entry => entry.at("properties").at("note").at("number").as_int() == number
-    ) else panic("a note was lost")
-    properties = note.at("properties")
-    segment = properties.at("segment").text()
-    expect properties.at("hike").text() == "H{drawn.hike}" and walks[drawn.hike].has(segment)
-    expect numbers(properties.at("original")) == drawn.position
+    ending = "\"number\":{number}}"
+    note =
+      map.notes.first_where(entry => entry.properties.ends_with(ending)) else panic("it's lost")
+    expect note.hike == "H{drawn.hike}" and walks[drawn.hike].has(note.segment)
+    expect note.original == drawn.position
 
-    (from, to) =
-      (place_of(drawn.position), place_of(numbers(note.at("geometry").at("coordinates"))))
+    (from, to) = (place_of(drawn.position), place_of(note.position))
     has_height = drawn.position.size == 3
-    expect to.distance_to_line(segments[segment], true) <= 0.005
+    expect to.distance_to_line(segments[note.segment], true) <= 0.005
     for other in walks[drawn.hike] {
       for rival in from.nearest_on_legs(segments[other], has_height) {
         // An elevation counts only among the places within the tolerance.
@@ -137,9 +121,7 @@ pub fn Club.expect_notes_placed(self, network: Str, routes: Str, report: Str) {
       expect moved <= max(10.0, from.distance_to_line(segments[other], false)) + 0.005
     }
 
-    expect properties.at("moved_m").float().is_near(moved, 0.02)
-    if not moved.is_near(10.0, 0.02) {
-      expect report.contains("\"number\":{number}}") == (moved > 10.0)
-    }
+    expect note.moved_m.is_near(moved, 0.02)
+    if not moved.is_near(10.0, 0.02) { expect map.report.contains(ending) == (moved > 10.0) }
   }
 }
