@@ -2,13 +2,17 @@
 // codes. The other main_ files run it too, each on one subject, with the helpers that are here.
 import system { FakeDisk }
 import server/scenarios { CommandResult, check_concurrent, read_file, run_command, write_file }
-import ./geojson { collection, hike, note }
+import ./geojson { collection, feature, hike, note }
 import ./written { Written, is_nothing_written, read_written }
 import ./written_notes
 
 pub const lake = hike("Lake", "[[8,47,900],[8.001,47,910],[8.002,47,910]]", `"by":"Ann"`)
 pub const peak = hike("Peak", "[[8.001,47.001,950],[8.001,47.00003,910],[8,47.00003,900]]")
 pub const view = note("Peak", "[8.0015,47.001]", `"text":"View"`)
+
+// A flat trail, and a branch that comes down to its middle and follows it to its start.
+const trail = "[[8,47,500],[8.004,47,500],[8.008,47,500]]"
+const branch = "[[8.004,47.003,540],[8.004,47,500],[8,47,500]]"
 
 const expected_network: Str = embed "../test/golden/network.geojson"
 const expected_routes: Str = embed "../test/golden/routes.json"
@@ -24,6 +28,10 @@ pub fn map_for(features: [Text], options: Str = "") -> Written {
   write_file("in", collection(features))
   expect run_command("in --out map {options}") == CommandResult {}
   read_written()
+}
+
+fn routes_of(map: Written) -> List<Text> {
+  map.routes.map(route => route.steps.map(step => "{step.segment} {step.direction}").join(", "))
 }
 
 fn outputs_saying(contents: Text) -> List<OutputFile> {
@@ -44,6 +52,22 @@ test "the report has each hike's shift, and the notes that moved far" with scena
   with_tool(() => {
     expect run_command("lake peak note -o map") == CommandResult {}
     expect read_file("map/report.txt") == expected_report
+  })
+}
+
+test "hikes and notes are gathered from several files, in any order" with scenarios {
+  track = feature("MultiLineString", "[{branch}]", `"name":"Peak"`)
+  with_tool(() => {
+    write_file("bench", note("Lake", "[8.006,47.00003]", `"text":"Bench"`))
+    write_file("trail", hike("Lake", trail))
+    write_file("track", collection([track, feature("Point", "[8.006,47]", `"text":"View"`)]))
+    expect run_command("bench trail track --out map") == CommandResult {}
+    map = read_written()
+    expect routes_of(map) == ["S1 forward, S2 forward", "S3 forward, S1 backward"]
+    expect map.notes.map(placed => "{placed.hike} {placed.moved_m.to_fixed(1)} {placed.segment}")
+      == ["Lake 3.3 S2", "Peak 152.1 S3"]
+    expect map.rows("Notes that moved farther than the tolerance")
+      == [`Peak  152.1 m  to S3  {"text":"View"}`]
   })
 }
 
@@ -73,6 +97,15 @@ test "the tolerance and the height gap can be set" with scenarios {
   })
 }
 
+test "wider limits let a hike share a trail that's 12 m aside and 5 m below" with scenarios {
+  high = hike("High", "[[8.008,47.000108,505],[8,47.000108,505]]")
+  with_tool(() => {
+    map = map_for([hike("Lake", trail), high], "-t 15 --height-gap 6")
+    expect map.segments.size == 1 and routes_of(map) == ["S1 forward", "S1 backward"]
+    expect map.report.contains("\nHigh         12.0 m ")
+  })
+}
+
 // What's refused
 
 test "bad input exits with 1, a wrong command line with 2, and a failed save with 3"
@@ -87,6 +120,33 @@ test "bad input exits with 1, a wrong command line with 2, and a failed save wit
     }
 
     expect run_command("lake -o peak").exit_code == 3
+  })
+}
+
+test "a refused run says why, writes nothing and leaves its inputs as they were" with scenarios {
+  files: List<(Str, Text)> = [
+    ("trail", hike("Lake", trail)),
+    ("twin", hike("Lake", branch)),
+    ("broken", feature("MultiLineString", "[{branch},{trail}]", `"name":"Peak"`)),
+    ("lost", collection([hike("Lake", trail), note("Peak", "[8.006,47]")])),
+    ("old/network.geojson", hike("Lake", trail)),
+    ("plain", "not a folder\n"),
+  ]
+  (arguments, exit_code, reason) = each(
+    ("broken --out map", 1, "unbroken"),
+    ("trail twin --out map", 1, "earlier"),
+    ("lost --out map", 1, "unknown"),
+    ("old/network.geojson --out old", 1, "overwritten"),
+    ("trail --out plain", 3, "plain"),
+    ("trail --out map --tolerance 0.5", 2, "tolerance"),
+  )
+  with_tool(() => {
+    for (name, contents) in files { write_file(name, contents) }
+    refused = run_command(arguments)
+    expect refused.exit_code == exit_code and refused.stderr.contains(reason)
+    expect refused.stdout == "" and is_nothing_written()
+    expect read_file("old/routes.json") is none and read_file("old/report.txt") is none
+    for (name, contents) in files { expect read_file(name) == contents }
   })
 }
 
