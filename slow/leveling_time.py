@@ -5,6 +5,7 @@ import sys
 import tempfile
 
 sys.path.insert(0, os.path.join(os.path.dirname(os.path.abspath(__file__)), "..", "test"))
+import common
 import devices
 
 os.environ["PROGRAM"] = os.path.abspath(os.environ["PROGRAM"])
@@ -18,7 +19,7 @@ with tempfile.TemporaryDirectory() as folder:
         ("every pair is compared and refused", 1, "1"),
     ]:
         devices.write_hikes([2 * number for number in range(200)], trails)
-        plain = devices.run("--height-gap", "1000")
-        leveled = devices.run("--height-gap", "1000", "--level", limit)
+        plain = common.run("--height-gap", "1000")
+        leveled = common.run("--height-gap", "1000", "--level", limit)
         print(f"{name}: {plain:.1f} s, and {leveled:.1f} s with leveling")
         assert leveled <= 2 * plain

@@ -1,10 +1,11 @@
 #!/usr/bin/env python3
 """Runs the built program on a large club's hikes, and checks the files that it writes."""
-import json
 import math
 import os
 import random
-import subprocess
+
+import common
+from common import feature, meters
 
 HIKES, TRAILS_PER_HIKE, SIDE, TRAIL_METERS = int(os.environ.get("HIKES", 200)), 25, 16, 400
 rng = random.Random(1)
@@ -15,16 +16,8 @@ def position(x, y):
     east = TRAIL_METERS * x + 30 * math.sin(7 * y) + rng.uniform(-2, 2)
     north = TRAIL_METERS * y + 30 * math.sin(5 * x) + rng.uniform(-2, 2)
     height = 1000 + 40 * math.sin(x) * math.cos(y) + rng.random()
-    return [round(8 + east / 76056, 7), round(47 + north / 111171, 7), round(height, 1)]
-
-
-def meters(a, b):
-    return math.hypot((a[0] - b[0]) * 76056, (a[1] - b[1]) * 111171)
-
-
-def feature(kind, coordinates, **properties):
-    geometry = {"type": kind, "coordinates": coordinates}
-    return {"type": "Feature", "properties": properties, "geometry": geometry}
+    longitude, latitude, _ = common.position(east, north, height)
+    return [round(longitude, 7), round(latitude, 7), round(height, 1)]
 
 
 lines, features, trails = [], [], set()
@@ -39,23 +32,20 @@ for number in range(HIKES):
         line += [position(x + dx * i / parts, y + dy * i / parts) for i in range(1, parts + 1)]
         x, y = x + dx, y + dy
     lines.append(line)
-    features.append(feature("LineString", line, name=f"Hike {number}"))
+    features.append(common.hike(f"Hike {number}", line))
     features += [feature("Point", point, hike=f"Hike {number}") for point in rng.sample(line, 5)]
 
-with open("hikes.geojson", "w") as file:
-    json.dump({"type": "FeatureCollection", "features": features}, file)
-subprocess.run([os.environ["PROGRAM"], "hikes.geojson", "--out", "map"], check=True)
+common.write_input(features)
+common.run()
 
-network = json.load(open("map/network.geojson"))["features"]
-routes = json.load(open("map/routes.json"))
-segments = {f["properties"]["id"]: f for f in network if f["properties"]["kind"] == "segment"}
-notes = [f["properties"] for f in network if f["properties"]["kind"] == "note"]
+routes, notes = common.read_routes(), common.read_features("note")
+segments = {segment["id"]: segment for segment in common.read_features("segment")}
 
 assert len(routes) == HIKES and len(notes) == 5 * HIKES
 for line, route in zip(lines, routes):
     walked = []
     for step in route["steps"]:
-        points = segments[step["segment"]]["geometry"]["coordinates"]
+        points = segments[step["segment"]]["coordinates"]
         points = points if step["direction"] == "forward" else points[::-1]
         assert not walked or walked[-1] == points[0], "a route has a gap"
         walked += points
@@ -63,10 +53,10 @@ for line, route in zip(lines, routes):
 
 assert {step["segment"] for route in routes for step in route["steps"]} == set(segments)
 for note in notes:
-    assert note["hike"] in segments[note["segment"]]["properties"]["hikes"]
+    assert note["hike"] in segments[note["segment"]]["hikes"]
     assert note["moved_m"] <= 10
 
 # Winding makes a trail up to 15% longer than the distance between its crossroads.
-length = sum(segment["properties"]["length_m"] for segment in segments.values())
+length = sum(segment["length_m"] for segment in segments.values())
 assert 1 <= length / (len(trails) * TRAIL_METERS) <= 1.15, "each trail should be there once"
 print(f"{len(trails)} trails became {len(segments)} segments")

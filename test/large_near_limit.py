@@ -3,13 +3,14 @@
 import os
 import re
 
+import common
 import devices
 
 
 def summary(*options):
     """Returns the number of segments and the size of the download."""
-    devices.run("--tolerance", "5", *options)
-    segments = re.search(r"Network: ([\d,]+) segment", open("map/report.txt").read())[1]
+    common.run("--tolerance", "5", *options)
+    segments = re.search(r"Network: ([\d,]+) segment", common.read_report())[1]
     return int(segments.replace(",", "")), os.path.getsize("map/network.geojson")
 
 
