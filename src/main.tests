@@ -17,6 +17,8 @@ const branch = "[[8.004,47.003,540],[8.004,47,500],[8,47,500]]"
 const expected_network: Str = embed "../test/golden/network.geojson"
 const expected_routes: Str = embed "../test/golden/routes.json"
 pub const expected_report: Str = embed "../test/golden/report.txt"
+const example: Str = embed "../example/club.geojson"
+const readme: Str = embed "../README.md"
 
 pub fn with_tool(scene: fn()) {
   files: List<(Str, [u8])> = [("lake", lake), ("peak", peak), ("note", view), ("bad", "[]")]
@@ -52,6 +54,14 @@ test "the report has each hike's shift, and the notes that moved far" with scena
   with_tool(() => {
     expect run_command("lake peak note -o map") == CommandResult {}
     expect read_file("map/report.txt") == expected_report
+  })
+}
+
+test "README.md shows the report that its example gives" with scenarios {
+  with_tool(() => {
+    write_file("club", example)
+    expect run_command("club --out map") == CommandResult {}
+    expect readme.replace("\n    ", "\n").contains("this report:\n\n{read_written().report}\n")
   })
 }
 
