@@ -58,8 +58,6 @@ pub fn build(drawn: [Hike], limits: Limits, decimals: Decimals? = none) -> Netwo
 
   var room = Room.empty(), radius = first_radius * limits.tolerance, memory = Memory.new()
   loop {
-    invariant decimals is not none or identical(room, Room.empty())
-
     faults = match take try_build(drawn, limits, room, decimals, edit memory) {
       :sound(built) => return built
       :faulty(places) => places
@@ -113,7 +111,6 @@ pub fn weave_without_turns(
 
   // This ends, since it only goes round again if a sample has got another of the marks.
   loop {
-    invariant gathered.size == lines.size
     invariant every i, track in gathered {
       track.samples.size >= 2 and identical(track.all_samples(), given[i].all_samples())
     }

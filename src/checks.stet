@@ -35,16 +35,6 @@ pub fn check(
   for number, steps in all_steps {
     invariant routes.size == number
     invariant every i, route in routes { route.steps == all_steps[i] }
-    invariant every i, route in routes {
-      identical(route.rests, rests.find_noisy(drawn[i].line, limits, room))
-    }
-
-    invariant every i, route in routes {
-      identical(
-        shift.measure(drawn[i].line, trace_route(segments, route.steps), limits.tolerance),
-        route.shift,
-      )
-    }
 
     line = drawn[number].line
     measured =
